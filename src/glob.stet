@@ -3,7 +3,7 @@
 // A name is bytes, since a file system doesn't promise UTF-8. Where it is UTF-8, a wildcard counts
 // whole characters, and any other byte is a character of its own.
 
-pub type Mistake = unclosed_set | backward_range | unknown_class | dangling_backslash
+import ./mistake { Mistake }
 
 // A Unicode code point, or `first_stray_byte` plus a byte that isn't part of one.
 type Code = Int where 0 <= it < first_stray_byte + 256

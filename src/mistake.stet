@@ -1,0 +1,10 @@
+// Why a line of an ignore list is refused.
+
+pub table Mistake    | message: Str {
+  unclosed_set       | "a [ has no ] before the end of the name"
+  backward_range     | "a range such as [z-a] runs backward"
+  unknown_class      | "a [: doesn't begin a known class such as [:digit:]"
+  dangling_backslash | "a name ends in a backslash"
+  bad_name           | "a name is empty, or is . or .."
+  zero_byte          | "the line has a zero byte"
+}

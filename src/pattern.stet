@@ -1,0 +1,45 @@
+// Matches a path, as a list of names, against a pattern such as `src/**/gen/*.c`.
+//
+// A pattern only has to match the start of a path, because what matches a folder also matches all
+// that's in it.
+
+import ./glob { Glob }
+
+// `head` is what comes before the first `**`, and each of `runs` is what follows one.
+pub type Pattern { head: List<Glob>, runs: List<List<Glob>> }
+
+// `parts` is the text between a pattern's slashes.
+pub fn Pattern.parse(parts: [[u8]]) -> Pattern {
+  runs = parts.split_where(is_any_depth).map(run => run.map(part => Glob.parse(part)))
+  Pattern { head: runs[0], runs: runs[1..] }
+}
+
+// Returns whether a part is `**`. As in git, more stars mean the same.
+pub fn is_any_depth(part: [u8]) -> Bool { part.size >= 2 and part.all(byte => byte == '*') }
+
+// Taking the first place where each run fits leaves the most room for the rest, so there's no need
+// to backtrack.
+pub fn Pattern.matches(self, names: [[u8]]) -> Bool {
+  if not fits_at(@head, names, 0) { return false }
+
+  var at = @head.size
+  for run in @runs { at = end_of_first_fit(run, names, at) else return false }
+  true
+}
+
+fn end_of_first_fit(run: [Glob], names: [[u8]], start: Size) -> Size? {
+  for at in start..names.size - run.size + 1 {
+    if fits_at(run, names, at) { return at + run.size }
+  }
+
+  none
+}
+
+fn fits_at(run: [Glob], names: [[u8]], at: Size) -> Bool {
+  if at + run.size > names.size { return false }
+  for i, glob in run {
+    if not glob.matches(names[at + i]) { return false }
+  }
+
+  true
+}

@@ -1,0 +1,73 @@
+// One line of an ignore list.
+
+import ./mistake { Mistake }
+import ./path { Kind }
+import ./pattern { Pattern }
+
+// What a rule's pattern has to name: a file or a folder, a folder (`build/`), or a folder whose
+// contents are meant, though it isn't itself (`build/*` or `build/**`).
+type Target = anything | folder | contents
+
+pub type Rule {
+  pub readonly number: Size,    // The line's number, from 1.
+  pub readonly text: List<u8>,  // The line as it was written.
+  pub readonly is_exception: Bool,
+  pattern: Pattern,
+  target: Target,
+}
+
+// Returns none for a comment or a blank line.
+pub fn Rule.parse(text: [u8], number: Size) -> Rule? fails Mistake {
+  // No name has a zero byte, so a list that was saved as UTF-16 would silently match nothing.
+  if text.has(0) { fail :zero_byte }
+
+  line = without_trailing_spaces(text)
+  if line.is_empty() or line.starts_with("#") { return none }
+
+  is_exception = line.starts_with("!")
+  (pattern, target) = parse_body(line.strip_prefix("!") else line)
+  Rule { number, text, is_exception, pattern, target }
+}
+
+fn parse_body(text: [u8]) -> (Pattern, Target) fails Mistake {
+  body = text.strip_suffix("/") else text
+  var parts = (body.strip_prefix("/") else body).split('/').list()
+
+  // No path has such a name, so `!./keep` would silently keep nothing.
+  if not parts.all(path.is_name) { fail :bad_name }
+
+  // A final `**` needs at least one name, and so means the same as `*`.
+  if pattern.is_any_depth(parts[parts.size - 1]) { parts[parts.size - 1] = "*" }
+  if not body.has('/') { parts.insert(0, "**") }
+
+  last = parts.size - 1
+  if text.ends_with("/") { return (Pattern.parse(parts), :folder) }
+  if parts[last] == "*" { return (Pattern.parse(parts[..last]), :contents) }
+  (Pattern.parse(parts), :anything)
+}
+
+// A space that follows a backslash stays.
+fn without_trailing_spaces(line: [u8]) -> [u8] {
+  var end = 0, is_escaped = false
+  for at, byte in line {
+    if byte != ' ' or is_escaped { end = at + 1 }
+    is_escaped = byte == '\\' and not is_escaped
+  }
+
+  line[..end]
+}
+
+// Returns whether the rule matches a path, or a folder above it. `names` leads to the path from the
+// list's folder.
+pub fn Rule.matches(self, names: [[u8]], kind: Kind) -> Bool {
+  require not names.is_empty()
+
+  @pattern.matches(if can_match_itself(@target, kind) { names } else { names[..names.size - 1] })
+}
+
+table can_match_itself(target: Target, kind: Kind) -> Bool {
+  :anything | _       => true
+  :folder   | :folder => true
+  :folder   | :file   => false
+  :contents | _       => false
+}

@@ -1,0 +1,66 @@
+fn hits(line: [u8], entry: [u8], kind: Kind = :file) -> Bool {
+  rule = Rule.parse(line, 1) else panic("the line has no rule")
+  rule.matches(entry.split('/').list(), kind)
+}
+
+test "comments and blank lines aren't rules" {
+  expect Rule.parse(each("", "   ", "#", "# [not a set"), 1) is none
+}
+
+test "a leading ! makes an exception, unless it's escaped" {
+  expect Rule.parse("!a", 1)?.is_exception == true
+  expect Rule.parse(`\!a`, 1)?.is_exception == false
+  expect hits("!a", "a") and hits(`\!a`, "!a") and hits("!!a", "!a") and hits(`\#a`, "#a")
+}
+
+test "trailing spaces are dropped, unless they're escaped" {
+  expect hits("a  ", "a") and not hits("a ", "a ")
+  expect hits(`a\  `, "a ") and hits(`a\\ `, `a\`)
+  expect hits(" a", " a") and not hits(" a", "a")
+}
+
+test "a name by itself matches at any depth" {
+  expect hits("*.o", each("a.o", "src/lib/a.o", "a.o/inside"))
+}
+
+test "a slash at the start or in the middle ties a pattern to the list's folder" {
+  expect hits("/a", "a") and not hits("/a", "x/a")
+  expect hits("a/*.c", "a/b.c")
+  expect not hits("a/*.c", each("x/a/b.c", "a/x/b.c", "a"))
+}
+
+test "a slash at the end matches only folders, and what's in them" {
+  expect hits("build/", each("build", "src/build"), :folder)
+  expect not hits("build/", each("build", "src/build"), :file)
+  expect hits("build/", "src/build/deep/a.o", :file)
+  expect hits(each("a/*/", "a/**/"), "a/b", :folder)
+  expect not hits(each("a/*/", "a/**/"), "a/b", :file)
+}
+
+test "two stars match any number of folders" {
+  expect hits("a/**/b", each("a/b", "a/x/b", "a/x/y/b/c"))
+  expect not hits("a/**/b", each("b", "x/a/b", "a/xb"))
+  expect hits("**/a/b/**/a", each("a/a/b/a", "x/a/b/x/a"))
+  expect not hits("**/a/b/**/a", each("a/b", "a/x/b/a"))
+}
+
+test "two stars within a name don't cross a slash" {
+  expect hits("/a**b", "axb") and not hits("/a**b", "a/b")
+}
+
+test "a final star matches a folder's contents, and not the folder" {
+  line = each("a/*", "a/**", "a/**/*", "a/**/**", "**/a/*")
+  expect hits(line, each("a/b", "a/b/c"), each(Kind.all))
+  expect not hits(line, "a", :folder)
+}
+
+test "a line that could never match is refused" {
+  expect Rule.parse(each("/", "!", "//", "a//b", "./a", "!../a", "a/.."), 1) fails :bad_name
+  expect Rule.parse(['#', 0], 1) fails :zero_byte
+  expect Rule.parse("[a/b]", 1) fails :unclosed_set
+  expect Rule.parse(`build\`, 1) fails :dangling_backslash
+}
+
+test "many double stars don't take exponential time" {
+  expect not hits("**/a/".repeat(50) + "b", "a/".repeat(500) + "a")
+}
