@@ -1,4 +1,4 @@
-// Why a line of an ignore list is refused.
+// Why a path or a list is refused.
 
 pub table Mistake    | message: Str {
   unclosed_set       | "a [ has no ] before the end of the name"
@@ -8,3 +8,9 @@ pub table Mistake    | message: Str {
   bad_name           | "a name is empty, or is . or .."
   zero_byte          | "the line has a zero byte"
 }
+
+// The first line of a list that couldn't be read. Lines are numbered from 1.
+pub data BadLine { number: Int, mistake: Mistake }
+
+// Why a call is refused.
+pub type Refusal = bad_path | bad_line(BadLine)

@@ -1,7 +1,7 @@
 // One line of an ignore list.
 
 import ./mistake { Mistake }
-import ./path { Kind }
+import ./paths { Kind }
 import ./pattern { Pattern }
 
 // What a rule's pattern has to name: a file or a folder, a folder (`build/`), or a folder whose
@@ -34,7 +34,7 @@ fn parse_body(text: [u8]) -> (Pattern, Target) fails Mistake {
   var parts = (body.strip_prefix("/") else body).split('/').list()
 
   // No path has such a name, so `!./keep` would silently keep nothing.
-  if not parts.all(path.is_name) { fail :bad_name }
+  if not parts.all(paths.is_name) { fail :bad_name }
 
   // A final `**` needs at least one name, and so means the same as `*`.
   if pattern.is_any_depth(parts[parts.size - 1]) { parts[parts.size - 1] = "*" }

@@ -1,0 +1,94 @@
+import ./src/mistake { BadLine }
+
+fn tree_of(lists: [(Str, Str)]) -> Tree {
+  var tree = Tree.new()
+  for (folder, text) in lists { tree.set_list(folder, text) }
+  tree
+}
+
+fn citation(line: Line?) -> Text {
+  cited = line else return ""
+  " by {cited.folder.utf8_lossy()}:{cited.number}:{cited.text.utf8_lossy()}"
+}
+
+fn Tree.verdict(self, path: [u8], kind: Kind = :file) -> Text {
+  decision = @decide(path, kind)
+  "{if decision.is_included { "in" } else { "out" }}{citation(decision.line)}"
+}
+
+test "a path that no line matches is included" {
+  expect Tree.new().verdict("a") == "in"
+  expect tree_of([("", "*.o")]).verdict("a.c") == "in"
+}
+
+test "the last matching line wins" {
+  tree = tree_of([("", "*.log\n!keep*\nkeep-not.log\n*.tmp\n*.tmp")])
+  expect tree.verdict("a.log") == "out by :1:*.log"
+  expect tree.verdict("keep.log") == "in by :2:!keep*"
+  expect tree.verdict("keep-not.log") == "out by :3:keep-not.log"
+  expect tree.verdict("keep.tmp") == "out by :5:*.tmp"
+}
+
+test "a deeper list overrides a shallower one, in whatever order they're given" {
+  var lists: List<(Str, Str)> = [("", "*.log"), ("a", "!*.log"), ("a/b", "debug.log")]
+  if each(false, true) { lists.reverse() }
+  tree = tree_of(lists)
+  expect tree.verdict("debug.log") == "out by :1:*.log"
+  expect tree.verdict("a/b/other.log") == "in by a:1:!*.log"
+  expect tree.verdict("a/b/debug.log") == "out by a/b:1:debug.log"
+}
+
+test "a list affects neither its own folder nor one with a similar name" {
+  tree = tree_of([("src", "*\nsrc")])
+  expect tree.verdict("src/a") == "out by src:1:*"
+  expect tree.verdict(each("", "src", "src2", "src2/a", "sr/a", "x/src/a"), each(Kind.all)) == "in"
+  expect tree_of([("", "*")]).verdict("", :folder) == "in"
+}
+
+test "an exception brings a file back from an excluded folder" {
+  tree = tree_of([("", "build/\n!build/docs/a.txt"), ("build/x", "!b.txt")])
+  expect tree.verdict("build/docs", :folder) == "out by :1:build/"
+  expect tree.verdict("build/docs/a.txt") == "in by :2:!build/docs/a.txt"
+  expect tree.verdict("build/x/b.txt") == "in by build/x:1:!b.txt"
+  expect tree.verdict("build/x/c.txt") == "out by :1:build/"
+}
+
+test "an exception for a folder brings back all that earlier lines excluded from it" {
+  expect tree_of([("", "*.key\n!docs/")]).verdict("docs/a.key") == "in by :2:!docs/"
+  expect tree_of([("", "!docs/\n*.key")]).verdict("docs/a.key") == "out by :2:*.key"
+}
+
+test "lines are numbered as an editor does, even in a file from Windows" {
+  tree = tree_of([("", "\u{feff}a\r\n\r\n# note\r\nb  \r\n")])
+  expect tree.verdict("a") == "out by :1:a"
+  expect tree.verdict("b") == "out by :4:b  "
+}
+
+test "a list can be replaced and removed" {
+  var tree = tree_of([("a", "x"), ("a", "y"), ("a/b", "z")])
+  expect tree.verdict("a/x") == "in" and tree.verdict("a/y") == "out by a:1:y"
+
+  tree.remove_list("a")
+  tree.remove_list("never/had/one")
+  expect tree.verdict("a/y") == "in" and tree.verdict("a/b/z") == "out by a/b:1:z"
+}
+
+test "a list with a bad line is refused whole, and the old one stays" {
+  var tree = tree_of([("", "old")])
+  refusal = Refusal.bad_line(BadLine { number: 3, mistake: :unclosed_set })
+  expect tree.set_list("", "new\n\n[a") fails :bad_line(BadLine {
+    number: 3,
+    mistake: :unclosed_set,
+  })
+
+  expect explain(refusal) == "line 3: a [ has no ] before the end of the name"
+  expect tree.verdict("old") == "out by :1:old" and tree.verdict("new") == "in"
+}
+
+test "a path that's spelled another way is refused" {
+  var tree = Tree.new()
+  path = each("/", "/a", "a/", "a//b", ".", "./a", "a/../b", "a\u{0}")
+  expect tree.decide(path, :file) fails :bad_path
+  expect tree.set_list(path, "x") fails :bad_path
+  expect tree.remove_list(path) fails :bad_path
+}

@@ -1,0 +1,42 @@
+// The rules of one folder's ignore list.
+
+import ./mistake { BadLine, Refusal }
+import ./paths { Kind }
+import ./rule { Rule }
+
+pub type IgnoreList { pub readonly folder: List<u8>, pub readonly rules: List<Rule> }
+
+// A line of a list. Its bytes belong to the Tree, and last until that's next changed or dropped.
+pub data Line {
+  folder: [u8],  // The folder whose list has the line.
+  number: Int,   // From 1, counting comments and blank lines.
+  text: [u8],    // As it was written, without its line ending.
+}
+
+const byte_order_mark = "\u{feff}"
+
+pub fn IgnoreList.parse(folder: [u8], text: [u8]) -> IgnoreList fails Refusal {
+  var rules = List<Rule>()
+  for index, line in (text.strip_prefix(byte_order_mark) else text).lines() {
+    number = index + 1
+    parsed = Rule.parse(line, number) catch reason {
+      fail :bad_line(BadLine { number, mistake: reason })
+    }
+
+    if parsed is some(found) { rules.push(found) }
+  }
+
+  IgnoreList { folder, rules }
+}
+
+// Returns the last rule that matches a path, which is given from the list's folder.
+pub fn IgnoreList.last_match(self, path: [u8], kind: Kind) -> read Rule? {
+  from self
+
+  names = path.split('/').list()
+  @rules.last_where(each => each.matches(names, kind))
+}
+
+pub fn IgnoreList.cite(self, cited: Rule) -> Line {
+  Line { folder: @folder, number: cited.number, text: cited.text }
+}

@@ -1,0 +1,24 @@
+// Paths within the tree, such as `src/main.c`. The top of the tree is the empty path.
+
+pub type Kind = file | folder
+
+// Each path has just one spelling. Otherwise `a/../b` would be judged by the list in `a`, and `./a`
+// would slip past the line `/a`.
+pub fn is_valid(path: [u8]) -> Bool { path.is_empty() or path.split('/').all(is_name) }
+
+// Returns whether this part of a path could be an entry in a folder.
+pub fn is_name(part: [u8]) -> Bool {
+  not part.is_empty() and part != "." and part != ".." and not part.has(0)
+}
+
+// Returns what every path inside a folder begins with: `src/` for `src`, and nothing for the top.
+pub fn prefix_of(folder: [u8]) -> List<u8> {
+  if folder.is_empty() { [] } else { concat([folder, "/"]) }
+}
+
+// Returns whether `path[..at]` is some folder's prefix.
+pub fn is_prefix_end(path: [u8], at: Size) -> Bool {
+  require at <= path.size
+
+  at == 0 or path[at - 1] == '/'
+}
