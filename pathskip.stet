@@ -3,13 +3,18 @@
 // A path is given from the top of the tree, with one slash between its names, as in `src/main.c`.
 // The top itself is the empty path.
 
+import sorted { SortedMap }
 import ./src/ignore_list { IgnoreList, Line }
 import ./src/mistake { Refusal }
 import ./src/paths { Kind }
 
 // The ignore lists of one tree of folders.
 pub type Tree {
-  lists: Map<List<u8>, IgnoreList>,  // Each is kept under its folder's prefix.
+  // Each is kept under its folder's prefix.
+  lists: Map<List<u8>, IgnoreList>,
+  // The prefixes of the lists that have a live exception. They're sorted, so that those inside any
+  // one folder are next to each other.
+  with_exceptions: SortedMap<List<u8>, ()>,
 }
 
 pub data Decision {
@@ -17,20 +22,36 @@ pub data Decision {
   line: Line?,  // The line that decided. If none matches, the path is included.
 }
 
-export fn Tree.new() -> Tree { Tree { lists: Map() } }
+pub data Outlook {
+  is_safe_to_skip: Bool,
+  // The line that excludes all of the folder's contents, or an exception that may include some. If
+  // there's neither, the folder has to be walked.
+  line: Line?,
+}
+
+export fn Tree.new() -> Tree { Tree { lists: Map(), with_exceptions: SortedMap.new() } }
 
 // Gives a folder a list, in place of any that it had. `text` is the contents of an ignore file.
 // If the call is refused, nothing changes.
 export fn Tree.set_list(edit self, folder: [u8], text: [u8]) fails Refusal {
   check_path(folder)
   list = IgnoreList.parse(folder, text)
-  @lists[paths.prefix_of(folder)] = list
+  prefix = paths.prefix_of(folder)
+  if list.live_exception() is none {
+    _ = @with_exceptions.remove(prefix)
+  } else {
+    _ = @with_exceptions.put(prefix, ())
+  }
+
+  @lists[prefix] = list
 }
 
 // Forgets a folder's list, if it has one. The lists of its subfolders stay.
 export fn Tree.remove_list(edit self, folder: [u8]) fails Refusal {
   check_path(folder)
-  @lists.swap_remove(paths.prefix_of(folder))
+  prefix = paths.prefix_of(folder)
+  @lists.swap_remove(prefix)
+  _ = @with_exceptions.remove(prefix)
 }
 
 // Says whether a path is included, and which line decided that.
@@ -46,6 +67,37 @@ export fn Tree.decide(self, path: [u8], kind: Kind) -> Decision fails Refusal {
   }
 
   Decision { is_included: true, line: none }
+}
+
+// Says whether everything below a folder is sure to be excluded, so that it needn't be walked.
+// This goes by the lists that the tree has, so set the folder's own list first.
+export fn Tree.look_below(self, folder: [u8]) -> Outlook fails Refusal {
+  from self
+
+  check_path(folder)
+  prefix = paths.prefix_of(folder)
+  if @exception_within(prefix) is some(line) { return Outlook { is_safe_to_skip: false, line } }
+
+  for at in reverse 0..prefix.size + 1 {
+    if not paths.is_prefix_end(prefix, at) { continue }
+    list = @lists.get(prefix[..at]) else continue
+    rule = list.last_to_settle(prefix[at..]) else continue
+    return Outlook { is_safe_to_skip: not rule.is_exception, line: list.cite(rule) }
+  }
+
+  Outlook { is_safe_to_skip: false, line: none }
+}
+
+// Returns a live exception from the list of a folder, or of any folder inside it.
+fn Tree.exception_within(self, prefix: [u8]) -> Line? {
+  from self
+
+  var later = @with_exceptions.iter().at_least(prefix)
+  nearest = try later.next()
+  if not nearest.key.starts_with(prefix) { return none }
+
+  list = @lists[nearest.key]
+  list.cite(list.live_exception() else panic("each list in with_exceptions has one"))
 }
 
 // Returns a sentence about a refusal, for a log.

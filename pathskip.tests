@@ -16,6 +16,11 @@ fn Tree.verdict(self, path: [u8], kind: Kind = :file) -> Text {
   "{if decision.is_included { "in" } else { "out" }}{citation(decision.line)}"
 }
 
+fn Tree.advice(self, folder: [u8]) -> Text {
+  outlook = @look_below(folder)
+  "{if outlook.is_safe_to_skip { "skip" } else { "walk" }}{citation(outlook.line)}"
+}
+
 test "a path that no line matches is included" {
   expect Tree.new().verdict("a") == "in"
   expect tree_of([("", "*.o")]).verdict("a.c") == "in"
@@ -89,6 +94,62 @@ test "a path that's spelled another way is refused" {
   var tree = Tree.new()
   path = each("/", "/a", "a/", "a//b", ".", "./a", "a/../b", "a\u{0}")
   expect tree.decide(path, :file) fails :bad_path
+  expect tree.look_below(path) fails :bad_path
   expect tree.set_list(path, "x") fails :bad_path
   expect tree.remove_list(path) fails :bad_path
+}
+
+test "an excluded folder is safe to skip, and so is each folder in it" {
+  tree = tree_of([("", "build/\n*.o")])
+  expect tree.advice(each("build", "src/build", "build/deep")) == "skip by :1:build/"
+  expect tree.advice(each("", "src", "builder")) == "walk"
+}
+
+test "an included folder is safe to skip if all its contents are excluded" {
+  line = each("cache/*", "cache/**", "cache/**/*")
+  tree = tree_of([("", line)])
+  expect tree.verdict("cache", :folder) == "in"
+  expect tree.advice("cache") == "skip by :1:{line}"
+  expect tree_of([("cache", "*")]).advice("cache") == "skip by cache:1:*"
+  expect tree_of([("", "/*")]).advice("") == "skip by :1:/*"
+}
+
+test "excluding every subfolder leaves the files to be walked" {
+  expect tree_of([("", each("cache/*/", "cache/**/"))]).advice("cache") == "walk"
+}
+
+test "an exception keeps open just the folders on the way to it" {
+  tree = tree_of([("", "build/\n!build/*/docs/")])
+  expect tree.advice(each("build", "build/x", "build/x/docs", "build/x/docs/y"))
+    == "walk by :2:!build/*/docs/"
+  expect tree.advice(each("build/x/obj", "src/build")) == "skip by :1:build/"
+}
+
+test "an exception for any depth keeps a folder open only if it comes later" {
+  expect tree_of([("", "build/\n!*.md")]).advice("build/x") == "walk by :2:!*.md"
+  expect tree_of([("", "!*.md\nbuild/")]).advice("build/x") == "skip by :2:build/"
+  expect tree_of([("", "!*.md"), ("a", "build/")]).advice("a/build") == "skip by a:1:build/"
+}
+
+test "an exception in a list further down keeps the folders above it open" {
+  tree = tree_of([("", "*"), ("a/b/c", "!keep")])
+  expect tree.advice(each("", "a", "a/b", "a/b/c", "a/b/c/d")) == "walk by a/b/c:1:!keep"
+  expect tree.advice(each("a/x", "a/b/cc", "b")) == "skip by :1:*"
+}
+
+test "an exception in a folder with a similar name doesn't" {
+  tree = tree_of([("", "*"), (each("a-", "a.b", "a0", "ab/c"), "!keep")])
+  expect tree.advice("a") == "skip by :1:*"
+}
+
+test "a folder can be skipped again once the last exception in it has gone" {
+  var tree = tree_of([("", "a/"), ("a/b", "!x"), ("a/c", "!y")])
+  tree.remove_list("a/b")
+  expect tree.advice("a") == "walk by a/c:1:!y"
+
+  expect tree.set_list("a/c", "[") fails :bad_line(_)
+  expect tree.advice("a") == "walk by a/c:1:!y"
+
+  tree.set_list("a/c", each("", "y", "!y\n*"))
+  expect tree.advice("a") == "skip by :1:a/"
 }

@@ -37,6 +37,22 @@ pub fn IgnoreList.last_match(self, path: [u8], kind: Kind) -> read Rule? {
   @rules.last_where(each => each.matches(names, kind))
 }
 
+// Returns the last rule that settles whether a folder can be skipped. `prefix` leads to it from the
+// list's folder, as in `a/b/`, and is empty for the list's folder itself.
+pub fn IgnoreList.last_to_settle(self, prefix: [u8]) -> read Rule? {
+  from self
+
+  parts = prefix.split('/').list()
+  names = parts[..parts.size - 1]
+  @rules.last_where(each => each.settles_folder(names))
+}
+
+// Returns the last exception, unless a later line excludes everything, as `*` does.
+pub fn IgnoreList.live_exception(self) -> read Rule? {
+  last = try @last_to_settle("")
+  if last.is_exception { last } else { none }
+}
+
 pub fn IgnoreList.cite(self, cited: Rule) -> Line {
   Line { folder: @folder, number: cited.number, text: cited.text }
 }

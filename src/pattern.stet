@@ -27,6 +27,12 @@ pub fn Pattern.matches(self, names: [[u8]]) -> Bool {
   true
 }
 
+// Returns false if no path that begins with these names can match. Only the head can rule that out,
+// since a `**` may pass over all the names that follow it.
+pub fn Pattern.may_match_longer(self, names: [[u8]]) -> Bool {
+  fits_at(@head.first_items(names.size), names, 0)
+}
+
 fn end_of_first_fit(run: [Glob], names: [[u8]], start: Size) -> Size? {
   for at in start..names.size - run.size + 1 {
     if fits_at(run, names, at) { return at + run.size }

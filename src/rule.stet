@@ -71,3 +71,9 @@ table can_match_itself(target: Target, kind: Kind) -> Bool {
   :folder   | :file   => false
   :contents | _       => false
 }
+
+// Returns whether the rule settles if a folder can be skipped, whatever the rules that it overrides
+// say. An exception does if it might match anything inside, and an exclusion if it matches it all.
+pub fn Rule.settles_folder(self, names: [[u8]]) -> Bool {
+  if @is_exception { @pattern.may_match_longer(names) } else { @pattern.matches(names) }
+}
