@@ -1,0 +1,122 @@
+// Walks a folder as a sync daemon would, reading each .syncignore on the way, and prints what it
+// would copy. Symbolic links count as files, and aren't followed into folders.
+#define _GNU_SOURCE
+#include <dirent.h>
+#include <err.h>
+#include <errno.h>
+#include <stdio.h>
+#include <stdlib.h>
+#include <string.h>
+#include <sys/stat.h>
+#include <unistd.h>
+
+#include "pathskip.h"
+
+#define LIST_NAME ".syncignore"
+
+static pathskip_Bytes bytes(const char *text) {
+  return (pathskip_Bytes){.data = (const uint8_t *)text, .size = strlen(text)};
+}
+
+// The caller frees the result.
+static char *join(const char *folder, const char *name) {
+  char *path;
+  if (asprintf(&path, "%s%s%s", folder, *folder ? "/" : "", name) < 0) err(1, "%s", name);
+  return path;
+}
+
+// Going on without a list could copy files that were meant to stay private, so the walk ends.
+static _Noreturn void refuse(const char *path, const pathskip_Refusal *refusal) {
+  pathskip_Text why = pathskip_explain(refusal);
+  warnx("%s: %.*s", path, (int)why.size, why.data);
+  pathskip_drop_Text(&why);
+  exit(1);
+}
+
+static void report(const char *verdict, const char *path, pathskip_LineOrNone cited) {
+  printf("%-7s %s", verdict, *path ? path : ".");
+  if (cited.is_some) {
+    pathskip_Line line = cited.value;
+    printf("  (");
+    if (line.folder.size > 0) printf("%.*s/", (int)line.folder.size, line.folder.data);
+    printf(LIST_NAME ":%lld: %.*s)", (long long)line.number, (int)line.text.size, line.text.data);
+  }
+  putchar('\n');
+}
+
+// Gives the tree a folder's list, if there is one.
+static void load_list(pathskip_Tree *tree, const char *folder) {
+  char *path = join(folder, LIST_NAME);
+  FILE *file = fopen(path, "rb");
+  if (!file && errno != ENOENT) err(1, "%s", path);
+  if (file) {
+    uint8_t *text = NULL;
+    size_t size = 0;
+    for (size_t room = 4096; !feof(file); room *= 2) {
+      if (!(text = realloc(text, room))) err(1, "%s", path);
+      size += fread(text + size, 1, room - size, file);
+      if (ferror(file)) err(1, "%s", path);
+    }
+
+    pathskip_NothingOrRefusal set =
+        pathskip_Tree_set_list(tree, bytes(folder), (pathskip_Bytes){.data = text, .size = size});
+    free(text);  // The tree has its own copy.
+    fclose(file);
+    if (set.kind == pathskip_NothingOrRefusal_failed) refuse(path, &set.failed);
+  }
+  free(path);
+}
+
+static void walk(pathskip_Tree *tree, const char *folder);
+
+static void visit(pathskip_Tree *tree, const char *path) {
+  struct stat status;
+  if (lstat(path, &status) != 0) err(1, "%s", path);
+  pathskip_Kind kind = S_ISDIR(status.st_mode) ? pathskip_Kind_folder : pathskip_Kind_file;
+
+  pathskip_DecisionOrRefusal decision = pathskip_Tree_decide(tree, bytes(path), kind);
+  if (decision.kind == pathskip_DecisionOrRefusal_failed) refuse(path, &decision.failed);
+  report(decision.ok.is_included ? "include" : "exclude", path, decision.ok.line);
+
+  // An excluded folder may still hold included files, so only look_below can prune it.
+  if (kind == pathskip_Kind_folder) walk(tree, path);
+}
+
+static void walk(pathskip_Tree *tree, const char *folder) {
+  load_list(tree, folder);  // This comes first, since it may have an exception.
+
+  pathskip_OutlookOrRefusal outlook = pathskip_Tree_look_below(tree, bytes(folder));
+  if (outlook.kind == pathskip_OutlookOrRefusal_failed) refuse(folder, &outlook.failed);
+  if (outlook.ok.is_safe_to_skip) {
+    report("skip", folder, outlook.ok.line);
+    return;
+  }
+
+  struct dirent **entries;
+  const char *on_disk = *folder ? folder : ".";
+  int count = scandir(on_disk, &entries, NULL, alphasort);
+  if (count < 0) err(1, "%s", on_disk);
+  for (int i = 0; i < count; i++) {
+    const char *name = entries[i]->d_name;
+    if (strcmp(name, ".") != 0 && strcmp(name, "..") != 0) {
+      char *path = join(folder, name);
+      visit(tree, path);
+      free(path);
+    }
+    free(entries[i]);
+  }
+  free(entries);
+}
+
+int main(int argc, char **argv) {
+  if (argc != 2) errx(2, "usage: syncwalk FOLDER");
+  if (chdir(argv[1]) != 0) err(1, "%s", argv[1]);
+
+  pathskip_Tree tree;
+  pathskip_Tree_new(&tree);
+  walk(&tree, "");
+  pathskip_drop_Tree(&tree);
+
+  if (fflush(stdout) != 0 || ferror(stdout)) errx(1, "can't write the report");
+  return 0;
+}

@@ -1,0 +1,54 @@
+#!/bin/sh
+# Builds the library for C, and runs the C tests and the walker. It runs in the package's folder.
+set -eu
+
+work=$(mktemp -d)
+trap 'rm -rf "$work"' EXIT
+
+stet build pathskip.stet --lib c -o "$work/c"
+for program in test_api syncwalk; do
+  cc -O2 -Wall -Wextra -Werror -iquote "$work/c" "hosts/c/$program.c" "$work/c/libpathskip.a" \
+    -pthread -o "$work/$program"
+done
+
+cd "$work"
+./test_api
+
+mkdir -p tree/build/docs tree/build/obj tree/cache tree/src
+touch tree/build/docs/guide.pdf tree/build/docs/guide.aux tree/build/obj/main.o
+touch tree/cache/index tree/cache/blob tree/src/build tree/src/a.log tree/src/keep.log
+ln -s .. tree/src/cache
+printf '%s\n' '*.log' 'build/' 'cache/' '!/build/docs/*.pdf' > tree/.syncignore
+echo '!index' > tree/cache/.syncignore
+# This one is longer than the walker's first buffer.
+{ seq -f '# comment %g' 999; echo '!keep.log'; } > tree/src/.syncignore
+
+./syncwalk tree > report
+diff - report <<'END'
+include .syncignore
+exclude build  (.syncignore:2: build/)
+exclude build/docs  (.syncignore:2: build/)
+exclude build/docs/guide.aux  (.syncignore:2: build/)
+include build/docs/guide.pdf  (.syncignore:4: !/build/docs/*.pdf)
+exclude build/obj  (.syncignore:2: build/)
+skip    build/obj  (.syncignore:2: build/)
+exclude cache  (.syncignore:3: cache/)
+exclude cache/.syncignore  (.syncignore:3: cache/)
+exclude cache/blob  (.syncignore:3: cache/)
+include cache/index  (cache/.syncignore:1: !index)
+include src
+include src/.syncignore
+exclude src/a.log  (.syncignore:1: *.log)
+include src/build
+include src/cache
+include src/keep.log  (src/.syncignore:1000: !keep.log)
+END
+
+# A broken list ends the walk before anything in its folder is included.
+echo 'secret[' > tree/.syncignore
+status=0
+./syncwalk tree > report 2>&1 || status=$?
+test "$status" = 1
+diff - report <<'END'
+syncwalk: .syncignore: line 1: a [ has no ] before the end of the name
+END
