@@ -1,0 +1,92 @@
+// Times the library on large made-up inputs, and checks its answers as it goes.
+#undef NDEBUG
+#include <assert.h>
+#include <stdio.h>
+#include <string.h>
+#include <time.h>
+
+#include "pathskip.h"
+
+enum { PATHS = 1000000, LISTS = 100000, DEPTH = 2000 };
+
+static pathskip_Tree tree;
+static clock_t lap_start;
+
+static pathskip_Bytes bytes(const char *text) {
+  return (pathskip_Bytes){.data = (const uint8_t *)text, .size = strlen(text)};
+}
+
+static void set_list(const char *folder, const char *text) {
+  pathskip_NothingOrRefusal set = pathskip_Tree_set_list(&tree, bytes(folder), bytes(text));
+  assert(set.kind == pathskip_NothingOrRefusal_ok);
+}
+
+static bool is_included(const char *path) {
+  pathskip_DecisionOrRefusal answer = pathskip_Tree_decide(&tree, bytes(path), pathskip_Kind_file);
+  assert(answer.kind == pathskip_DecisionOrRefusal_ok);
+  return answer.ok.is_included;
+}
+
+static bool can_skip(const char *folder) {
+  pathskip_OutlookOrRefusal answer = pathskip_Tree_look_below(&tree, bytes(folder));
+  assert(answer.kind == pathskip_OutlookOrRefusal_ok);
+  return answer.ok.is_safe_to_skip;
+}
+
+static void lap(const char *what, int calls) {
+  double seconds = (double)(clock() - lap_start) / CLOCKS_PER_SEC;
+  printf("%-36s %8d calls %9.2f us each\n", what, calls, seconds * 1e6 / calls);
+  lap_start = clock();
+}
+
+// Gives the top of the tree 200 lines, in the shapes that real lists have.
+static void set_top_list(void) {
+  static const char *shapes[] = {"*.%s\n", "*.%sx\n",  "%s/\n",     ".%s\n",       "/%s\n",
+                                 "%s-*\n", "%s.txt\n", "**/%s/*\n", "*.%s.[0-9]\n", "!/%s/keep\n"};
+  static const char *words[] = {"aux", "bak",  "cache", "dist", "egg", "flat", "gen",
+                                "heap", "idea", "jar",   "key",  "log", "map",  "node_modules",
+                                "obj", "pyc",  "queue", "run",  "swp", "tmp"};
+  char text[8000], *end = text;
+  for (int i = 0; i < 200; i++) end += sprintf(end, shapes[i % 10], words[i / 10]);
+  set_list("", text);
+}
+
+int main(void) {
+  char path[2 * DEPTH + 20];
+  pathskip_Tree_new(&tree);
+  set_top_list();
+
+  lap_start = clock();
+  for (int i = 0; i < LISTS; i++) {
+    sprintf(path, "home/user%d/project%d", i % 100, i);
+    set_list(path, "/out/\n*.class\n!/out/report.html\n");
+  }
+  lap("set_list", LISTS);
+
+  for (int i = 0; i < PATHS; i++) {
+    sprintf(path, "home/user%d/project%d/src/widgets/file%d.%s", i / 10 % 100, i / 10, i,
+            i % 10 ? "c" : "log");
+    assert(is_included(path) == (i % 10 != 0));
+  }
+  lap("decide", PATHS);
+
+  for (int i = 0; i < PATHS; i++) {
+    sprintf(path, "home/user%d/project%d/src/%s", i / 10 % 100, i / 10,
+            i % 10 ? "widgets" : "node_modules");
+    assert(can_skip(path) == (i % 10 == 0));
+  }
+  lap("look_below", PATHS);
+
+  // This is about as deep as a path can be on Linux.
+  strcpy(path, "a");
+  for (int i = 0; i < DEPTH; i++) {
+    set_list(path, "**/a/**/a/**/b\n");
+    strcat(path, "/a");
+  }
+  lap_start = clock();
+  assert(is_included(path) && !can_skip(path));
+  lap("2,000 levels, with a list at each", 2);
+
+  pathskip_drop_Tree(&tree);
+  return 0;
+}
