@@ -3,6 +3,7 @@
 // A name is bytes, since a file system doesn't promise UTF-8. Where it is UTF-8, a wildcard counts
 // whole characters, and any other byte is a character of its own.
 
+import ./marks { Marks }
 import ./mistake { Mistake }
 
 // A Unicode code point, or `first_stray_byte` plus a byte that isn't part of one.
@@ -14,17 +15,28 @@ type Range { low: Code, high: Code }
 type CharSet { ranges: List<Range>, is_negated: Bool }
 type Token = literal(Code) | any_char | one_of(CharSet) | star
 
-pub type Glob { tokens: List<Token> }
+pub type Glob {
+  tokens: List<Token>,
+  pub readonly needs: Marks,  // Every name that matches has these.
+}
 
 pub fn Glob.parse(text: [u8]) -> Glob fails Mistake {
   var reader = Reader { rest: text }, tokens = List<Token>()
   while not reader.rest.is_empty() { tokens.push(reader.token()) }
-  Glob { tokens }
+
+  var needs: Marks = 0
+  if tokens.first() is some(:literal(code)) and code < 128 { needs |= marks.first(u8(code)) }
+  if tokens.last() is some(:literal(code)) and code < 128 { needs |= marks.last(u8(code)) }
+  Glob { tokens, needs }
+}
+
+pub fn Glob.matches(self, name: [u8]) -> Bool {
+  marks.include(marks.of_name(name), @needs) and @matches_tokens(name)
 }
 
 // On a mismatch only the latest star takes more of the name, so the time is at worst the name's
 // size times the pattern's, however many stars there are.
-pub fn Glob.matches(self, name: [u8]) -> Bool {
+fn Glob.matches_tokens(self, name: [u8]) -> Bool {
   var next: Size = 0, at: Size = 0
   var after_star: Size? = none, star_end: Size = 0
   while at < name.size {

@@ -1,5 +1,6 @@
 // The rules of one folder's ignore list.
 
+import ./marks
 import ./mistake { BadLine, Refusal }
 import ./paths { Kind }
 import ./rule { Rule }
@@ -34,7 +35,8 @@ pub fn IgnoreList.last_match(self, path: [u8], kind: Kind) -> read Rule? {
   from self
 
   names = path.split('/').list()
-  @rules.last_where(each => each.matches(names, kind))
+  present = marks.of_names(names)
+  @rules.last_where(each => each.matches(names, present, kind))
 }
 
 // Returns the last rule that settles whether a folder can be skipped. `prefix` leads to it from the
@@ -44,7 +46,8 @@ pub fn IgnoreList.last_to_settle(self, prefix: [u8]) -> read Rule? {
 
   parts = prefix.split('/').list()
   names = parts[..parts.size - 1]
-  @rules.last_where(each => each.settles_folder(names))
+  present = marks.of_names(names)
+  @rules.last_where(each => each.settles_folder(names, present))
 }
 
 // Returns the last exception, unless a later line excludes everything, as `*` does.

@@ -4,22 +4,33 @@
 // that's in it.
 
 import ./glob { Glob }
+import ./marks { Marks }
 
-// `head` is what comes before the first `**`, and each of `runs` is what follows one.
-pub type Pattern { head: List<Glob>, runs: List<List<Glob>> }
+pub type Pattern {
+  head: List<Glob>,        // What comes before the first `**`.
+  runs: List<List<Glob>>,  // What follows each `**`.
+  needs: Marks,            // Every path that matches has these.
+}
 
 // `parts` is the text between a pattern's slashes.
 pub fn Pattern.parse(parts: [[u8]]) -> Pattern {
   runs = parts.split_where(is_any_depth).map(run => run.map(part => Glob.parse(part)))
-  Pattern { head: runs[0], runs: runs[1..] }
+  Pattern { head: runs[0], runs: runs[1..], needs: marks.union(runs, needs_of) }
 }
+
+fn needs_of(run: List<Glob>) -> Marks { marks.union(run, each => each.needs) }
 
 // Returns whether a part is `**`. As in git, more stars mean the same.
 pub fn is_any_depth(part: [u8]) -> Bool { part.size >= 2 and part.all(byte => byte == '*') }
 
+// `present` has to include the marks of all the names.
+pub inline fn Pattern.matches(self, names: [[u8]], present: Marks) -> Bool {
+  marks.include(present, @needs) and @fits(names)
+}
+
 // Taking the first place where each run fits leaves the most room for the rest, so there's no need
 // to backtrack.
-pub fn Pattern.matches(self, names: [[u8]]) -> Bool {
+fn Pattern.fits(self, names: [[u8]]) -> Bool {
   if not fits_at(@head, names, 0) { return false }
 
   var at = @head.size

@@ -1,5 +1,6 @@
 // One line of an ignore list.
 
+import ./marks { Marks }
 import ./mistake { Mistake }
 import ./paths { Kind }
 import ./pattern { Pattern }
@@ -58,11 +59,12 @@ fn without_trailing_spaces(line: [u8]) -> [u8] {
 }
 
 // Returns whether the rule matches a path, or a folder above it. `names` leads to the path from the
-// list's folder.
-pub fn Rule.matches(self, names: [[u8]], kind: Kind) -> Bool {
+// list's folder, and `present` is their marks.
+pub fn Rule.matches(self, names: [[u8]], present: Marks, kind: Kind) -> Bool {
   require not names.is_empty()
 
-  @pattern.matches(if can_match_itself(@target, kind) { names } else { names[..names.size - 1] })
+  eligible = if can_match_itself(@target, kind) { names } else { names[..names.size - 1] }
+  @pattern.matches(eligible, present)
 }
 
 table can_match_itself(target: Target, kind: Kind) -> Bool {
@@ -74,6 +76,6 @@ table can_match_itself(target: Target, kind: Kind) -> Bool {
 
 // Returns whether the rule settles if a folder can be skipped, whatever the rules that it overrides
 // say. An exception does if it might match anything inside, and an exclusion if it matches it all.
-pub fn Rule.settles_folder(self, names: [[u8]]) -> Bool {
-  if @is_exception { @pattern.may_match_longer(names) } else { @pattern.matches(names) }
+pub fn Rule.settles_folder(self, names: [[u8]], present: Marks) -> Bool {
+  if @is_exception { @pattern.may_match_longer(names) } else { @pattern.matches(names, present) }
 }

@@ -1,6 +1,7 @@
 fn hits(line: [u8], entry: [u8], kind: Kind = :file) -> Bool {
   rule = Rule.parse(line, 1) else panic("the line has no rule")
-  rule.matches(entry.split('/').list(), kind)
+  names = entry.split('/').list()
+  rule.matches(names, marks.of_names(names), kind)
 }
 
 test "comments and blank lines aren't rules" {

@@ -1,18 +1,20 @@
 #!/bin/sh
-# Builds the library for C, and runs the C tests and the walker. It runs in the package's folder.
+# Builds the library for C, and runs the C tests, the benchmark and the walker.
+# It runs in the package's folder.
 set -eu
 
 work=$(mktemp -d)
 trap 'rm -rf "$work"' EXIT
 
 stet build pathskip.stet --lib c -o "$work/c"
-for program in test_api syncwalk; do
+for program in test_api bench syncwalk; do
   cc -O2 -Wall -Wextra -Werror -iquote "$work/c" "hosts/c/$program.c" "$work/c/libpathskip.a" \
     -pthread -o "$work/$program"
 done
 
 cd "$work"
 ./test_api
+./bench
 
 mkdir -p tree/build/docs tree/build/obj tree/cache tree/src
 touch tree/build/docs/guide.pdf tree/build/docs/guide.aux tree/build/obj/main.o
