@@ -31,7 +31,21 @@ pub fn Glob.parse(text: [u8]) -> Glob fails Mistake {
 }
 
 pub fn Glob.matches(self, name: [u8]) -> Bool {
+  claim never panics
+  claim terminates
+
   marks.include(marks.of_name(name), @needs) and @matches_tokens(name)
+}
+
+// This is `matches` for proofs, whose names may be too long for any memory.
+pub spec fn Glob.describes(self, name: [u8]) -> Bool {
+  opaque
+
+  claim if result {
+    name.size <= 1 << 48 and marks.include(marks.of_name(name), @needs)
+  }
+
+  name.size <= 1 << 48 and @matches(name)
 }
 
 // On a mismatch only the latest star takes more of the name, so the time is at worst the name's
@@ -40,6 +54,10 @@ fn Glob.matches_tokens(self, name: [u8]) -> Bool {
   var next: Size = 0, at: Size = 0
   var after_star: Size? = none, star_end: Size = 0
   while at < name.size {
+    invariant star_end <= at <= name.size and next <= @tokens.size
+    invariant if after_star is some(resume) { resume <= @tokens.size }
+    decreases (name.size - star_end, @tokens.size - next)
+
     (code, size) = decode(name, at)
     if @tokens.get(next) is some(:star) {
       next += 1

@@ -12,12 +12,46 @@ pub fn of_name(name: [u8]) -> Marks {
   if name.is_empty() { 0 } else { first(name[0]) | last(name[name.size - 1]) }
 }
 
-pub fn of_names(names: [[u8]]) -> Marks { union(names, of_name) }
+pub fn of_names(names: [[u8]]) -> Marks {
+  claim include_all(result, names)
+
+  union(names, of_name)
+}
 
 pub fn union<T>(items: [T], marks_of: fn(T) -> Marks) -> Marks {
+  claim every item in items { include(result, marks_of(item)) }
+  claim every other: Marks {
+    if every item in items { include(other, marks_of(item)) } { include(other, result) }
+  }
+
   var all: Marks = 0
-  for item in items { all |= marks_of(item) }
+  for at, item in items {
+    invariant every i in 0..at { include(all, marks_of(items[i])) }
+    invariant every other: Marks {
+      if every i in 0..at { include(other, marks_of(items[i])) } { include(other, all) }
+    }
+
+    all = join(all, marks_of(item))
+  }
+
   all
 }
 
 pub fn include(present: Marks, needed: Marks) -> Bool { (needed & ~present) == 0 }
+
+fn join(a: Marks, b: Marks) -> Marks {
+  claim include(result, b)
+  claim every other: Marks {
+    if include(a, other) { include(result, other) }
+  }
+
+  claim every other: Marks {
+    if include(other, a) and include(other, b) { include(other, result) }
+  }
+
+  a | b
+}
+
+pub spec fn include_all(present: Marks, names: [[u8]]) -> Bool {
+  every name in names { name.size > 1 << 48 or include(present, of_name(name)) }
+}

@@ -3,6 +3,8 @@
 // A pattern only has to match the start of a path, because what matches a folder also matches all
 // that's in it.
 
+part proofs/pattern
+
 import ./glob { Glob }
 import ./marks { Marks }
 
@@ -10,6 +12,38 @@ pub type Pattern {
   head: List<Glob>,        // What comes before the first `**`.
   runs: List<List<Glob>>,  // What follows each `**`.
   needs: Marks,            // Every path that matches has these.
+}
+  claim every present: Marks {
+    if meets_needs(present, @head) and every run in @runs { meets_needs(present, run) } {
+      marks.include(present, @needs)
+    }
+  }
+
+// What it means to match: the head fits at the start, and each run somewhere after the one before.
+pub spec fn Pattern.covers(self, names: [[u8]]) -> Bool {
+  run_fits(@head, names, 0) and runs_fit(@runs, names, @head.size)
+}
+
+spec fn runs_fit(runs: [List<Glob>], names: [[u8]], at: Int) -> Bool {
+  decreases (runs.size, max(0, names.size + 1 - at))
+
+  if runs.size == 0 { return true }
+  if at > names.size { return false }
+  (run_fits(runs[0], names, at) and runs_fit(runs[1..], names, at + runs[0].size))
+    or runs_fit(runs, names, at + 1)
+}
+
+spec fn run_fits(run: [Glob], names: [[u8]], at: Int) -> Bool {
+  0 <= at <= names.size - run.size and every i in 0..run.size { run[i].describes(names[at + i]) }
+}
+
+// The head fits as far as the names go.
+pub spec fn Pattern.reaches(self, names: [[u8]]) -> Bool {
+  run_fits(@head[..min(@head.size, names.size)], names, 0)
+}
+
+spec fn meets_needs(present: Marks, run: [Glob]) -> Bool {
+  every each in run { marks.include(present, each.needs) }
 }
 
 // `parts` is the text between a pattern's slashes.
@@ -23,36 +57,55 @@ fn needs_of(run: List<Glob>) -> Marks { marks.union(run, each => each.needs) }
 // Returns whether a part is `**`. As in git, more stars mean the same.
 pub fn is_any_depth(part: [u8]) -> Bool { part.size >= 2 and part.all(byte => byte == '*') }
 
-// `present` has to include the marks of all the names.
 pub inline fn Pattern.matches(self, names: [[u8]], present: Marks) -> Bool {
+  claim if marks.include_all(present, names) { result == @covers(names) }
+
+  proof marks_lose_no_match(self, names, present)
   marks.include(present, @needs) and @fits(names)
 }
 
 // Taking the first place where each run fits leaves the most room for the rest, so there's no need
 // to backtrack.
 fn Pattern.fits(self, names: [[u8]]) -> Bool {
+  claim result == @covers(names)
+
   if not fits_at(@head, names, 0) { return false }
 
   var at = @head.size
-  for run in @runs { at = end_of_first_fit(run, names, at) else return false }
+  for index, run in @runs {
+    invariant at <= names.size
+    invariant @covers(names) == runs_fit(@runs[index..], names, at)
+
+    found = first_fit(run, names, at)
+    proof first_fit_is_best(@runs[index..], names, at, found else (names.size + 1))
+    at = (found else return false) + run.size
+  }
+
   true
 }
 
 // Returns false if no path that begins with these names can match. Only the head can rule that out,
 // since a `**` may pass over all the names that follow it.
 pub fn Pattern.may_match_longer(self, names: [[u8]]) -> Bool {
+  claim result == @reaches(names)
+
   fits_at(@head.first_items(names.size), names, 0)
 }
 
-fn end_of_first_fit(run: [Glob], names: [[u8]], start: Size) -> Size? {
+fn first_fit(run: [Glob], names: [[u8]], start: Size) -> Size? {
+  claim if result is some(at) { start <= at and run_fits(run, names, at) }
+  claim every at in start..(result else (names.size + 1)) { not run_fits(run, names, at) }
+
   for at in start..names.size - run.size + 1 {
-    if fits_at(run, names, at) { return at + run.size }
+    if fits_at(run, names, at) { return at }
   }
 
   none
 }
 
 fn fits_at(run: [Glob], names: [[u8]], at: Size) -> Bool {
+  claim result == run_fits(run, names, at)
+
   if at + run.size > names.size { return false }
   for i, glob in run {
     if not glob.matches(names[at + i]) { return false }
