@@ -7,6 +7,7 @@ import sorted { SortedMap }
 import ./src/ignore_list { IgnoreList, Line }
 import ./src/mistake { Refusal }
 import ./src/paths { Kind }
+import ./src/rule { Rule }
 
 // The ignore lists of one tree of folders.
 pub type Tree {
@@ -16,6 +17,7 @@ pub type Tree {
   // one folder are next to each other.
   with_exceptions: SortedMap<List<u8>, ()>,
 }
+  claim every prefix, list in @lists { prefix == paths.prefix(list.folder) }
 
 pub data Decision {
   is_included: Bool,
@@ -57,9 +59,35 @@ export fn Tree.remove_list(edit self, folder: [u8]) fails Refusal {
 // Says whether a path is included, and which line decided that.
 export fn Tree.decide(self, path: [u8], kind: Kind) -> Decision fails Refusal {
   from self
+  claim succeeds == paths.is_valid(path)
+
+  // Nothing is excluded without a line.
+  claim if succeeds and result.line is none { result.is_included }
+
+  // The cited line is in a list above the path, matches it, and gives the verdict.
+  claim if succeeds and result.line is some(line) {
+    @lists.get(paths.prefix(line.folder)) is some(list) and any rule in list.rules {
+      is_cited(list, rule, line)
+        and list.hits(rule, path, kind)
+        and result.is_included == rule.is_exception
+    }
+  }
+
+  // No line that matches is in a deeper list, or later in the same one.
+  claim if succeeds {
+    every _, list in @lists {
+      every rule in list.rules {
+        if list.hits(rule, path, kind) { result.line is some(line) and yields_to(list, rule, line) }
+      }
+    }
+  }
 
   check_path(path)
   for at in reverse 0..path.size {
+    invariant every prefix, list in @lists {
+      prefix.size < at or every rule in list.rules { not list.hits(rule, path, kind) }
+    }
+
     if not paths.is_prefix_end(path, at) { continue }
     list = @lists.get(path[..at]) else continue
     rule = list.last_match(path[at..], kind) else continue
@@ -67,6 +95,15 @@ export fn Tree.decide(self, path: [u8], kind: Kind) -> Decision fails Refusal {
   }
 
   Decision { is_included: true, line: none }
+}
+
+spec fn is_cited(list: IgnoreList, rule: Rule, line: Line) -> Bool {
+  line.folder == list.folder and line.number == rule.number and line.text == rule.text
+}
+
+// Says whether a rule is the cited one, or is overridden by it.
+spec fn yields_to(list: IgnoreList, rule: Rule, line: Line) -> Bool {
+  list.folder.size < line.folder.size or (list.folder == line.folder and rule.number <= line.number)
 }
 
 // Says whether everything below a folder is sure to be excluded, so that it needn't be walked.

@@ -6,6 +6,15 @@ import ./paths { Kind }
 import ./rule { Rule }
 
 pub type IgnoreList { pub readonly folder: List<u8>, pub readonly rules: List<Rule> }
+  claim every j in 0..@rules.size {
+    every i in 0..j { @rules[i].number < @rules[j].number }
+  }
+
+// Says whether one of the list's rules matches a path, which is given from the top of the tree.
+pub spec fn IgnoreList.hits(self, candidate: Rule, path: [u8], kind: Kind) -> Bool {
+  paths.is_inside(path, @folder)
+    and candidate.applies(path[paths.prefix(@folder).size..].parts('/'), kind)
+}
 
 // A line of a list. Its bytes belong to the Tree, and last until that's next changed or dropped.
 pub data Line {
@@ -17,8 +26,18 @@ pub data Line {
 const byte_order_mark = "\u{feff}"
 
 pub fn IgnoreList.parse(folder: [u8], text: [u8]) -> IgnoreList fails Refusal {
+  claim if succeeds {
+    result.folder == folder and are_lines_of(result.rules, lines_of(text))
+  }
+
   var rules = List<Rule>()
-  for index, line in (text.strip_prefix(byte_order_mark) else text).lines() {
+  lines = lines_of(text)
+  for index, line in lines {
+    invariant are_lines_of(rules, lines) and every each in rules { each.number <= index }
+    invariant every j in 0..rules.size {
+      every i in 0..j { rules[i].number < rules[j].number }
+    }
+
     number = index + 1
     parsed = Rule.parse(line, number) catch reason {
       fail :bad_line(BadLine { number, mistake: reason })
@@ -30,9 +49,24 @@ pub fn IgnoreList.parse(folder: [u8], text: [u8]) -> IgnoreList fails Refusal {
   IgnoreList { folder, rules }
 }
 
+fn lines_of(text: [u8]) -> List<[u8]> { (text.strip_prefix(byte_order_mark) else text).lines() }
+
+spec fn are_lines_of(rules: [Rule], lines: [[u8]]) -> Bool {
+  every each in rules {
+    1 <= each.number <= lines.size and each.text == lines[each.number - 1]
+  }
+}
+
 // Returns the last rule that matches a path, which is given from the list's folder.
 pub fn IgnoreList.last_match(self, path: [u8], kind: Kind) -> read Rule? {
   from self
+  claim if result is some(found) {
+    found.applies(path.parts('/'), kind) and any each in @rules { identical(each, found) }
+  }
+
+  claim every each in @rules {
+    if each.applies(path.parts('/'), kind) { result is some(found) and each.number <= found.number }
+  }
 
   names = path.split('/').list()
   present = marks.of_names(names)

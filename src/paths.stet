@@ -13,7 +13,18 @@ pub fn is_name(part: [u8]) -> Bool {
 
 // Returns what every path inside a folder begins with: `src/` for `src`, and nothing for the top.
 pub fn prefix_of(folder: [u8]) -> List<u8> {
+  claim result == prefix(folder)
+
   if folder.is_empty() { [] } else { concat([folder, "/"]) }
+}
+
+pub spec fn prefix(folder: [u8]) -> [u8] {
+  if folder.size == 0 { [] } else { folder + ['/'] }
+}
+
+// A folder isn't inside itself.
+pub spec fn is_inside(path: [u8], folder: [u8]) -> Bool {
+  prefix(folder).is_prefix_of(path) and prefix(folder).size < path.size
 }
 
 // Returns whether `path[..at]` is some folder's prefix.

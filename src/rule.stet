@@ -19,6 +19,10 @@ pub type Rule {
 
 // Returns none for a comment or a blank line.
 pub fn Rule.parse(text: [u8], number: Size) -> Rule? fails Mistake {
+  claim if succeeds and result is some(parsed) {
+    parsed.number == number and parsed.text == text and parsed.is_exception == text.starts_with("!")
+  }
+
   // No name has a zero byte, so a list that was saved as UTF-16 would silently match nothing.
   if text.has(0) { fail :zero_byte }
 
@@ -62,9 +66,15 @@ fn without_trailing_spaces(line: [u8]) -> [u8] {
 // list's folder, and `present` is their marks.
 pub fn Rule.matches(self, names: [[u8]], present: Marks, kind: Kind) -> Bool {
   require not names.is_empty()
+  claim if marks.include_all(present, names) { result == @applies(names, kind) }
 
   eligible = if can_match_itself(@target, kind) { names } else { names[..names.size - 1] }
   @pattern.matches(eligible, present)
+}
+
+pub spec fn Rule.applies(self, names: [[u8]], kind: Kind) -> Bool {
+  is_named = @target is :anything or (@target is :folder and kind is :folder)
+  names.size > 0 and @pattern.covers(if is_named { names } else { names[..names.size - 1] })
 }
 
 table can_match_itself(target: Target, kind: Kind) -> Bool {
