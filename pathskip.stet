@@ -3,6 +3,8 @@
 // A path is given from the top of the tree, with one slash between its names, as in `src/main.c`.
 // The top itself is the empty path.
 
+part proofs/tree
+
 import sorted { SortedMap }
 import ./src/ignore_list { IgnoreList, Line }
 import ./src/mistake { Refusal }
@@ -18,6 +20,10 @@ pub type Tree {
   with_exceptions: SortedMap<List<u8>, ()>,
 }
   claim every prefix, list in @lists { prefix == paths.prefix(list.folder) }
+  claim @with_exceptions.is_valid()
+  claim every prefix: List<u8> {
+    @with_exceptions.has(prefix) == (@lists.get(prefix) is some(list) and list.has_live_exception())
+  }
 
 pub data Decision {
   is_included: Bool,
@@ -110,12 +116,20 @@ spec fn yields_to(list: IgnoreList, rule: Rule, line: Line) -> Bool {
 // This goes by the lists that the tree has, so set the folder's own list first.
 export fn Tree.look_below(self, folder: [u8]) -> Outlook fails Refusal {
   from self
+  claim succeeds == paths.is_valid(folder)
+  claim if succeeds and result.is_safe_to_skip {
+    result.line is some(line) and @is_closed_by(line, folder)
+  }
 
   check_path(folder)
   prefix = paths.prefix_of(folder)
   if @exception_within(prefix) is some(line) { return Outlook { is_safe_to_skip: false, line } }
 
   for at in reverse 0..prefix.size + 1 {
+    invariant every above, list in @lists {
+      above.size < at or every rule in list.rules { not list.settles(rule, folder) }
+    }
+
     if not paths.is_prefix_end(prefix, at) { continue }
     list = @lists.get(prefix[..at]) else continue
     rule = list.last_to_settle(prefix[at..]) else continue
@@ -125,12 +139,40 @@ export fn Tree.look_below(self, folder: [u8]) -> Outlook fails Refusal {
   Outlook { is_safe_to_skip: false, line: none }
 }
 
+// Says that a line excludes all of a folder's contents, that it overrides every other line that
+// settles the folder, and that no list within the folder has a live exception.
+spec fn Tree.is_closed_by(self, line: Line, folder: [u8]) -> Bool {
+  cited = @lists.get(paths.prefix(line.folder)) else return false
+  is_excluded = any rule in cited.rules {
+    is_cited(cited, rule, line) and not rule.is_exception and cited.settles(rule, folder)
+  }
+
+  is_last_word = every _, list in @lists {
+    every rule in list.rules {
+      if list.settles(rule, folder) { yields_to(list, rule, line) }
+    }
+  }
+
+  is_excluded and is_last_word and not @has_exception_within(paths.prefix(folder))
+}
+
+spec fn Tree.has_exception_within(self, prefix: [u8]) -> Bool {
+  any key, list in @lists { prefix.is_prefix_of(key) and list.has_live_exception() }
+}
+
 // Returns a live exception from the list of a folder, or of any folder inside it.
 fn Tree.exception_within(self, prefix: [u8]) -> Line? {
   from self
+  claim (result is not none) == @has_exception_within(prefix)
 
   var later = @with_exceptions.iter().at_least(prefix)
   nearest = try later.next()
+  prove every key, _ in @lists {
+    if prefix.is_prefix_of(key) and not key.less(nearest.key) { prefix.is_prefix_of(nearest.key) }
+  } by {
+    prefixed_keys_are_adjacent(prefix, nearest.key, key)
+  }
+
   if not nearest.key.starts_with(prefix) { return none }
 
   list = @lists[nearest.key]

@@ -77,6 +77,15 @@ pub fn IgnoreList.last_match(self, path: [u8], kind: Kind) -> read Rule? {
 // list's folder, as in `a/b/`, and is empty for the list's folder itself.
 pub fn IgnoreList.last_to_settle(self, prefix: [u8]) -> read Rule? {
   from self
+  claim if result is some(found) {
+    found.settles(paths.names_in(prefix)) and any each in @rules { identical(each, found) }
+  }
+
+  claim every each in @rules {
+    if each.settles(paths.names_in(prefix)) {
+      result is some(found) and each.number <= found.number
+    }
+  }
 
   parts = prefix.split('/').list()
   names = parts[..parts.size - 1]
@@ -86,8 +95,27 @@ pub fn IgnoreList.last_to_settle(self, prefix: [u8]) -> read Rule? {
 
 // Returns the last exception, unless a later line excludes everything, as `*` does.
 pub fn IgnoreList.live_exception(self) -> read Rule? {
+  claim (result is not none) == @has_live_exception()
+  claim if result is some(found) {
+    found.is_exception and any each in @rules { identical(each, found) }
+  }
+
   last = try @last_to_settle("")
   if last.is_exception { last } else { none }
+}
+
+pub spec fn IgnoreList.has_live_exception(self) -> Bool {
+  any each in @rules {
+    each.is_exception and every later in @rules {
+      later.number <= each.number or later.is_exception or not later.settles([])
+    }
+  }
+}
+
+// Says whether one of the list's rules settles a folder, which is the list's own or inside it.
+pub spec fn IgnoreList.settles(self, candidate: Rule, folder: [u8]) -> Bool {
+  (own, other) = (paths.prefix(@folder), paths.prefix(folder))
+  own.is_prefix_of(other) and candidate.settles(paths.names_in(other[own.size..]))
 }
 
 pub fn IgnoreList.cite(self, cited: Rule) -> Line {

@@ -22,6 +22,12 @@ pub spec fn prefix(folder: [u8]) -> [u8] {
   if folder.size == 0 { [] } else { folder + ['/'] }
 }
 
+// Returns the names in a prefix: `a` and `b` for `a/b/`.
+pub spec fn names_in(start: [u8]) -> [[u8]] {
+  parts = start.parts('/')
+  parts[..parts.size - 1]
+}
+
 // A folder isn't inside itself.
 pub spec fn is_inside(path: [u8], folder: [u8]) -> Bool {
   prefix(folder).is_prefix_of(path) and prefix(folder).size < path.size

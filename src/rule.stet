@@ -87,5 +87,21 @@ table can_match_itself(target: Target, kind: Kind) -> Bool {
 // Returns whether the rule settles if a folder can be skipped, whatever the rules that it overrides
 // say. An exception does if it might match anything inside, and an exclusion if it matches it all.
 pub fn Rule.settles_folder(self, names: [[u8]], present: Marks) -> Bool {
+  claim if marks.include_all(present, names) { result == @settles(names) }
+
   if @is_exception { @pattern.may_match_longer(names) } else { @pattern.matches(names, present) }
+}
+
+pub spec fn Rule.settles(self, names: [[u8]]) -> Bool {
+  if @is_exception { @pattern.reaches(names) } else { @pattern.covers(names) }
+}
+
+pub proof fn Rule.settles_soundly(self, folder: [[u8]], rest: [[u8]], kind: Kind) {
+  require rest.size > 0
+  claim if @is_exception and @applies(folder + rest, kind) { @settles(folder) }
+  claim if not @is_exception and @settles(folder) { @applies(folder + rest, kind) }
+
+  names = folder + rest
+  @pattern.carries_over(folder, names)
+  @pattern.carries_over(folder, names[..names.size - 1])
 }

@@ -1,0 +1,113 @@
+part of pathskip
+
+proof fn prefixed_keys_are_adjacent(prefix: [u8], between: [u8], key: [u8]) {
+  require prefix.is_prefix_of(key)
+  claim not key.less(prefix)
+  claim if not between.less(prefix) and not key.less(between) { prefix.is_prefix_of(between) }
+
+  shared = min(prefix.size, between.size)
+  less_past(key, prefix, prefix.size)
+  if between[..shared] == prefix[..shared] {
+    less_past(between, prefix, shared)
+  } else {
+    less_before(between, prefix, shared)
+    less_before(key, between, shared)
+  }
+}
+
+// Says that what a list's rules tell of a folder holds for a path inside it.
+spec fn is_sound(list: IgnoreList, folder: [u8], path: [u8], kind: Kind) -> Bool {
+  every rule in list.rules {
+    if rule.is_exception {
+      not list.hits(rule, path, kind) or list.settles(rule, folder)
+    } else {
+      not list.settles(rule, folder) or list.hits(rule, path, kind)
+    }
+  }
+}
+
+proof fn list_is_sound(list: IgnoreList, folder: [u8], path: [u8], kind: Kind) {
+  require paths.is_inside(path, folder)
+  require paths.prefix(list.folder).is_prefix_of(paths.prefix(folder))
+  claim is_sound(list, folder, path, kind)
+
+  (start, end) = (paths.prefix(list.folder).size, paths.prefix(folder).size)
+  between = paths.prefix(folder)[start..]
+  if start < end {
+    parts_join(folder[start..], '/', path[end..])
+    parts_join(folder[start..], '/', [])
+    prove path[start..] == folder[start..] + ['/'] + path[end..]
+    prove between == folder[start..] + ['/'] + []
+  }
+
+  (above, below) = (paths.names_in(between), path[end..].parts('/'))
+  prove path[start..].parts('/') == above + below
+  prove every rule in list.rules {
+    if rule.is_exception and list.hits(rule, path, kind) { list.settles(rule, folder) }
+  } by {
+    rule.settles_soundly(above, below, kind)
+  }
+
+  prove every rule in list.rules {
+    if not rule.is_exception and list.settles(rule, folder) { list.hits(rule, path, kind) }
+  } by {
+    rule.settles_soundly(above, below, kind)
+  }
+}
+
+// Skipping a folder never loses a path that would be included.
+pub proof fn skipping_loses_nothing(tree: Tree, folder: [u8], path: [u8], kind: Kind) {
+  require paths.is_inside(path, folder)
+  claim if tree.look_below(folder) returns outlook and tree.decide(path, kind) returns decision {
+    not (outlook.is_safe_to_skip and decision.is_included)
+  }
+
+  if tree.look_below(folder) returns outlook
+      and outlook.is_safe_to_skip
+      and outlook.line is some(closing) {
+    closing_list = tree.lists[paths.prefix(closing.folder)]
+    list_is_sound(closing_list, folder, path, kind)
+    if tree.decide(path, kind) returns decision {
+      prove decision.line is not none
+      if decision.line is some(deciding) {
+        exceptions_yield(
+          tree,
+          closing,
+          folder,
+          tree.lists[paths.prefix(deciding.folder)],
+          path,
+          kind,
+        )
+      }
+    }
+  }
+}
+
+// In a closed folder, each exception that matches is overridden, either by the closing line or by a
+// later one in its own list.
+proof fn exceptions_yield(
+  tree: Tree,
+  closing: Line,
+  folder: [u8],
+  list: IgnoreList,
+  path: [u8],
+  kind: Kind,
+) {
+  require paths.is_inside(path, folder), tree.is_closed_by(closing, folder)
+  require identical(tree.lists.get(paths.prefix(list.folder)), some(list))
+  claim every rule in list.rules {
+    if rule.is_exception and list.hits(rule, path, kind) {
+      yields_to(list, rule, closing)
+        or any later in list.rules { later.number > rule.number and list.hits(later, path, kind) }
+    }
+  }
+
+  if paths.prefix(list.folder).is_prefix_of(paths.prefix(folder)) {
+    list_is_sound(list, folder, path, kind)
+  } else if paths.is_inside(path, list.folder) {
+    prove paths.prefix(folder).is_prefix_of(paths.prefix(list.folder))
+    prove not list.has_live_exception()
+    list_is_sound(list, list.folder, path, kind)
+    prove every rule in list.rules { list.settles(rule, list.folder) == rule.settles([]) }
+  }
+}
