@@ -42,6 +42,14 @@ export fn Tree.new() -> Tree { Tree { lists: Map(), with_exceptions: SortedMap.n
 // Gives a folder a list, in place of any that it had. `text` is the contents of an ignore file.
 // If the call is refused, nothing changes.
 export fn Tree.set_list(edit self, folder: [u8], text: [u8]) fails Refusal {
+  claim succeeds == (paths.is_valid(folder) and IgnoreList.parse(folder, text) returns _)
+  claim if fails { identical(self, old self) }
+  claim if succeeds {
+    identical(@lists.get(paths.prefix(folder)), some(IgnoreList.parse(folder, text)))
+  }
+
+  claim @differs_only_at(folder, old self)
+
   check_path(folder)
   list = IgnoreList.parse(folder, text)
   prefix = paths.prefix_of(folder)
@@ -56,10 +64,20 @@ export fn Tree.set_list(edit self, folder: [u8], text: [u8]) fails Refusal {
 
 // Forgets a folder's list, if it has one. The lists of its subfolders stay.
 export fn Tree.remove_list(edit self, folder: [u8]) fails Refusal {
+  claim succeeds == paths.is_valid(folder)
+  claim if fails { identical(self, old self) } else { not @lists.has(paths.prefix(folder)) }
+  claim @differs_only_at(folder, old self)
+
   check_path(folder)
   prefix = paths.prefix_of(folder)
   @lists.swap_remove(prefix)
   _ = @with_exceptions.remove(prefix)
+}
+
+spec fn Tree.differs_only_at(self, folder: [u8], other: Tree) -> Bool {
+  every prefix: List<u8> {
+    prefix == paths.prefix(folder) or identical(@lists.get(prefix), other.lists.get(prefix))
+  }
 }
 
 // Says whether a path is included, and which line decided that.

@@ -111,3 +111,17 @@ proof fn exceptions_yield(
     prove every rule in list.rules { list.settles(rule, list.folder) == rule.settles([]) }
   }
 }
+
+// Whatever happens to a folder's list, a path outside that folder gets the same verdict and line.
+pub proof fn lists_stay_in_their_folders(
+  before: Tree,
+  after: Tree,
+  folder: [u8],
+  path: [u8],
+  kind: Kind,
+) {
+  require after.differs_only_at(folder, before), not paths.is_inside(path, folder)
+  claim if before.decide(path, kind) returns first and after.decide(path, kind) returns second {
+    first == second
+  }
+}

@@ -30,9 +30,15 @@ pub fn IgnoreList.parse(folder: [u8], text: [u8]) -> IgnoreList fails Refusal {
     result.folder == folder and are_lines_of(result.rules, lines_of(text))
   }
 
+  // No line is dropped.
+  claim if succeeds {
+    result.rules.size == lines_of(text).count(line => not rule.is_blank_or_comment(line))
+  }
+
   var rules = List<Rule>()
   lines = lines_of(text)
   for index, line in lines {
+    invariant rules.size == lines[..index].count(each => not rule.is_blank_or_comment(each))
     invariant are_lines_of(rules, lines) and every each in rules { each.number <= index }
     invariant every j in 0..rules.size {
       every i in 0..j { rules[i].number < rules[j].number }

@@ -19,6 +19,7 @@ pub type Rule {
 
 // Returns none for a comment or a blank line.
 pub fn Rule.parse(text: [u8], number: Size) -> Rule? fails Mistake {
+  claim if succeeds { (result is none) == is_blank_or_comment(text) }
   claim if succeeds and result is some(parsed) {
     parsed.number == number and parsed.text == text and parsed.is_exception == text.starts_with("!")
   }
@@ -32,6 +33,10 @@ pub fn Rule.parse(text: [u8], number: Size) -> Rule? fails Mistake {
   is_exception = line.starts_with("!")
   (pattern, target) = parse_body(line.strip_prefix("!") else line)
   Rule { number, text, is_exception, pattern, target }
+}
+
+pub spec fn is_blank_or_comment(line: [u8]) -> Bool {
+  line.first() == '#' or every byte in line { byte == ' ' }
 }
 
 fn parse_body(text: [u8]) -> (Pattern, Target) fails Mistake {
@@ -53,8 +58,14 @@ fn parse_body(text: [u8]) -> (Pattern, Target) fails Mistake {
 
 // A space that follows a backslash stays.
 fn without_trailing_spaces(line: [u8]) -> [u8] {
+  claim result.is_prefix_of(line)
+  claim result.is_empty() == every byte in line { byte == ' ' }
+
   var end = 0, is_escaped = false
   for at, byte in line {
+    invariant (end == 0) == every i in 0..at { line[i] == ' ' }
+    invariant end > 0 or not is_escaped
+
     if byte != ' ' or is_escaped { end = at + 1 }
     is_escaped = byte == '\\' and not is_escaped
   }
