@@ -139,6 +139,17 @@ export fn Tree.look_below(self, folder: [u8]) -> Outlook fails Refusal {
     result.line is some(line) and @is_closed_by(line, folder)
   }
 
+  // A folder is only walked for a reason: an exception holds it open, or nothing excludes it all.
+  claim if succeeds and not result.is_safe_to_skip {
+    if result.line is some(line) {
+      @is_held_open_by(line, folder)
+    } else {
+      every _, list in @lists {
+        every rule in list.rules { not list.settles(rule, folder) }
+      }
+    }
+  }
+
   check_path(folder)
   prefix = paths.prefix_of(folder)
   if @exception_within(prefix) is some(line) { return Outlook { is_safe_to_skip: false, line } }
@@ -157,21 +168,36 @@ export fn Tree.look_below(self, folder: [u8]) -> Outlook fails Refusal {
   Outlook { is_safe_to_skip: false, line: none }
 }
 
-// Says that a line excludes all of a folder's contents, that it overrides every other line that
-// settles the folder, and that no list within the folder has a live exception.
 spec fn Tree.is_closed_by(self, line: Line, folder: [u8]) -> Bool {
+  @is_last_word(line, folder, is_exception: false)
+    and not @has_exception_within(paths.prefix(folder))
+}
+
+spec fn Tree.is_held_open_by(self, line: Line, folder: [u8]) -> Bool {
+  @is_last_word(line, folder, is_exception: true)
+    or @is_exception_within(line, paths.prefix(folder))
+}
+
+// Says that a line settles a folder, and overrides every other line that does.
+spec fn Tree.is_last_word(self, line: Line, folder: [u8], is_exception: Bool) -> Bool {
   cited = @lists.get(paths.prefix(line.folder)) else return false
-  is_excluded = any rule in cited.rules {
-    is_cited(cited, rule, line) and not rule.is_exception and cited.settles(rule, folder)
+  is_settled = any rule in cited.rules {
+    is_cited(cited, rule, line)
+      and rule.is_exception == is_exception
+      and cited.settles(rule, folder)
   }
 
-  is_last_word = every _, list in @lists {
+  is_settled and every _, list in @lists {
     every rule in list.rules {
       if list.settles(rule, folder) { yields_to(list, rule, line) }
     }
   }
+}
 
-  is_excluded and is_last_word and not @has_exception_within(paths.prefix(folder))
+spec fn Tree.is_exception_within(self, line: Line, prefix: [u8]) -> Bool {
+  list = @lists.get(paths.prefix(line.folder)) else return false
+  prefix.is_prefix_of(paths.prefix(list.folder))
+    and any rule in list.rules { is_cited(list, rule, line) and rule.is_exception }
 }
 
 spec fn Tree.has_exception_within(self, prefix: [u8]) -> Bool {
@@ -182,6 +208,7 @@ spec fn Tree.has_exception_within(self, prefix: [u8]) -> Bool {
 fn Tree.exception_within(self, prefix: [u8]) -> Line? {
   from self
   claim (result is not none) == @has_exception_within(prefix)
+  claim if result is some(line) { @is_exception_within(line, prefix) }
 
   var later = @with_exceptions.iter().at_least(prefix)
   nearest = try later.next()

@@ -125,3 +125,25 @@ pub proof fn lists_stay_in_their_folders(
     first == second
   }
 }
+
+// An excluded folder is safe to skip, unless an exception that reaches into it is cited.
+pub proof fn only_an_exception_holds_a_folder_open(tree: Tree, folder: [u8]) {
+  claim if tree.decide(folder, :folder) returns decision
+      and tree.look_below(folder) returns outlook {
+    decision.is_included
+      or outlook.is_safe_to_skip
+      or (outlook.line is some(line) and tree.is_held_open_by(line, folder))
+  }
+
+  if tree.decide(folder, :folder) returns decision and decision.line is some(line) {
+    list = tree.lists[paths.prefix(line.folder)]
+    start = paths.prefix(list.folder).size
+    parts_join(folder[start..], '/', [])
+    prove paths.prefix(folder)[start..] == folder[start..] + ['/'] + []
+    prove every rule in list.rules {
+      if list.hits(rule, folder, :folder) { list.settles(rule, folder) }
+    } by {
+      rule.settles_what_it_matches(folder[start..].parts('/'))
+    }
+  }
+}

@@ -116,3 +116,10 @@ pub proof fn Rule.settles_soundly(self, folder: [[u8]], rest: [[u8]], kind: Kind
   @pattern.carries_over(folder, names)
   @pattern.carries_over(folder, names[..names.size - 1])
 }
+
+pub proof fn Rule.settles_what_it_matches(self, folder: [[u8]]) {
+  claim if @applies(folder, :folder) { @settles(folder) }
+
+  @pattern.carries_over(folder, folder)
+  if folder.size > 0 { @pattern.carries_over(folder[..folder.size - 1], folder) }
+}
