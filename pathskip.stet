@@ -5,6 +5,9 @@
 
 part proofs/tree
 
+// A panic would end the daemon, and anyone who shares a folder can write a list or name a file.
+must only panic explicitly
+
 import sorted { SortedMap }
 import ./src/ignore_list { IgnoreList, Line }
 import ./src/mistake { Refusal }
@@ -83,6 +86,8 @@ spec fn Tree.differs_only_at(self, folder: [u8], other: Tree) -> Bool {
 // Says whether a path is included, and which line decided that.
 export fn Tree.decide(self, path: [u8], kind: Kind) -> Decision fails Refusal {
   from self
+  claim never panics
+  claim terminates
   claim succeeds == paths.is_valid(path)
 
   // Nothing is excluded without a line.
@@ -134,6 +139,8 @@ spec fn yields_to(list: IgnoreList, rule: Rule, line: Line) -> Bool {
 // This goes by the lists that the tree has, so set the folder's own list first.
 export fn Tree.look_below(self, folder: [u8]) -> Outlook fails Refusal {
   from self
+  claim never panics
+  claim terminates
   claim succeeds == paths.is_valid(folder)
   claim if succeeds and result.is_safe_to_skip {
     result.line is some(line) and @is_closed_by(line, folder)
