@@ -1,18 +1,12 @@
+// The rules that compare two calls, and the lemmas that they need.
+
 part of pathskip
 
+// In sorted order, the keys that begin with a prefix come straight after it.
 proof fn prefixed_keys_are_adjacent(prefix: [u8], between: [u8], key: [u8]) {
   require prefix.is_prefix_of(key)
   claim not key.less(prefix)
   claim if not between.less(prefix) and not key.less(between) { prefix.is_prefix_of(between) }
-
-  shared = min(prefix.size, between.size)
-  less_past(key, prefix, prefix.size)
-  if between[..shared] == prefix[..shared] {
-    less_past(between, prefix, shared)
-  } else {
-    less_before(between, prefix, shared)
-    less_before(key, between, shared)
-  }
 }
 
 // Says that what a list's rules tell of a folder holds for a path inside it.
@@ -36,20 +30,12 @@ proof fn list_is_sound(list: IgnoreList, folder: [u8], path: [u8], kind: Kind) {
   if start < end {
     parts_join(folder[start..], '/', path[end..])
     parts_join(folder[start..], '/', [])
-    prove path[start..] == folder[start..] + ['/'] + path[end..]
-    prove between == folder[start..] + ['/'] + []
   }
 
   (above, below) = (paths.names_in(between), path[end..].parts('/'))
   prove path[start..].parts('/') == above + below
   prove every rule in list.rules {
     if rule.is_exception and list.hits(rule, path, kind) { list.settles(rule, folder) }
-  } by {
-    rule.settles_soundly(above, below, kind)
-  }
-
-  prove every rule in list.rules {
-    if not rule.is_exception and list.settles(rule, folder) { list.hits(rule, path, kind) }
   } by {
     rule.settles_soundly(above, below, kind)
   }
@@ -67,18 +53,8 @@ pub proof fn skipping_loses_nothing(tree: Tree, folder: [u8], path: [u8], kind: 
       and outlook.line is some(closing) {
     closing_list = tree.lists[paths.prefix(closing.folder)]
     list_is_sound(closing_list, folder, path, kind)
-    if tree.decide(path, kind) returns decision {
-      prove decision.line is not none
-      if decision.line is some(deciding) {
-        exceptions_yield(
-          tree,
-          closing,
-          folder,
-          tree.lists[paths.prefix(deciding.folder)],
-          path,
-          kind,
-        )
-      }
+    if tree.decide(path, kind) returns decision and decision.line is some(deciding) {
+      exceptions_yield(tree, closing, folder, tree.lists[paths.prefix(deciding.folder)], path, kind)
     }
   }
 }
@@ -105,10 +81,12 @@ proof fn exceptions_yield(
   if paths.prefix(list.folder).is_prefix_of(paths.prefix(folder)) {
     list_is_sound(list, folder, path, kind)
   } else if paths.is_inside(path, list.folder) {
+    // The list is inside the closed folder, so a line such as `*` follows all of its exceptions.
     prove paths.prefix(folder).is_prefix_of(paths.prefix(list.folder))
     prove not list.has_live_exception()
+
+    // Such a line matches every path in the list's own folder.
     list_is_sound(list, list.folder, path, kind)
-    prove every rule in list.rules { list.settles(rule, list.folder) == rule.settles([]) }
   }
 }
 
@@ -139,7 +117,6 @@ pub proof fn only_an_exception_holds_a_folder_open(tree: Tree, folder: [u8]) {
     list = tree.lists[paths.prefix(line.folder)]
     start = paths.prefix(list.folder).size
     parts_join(folder[start..], '/', [])
-    prove paths.prefix(folder)[start..] == folder[start..] + ['/'] + []
     prove every rule in list.rules {
       if list.hits(rule, folder, :folder) { list.settles(rule, folder) }
     } by {

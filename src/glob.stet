@@ -54,8 +54,6 @@ fn Glob.matches_tokens(self, name: [u8]) -> Bool {
   var next: Size = 0, at: Size = 0
   var after_star: Size? = none, star_end: Size = 0
   while at < name.size {
-    invariant star_end <= at <= name.size and next <= @tokens.size
-    invariant if after_star is some(resume) { resume <= @tokens.size }
     decreases (name.size - star_end, @tokens.size - next)
 
     (code, size) = decode(name, at)

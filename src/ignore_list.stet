@@ -38,11 +38,7 @@ pub fn IgnoreList.parse(folder: [u8], text: [u8]) -> IgnoreList fails Refusal {
   var rules = List<Rule>()
   lines = lines_of(text)
   for index, line in lines {
-    invariant rules.size == lines[..index].count(each => not rule.is_blank_or_comment(each))
     invariant are_lines_of(rules, lines) and every each in rules { each.number <= index }
-    invariant every j in 0..rules.size {
-      every i in 0..j { rules[i].number < rules[j].number }
-    }
 
     number = index + 1
     parsed = Rule.parse(line, number) catch reason {

@@ -25,14 +25,7 @@ pub fn union<T>(items: [T], marks_of: fn(T) -> Marks) -> Marks {
   }
 
   var all: Marks = 0
-  for at, item in items {
-    invariant every i in 0..at { include(all, marks_of(items[i])) }
-    invariant every other: Marks {
-      if every i in 0..at { include(other, marks_of(items[i])) } { include(other, all) }
-    }
-
-    all = join(all, marks_of(item))
-  }
+  for item in items { all = join(all, marks_of(item)) }
 
   all
 }

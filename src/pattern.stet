@@ -3,7 +3,7 @@
 // A pattern only has to match the start of a path, because what matches a folder also matches all
 // that's in it.
 
-part proofs/longer_paths, proofs/pattern
+part proofs/longer_paths, proofs/shortcuts
 
 import ./glob { Glob }
 import ./marks { Marks }

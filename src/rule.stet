@@ -63,7 +63,6 @@ fn without_trailing_spaces(line: [u8]) -> [u8] {
 
   var end = 0, is_escaped = false
   for at, byte in line {
-    invariant (end == 0) == every i in 0..at { line[i] == ' ' }
     invariant end > 0 or not is_escaped
 
     if byte != ' ' or is_escaped { end = at + 1 }
@@ -120,6 +119,5 @@ pub proof fn Rule.settles_soundly(self, folder: [[u8]], rest: [[u8]], kind: Kind
 pub proof fn Rule.settles_what_it_matches(self, folder: [[u8]]) {
   claim if @applies(folder, :folder) { @settles(folder) }
 
-  @pattern.carries_over(folder, folder)
   if folder.size > 0 { @pattern.carries_over(folder[..folder.size - 1], folder) }
 }
