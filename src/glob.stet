@@ -30,6 +30,26 @@ pub fn Glob.parse(text: [u8]) -> Glob fails Mistake {
   Glob { tokens, needs }
 }
 
+// Splits a pattern at its slashes, apart from those in a set such as `[^/]`.
+pub fn split_at_slashes(text: [u8]) -> List<[u8]> fails Mistake {
+  claim if succeeds { not result.is_empty() }
+
+  var reader = Reader { rest: text }, parts = List<[u8]>(), part = text
+  while not reader.rest.is_empty() {
+    invariant reader.rest.size <= part.size
+
+    if reader.skip("/") {
+      parts.push(part[..part.size - reader.rest.size - 1])
+      part = reader.rest
+    } else {
+      _ = reader.token()
+    }
+  }
+
+  parts.push(part)
+  parts
+}
+
 pub fn Glob.matches(self, name: [u8]) -> Bool {
   claim never panics
   claim terminates
@@ -92,6 +112,8 @@ fn decode(bytes: [u8], at: Size) -> (Code, Size) {
 type Reader { rest: [u8] }
 
 fn Reader.token(edit self) -> Token fails Mistake {
+  claim @rest.size <= old @rest.size
+
   if @skip("*") { return :star }
   if @skip("?") { return :any_char }
   if @skip("[") { return :one_of(@char_set()) }

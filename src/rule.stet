@@ -1,5 +1,6 @@
 // One line of an ignore list.
 
+import ./glob
 import ./marks { Marks }
 import ./mistake { Mistake }
 import ./paths { Kind }
@@ -41,7 +42,7 @@ pub spec fn is_blank_or_comment(line: [u8]) -> Bool {
 
 fn parse_body(text: [u8]) -> (Pattern, Target) fails Mistake {
   body = text.strip_suffix("/") else text
-  var parts = (body.strip_prefix("/") else body).split('/').list()
+  var parts = glob.split_at_slashes(body.strip_prefix("/") else body)
 
   // No path has such a name, so `!./keep` would silently keep nothing.
   if not parts.all(paths.is_name) { fail :bad_name }

@@ -49,6 +49,11 @@ test "two stars within a name don't cross a slash" {
   expect hits("/a**b", "axb") and not hits("/a**b", "a/b")
 }
 
+test "a slash in a set doesn't end the name, and never matches" {
+  expect hits("logs/[^/]*.log", "logs/a.log")
+  expect hits("a[x/]b", "axb") and not hits("a[x/]b", "a/b")
+}
+
 test "a final star matches a folder's contents, and not the folder" {
   line = each("a/*", "a/**", "a/**/*", "a/**/**", "**/a/*")
   expect hits(line, each("a/b", "a/b/c"), each(Kind.all))
@@ -58,7 +63,7 @@ test "a final star matches a folder's contents, and not the folder" {
 test "a line that could never match is refused" {
   expect Rule.parse(each("/", "!", "//", "a//b", "./a", "!../a", "a/.."), 1) fails :bad_name
   expect Rule.parse(['#', 0], 1) fails :zero_byte
-  expect Rule.parse("[a/b]", 1) fails :unclosed_set
+  expect Rule.parse("[a/b", 1) fails :unclosed_set
   expect Rule.parse(`build\`, 1) fails :dangling_backslash
 }
 
