@@ -23,14 +23,16 @@
 
 ## Other rules
 - A list is refused, with the number of its first bad line, for an unclosed `[`, a backward range,
-  an unknown class, a backslash at the end of a line, a name that's empty, `.` or `..`, or a zero
-  byte. Skipping such a line could copy a secret or drop a file without a word.
+  an unknown class, a backslash at the end of a line or before its final slash, a name that's
+  empty, `.` or `..`, or a zero byte. Skipping such a line could copy a secret or drop a file
+  without a word.
 - A list may begin with a UTF-8 byte order mark, and its lines may end in CR LF.
 - Spaces at the end of a line are dropped unless a backslash escapes them. Those at the start count.
 - Case matters, and Unicode isn't normalized. A wildcard matches a leading dot.
 - `?` and a set match one UTF-8 character, or one byte that isn't part of any. Classes are ASCII.
-- `[^a]` means `[!a]`. A slash that's escaped or in a set never matches, since no name has one.
-- `**` within a name means `*`.
+- `[^a]` means `[!a]`. A slash that's escaped or in a set never matches, since no name has one. As in
+  git, it still ties the line to its list's folder, so `[^/]*.key` doesn't match `x/a.key`.
+- `**` within a name means `*`. A name of three or more stars means `**`.
 - A list doesn't affect its own folder, so the top of the tree is always included.
 - `syncwalk` treats a symbolic link as a file, and stops with status 1 at a list that's refused, or
   at anything that it can't read.

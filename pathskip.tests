@@ -97,6 +97,15 @@ test "a path that's spelled another way is refused" {
   expect tree.look_below(path) fails :bad_path
   expect tree.set_list(path, "x") fails :bad_path
   expect tree.remove_list(path) fails :bad_path
+  expect explain(:bad_path) == "a name in the path is empty, is . or .., or has a zero byte"
+}
+
+test "a name may begin or end with dots, in a path and in a line" {
+  name = each("..data", "...", ".a", "a.", "a..", ".. a")
+  tree = tree_of([("", "/{name}/{name}"), (name, "x")])
+  expect tree.verdict("{name}/{name}") == "out by :1:/{name}/{name}"
+  expect tree.verdict("{name}/x") == "out by {name}:1:x"
+  expect tree.advice(name) == "walk"
 }
 
 test "an excluded folder is safe to skip, and so is each folder in it" {

@@ -46,6 +46,36 @@ test "a set can name a class" {
   expect not fits("[[:digit:]_[:upper:]]", each("q", ":", "É"))
 }
 
+test "each class has just the characters that POSIX gives it" {
+  (digits, lower) = ("0123456789", "abcdefghijklmnopqrstuvwxyz")
+  (upper, punctuation) = (lower.upper_ascii(), "!\"#$%&'()*+,-./:;<=>?@[\\]^_`\{|}~")
+  controls = List.filled_by(32, code => u8(code)) + [127]
+  members = Map<Text, List<u8>>.of_pairs([
+    ("alnum", concat([digits, upper, lower])),
+    ("alpha", concat([upper, lower])),
+    ("blank", concat([" \t"])),
+    ("cntrl", controls),
+    ("digit", concat([digits])),
+    ("graph", concat([digits, upper, lower, punctuation])),
+    ("lower", concat([lower])),
+    ("print", concat([digits, upper, lower, punctuation, " "])),
+    ("punct", concat([punctuation])),
+    ("space", concat([" \t\n\u{b}\u{c}\r"])),
+    ("upper", concat([upper])),
+    ("xdigit", concat([digits, "abcdefABCDEF"])),
+  ])
+
+  expect members.size == Class.all.size
+  for class, wanted in members {
+    for code in 0..256 {
+      expect fits("[[:{class}:]]", [u8(code)]) == wanted.has(u8(code))
+      expect fits("[![:{class}:]]", [u8(code)]) != wanted.has(u8(code))
+    }
+
+    expect not fits("[[:{class}:]]", "é")
+  }
+}
+
 test "a backslash makes the next character plain" {
   expect fits(`\*\?\[\\`, `*?[\`)
   expect not fits(`\*`, "a")

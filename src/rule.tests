@@ -45,6 +45,13 @@ test "two stars match any number of folders" {
   expect not hits("**/a/b/**/a", each("a/b", "a/x/b/a"))
 }
 
+test "more than two stars mean the same as two" {
+  stars = each("***", "****")
+  expect hits("a/{stars}/b", each("a/b", "a/x/y/b"))
+  expect hits("a/{stars}", "a/b") and not hits("a/{stars}", "a", :folder)
+  expect not hits(each("a/*/b", `a/*\*/b`, "a/**?/b"), "a/b")
+}
+
 test "two stars within a name don't cross a slash" {
   expect hits("/a**b", "axb") and not hits("/a**b", "a/b")
 }
@@ -53,6 +60,12 @@ test "a slash in a set doesn't end the name, and never matches" {
   expect hits("logs/[^/]*.log", "logs/a.log")
   expect hits("a[x/]b", "axb") and not hits("a[x/]b", "a/b")
 }
+
+test "a slash in a set still ties a pattern to the list's folder, as in git" {
+  expect hits("[^/]*.key", "a.key") and not hits("[^/]*.key", "x/a.key")
+}
+
+test "an escaped slash never matches" { expect not hits(`a\/b`, each("a/b", `a\/b`, "ab", "a")) }
 
 test "a final star matches a folder's contents, and not the folder" {
   line = each("a/*", "a/**", "a/**/*", "a/**/**", "**/a/*")
@@ -64,7 +77,7 @@ test "a line that could never match is refused" {
   expect Rule.parse(each("/", "!", "//", "a//b", "./a", "!../a", "a/.."), 1) fails :bad_name
   expect Rule.parse(['#', 0], 1) fails :zero_byte
   expect Rule.parse("[a/b", 1) fails :unclosed_set
-  expect Rule.parse(`build\`, 1) fails :dangling_backslash
+  expect Rule.parse(each(`build\`, `build\/`), 1) fails :dangling_backslash
 }
 
 test "many double stars don't take exponential time" {
