@@ -1,54 +1,47 @@
 // Compares the library with a slow model of the rules, which shares none of its code.
 
 import random { Rng }
+import ./line_model { ModelLine }
 import /pathskip { Tree }
+import /src/mistake { BadLine }
 import /src/paths { Kind }
-
-// Tries every way to share out the name among the stars.
-fn name_fits(glob: [Char], name: [Char]) -> Bool {
-  first = glob.first() else return name.is_empty()
-  if first == '*' {
-    return name_fits(glob[1..], name) or (not name.is_empty() and name_fits(glob, name[1..]))
-  }
-
-  not name.is_empty() and (first == '?' or first == name[0]) and name_fits(glob[1..], name[1..])
-}
-
-// Returns whether the parts of a pattern match the whole of a path.
-fn path_fits(parts: [Str], names: [Str]) -> Bool {
-  first = parts.first() else return names.is_empty()
-  if names.is_empty() { return false }
-  if first == "**" {
-    return parts.size == 1 or path_fits(parts[1..], names) or path_fits(parts, names[1..])
-  }
-
-  name_fits(first.char_list(), names[0].char_list()) and path_fits(parts[1..], names[1..])
-}
-
-fn line_matches(line: Str, path: Str, kind: Kind) -> Bool {
-  body = line.trim_prefix("!").trim_suffix("/")
-  parts = body.trim_prefix("/").split('/').list()
-  names = path.split('/').list()
-  for end in 1..=names.size {
-    if line.ends_with("/") and end == names.size and kind is :file { continue }
-    start = if body.has('/') { 0 } else { end - 1 }
-    if path_fits(parts, names[start..end]) { return true }
-  }
-
-  false
-}
 
 data Cited { folder: Text, number: Int, text: Text }
 
-type Model { lists: Map<Text, List<Text>> = Map() }
+data Entry { text: Text, meaning: ModelLine? }
+
+type Model { lists: Map<Text, List<Entry>> = Map() }
+
+// Returns the first bad line, and then changes nothing.
+fn Model.set_list(edit self, folder: Str, lines: [Text]) -> BadLine? {
+  var entries = List<Entry>()
+  for index, text in lines {
+    meaning = ModelLine.read(text) catch mistake { return BadLine { number: index + 1, mistake } }
+    entries.push(Entry { text, meaning })
+  }
+
+  @lists[folder] = entries
+  none
+}
+
+fn try_list(edit tree: Tree, folder: Str, text: Str) -> BadLine? {
+  tree.set_list(folder, text) catch refusal {
+    :bad_line(line) = refusal else panic("the folder's path is valid")
+    return line
+  }
+
+  none
+}
 
 // Reads every line from the top of the tree down, and keeps the last that matches.
 fn Model.deciding_line(self, path: Str, kind: Kind) -> Cited? {
   var found: Cited? = none
   for folder in @lists.keys().sorted_by(key => key.size) {
     inside = path.strip_prefix(if folder == "" { "" } else { "{folder}/" }) else continue
-    for index, text in @lists[folder] {
-      if line_matches(text, inside, kind) { found = Cited { folder, number: index + 1, text } }
+    for index, entry in @lists[folder] {
+      if entry.meaning is some(line) and line.matches(inside, kind) {
+        found = Cited { folder, number: index + 1, text: entry.text }
+      }
     }
   }
 
@@ -58,6 +51,8 @@ fn Model.deciding_line(self, path: Str, kind: Kind) -> Cited? {
 // Each begins with `a`, and `a.` sorts before `a/` while `aé` sorts after it.
 const few_names: List<Text> = ["a", "a.", "aé"]
 const few_globs: List<Text> = ["a", "a.", "aé", "*", "*", "**", "a?", "*é", "a*"]
+const odd_globs: List<Text> = ["***", "a[!.]", "[^/]", "a[.-é]", `a\.`, `\a*`, "a[[:digit:].]"]
+const odd_lines: List<Text> = ["", "  ", "#a", "# [", "a[", "!a/..", "[z-a]", `a\ `, " a"]
 
 fn paths_down_to(depth: Int) -> List<Text> {
   if depth == 0 { return [] }
@@ -70,14 +65,18 @@ fn pick(edit rng: Rng, choices: [Text], count: Size) -> Text {
 }
 
 fn random_line(edit rng: Rng) -> Text {
+  if rng.below(12) == 0 { return pick(edit rng, odd_lines, 1) }
+
   bang = if rng.below(3) == 0 { "!" } else { "" }
   start = if rng.below(3) == 0 { "/" } else { "" }
   end = if rng.below(3) == 0 { "/" } else { "" }
+  spaces = if rng.below(8) == 0 { "  " } else { "" }
+  globs = if rng.below(3) == 0 { few_globs + odd_globs } else { few_globs }
   count = 1 + rng.below(4)
-  "{bang}{start}{pick(edit rng, few_globs, count)}{end}"
+  "{bang}{start}{pick(edit rng, globs, count)}{end}{spaces}"
 }
 
-// Sets, replaces and removes lists at random, in both.
+// Sets, replaces and removes lists at random, in both. Some of the lists are refused.
 fn random_world(seed: Int) -> (Tree, Model) {
   var rng = random.new(seed), tree = Tree.new(), model = Model {}
   for _ in 0..8 {
@@ -89,8 +88,8 @@ fn random_world(seed: Int) -> (Tree, Model) {
     } else {
       count = rng.below(5)
       lines = List.filled_by(count, _ => random_line(edit rng))
-      tree.set_list(folder, lines.join("\n"))
-      model.lists[folder] = lines
+      ending = if rng.below(4) == 0 { "\r\n" } else { "\n" }
+      expect try_list(edit tree, folder, lines.join(ending)) == model.set_list(folder, lines)
     }
   }
 
@@ -133,7 +132,7 @@ test "an excluded folder is only kept open by an exception" (seed: u32) {
   for folder in paths_down_to(3) {
     outlook = tree.look_below(folder)
     if outlook.line is some(line) {
-      expect model.lists[line.folder.utf8_lossy()][line.number - 1].bytes == line.text
+      expect model.lists[line.folder.utf8_lossy()][line.number - 1].text.bytes == line.text
       expect outlook.is_safe_to_skip != line.text.starts_with("!")
     } else {
       expect tree.decide(folder, :folder).is_included and not outlook.is_safe_to_skip
@@ -146,15 +145,40 @@ fn words_up_to(size: Int, letters: [Str]) -> List<Text> {
   (words_up_to(size - 1, letters) + [""]).flat_map(word => letters.map(letter => word + letter))
 }
 
-test "every short wildcard agrees with the model on every short name" {
-  names = words_up_to(4, ["a", "b", "é"])
-  var tree = Tree.new()
-  for glob in words_up_to(5, ["a", "é", "*", "?"]) {
-    tree.set_list("", glob)
-    for name in names {
-      expect tree.decide(name, :file).is_included != line_matches(glob, name, :file)
+// Expects each line to be refused as the model refuses it, or else to match the same paths.
+fn compare_lines(lines: [Text], paths: [Text], kinds: [Kind] = [:file]) {
+  for line in lines {
+    var tree = Tree.new(), model = Model {}
+    expect (line, try_list(edit tree, "", line)) == (line, model.set_list("", [line]))
+    meaning = (model.lists.get("") else continue)[0].meaning
+    for path in paths {
+      for kind in kinds {
+        is_match = meaning is some(known) and known.matches(path, kind)
+        expect (line, path, tree.decide(path, kind).line is not none) == (line, path, is_match)
+      }
     }
   }
+}
+
+test "every short wildcard agrees with the model on every short name" {
+  compare_lines(words_up_to(5, ["a", "é", "*", "?"]), words_up_to(4, ["a", "b", "é"]))
+}
+
+test "every short set agrees with the model" {
+  insides = words_up_to(4, ["]", "!", "^", "-", `\`, "[", ":", "a", "é", "[:digit:]"])
+  names: List<Text> = ["]", "!", "^", "-", `\`, "[", ":", "a", "b", "é", "ê", "5", "a]", "-]"]
+  end = each("", "]")
+  compare_lines(insides.map(inside => "[{inside}{end}"), names)
+}
+
+test "every short line of escapes, spaces and comments agrees with the model" {
+  letters: List<Str> = ["a", " ", `\`, "#", "!", "/"]
+  compare_lines(words_up_to(5, letters), words_up_to(2, letters[..5]) + ["a/a", "a/ ", " /a"])
+}
+
+test "every short line of stars, dots and slashes agrees with the model" {
+  lines = words_up_to(5, ["a", "*", "**", "/", ".", "[^/]"])
+  compare_lines(lines, ["a", "b", "..a", "a/a", "a/b", "b/a", "a/b/a", "b/a/..."], Kind.all)
 }
 
 test "any text is either refused or usable" (picks: List<u8>, path: List<u8>) {
