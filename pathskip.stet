@@ -24,6 +24,7 @@ pub type Tree {
 }
   claim every prefix, list in @lists { prefix == paths.prefix(list.folder) }
   claim @with_exceptions.is_valid()
+  claim @with_exceptions.size == @lists.values().count(list => list.has_live_exception())
   claim every prefix: List<u8> {
     @with_exceptions.has(prefix) == (@lists.get(prefix) is some(list) and list.has_live_exception())
   }
@@ -45,6 +46,8 @@ export fn Tree.new() -> Tree { Tree { lists: Map(), with_exceptions: SortedMap.n
 // Gives a folder a list, in place of any that it had. `text` is the contents of an ignore file.
 // If the call is refused, nothing changes.
 export fn Tree.set_list(edit self, folder: [u8], text: [u8]) fails Refusal {
+  claim never panics
+  claim terminates
   claim succeeds == (paths.is_valid(folder) and IgnoreList.parse(folder, text) returns _)
   claim if fails { identical(self, old self) }
   claim if succeeds {
@@ -59,14 +62,24 @@ export fn Tree.set_list(edit self, folder: [u8], text: [u8]) fails Refusal {
   if list.live_exception() is none {
     _ = @with_exceptions.remove(prefix)
   } else {
-    _ = @with_exceptions.put(prefix, ())
+    add_key(edit @with_exceptions, prefix)
   }
 
   @lists[prefix] = list
 }
 
+// A SortedMap panics when it's full. The prover only rules that out from a function's `require`.
+fn add_key(edit keys: SortedMap<List<u8>, ()>, key: [u8]) {
+  require keys.size < 1 << 48
+  claim never panics
+
+  _ = keys.put(key, ())
+}
+
 // Forgets a folder's list, if it has one. The lists of its subfolders stay.
 export fn Tree.remove_list(edit self, folder: [u8]) fails Refusal {
+  claim never panics
+  claim terminates
   claim succeeds == paths.is_valid(folder)
   claim if fails { identical(self, old self) } else { not @lists.has(paths.prefix(folder)) }
   claim @differs_only_at(folder, old self)
@@ -233,6 +246,9 @@ fn Tree.exception_within(self, prefix: [u8]) -> Line? {
 
 // Returns a sentence about a refusal, for a log.
 export fn explain(refusal: Refusal) -> Text {
+  claim never panics
+  claim terminates
+
   match refusal {
     :bad_path => "a name in the path is empty, is . or .., or has a zero byte"
     :bad_line(line) => "line {line.number}: {line.mistake.message}"

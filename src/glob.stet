@@ -112,7 +112,7 @@ fn decode(bytes: [u8], at: Size) -> (Code, Size) {
 type Reader { rest: [u8] }
 
 fn Reader.token(edit self) -> Token fails Mistake {
-  claim @rest.size <= old @rest.size
+  claim if succeeds { @rest.size < old @rest.size }
 
   if @skip("*") { return :star }
   if @skip("?") { return :any_char }
@@ -122,6 +122,8 @@ fn Reader.token(edit self) -> Token fails Mistake {
 
 // Reads what follows a `[`. The first member may be a `]`, so a set is never empty.
 fn Reader.char_set(edit self) -> CharSet fails Mistake {
+  claim @rest.size <= old @rest.size
+
   is_negated = @skip("!") or @skip("^")
   var ranges = List<Range>()
   loop {

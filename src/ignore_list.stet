@@ -26,6 +26,8 @@ pub data Line {
 const byte_order_mark = "\u{feff}"
 
 pub fn IgnoreList.parse(folder: [u8], text: [u8]) -> IgnoreList fails Refusal {
+  claim never panics
+  claim terminates
   claim if succeeds {
     result.folder == folder and are_lines_of(result.rules, lines_of(text))
   }
