@@ -217,7 +217,7 @@ spec fn Tree.is_last_word(self, line: Line, folder: [u8], is_exception: Bool) ->
 spec fn Tree.is_exception_within(self, line: Line, prefix: [u8]) -> Bool {
   list = @lists.get(paths.prefix(line.folder)) else return false
   prefix.is_prefix_of(paths.prefix(list.folder))
-    and any rule in list.rules { is_cited(list, rule, line) and rule.is_exception }
+    and any rule in list.rules { is_cited(list, rule, line) and list.is_live_exception(rule) }
 }
 
 spec fn Tree.has_exception_within(self, prefix: [u8]) -> Bool {

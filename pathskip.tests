@@ -162,3 +162,15 @@ test "a folder can be skipped again once the last exception in it has gone" {
   tree.set_list("a/c", each("", "y", "!y\n*"))
   expect tree.advice("a") == "skip by :1:a/"
 }
+
+test "an exception that a later star cancels is never cited" {
+  star = each("*", "/*", "**", "/**", "**/*")
+  expect tree_of([("", "a/"), ("a/b", "!x\n{star}")]).advice("a") == "skip by :1:a/"
+  expect tree_of([("", "a/"), ("a/b", "!x\n{star}\n!y\nz")]).advice("a") == "walk by a/b:3:!y"
+  expect tree_of([("a/b", "!x\n{star}"), ("a/c", "!y")]).advice("a") == "walk by a/c:1:!y"
+}
+
+test "a later line that leaves some files doesn't cancel an exception" {
+  line = each("*/", "/*/*", "*.*")
+  expect tree_of([("", "a/"), ("a/b", "!x\n{line}")]).advice("a") == "walk by a/b:1:!x"
+}

@@ -101,7 +101,7 @@ pub fn IgnoreList.last_to_settle(self, prefix: [u8]) -> read Rule? {
 pub fn IgnoreList.live_exception(self) -> read Rule? {
   claim (result is not none) == @has_live_exception()
   claim if result is some(found) {
-    found.is_exception and any each in @rules { identical(each, found) }
+    @is_live_exception(found) and any each in @rules { identical(each, found) }
   }
 
   last = try @last_to_settle("")
@@ -109,10 +109,14 @@ pub fn IgnoreList.live_exception(self) -> read Rule? {
 }
 
 pub spec fn IgnoreList.has_live_exception(self) -> Bool {
-  any each in @rules {
-    each.is_exception and every later in @rules {
-      later.number <= each.number or later.is_exception or not later.settles([])
-    }
+  any each in @rules { @is_live_exception(each) }
+}
+
+// Says that a rule is an exception, and that no later line excludes all that's in the list's
+// folder.
+pub spec fn IgnoreList.is_live_exception(self, candidate: Rule) -> Bool {
+  candidate.is_exception and every later in @rules {
+    later.number <= candidate.number or later.is_exception or not later.settles([])
   }
 }
 
