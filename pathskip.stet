@@ -13,6 +13,7 @@ import ./src/ignore_list { IgnoreList, Line }
 import ./src/mistake { Refusal }
 import ./src/paths { Kind }
 import ./src/rule { Rule }
+import ./src/syntax
 
 // The ignore lists of one tree of folders.
 pub type Tree {
@@ -48,7 +49,7 @@ export fn Tree.new() -> Tree { Tree { lists: Map(), with_exceptions: SortedMap.n
 export fn Tree.set_list(edit self, folder: [u8], text: [u8]) fails Refusal {
   claim never panics
   claim terminates
-  claim succeeds == (paths.is_valid(folder) and IgnoreList.parse(folder, text) returns _)
+  claim succeeds == (syntax.is_path(folder) and IgnoreList.parse(folder, text) returns _)
   claim if fails { identical(self, old self) }
   claim if succeeds {
     identical(@lists.get(paths.prefix(folder)), some(IgnoreList.parse(folder, text)))
@@ -80,7 +81,7 @@ fn add_key(edit keys: SortedMap<List<u8>, ()>, key: [u8]) {
 export fn Tree.remove_list(edit self, folder: [u8]) fails Refusal {
   claim never panics
   claim terminates
-  claim succeeds == paths.is_valid(folder)
+  claim succeeds == syntax.is_path(folder)
   claim if fails { identical(self, old self) } else { not @lists.has(paths.prefix(folder)) }
   claim @differs_only_at(folder, old self)
 
@@ -101,7 +102,7 @@ export fn Tree.decide(self, path: [u8], kind: Kind) -> Decision fails Refusal {
   from self
   claim never panics
   claim terminates
-  claim succeeds == paths.is_valid(path)
+  claim succeeds == syntax.is_path(path)
 
   // Nothing is excluded without a line.
   claim if succeeds and result.line is none { result.is_included }
@@ -154,7 +155,7 @@ export fn Tree.look_below(self, folder: [u8]) -> Outlook fails Refusal {
   from self
   claim never panics
   claim terminates
-  claim succeeds == paths.is_valid(folder)
+  claim succeeds == syntax.is_path(folder)
   claim if succeeds and result.is_safe_to_skip {
     result.line is some(line) and @is_closed_by(line, folder)
   }

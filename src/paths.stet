@@ -1,13 +1,21 @@
 // Paths within the tree, such as `src/main.c`. The top of the tree is the empty path.
 
+import ./syntax
+
 pub type Kind = file | folder
 
 // Each path has just one spelling. Otherwise `a/../b` would be judged by the list in `a`, and `./a`
 // would slip past the line `/a`.
-pub fn is_valid(path: [u8]) -> Bool { path.is_empty() or path.split('/').all(is_name) }
+pub fn is_valid(path: [u8]) -> Bool {
+  claim result == syntax.is_path(path)
+
+  path.is_empty() or path.split('/').all(is_name)
+}
 
 // Returns whether this part of a path could be an entry in a folder.
 pub fn is_name(part: [u8]) -> Bool {
+  claim result == syntax.is_name(part)
+
   not part.is_empty() and part != "." and part != ".." and not part.has(0)
 }
 
