@@ -3,8 +3,11 @@
 // A name is bytes, since a file system doesn't promise UTF-8. Where it is UTF-8, a wildcard counts
 // whole characters, and any other byte is a character of its own.
 
+part proofs/matcher
+
 import ./marks { Marks }
 import ./mistake { Mistake }
+import ./syntax { after_char, first_char }
 
 // A Unicode code point, or `first_stray_byte` plus a byte that isn't part of one.
 type Code = Int where 0 <= it < first_stray_byte + 256
@@ -19,15 +22,33 @@ pub type Glob {
   tokens: List<Token>,
   pub readonly needs: Marks,  // Every name that matches has these.
 }
+  claim every present: Marks {
+    if has_ends_of(@tokens, present) { marks.include(present, @needs) }
+  }
 
 pub fn Glob.parse(text: [u8]) -> Glob fails Mistake {
   var reader = Reader { rest: text }, tokens = List<Token>()
   while not reader.rest.is_empty() { tokens.push(reader.token()) }
+  Glob { tokens, needs: needs_of(tokens) }
+}
 
-  var needs: Marks = 0
-  if tokens.first() is some(:literal(code)) and code < 128 { needs |= marks.first(u8(code)) }
-  if tokens.last() is some(:literal(code)) and code < 128 { needs |= marks.last(u8(code)) }
-  Glob { tokens, needs }
+fn needs_of(tokens: [Token]) -> Marks {
+  claim every present: Marks {
+    if has_ends_of(tokens, present) { marks.include(present, result) }
+  }
+
+  var first: Marks = 0, last: Marks = 0
+  if tokens.first() is some(:literal(code)) and code < 128 { first = marks.first(u8(code)) }
+  if tokens.last() is some(:literal(code)) and code < 128 { last = marks.last(u8(code)) }
+  marks.join(first, last)
+}
+
+// Says that the marks have the first and the last token, where those are plain ASCII.
+spec fn has_ends_of(tokens: [Token], present: Marks) -> Bool {
+  every byte in u8(0)..128 {
+    (tokens.first() != :literal(byte) or marks.include(present, marks.first(byte)))
+      and (tokens.last() != :literal(byte) or marks.include(present, marks.last(byte)))
+  }
 }
 
 // Splits a pattern at its slashes, apart from those in a set such as `[^/]`.
@@ -53,29 +74,66 @@ pub fn split_at_slashes(text: [u8]) -> List<[u8]> fails Mistake {
 pub fn Glob.matches(self, name: [u8]) -> Bool {
   claim never panics
   claim terminates
+  claim result == @describes(name)
 
   marks.include(marks.of_name(name), @needs) and @matches_tokens(name)
 }
 
-// This is `matches` for proofs, whose names may be too long for any memory.
 pub spec fn Glob.describes(self, name: [u8]) -> Bool {
   opaque
 
-  claim if result {
-    name.size <= 1 << 48 and marks.include(marks.of_name(name), @needs)
-  }
+  claim if result { marks.include(marks.of_ends(name), @needs) }
 
-  name.size <= 1 << 48 and @matches(name)
+  proof marks_lose_no_name(@tokens, name)
+
+  spells(@tokens, name)
+}
+
+// What it means to match: a star takes any number of characters, and each other token takes one.
+spec fn spells(tokens: [Token], name: [u8]) -> Bool {
+  decreases (tokens.size, name.size)
+
+  if tokens.size == 0 { return name.size == 0 }
+  if tokens[0] is :star and spells(tokens[1..], name) { return true }
+  if name.size == 0 { return false }
+  if tokens[0] is :star { return spells(tokens, after_char(name)) }
+  tokens[0].admits(first_char(name)) and spells(tokens[1..], after_char(name))
+}
+
+spec fn Token.admits(self, code: Int) -> Bool {
+  match self {
+    :literal(wanted) => code == wanted
+    :one_of(set) => is_in(set.ranges, code) != set.is_negated
+    :any_char | :star => true
+  }
+}
+
+spec fn is_in(ranges: [Range], code: Int) -> Bool {
+  any range in ranges { range.low <= code <= range.high }
 }
 
 // On a mismatch only the latest star takes more of the name, so the time is at worst the name's
 // size times the pattern's, however many stars there are.
 fn Glob.matches_tokens(self, name: [u8]) -> Bool {
+  claim result == spells(@tokens, name)
+
   var next: Size = 0, at: Size = 0
   var after_star: Size? = none, star_end: Size = 0
   while at < name.size {
     decreases (name.size - star_end, @tokens.size - next)
 
+    // The name matches from here, or else once the latest star has taken more of it. In that case a
+    // star that stood here would do as well, which is why an earlier star can be forgotten.
+    invariant next <= @tokens.size and star_end <= at <= name.size
+    invariant if after_star is some(first) { first <= next }
+
+    spec could_retry =
+      after_star is some(first) and spells_later(@tokens[first..], name[star_end..])
+
+    invariant spells(@tokens, name) == (spells(@tokens[next..], name[at..]) or could_retry)
+    invariant if could_retry { spells_later(@tokens[next..], name[at..]) }
+
+    proof steps_keep_later_match(@tokens[next..], name[at..])
     (code, size) = decode(name, at)
     if @tokens.get(next) is some(:star) {
       next += 1
@@ -89,10 +147,13 @@ fn Glob.matches_tokens(self, name: [u8]) -> Bool {
     }
   }
 
+  proof only_stars_spell_nothing(@tokens[next..])
   @tokens[next..].all(token => token is :star)
 }
 
 fn Token.accepts(self, code: Code) -> Bool {
+  claim result == @admits(code)
+
   match self {
     :literal(wanted) => code == wanted
     :one_of(set) => set.ranges.any(range => range.low <= code <= range.high) != set.is_negated
@@ -104,6 +165,7 @@ fn Token.accepts(self, code: Code) -> Bool {
 fn decode(bytes: [u8], at: Size) -> (Code, Size) {
   require at < bytes.size
   claim 1 <= result.1 <= bytes.size - at
+  claim result.0 == first_char(bytes[at..]) and bytes[at + result.1..] == after_char(bytes[at..])
 
   (char, size) = bytes.decode_char(at) else return (first_stray_byte + Int(bytes[at]), 1)
   (Int(char), size)

@@ -9,7 +9,18 @@ pub fn first(byte: u8) -> Marks { u64(1) << (byte % 32) }
 pub fn last(byte: u8) -> Marks { u64(1) << (32 + byte % 32) }
 
 pub fn of_name(name: [u8]) -> Marks {
+  claim result == of_ends(name)
+
   if name.is_empty() { 0 } else { first(name[0]) | last(name[name.size - 1]) }
+}
+
+// This is `of_name` for proofs, whose names may be too long for any memory.
+pub spec fn of_ends(name: [u8]) -> Marks {
+  claim if name.size > 0 {
+    include(result, first(name[0])) and include(result, last(name[name.size - 1]))
+  }
+
+  if name.size == 0 { 0 } else { first(name[0]) | last(name[name.size - 1]) }
 }
 
 pub fn of_names(names: [[u8]]) -> Marks {
@@ -32,7 +43,7 @@ pub fn union<T>(items: [T], marks_of: fn(T) -> Marks) -> Marks {
 
 pub fn include(present: Marks, needed: Marks) -> Bool { (needed & ~present) == 0 }
 
-fn join(a: Marks, b: Marks) -> Marks {
+pub fn join(a: Marks, b: Marks) -> Marks {
   claim include(result, b)
   claim every other: Marks {
     if include(a, other) { include(result, other) }
@@ -46,5 +57,5 @@ fn join(a: Marks, b: Marks) -> Marks {
 }
 
 pub spec fn include_all(present: Marks, names: [[u8]]) -> Bool {
-  every name in names { name.size > 1 << 48 or include(present, of_name(name)) }
+  every name in names { include(present, of_ends(name)) }
 }
