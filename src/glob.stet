@@ -3,11 +3,11 @@
 // A name is bytes, since a file system doesn't promise UTF-8. Where it is UTF-8, a wildcard counts
 // whole characters, and any other byte is a character of its own.
 
-part proofs/matcher
+part proofs/matcher, proofs/reader
 
 import ./marks { Marks }
 import ./mistake { Mistake }
-import ./syntax { after_char, first_char }
+import ./syntax { Member, Piece, after_char, first_char }
 
 // A Unicode code point, or `first_stray_byte` plus a byte that isn't part of one.
 type Code = Int where 0 <= it < first_stray_byte + 256
@@ -27,9 +27,32 @@ pub type Glob {
   }
 
 pub fn Glob.parse(text: [u8]) -> Glob fails Mistake {
+  claim succeeds == (syntax.read_pieces(text) is not none)
+  claim if succeeds { result.is_read_from(text) }
+
   var reader = Reader { rest: text }, tokens = List<Token>()
-  while not reader.rest.is_empty() { tokens.push(reader.token()) }
+  spec var pieces: [Piece] = []
+  while not reader.rest.is_empty() {
+    invariant stand_for(tokens, pieces)
+    invariant if syntax.read_pieces(reader.rest) is some(others) {
+      syntax.read_pieces(text) == pieces + others
+    } else {
+      syntax.read_pieces(text) is none
+    }
+
+    spec next = syntax.read_piece(reader.rest)
+    tokens.push(reader.token())
+    spec pieces = if next is some((piece, _)) { pieces + [piece] } else { pieces }
+  }
+
   Glob { tokens, needs: needs_of(tokens) }
+}
+
+// Says that the glob was read from a wildcard. By `reads_true`, they then match the same names.
+pub spec fn Glob.is_read_from(self, text: [u8]) -> Bool {
+  opaque
+
+  syntax.read_pieces(text) is some(pieces) and stand_for(@tokens, pieces)
 }
 
 fn needs_of(tokens: [Token]) -> Marks {
@@ -174,23 +197,45 @@ fn decode(bytes: [u8], at: Size) -> (Code, Size) {
 type Reader { rest: [u8] }
 
 fn Reader.token(edit self) -> Token fails Mistake {
-  claim if succeeds { @rest.size < old @rest.size }
+  claim succeeds == (syntax.read_piece(old @rest) is not none)
+  claim if succeeds {
+    syntax.read_piece(old @rest) is some((piece, rest))
+      and @rest == rest
+      and result.stands_for(piece)
+  }
 
   if @skip("*") { return :star }
   if @skip("?") { return :any_char }
-  if @skip("[") { return :one_of(@char_set()) }
+  if @skip("[") {
+    is_negated = @skip("!") or @skip("^")
+    return :one_of(CharSet { ranges: @members(), is_negated })
+  }
+
   :literal(@literal() else fail :dangling_backslash)
 }
 
-// Reads what follows a `[`. The first member may be a `]`, so a set is never empty.
-fn Reader.char_set(edit self) -> CharSet fails Mistake {
-  claim @rest.size <= old @rest.size
+// Reads the rest of a set. The first member may be a `]`, so a set is never empty.
+fn Reader.members(edit self) -> List<Range> fails Mistake {
+  spec whole = syntax.read_members(old @rest)
 
-  is_negated = @skip("!") or @skip("^")
+  claim succeeds == (whole is not none)
+  claim if succeeds {
+    whole is some((members, rest)) and @rest == rest and have_same_chars(result, members)
+  }
+
   var ranges = List<Range>()
   loop {
+    decreases @rest.size
+    invariant if syntax.read_members(@rest) is some((others, rest)) {
+      whole is some((members, end)) and end == rest and every code: Code {
+        syntax.set_has(members, code) == (is_in(ranges, code) or syntax.set_has(others, code))
+      }
+    } else {
+      whole is none
+    }
+
     if @skip("[:") { ranges.append(@named_class()) } else { ranges.push(@range()) }
-    if @skip("]") { return CharSet { ranges, is_negated } }
+    if @skip("]") { return ranges }
   }
 }
 
@@ -206,14 +251,36 @@ fn Reader.range(edit self) -> Range fails Mistake {
 
 // Reads the rest of a class such as `[:digit:]`.
 fn Reader.named_class(edit self) -> List<Range> fails Mistake {
-  for class in Class.all {
-    if @skip("{class.name}:]") {
-      return class.ends.bytes.chunks(2)
-        .map(pair => Range { low: pair[0], high: pair[pair.size - 1] })
-    }
+  claim succeeds == (syntax.read_class(old @rest) is not none)
+  claim if succeeds {
+    syntax.read_class(old @rest) is some((member, rest))
+      and @rest == rest
+      and have_same_chars(result, [member])
   }
 
-  fail :unknown_class
+  end = @rest.find_or_end(':')
+  class = class_named(@rest[..end]) else fail :unknown_class
+  @rest = @rest[end..].strip_prefix(":]") else fail :unknown_class
+  ranges_between(class.ends)
+}
+
+fn class_named(name: [u8]) -> Class? {
+  claim every code: Code {
+    syntax.class_has(name, code)
+      == if result is some(class) { some(is_between(class.ends, code)) } else { none }
+  }
+
+  for class in Class.all {
+    if class.name.bytes == name { return class }
+  }
+
+  none
+}
+
+fn ranges_between(ends: [u8]) -> List<Range> {
+  claim every code: Code { is_in(result, code) == is_between(ends, code) }
+
+  List.filled_by(ends.size / 2, i => Range { low: ends[2 * i], high: ends[2 * i + 1] })
 }
 
 // POSIX's classes, in ASCII. Each pair of characters is the two ends of a range.
@@ -234,6 +301,12 @@ table Class | ends: Str {
 
 // Reads one character, which may follow a backslash. Returns none if the text ends first.
 fn Reader.literal(edit self) -> Code? {
+  claim if syntax.read_char(old @rest) is some((char, rest)) {
+    result == char and @rest == rest
+  } else {
+    result is none
+  }
+
   _ = @skip(`\`)
   if @rest.is_empty() { return none }
 

@@ -16,6 +16,7 @@ pub spec fn is_name(part: [u8]) -> Bool {
 // all of Unicode, so that none is taken for a real character.
 pub spec fn first_char(text: [u8]) -> Int {
   require text.size > 0
+  claim 0 <= result < 0x11_0100
 
   if utf8_whole(text, 0) { utf8_point(text, 0) } else { 0x11_0000 + text[0] }
 }
@@ -25,4 +26,126 @@ pub spec fn after_char(text: [u8]) -> [u8] {
   claim result.size < text.size
 
   if utf8_whole(text, 0) { text[utf8_width(text[0])..] } else { text[1..] }
+}
+
+// A wildcard is what a line says of one name, such as `*.[ch]`. It's a series of pieces.
+pub spec type Piece = star | any_char | plain(Int) | inside([Member]) | outside([Member])
+pub spec type Member = range(Int, Int) | class([u8])
+
+pub spec fn wildcard_matches(wildcard: [u8], name: [u8]) -> Bool {
+  read_pieces(wildcard) is some(pieces) and pieces_match(pieces, name)
+}
+
+pub spec fn pieces_match(pieces: [Piece], name: [u8]) -> Bool {
+  decreases (pieces.size, name.size)
+
+  if pieces.size == 0 { return name.size == 0 }
+  if pieces[0] is :star {
+    pieces_match(pieces[1..], name) or (name.size > 0 and pieces_match(pieces, after_char(name)))
+  } else {
+    name.size > 0
+      and piece_has(pieces[0], first_char(name))
+      and pieces_match(pieces[1..], after_char(name))
+  }
+}
+
+pub spec fn piece_has(piece: Piece, char: Int) -> Bool {
+  match piece {
+    :star | :any_char => true
+    :plain(wanted) => char == wanted
+    :inside(members) => set_has(members, char)
+    :outside(members) => not set_has(members, char)
+  }
+}
+
+pub spec fn set_has(members: [Member], char: Int) -> Bool {
+  any member in members { member_has(member, char) }
+}
+
+pub spec fn member_has(member: Member, char: Int) -> Bool {
+  match member {
+    :range(low, high) => low <= char <= high
+    :class(name) => class_has(name, char) == true
+  }
+}
+
+// Gives none if there's no such class.
+pub spec fn class_has(name: [u8], char: Int) -> Bool? {
+  (is_lower, is_upper, is_digit) = ('a' <= char <= 'z', 'A' <= char <= 'Z', '0' <= char <= '9')
+  is_alnum = is_lower or is_upper or is_digit
+  is_print = 32 <= char < 127
+  if name == "alnum" { return is_alnum }
+  if name == "alpha" { return is_lower or is_upper }
+  if name == "blank" { return char == ' ' or char == '\t' }
+  if name == "cntrl" { return 0 <= char < 128 and not is_print }
+  if name == "digit" { return is_digit }
+  if name == "graph" { return is_print and char != ' ' }
+  if name == "lower" { return is_lower }
+  if name == "print" { return is_print }
+  if name == "punct" { return is_print and char != ' ' and not is_alnum }
+  if name == "space" { return char == ' ' or 9 <= char <= 13 }
+  if name == "upper" { return is_upper }
+  if name == "xdigit" { return is_digit or 'a' <= char <= 'f' or 'A' <= char <= 'F' }
+  none
+}
+
+// Gives none for a wildcard that's malformed.
+pub spec fn read_pieces(text: [u8]) -> [Piece]? {
+  decreases text.size
+
+  if text.size == 0 { return [] }
+  (piece, rest) = try read_piece(text)
+  [piece] + try read_pieces(rest)
+}
+
+// This and the next four give what the text begins with, and the text that's left.
+pub spec fn read_piece(text: [u8]) -> (Piece, [u8])? {
+  claim if result is some((_, rest)) { rest.size < text.size }
+
+  if text.starts_with("*") { return (:star, text[1..]) }
+  if text.starts_with("?") { return (:any_char, text[1..]) }
+  if text.starts_with("[!") or text.starts_with("[^") {
+    (members, rest) = try read_members(text[2..])
+    return (:outside(members), rest)
+  }
+
+  if text.starts_with("[") {
+    (members, rest) = try read_members(text[1..])
+    return (:inside(members), rest)
+  }
+
+  (char, rest) = try read_char(text)
+  (:plain(char), rest)
+}
+
+// A `]` closes a set once it has a member.
+pub spec fn read_members(text: [u8]) -> ([Member], [u8])? {
+  decreases text.size
+  claim if result is some((_, rest)) { rest.size < text.size }
+
+  (member, next) = try read_member(text)
+  if next.starts_with("]") { return ([member], next[1..]) }
+  (others, rest) = try read_members(next)
+  ([member] + others, rest)
+}
+
+pub spec fn read_member(text: [u8]) -> (Member, [u8])? {
+  claim if result is some((_, rest)) { rest.size < text.size }
+
+  if text.starts_with("[:") { return read_class(text[2..]) }
+  (low, next) = try read_char(text)
+  if not next.starts_with("-") or next.starts_with("-]") { return (:range(low, low), next) }
+  (high, rest) = try read_char(next[1..])
+  if low <= high { (:range(low, high), rest) } else { none }
+}
+
+pub spec fn read_class(text: [u8]) -> (Member, [u8])? {
+  end = text.find_or_end(':')
+  if not text[end..].starts_with(":]") or class_has(text[..end], 0) is none { return none }
+  (:class(text[..end]), text[end + 2..])
+}
+
+pub spec fn read_char(text: [u8]) -> (Int, [u8])? {
+  plain = if text.starts_with(`\`) { text[1..] } else { text }
+  if plain.size == 0 { none } else { (first_char(plain), after_char(plain)) }
 }
