@@ -76,11 +76,18 @@ spec fn has_ends_of(tokens: [Token], present: Marks) -> Bool {
 
 // Splits a pattern at its slashes, apart from those in a set such as `[^/]`.
 pub fn split_at_slashes(text: [u8]) -> List<[u8]> fails Mistake {
-  claim if succeeds { not result.is_empty() }
+  claim succeeds == (syntax.read_parts(text) is not none)
+  claim if succeeds { syntax.read_parts(text) == result }
 
   var reader = Reader { rest: text }, parts = List<[u8]>(), part = text
   while not reader.rest.is_empty() {
     invariant reader.rest.size <= part.size
+    invariant syntax.from_slash(part) == syntax.from_slash(reader.rest)
+    invariant if syntax.read_parts(part) is some(others) {
+      syntax.read_parts(text) == parts + others
+    } else {
+      syntax.read_parts(text) is none
+    }
 
     if reader.skip("/") {
       parts.push(part[..part.size - reader.rest.size - 1])

@@ -3,10 +3,12 @@
 // A pattern only has to match the start of a path, because what matches a folder also matches all
 // that's in it.
 
-part proofs/longer_paths, proofs/shortcuts
+part proofs/longer_paths, proofs/parts, proofs/shortcuts
 
 import ./glob { Glob }
 import ./marks { Marks }
+import ./mistake { Mistake }
+import ./syntax
 
 pub type Pattern {
   head: List<Glob>,        // What comes before the first `**`.
@@ -47,15 +49,40 @@ spec fn meets_needs(present: Marks, run: [Glob]) -> Bool {
 }
 
 // `parts` is the text between a pattern's slashes.
-pub fn Pattern.parse(parts: [[u8]]) -> Pattern {
-  runs = parts.split_where(is_any_depth).map(run => run.map(part => Glob.parse(part)))
+pub fn Pattern.parse(parts: [[u8]]) -> Pattern fails Mistake {
+  claim succeeds == every part in parts {
+    syntax.is_any_depth(part) or syntax.read_pieces(part) is not none
+  }
+
+  claim if succeeds { result.is_read_from(parts) }
+
+  var runs: List<List<Glob>> = [[]]
+  for at, part in parts {
+    invariant runs.size > 0 and are_read_from(in_order(runs[0], runs[1..]), parts[..at])
+
+    spec before = runs
+    if is_any_depth(part) { runs.push([]) } else { runs[runs.size - 1].push(Glob.parse(part)) }
+    proof order_grows(before, runs)
+  }
+
   Pattern { head: runs[0], runs: runs[1..], needs: marks.union(runs, needs_of) }
+}
+
+// Says that the pattern was read from these parts. `Pattern.reads_true` says what it then matches.
+pub spec fn Pattern.is_read_from(self, parts: [[u8]]) -> Bool {
+  opaque
+
+  are_read_from(in_order(@head, @runs), parts)
 }
 
 fn needs_of(run: List<Glob>) -> Marks { marks.union(run, each => each.needs) }
 
 // Returns whether a part is `**`. As in git, more stars mean the same.
-pub fn is_any_depth(part: [u8]) -> Bool { part.size >= 2 and part.all(byte => byte == '*') }
+pub fn is_any_depth(part: [u8]) -> Bool {
+  claim result == syntax.is_any_depth(part)
+
+  part.size >= 2 and part.all(byte => byte == '*')
+}
 
 pub inline fn Pattern.matches(self, names: [[u8]], present: Marks) -> Bool {
   claim if marks.include_all(present, names) { result == @covers(names) }

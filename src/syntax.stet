@@ -149,3 +149,41 @@ pub spec fn read_char(text: [u8]) -> (Int, [u8])? {
   plain = if text.starts_with(`\`) { text[1..] } else { text }
   if plain.size == 0 { none } else { (first_char(plain), after_char(plain)) }
 }
+
+// Says whether a pattern's parts, which are what's between its slashes, match a path or a folder
+// above it. A `**` passes over any number of names, but at the end it needs at least one.
+pub spec fn parts_match(parts: [[u8]], names: [[u8]]) -> Bool {
+  decreases (parts.size, names.size)
+
+  if parts.size == 0 { return true }
+  if names.size == 0 { return false }
+  if is_any_depth(parts[0]) {
+    parts_match(parts[1..], names) or parts_match(parts, names[1..])
+  } else {
+    wildcard_matches(parts[0], names[0]) and parts_match(parts[1..], names[1..])
+  }
+}
+
+pub spec fn is_any_depth(part: [u8]) -> Bool { part.size > 1 and is_all_stars(part) }
+
+pub spec fn is_all_stars(part: [u8]) -> Bool {
+  every byte in part { byte == '*' }
+}
+
+// Splits a pattern at each slash that isn't escaped or in a set. Gives none if it's malformed.
+pub spec fn read_parts(text: [u8]) -> [[u8]]? {
+  decreases text.size
+  claim if result is some(parts) { parts.size > 0 }
+
+  rest = try from_slash(text)
+  if rest.size == 0 { return [text] }
+  [text[..text.size - rest.size]] + try read_parts(rest[1..])
+}
+
+// Gives the text from the first such slash, or nothing if there isn't one.
+pub spec fn from_slash(text: [u8]) -> [u8]? {
+  decreases text.size
+  claim if result is some(rest) { rest.size <= text.size }
+
+  if text.size == 0 or text[0] == '/' { text } else { from_slash((try read_piece(text)).1) }
+}

@@ -1,0 +1,92 @@
+// A pattern that's read from some parts matches the paths that syntax.stet says they do.
+
+part of pattern
+
+// Lists the globs as they were written, with none for each `**`.
+spec fn in_order(head: [Glob], runs: [List<Glob>]) -> [Glob?] {
+  decreases runs.size
+
+  head.map(each => some(each))
+    + if runs.size == 0 { [] } else { [none] + in_order(runs[0], runs[1..]) }
+}
+
+spec fn are_read_from(globs: [Glob?], parts: [[u8]]) -> Bool {
+  globs.size == parts.size and every i in 0..parts.size {
+    if globs[i] is some(each) {
+      not syntax.is_any_depth(parts[i]) and each.is_read_from(parts[i])
+    } else {
+      syntax.is_any_depth(parts[i])
+    }
+  }
+}
+
+proof fn order_grows(before: [List<Glob>], after: [List<Glob>]) {
+  require before.size > 0, after.size > 0
+
+  spec (earlier, later) = (in_order(before[0], before[1..]), in_order(after[0], after[1..]))
+  spec last = before.size - 1
+  claim if after.size == before.size + 1
+      and identical(after[..before.size], before)
+      and after[before.size].size == 0 {
+    identical(later, earlier + [none])
+  }
+
+  claim if after.size == before.size
+      and identical(after[..last], before[..last])
+      and after[last].last() is some(added)
+      and identical(after[last], before[last] + [added]) {
+    identical(later, earlier + [some(added)])
+  }
+
+  decreases before.size
+
+  if before.size > 1 and after.size > 1 { order_grows(before[1..], after[1..]) }
+}
+
+// This is `syntax.parts_match`, except that a final `**` needs no name.
+pub spec fn parts_cover(parts: [[u8]], names: [[u8]]) -> Bool {
+  decreases (parts.size, names.size)
+
+  if parts.size == 0 { return true }
+  if syntax.is_any_depth(parts[0]) {
+    parts_cover(parts[1..], names) or (names.size > 0 and parts_cover(parts, names[1..]))
+  } else {
+    names.size > 0
+      and syntax.wildcard_matches(parts[0], names[0])
+      and parts_cover(parts[1..], names[1..])
+  }
+}
+
+pub proof fn Pattern.reads_true(self, parts: [[u8]], names: [[u8]]) {
+  require @is_read_from(parts)
+  claim @covers(names) == parts_cover(parts, names)
+
+  runs_fit_as_parts(@head, @runs, parts, names, 0)
+}
+
+proof fn runs_fit_as_parts(
+  head: [Glob],
+  runs: [List<Glob>],
+  parts: [[u8]],
+  names: [[u8]],
+  at: Int,
+) {
+  require are_read_from(in_order(head, runs), parts), 0 <= at <= names.size
+  claim (run_fits(head, names, at) and runs_fit(runs, names, at + head.size))
+    == parts_cover(parts, names[at..])
+  decreases (parts.size, names.size - at)
+
+  if head.size > 0 {
+    prove identical(in_order(head, runs), [some(head[0])] + in_order(head[1..], runs))
+    if at < names.size {
+      head[0].reads_true(parts[0], names[at])
+      runs_fit_as_parts(head[1..], runs, parts[1..], names, at + 1)
+      prove run_fits(head, names, at)
+        == (head[0].describes(names[at]) and run_fits(head[1..], names, at + 1))
+    }
+  } else if runs.size > 0 {
+    prove identical(in_order(head, runs), [none] + in_order(runs[0], runs[1..]))
+    runs_fit_as_parts(runs[0], runs[1..], parts[1..], names, at)
+    if at < names.size { runs_fit_as_parts(head, runs, parts, names, at + 1) }
+  }
+}
