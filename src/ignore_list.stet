@@ -4,6 +4,7 @@ import ./marks
 import ./mistake { BadLine, Refusal }
 import ./paths { Kind }
 import ./rule { Rule }
+import ./syntax
 
 pub type IgnoreList { pub readonly folder: List<u8>, pub readonly rules: List<Rule> }
   claim every j in 0..@rules.size {
@@ -34,7 +35,7 @@ pub fn IgnoreList.parse(folder: [u8], text: [u8]) -> IgnoreList fails Refusal {
 
   // No line is dropped.
   claim if succeeds {
-    result.rules.size == lines_of(text).count(line => not rule.is_blank_or_comment(line))
+    result.rules.size == lines_of(text).count(line => not syntax.is_blank_or_comment(line))
   }
 
   var rules = List<Rule>()

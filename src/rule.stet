@@ -1,10 +1,13 @@
 // One line of an ignore list.
 
+part proofs/lines
+
 import ./glob
 import ./marks { Marks }
 import ./mistake { Mistake }
 import ./paths { Kind }
 import ./pattern { Pattern }
+import ./syntax { Meaning }
 
 // What a rule's pattern has to name: a file or a folder, a folder (`build/`), or a folder whose
 // contents are meant, though it isn't itself (`build/*` or `build/**`).
@@ -17,13 +20,14 @@ pub type Rule {
   pattern: Pattern,
   target: Target,
 }
+  claim @is_exception == syntax.is_exception(@text)
+  claim are_read_from_line(@pattern, @target, @text)
 
 // Returns none for a comment or a blank line.
 pub fn Rule.parse(text: [u8], number: Size) -> Rule? fails Mistake {
-  claim if succeeds { (result is none) == is_blank_or_comment(text) }
-  claim if succeeds and result is some(parsed) {
-    parsed.number == number and parsed.text == text and parsed.is_exception == text.starts_with("!")
-  }
+  claim fails == syntax.is_bad_line(text)
+  claim if succeeds { (result is none) == syntax.is_blank_or_comment(text) }
+  claim if succeeds and result is some(parsed) { parsed.number == number and parsed.text == text }
 
   // No name has a zero byte, so a list that was saved as UTF-16 would silently match nothing.
   if text.has(0) { fail :zero_byte }
@@ -36,16 +40,19 @@ pub fn Rule.parse(text: [u8], number: Size) -> Rule? fails Mistake {
   Rule { number, text, is_exception, pattern, target }
 }
 
-pub spec fn is_blank_or_comment(line: [u8]) -> Bool {
-  line.first() == '#' or every byte in line { byte == ' ' }
-}
-
 fn parse_body(text: [u8]) -> (Pattern, Target) fails Mistake {
+  claim succeeds == (syntax.read_pattern(text) is not none)
+  claim if succeeds {
+    syntax.read_pattern(text) is some(meaning) and are_read_from(result.0, result.1, meaning)
+  }
+
   body = text.strip_suffix("/") else text
   var parts = glob.split_at_slashes(body.strip_prefix("/") else body)
 
   // No path has such a name, so `!./keep` would silently keep nothing.
   if not parts.all(paths.is_name) { fail :bad_name }
+
+  proof stars_are_readable_parts(parts)
 
   // A final `**` needs at least one name, and so means the same as `*`.
   if pattern.is_any_depth(parts[parts.size - 1]) { parts[parts.size - 1] = "*" }
@@ -59,12 +66,15 @@ fn parse_body(text: [u8]) -> (Pattern, Target) fails Mistake {
 
 // A space that follows a backslash stays.
 fn without_trailing_spaces(line: [u8]) -> [u8] {
+  claim result == syntax.trimmed(line)
   claim result.is_prefix_of(line)
   claim result.is_empty() == every byte in line { byte == ' ' }
 
   var end = 0, is_escaped = false
   for at, byte in line {
     invariant end > 0 or not is_escaped
+    invariant end <= at and line[..end] == syntax.trimmed(line[..at])
+    invariant is_escaped == syntax.ends_in_escape(line[..at])
 
     if byte != ' ' or is_escaped { end = at + 1 }
     is_escaped = byte == '\\' and not is_escaped
@@ -84,8 +94,13 @@ pub fn Rule.matches(self, names: [[u8]], present: Marks, kind: Kind) -> Bool {
 }
 
 pub spec fn Rule.applies(self, names: [[u8]], kind: Kind) -> Bool {
-  is_named = @target is :anything or (@target is :folder and kind is :folder)
-  names.size > 0 and @pattern.covers(if is_named { names } else { names[..names.size - 1] })
+  opaque
+
+  claim result == pattern_applies(@pattern, @target, names, kind)
+
+  proof line_reads_true(@pattern, @target, @text, names, kind)
+
+  syntax.line_matches(@text, names, kind is :folder)
 }
 
 table can_match_itself(target: Target, kind: Kind) -> Bool {

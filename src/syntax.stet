@@ -187,3 +187,65 @@ pub spec fn from_slash(text: [u8]) -> [u8]? {
 
   if text.size == 0 or text[0] == '/' { text } else { from_slash((try read_piece(text)).1) }
 }
+
+pub spec fn is_blank_or_comment(line: [u8]) -> Bool {
+  line.first() == '#' or every byte in line { byte == ' ' }
+}
+
+pub spec fn is_exception(line: [u8]) -> Bool { line.starts_with("!") }
+
+pub spec fn is_bad_line(line: [u8]) -> Bool {
+  line.has(0) or (not is_blank_or_comment(line) and read_line(line) is none)
+}
+
+// What a line that isn't blank or a comment matches.
+pub spec data Meaning { parts: [[u8]], is_for_folders: Bool }
+
+// Gives none for a line that's malformed.
+pub spec fn read_line(line: [u8]) -> Meaning? {
+  text = trimmed(line)
+  read_pattern(text.strip_prefix("!") else text)
+}
+
+pub spec fn read_pattern(text: [u8]) -> Meaning? {
+  claim if result is some(meaning) { meaning.parts.size > 0 }
+
+  body = text.strip_suffix("/") else text
+  parts = try read_parts(body.strip_prefix("/") else body)
+  if any part in parts { not is_name(part) or read_pieces(part) is none } { return none }
+
+  // Only a slash before its end ties a line to the list's folder.
+  Meaning {
+    parts: if body.has('/') { parts } else { ["**".bytes] + parts },
+    is_for_folders: text.ends_with("/"),
+  }
+}
+
+// Drops the spaces at the end of a line, back to one that's escaped.
+pub spec fn trimmed(line: [u8]) -> [u8] {
+  decreases line.size
+
+  if line.last() == ' ' and not ends_in_escape(line[..line.size - 1]) {
+    trimmed(line[..line.size - 1])
+  } else {
+    line
+  }
+}
+
+pub spec fn ends_in_escape(text: [u8]) -> Bool {
+  text.last() == '\\' and not ends_in_escape(text[..text.size - 1])
+}
+
+// Says whether a line matches a path, whose names lead to it from the list's folder.
+pub spec fn line_matches(line: [u8], names: [[u8]], is_folder: Bool) -> Bool {
+  opaque
+
+  meaning = read_line(line) else return false
+  if names.size == 0 { return false }
+
+  // A line for folders only matches a file through a folder above it.
+  parts_match(
+    meaning.parts,
+    if meaning.is_for_folders and not is_folder { names[..names.size - 1] } else { names },
+  )
+}
