@@ -42,17 +42,34 @@ pub data Outlook {
   line: Line?,
 }
 
-export fn Tree.new() -> Tree { Tree { lists: Map(), with_exceptions: SortedMap.new() } }
+export fn Tree.new() -> Tree {
+  claim result.lists.is_empty()
+
+  Tree { lists: Map(), with_exceptions: SortedMap.new() }
+}
 
 // Gives a folder a list, in place of any that it had. `text` is the contents of an ignore file.
 // If the call is refused, nothing changes.
 export fn Tree.set_list(edit self, folder: [u8], text: [u8]) fails Refusal {
   claim never panics
   claim terminates
-  claim succeeds == (syntax.is_path(folder) and IgnoreList.parse(folder, text) returns _)
+
+  // It's only refused for a bad path, or for its first bad line.
+  claim succeeds == (syntax.is_path(folder) and syntax.first_bad_line(text) is none)
+  claim if fails refusal {
+    if syntax.is_path(folder) {
+      refusal is :bad_line(line) and line.number == syntax.first_bad_line(text)
+    } else {
+      refusal is :bad_path
+    }
+  }
+
+  // The list is taken whole, or not at all.
   claim if fails { identical(self, old self) }
   claim if succeeds {
-    identical(@lists.get(paths.prefix(folder)), some(IgnoreList.parse(folder, text)))
+    @lists.get(paths.prefix(folder)) is some(list)
+      and list.folder == folder
+      and ignore_list.are_lines_of(list.rules, syntax.lines_of(text))
   }
 
   claim @differs_only_at(folder, old self)

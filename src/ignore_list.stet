@@ -29,19 +29,20 @@ const byte_order_mark = "\u{feff}"
 pub fn IgnoreList.parse(folder: [u8], text: [u8]) -> IgnoreList fails Refusal {
   claim never panics
   claim terminates
-  claim if succeeds {
-    result.folder == folder and are_lines_of(result.rules, lines_of(text))
+  claim fails == (syntax.first_bad_line(text) is not none)
+  claim if fails refusal {
+    refusal is :bad_line(line) and line.number == syntax.first_bad_line(text)
   }
 
-  // No line is dropped.
   claim if succeeds {
-    result.rules.size == lines_of(text).count(line => not syntax.is_blank_or_comment(line))
+    result.folder == folder and are_lines_of(result.rules, syntax.lines_of(text))
   }
 
   var rules = List<Rule>()
   lines = lines_of(text)
   for index, line in lines {
-    invariant are_lines_of(rules, lines) and every each in rules { each.number <= index }
+    invariant are_lines_of(rules, lines[..index])
+    invariant every i in 0..index { not syntax.is_bad_line(lines[i]) }
 
     number = index + 1
     parsed = Rule.parse(line, number) catch reason {
@@ -54,11 +55,22 @@ pub fn IgnoreList.parse(folder: [u8], text: [u8]) -> IgnoreList fails Refusal {
   IgnoreList { folder, rules }
 }
 
-fn lines_of(text: [u8]) -> List<[u8]> { (text.strip_prefix(byte_order_mark) else text).lines() }
+fn lines_of(text: [u8]) -> List<[u8]> {
+  claim result == syntax.lines_of(text)
 
-spec fn are_lines_of(rules: [Rule], lines: [[u8]]) -> Bool {
-  every each in rules {
-    1 <= each.number <= lines.size and each.text == lines[each.number - 1]
+  (text.strip_prefix(byte_order_mark) else text).lines()
+}
+
+// Says that the rules are just the lines that aren't blank or comments, with their true numbers.
+pub spec fn are_lines_of(rules: [Rule], lines: [[u8]]) -> Bool {
+  is_each_a_line = every each in rules {
+    1 <= each.number <= lines.size
+      and each.text == lines[each.number - 1]
+      and not syntax.is_blank_or_comment(each.text)
+  }
+
+  is_each_a_line and every index, line in lines {
+    syntax.is_blank_or_comment(line) or any each in rules { each.number == index + 1 }
   }
 }
 

@@ -249,3 +249,13 @@ pub spec fn line_matches(line: [u8], names: [[u8]], is_folder: Bool) -> Bool {
     if meaning.is_for_folders and not is_folder { names[..names.size - 1] } else { names },
   )
 }
+
+// A list may begin with a byte order mark, and its lines end in LF or CR LF.
+pub spec fn lines_of(text: [u8]) -> [[u8]] {
+  (if text.starts_with([0xef, 0xbb, 0xbf]) { text[3..] } else { text }).line_list()
+}
+
+// Gives the number, from 1, of the line that a list is refused for.
+pub spec fn first_bad_line(text: [u8]) -> Int? {
+  (try lines_of(text).find_where(line => is_bad_line(line))) + 1
+}
