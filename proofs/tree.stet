@@ -124,3 +124,12 @@ pub proof fn only_an_exception_holds_a_folder_open(tree: Tree, folder: [u8]) {
     }
   }
 }
+
+// A later `*` cancels the exceptions in its list, so none of them holds a folder above it open.
+pub proof fn a_later_star_cancels_an_exception(list: IgnoreList, exception: Rule, star: Rule) {
+  require any rule in list.rules { identical(rule, star) }
+  require star.text == "*", star.number > exception.number
+  claim not list.is_live_exception(exception)
+
+  prove syntax.line_closes("*", [])
+}

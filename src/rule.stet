@@ -119,7 +119,13 @@ pub fn Rule.settles_folder(self, names: [[u8]], present: Marks) -> Bool {
 }
 
 pub spec fn Rule.settles(self, names: [[u8]]) -> Bool {
-  if @is_exception { @pattern.reaches(names) } else { @pattern.covers(names) }
+  opaque
+
+  claim result == if @is_exception { @pattern.reaches(names) } else { @pattern.covers(names) }
+
+  proof line_settles_as_read(@pattern, @target, @text, names)
+
+  if @is_exception { syntax.line_reaches(@text, names) } else { syntax.line_closes(@text, names) }
 }
 
 pub proof fn Rule.settles_soundly(self, folder: [[u8]], rest: [[u8]], kind: Kind) {

@@ -166,6 +166,8 @@ pub spec fn parts_match(parts: [[u8]], names: [[u8]]) -> Bool {
 
 pub spec fn is_any_depth(part: [u8]) -> Bool { part.size > 1 and is_all_stars(part) }
 
+pub spec fn is_stars(part: [u8]) -> Bool { part == "*" or is_any_depth(part) }
+
 pub spec fn is_all_stars(part: [u8]) -> Bool {
   every byte in part { byte == '*' }
 }
@@ -248,6 +250,28 @@ pub spec fn line_matches(line: [u8], names: [[u8]], is_folder: Bool) -> Bool {
     meaning.parts,
     if meaning.is_for_folders and not is_folder { names[..names.size - 1] } else { names },
   )
+}
+
+// Says whether a line closes a folder, by matching it or by ending in a `*` or `**` that matches
+// any file in it. So `*` and `/**` close the list's own folder, which has no names.
+pub spec fn line_closes(line: [u8], folder: [[u8]]) -> Bool {
+  opaque
+
+  meaning = read_line(line) else return false
+  is_for_contents = not meaning.is_for_folders and is_stars(meaning.parts[meaning.parts.size - 1])
+  parts_match(meaning.parts, if is_for_contents { folder + ["any file".bytes] } else { folder })
+}
+
+// Says whether a line reaches into a folder, by fitting its path as far as the first `**`.
+pub spec fn line_reaches(line: [u8], folder: [[u8]]) -> Bool {
+  opaque
+
+  read_line(line) is some(meaning) and parts_reach(meaning.parts, folder)
+}
+
+pub spec fn parts_reach(parts: [[u8]], names: [[u8]]) -> Bool {
+  if parts.size == 0 or names.size == 0 or is_any_depth(parts[0]) { return true }
+  wildcard_matches(parts[0], names[0]) and parts_reach(parts[1..], names[1..])
 }
 
 // A list may begin with a byte order mark, and its lines end in LF or CR LF.

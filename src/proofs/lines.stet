@@ -14,14 +14,12 @@ spec fn are_read_from(found: Pattern, target: Target, meaning: Meaning) -> Bool 
   if meaning.is_for_folders {
     target is :folder
       and found.is_read_from(others + [if syntax.is_any_depth(last) { "*".bytes } else { last }])
-  } else if is_stars(last) {
+  } else if syntax.is_stars(last) {
     target is :contents and found.is_read_from(others)
   } else {
     target is :anything and found.is_read_from(meaning.parts)
   }
 }
-
-spec fn is_stars(part: [u8]) -> Bool { part == "*" or syntax.is_any_depth(part) }
 
 spec fn pattern_applies(found: Pattern, target: Target, names: [[u8]], kind: Kind) -> Bool {
   is_named = target is :anything or (target is :folder and kind is :folder)
@@ -56,7 +54,7 @@ proof fn star_matches_any(name: [u8]) {
 
 // A final `*` or `**` matches any one name after what the other parts cover.
 proof fn final_stars_need_a_name(others: [[u8]], stars: [u8], names: [[u8]]) {
-  require is_stars(stars)
+  require syntax.is_stars(stars)
   claim syntax.parts_match(others + [stars], names)
     == (names.size > 0 and pattern.parts_cover(others, names[..names.size - 1]))
   decreases (others.size, names.size)
@@ -97,7 +95,7 @@ proof fn meaning_reads_true(found: Pattern, target: Target, meaning: Meaning, na
 
   (others, last) = (meaning.parts[..meaning.parts.size - 1], meaning.parts[meaning.parts.size - 1])
   prove meaning.parts == others + [last]
-  if is_stars(last) { final_stars_need_a_name(others, last, names) }
+  if syntax.is_stars(last) { final_stars_need_a_name(others, last, names) }
   if target is :contents {
     if names.size > 0 { found.reads_true(others, names[..names.size - 1]) }
   } else if syntax.is_any_depth(last) {
@@ -118,5 +116,42 @@ proof fn line_reads_true(found: Pattern, target: Target, line: [u8], names: [[u8
   if syntax.read_line(line) is some(meaning) and names.size > 0 {
     meaning_reads_true(found, target, meaning, names)
     meaning_reads_true(found, target, meaning, names[..names.size - 1])
+  }
+}
+
+// A final `*` or `**` fits any name, so it makes no difference to how far a line reaches.
+proof fn final_stars_always_reach(others: [[u8]], stars: [u8], names: [[u8]]) {
+  require syntax.is_stars(stars)
+  claim syntax.parts_reach(others + [stars], names) == syntax.parts_reach(others, names)
+  decreases names.size
+
+  if names.size > 0 {
+    star_matches_any(names[0])
+    if others.size > 0 {
+      prove (others + [stars])[1..] == others[1..] + [stars]
+      final_stars_always_reach(others[1..], stars, names[1..])
+    }
+  }
+}
+
+proof fn line_settles_as_read(found: Pattern, target: Target, line: [u8], folder: [[u8]]) {
+  require are_read_from_line(found, target, line)
+  claim found.covers(folder) == syntax.line_closes(line, folder)
+  claim found.reaches(folder) == syntax.line_reaches(line, folder)
+
+  if syntax.read_line(line) is some(meaning) {
+    meaning_reads_true(found, target, meaning, folder)
+    meaning_reads_true(found, target, meaning, folder + ["any file".bytes])
+
+    (others, last) =
+      (meaning.parts[..meaning.parts.size - 1], meaning.parts[meaning.parts.size - 1])
+    prove meaning.parts == others + [last]
+    if syntax.is_stars(last) {
+      final_stars_always_reach(others, last, folder)
+      final_stars_always_reach(others, "*", folder)
+      found.reads_true(if target is :contents { others } else { others + ["*".bytes] }, folder)
+    } else {
+      found.reads_true(meaning.parts, folder)
+    }
   }
 }

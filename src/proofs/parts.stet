@@ -60,8 +60,22 @@ pub spec fn parts_cover(parts: [[u8]], names: [[u8]]) -> Bool {
 pub proof fn Pattern.reads_true(self, parts: [[u8]], names: [[u8]]) {
   require @is_read_from(parts)
   claim @covers(names) == parts_cover(parts, names)
+  claim @reaches(names) == syntax.parts_reach(parts, names)
 
   runs_fit_as_parts(@head, @runs, parts, names, 0)
+  head_reaches_as_parts(@head, @runs, parts, names)
+}
+
+proof fn head_reaches_as_parts(head: [Glob], runs: [List<Glob>], parts: [[u8]], names: [[u8]]) {
+  require are_read_from(in_order(head, runs), parts)
+  claim run_fits(head[..min(head.size, names.size)], names, 0) == syntax.parts_reach(parts, names)
+  decreases names.size
+
+  if head.size > 0 and names.size > 0 {
+    prove identical(in_order(head, runs), [some(head[0])] + in_order(head[1..], runs))
+    head[0].reads_true(parts[0], names[0])
+    head_reaches_as_parts(head[1..], runs, parts[1..], names[1..])
+  }
 }
 
 proof fn runs_fit_as_parts(
