@@ -104,6 +104,16 @@ pub proof fn lists_stay_in_their_folders(
   }
 }
 
+// Nor does it change whether another folder is skipped, unless one of the two is inside the other.
+pub proof fn lists_leave_other_folders_alone(before: Tree, after: Tree, folder: [u8], other: [u8]) {
+  require after.differs_only_at(folder, before)
+  require not paths.prefix(folder).is_prefix_of(paths.prefix(other))
+  require not paths.prefix(other).is_prefix_of(paths.prefix(folder))
+  claim if before.look_below(other) returns first and after.look_below(other) returns second {
+    first.is_safe_to_skip == second.is_safe_to_skip
+  }
+}
+
 // An excluded folder is safe to skip, unless an exception that reaches into it is cited.
 pub proof fn only_an_exception_holds_a_folder_open(tree: Tree, folder: [u8]) {
   claim if tree.decide(folder, :folder) returns decision

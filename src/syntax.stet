@@ -3,6 +3,8 @@
 // It's never built, so it can be slow and plain. Keep it from calling the code or sharing the
 // code's tables, or one slip would change both.
 
+part proofs/plain_names
+
 // A path is empty, for the top of the tree, or is names with one slash between each two.
 pub spec fn is_path(path: [u8]) -> Bool {
   path.size == 0 or every part in path.parts('/') { is_name(part) }
