@@ -2,12 +2,13 @@
 #undef NDEBUG
 #include <assert.h>
 #include <stdio.h>
+#include <stdlib.h>
 #include <string.h>
 #include <time.h>
 
 #include "pathskip.h"
 
-enum { PATHS = 1000000, LISTS = 100000, DEPTH = 2000 };
+enum { PATHS = 1000000, LISTS = 100000, DEPTH = 2000, HUGE_LIST = 2000000 };
 
 static pathskip_Tree tree;
 static clock_t lap_start;
@@ -51,6 +52,40 @@ static void set_top_list(void) {
   set_list("", text);
 }
 
+// Anyone who shares a folder can write its list. Each of these is 2 MB of one piece over and over,
+// which would take many minutes if reading or matching it took quadratic time.
+static void try_huge_lists(void) {
+  static const struct {
+    const char *start, *piece, *end;
+    bool is_refused, matches;  // Whether it matches the file 7/b.
+  } lists[] = {
+      {"", "*", "b", false, true},           {"", "*a", "", false, false},
+      {"", "**/", "b", false, true},         {"", "a/", "b", false, false},
+      {"[", "[:alpha:]", "]", false, true},  {"[", "a-b/", "]", false, false},
+      {"b", " ", "", false, true},           {"", "\\\\", " ", false, false},
+      {"b\n", "*.c\n", "", false, true},     {"", "\r\n", "b", false, true},
+      {"", "\xf0\x9f", "", false, false},    {"", "[", "", true, false},
+      {"[[:", "a", "", true, false},         {"", "b\n", "[", true, false},
+  };
+  enum { COUNT = sizeof lists / sizeof *lists };
+  char *text = malloc(HUGE_LIST + 100);
+  assert(text);
+  lap_start = clock();
+  for (int i = 0; i < COUNT; i++) {
+    char *end = stpcpy(text, lists[i].start);
+    while (end < text + HUGE_LIST) end = stpcpy(end, lists[i].piece);
+    strcpy(end, lists[i].end);
+
+    set_list("shared", "");
+    pathskip_NothingOrRefusal set = pathskip_Tree_set_list(&tree, bytes("shared"), bytes(text));
+    assert((set.kind == pathskip_NothingOrRefusal_failed) == lists[i].is_refused);
+    assert(is_included("shared/7/b") != lists[i].matches);
+    assert(!can_skip("shared/7"));
+  }
+  lap("a hostile list of 2 MB", COUNT);
+  free(text);
+}
+
 int main(void) {
   char path[2 * DEPTH + 20];
   pathskip_Tree_new(&tree);
@@ -86,6 +121,8 @@ int main(void) {
   lap_start = clock();
   assert(is_included(path) && !can_skip(path));
   lap("2,000 levels, with a list at each", 2);
+
+  try_huge_lists();
 
   pathskip_drop_Tree(&tree);
   return 0;
