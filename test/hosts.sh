@@ -46,11 +46,26 @@ include src/cache
 include src/keep.log  (src/.syncignore:1000: !keep.log)
 END
 
+# Expects a walk of a folder to end with status 1, and to print just the given message.
+expect_stop() {
+  status=0
+  LC_ALL=C timeout 60 ./syncwalk "$1" > report 2>&1 || status=$?
+  test "$status" = 1
+  echo "syncwalk: $2" | diff - report
+}
+
 # A broken list ends the walk before anything in its folder is included.
 echo 'secret[' > tree/.syncignore
-status=0
-./syncwalk tree > report 2>&1 || status=$?
-test "$status" = 1
-diff - report <<'END'
-syncwalk: .syncignore: line 1: a [ has no ] before the end of the name
-END
+expect_stop tree '.syncignore: line 1: a [ has no ] before the end of the name'
+
+# So does one that can't be read, or might never end.
+for make in mkdir mkfifo 'ln -s /dev/urandom'; do
+  rm -r tree/.syncignore
+  $make tree/.syncignore
+  expect_stop tree '.syncignore: not a regular file'
+done
+
+rm tree/.syncignore
+ln -s .syncignore tree/.syncignore
+expect_stop tree '.syncignore: Too many levels of symbolic links'
+expect_stop missing 'missing: No such file or directory'

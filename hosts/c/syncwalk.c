@@ -4,6 +4,7 @@
 #include <dirent.h>
 #include <err.h>
 #include <errno.h>
+#include <fcntl.h>
 #include <stdio.h>
 #include <stdlib.h>
 #include <string.h>
@@ -44,11 +45,24 @@ static void report(const char *verdict, const char *path, pathskip_LineOrNone ci
   putchar('\n');
 }
 
+// Returns NULL if there's no list. Reading a pipe or a device might never end, so those are refused.
+static FILE *open_list(const char *path) {
+  int descriptor = open(path, O_RDONLY | O_NONBLOCK);
+  if (descriptor < 0 && errno == ENOENT) return NULL;
+
+  struct stat status;
+  if (descriptor < 0 || fstat(descriptor, &status) != 0) err(1, "%s", path);
+  if (!S_ISREG(status.st_mode)) errx(1, "%s: not a regular file", path);
+
+  FILE *file = fdopen(descriptor, "rb");
+  if (!file) err(1, "%s", path);
+  return file;
+}
+
 // Gives the tree a folder's list, if there is one.
 static void load_list(pathskip_Tree *tree, const char *folder) {
   char *path = join(folder, LIST_NAME);
-  FILE *file = fopen(path, "rb");
-  if (!file && errno != ENOENT) err(1, "%s", path);
+  FILE *file = open_list(path);
   if (file) {
     uint8_t *text = NULL;
     size_t size = 0;
