@@ -144,6 +144,7 @@ export fn Tree.decide(self, path: [u8], kind: Kind) -> Decision fails Refusal {
 
   check_path(path)
   for at in reverse 0..path.size {
+    // No deeper list has a line that matches.
     invariant every prefix, list in @lists {
       prefix.size < at or every rule in list.rules { not list.hits(rule, path, kind) }
     }

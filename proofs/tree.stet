@@ -27,10 +27,7 @@ proof fn list_is_sound(list: IgnoreList, folder: [u8], path: [u8], kind: Kind) {
 
   (start, end) = (paths.prefix(list.folder).size, paths.prefix(folder).size)
   between = paths.prefix(folder)[start..]
-  if start < end {
-    parts_join(folder[start..], '/', path[end..])
-    parts_join(folder[start..], '/', [])
-  }
+  if start < end { parts_join(folder[start..], '/', path[end..]) }
 
   (above, below) = (paths.names_in(between), path[end..].parts('/'))
   prove path[start..].parts('/') == above + below
@@ -83,7 +80,6 @@ proof fn exceptions_yield(
   } else if paths.is_inside(path, list.folder) {
     // The list is inside the closed folder, so a line such as `*` follows all of its exceptions.
     prove paths.prefix(folder).is_prefix_of(paths.prefix(list.folder))
-    prove not list.has_live_exception()
 
     // Such a line matches every path in the list's own folder.
     list_is_sound(list, list.folder, path, kind)

@@ -155,7 +155,6 @@ fn Glob.matches_tokens(self, name: [u8]) -> Bool {
     // The name matches from here, or else once the latest star has taken more of it. In that case a
     // star that stood here would do as well, which is why an earlier star can be forgotten.
     invariant next <= @tokens.size and star_end <= at <= name.size
-    invariant if after_star is some(first) { first <= next }
 
     spec could_retry =
       after_star is some(first) and spells_later(@tokens[first..], name[star_end..])

@@ -41,8 +41,8 @@ pub fn IgnoreList.parse(folder: [u8], text: [u8]) -> IgnoreList fails Refusal {
   var rules = List<Rule>()
   lines = lines_of(text)
   for index, line in lines {
+    // Each line so far has been kept, unless it's blank or a comment.
     invariant are_lines_of(rules, lines[..index])
-    invariant every i in 0..index { not syntax.is_bad_line(lines[i]) }
 
     number = index + 1
     parsed = Rule.parse(line, number) catch reason {

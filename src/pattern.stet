@@ -58,6 +58,7 @@ pub fn Pattern.parse(parts: [[u8]]) -> Pattern fails Mistake {
 
   var runs: List<List<Glob>> = [[]]
   for at, part in parts {
+    // The runs so far, with a `**` between each two, spell the parts so far.
     invariant runs.size > 0 and are_read_from(in_order(runs[0], runs[1..]), parts[..at])
 
     spec before = runs
@@ -100,7 +101,6 @@ fn Pattern.fits(self, names: [[u8]]) -> Bool {
 
   var at = @head.size
   for index, run in @runs {
-    invariant at <= names.size
     invariant @covers(names) == runs_fit(@runs[index..], names, at)
 
     found = first_fit(run, names, at)

@@ -72,8 +72,6 @@ fn without_trailing_spaces(line: [u8]) -> [u8] {
 
   var end = 0, is_escaped = false
   for at, byte in line {
-    invariant end > 0 or not is_escaped
-    invariant end <= at and line[..end] == syntax.trimmed(line[..at])
     invariant is_escaped == syntax.ends_in_escape(line[..at])
 
     if byte != ' ' or is_escaped { end = at + 1 }

@@ -8,6 +8,7 @@ spec fn are_read_from_line(found: Pattern, target: Target, line: [u8]) -> Bool {
   syntax.read_line(line) is some(meaning) and are_read_from(found, target, meaning)
 }
 
+// A final `*` or `**` is left out of the pattern, unless the line is for folders.
 spec fn are_read_from(found: Pattern, target: Target, meaning: Meaning) -> Bool {
   last = meaning.parts.last() else return false
   others = meaning.parts[..meaning.parts.size - 1]
@@ -34,8 +35,6 @@ proof fn stars_are_readable_parts(parts: [[u8]]) {
   }
 
   claim syntax.read_pieces("*") is not none
-
-  stars_are_readable("*")
 }
 
 proof fn stars_are_readable(part: [u8]) {
@@ -62,7 +61,6 @@ proof fn final_stars_need_a_name(others: [[u8]], stars: [u8], names: [[u8]]) {
   if names.size > 0 {
     star_matches_any(names[0])
     if others.size > 0 {
-      prove (others + [stars])[1..] == others[1..] + [stars]
       final_stars_need_a_name(others[1..], stars, names)
       final_stars_need_a_name(others[1..], stars, names[1..])
       final_stars_need_a_name(others, stars, names[1..])
@@ -94,17 +92,15 @@ proof fn meaning_reads_true(found: Pattern, target: Target, meaning: Meaning, na
     }
 
   (others, last) = (meaning.parts[..meaning.parts.size - 1], meaning.parts[meaning.parts.size - 1])
-  prove meaning.parts == others + [last]
   if syntax.is_stars(last) { final_stars_need_a_name(others, last, names) }
   if target is :contents {
+    // The final stars were left out of the pattern.
     if names.size > 0 { found.reads_true(others, names[..names.size - 1]) }
   } else if syntax.is_any_depth(last) {
-    final_stars_need_a_name(others, "*", names)
-    found.reads_true(others + ["*".bytes], names)
+    // A final `**/` was read as `*/`.
     covering_is_matching(others + ["*".bytes], names)
   } else {
     found.reads_true(meaning.parts, names)
-    covering_is_matching(meaning.parts, names)
   }
 }
 
@@ -115,7 +111,6 @@ proof fn line_reads_true(found: Pattern, target: Target, line: [u8], names: [[u8
 
   if syntax.read_line(line) is some(meaning) and names.size > 0 {
     meaning_reads_true(found, target, meaning, names)
-    meaning_reads_true(found, target, meaning, names[..names.size - 1])
   }
 }
 
@@ -127,10 +122,7 @@ proof fn final_stars_always_reach(others: [[u8]], stars: [u8], names: [[u8]]) {
 
   if names.size > 0 {
     star_matches_any(names[0])
-    if others.size > 0 {
-      prove (others + [stars])[1..] == others[1..] + [stars]
-      final_stars_always_reach(others[1..], stars, names[1..])
-    }
+    if others.size > 0 { final_stars_always_reach(others[1..], stars, names[1..]) }
   }
 }
 
@@ -141,17 +133,12 @@ proof fn line_settles_as_read(found: Pattern, target: Target, line: [u8], folder
 
   if syntax.read_line(line) is some(meaning) {
     meaning_reads_true(found, target, meaning, folder)
-    meaning_reads_true(found, target, meaning, folder + ["any file".bytes])
 
     (others, last) =
       (meaning.parts[..meaning.parts.size - 1], meaning.parts[meaning.parts.size - 1])
-    prove meaning.parts == others + [last]
     if syntax.is_stars(last) {
       final_stars_always_reach(others, last, folder)
-      final_stars_always_reach(others, "*", folder)
       found.reads_true(if target is :contents { others } else { others + ["*".bytes] }, folder)
-    } else {
-      found.reads_true(meaning.parts, folder)
     }
   }
 }

@@ -20,6 +20,7 @@ spec fn are_read_from(globs: [Glob?], parts: [[u8]]) -> Bool {
   }
 }
 
+// A new run adds a `**` at the end of that list, and a new glob in the last run adds itself.
 proof fn order_grows(before: [List<Glob>], after: [List<Glob>]) {
   require before.size > 0, after.size > 0
 
@@ -72,7 +73,6 @@ proof fn head_reaches_as_parts(head: [Glob], runs: [List<Glob>], parts: [[u8]], 
   decreases names.size
 
   if head.size > 0 and names.size > 0 {
-    prove identical(in_order(head, runs), [some(head[0])] + in_order(head[1..], runs))
     head[0].reads_true(parts[0], names[0])
     head_reaches_as_parts(head[1..], runs, parts[1..], names[1..])
   }
@@ -91,15 +91,11 @@ proof fn runs_fit_as_parts(
   decreases (parts.size, names.size - at)
 
   if head.size > 0 {
-    prove identical(in_order(head, runs), [some(head[0])] + in_order(head[1..], runs))
     if at < names.size {
       head[0].reads_true(parts[0], names[at])
       runs_fit_as_parts(head[1..], runs, parts[1..], names, at + 1)
-      prove run_fits(head, names, at)
-        == (head[0].describes(names[at]) and run_fits(head[1..], names, at + 1))
     }
   } else if runs.size > 0 {
-    prove identical(in_order(head, runs), [none] + in_order(runs[0], runs[1..]))
     runs_fit_as_parts(runs[0], runs[1..], parts[1..], names, at)
     if at < names.size { runs_fit_as_parts(head, runs, parts, names, at + 1) }
   }

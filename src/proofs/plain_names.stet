@@ -14,11 +14,6 @@ pub proof fn a_plain_name_matches_just_itself(line: [u8], names: [[u8]], is_fold
   claim line_matches(line, names, is_folder) == any name in names { name == line }
 
   plain_text_is_one_wildcard(line, [])
-  prove trimmed(line) == line
-  prove read_parts(line) == [line]
-  prove read_line(line) is some(meaning)
-    and meaning.parts == ["**".bytes, line]
-    and not meaning.is_for_folders
   plain_name_is_found(line, names)
 }
 
