@@ -12,6 +12,8 @@
    "safe to skip" speaks of the lists that it has been given. A caller should give it a folder's own
    list before asking about that folder. A list that's deeper still counts only if the caller knows
    of it some other way, such as its index or a file watcher.
+4. **Should an escaped slash get its list refused?** Here `keys\/a` is accepted and matches nothing,
+   so `keys/a` is copied without a word. Git reads it as `keys/a`.
 
 ## Rules that must always hold
 1. Skipping a folder that's called safe to skip never loses a path that would be included.

@@ -65,6 +65,8 @@ int main(void) {
 - A cited line has a folder, a number and a text. They point into the tree, have no zero byte at
   the end, and last until the tree is changed or dropped.
 - Any number of threads may ask at once, but none while a list is being set or removed.
+- A list of very short lines takes about 130 times its size in memory, and the library sets no
+  limit. If strangers can write lists, limit the size of those that you read.
 - Running out of memory, or a `kind` that's neither file nor folder, aborts the process unless the
   call is in `pathskip_TRY` (pathskip_rt.h).
 
@@ -90,25 +92,39 @@ from it. So put lines for secrets, and for folders that should never be walked, 
 
 ## What's proved
 
-These hold for all lists and paths, given how each line was parsed and which names each wildcard
-matches:
+src/syntax.stet says what each path and line means, in definitions that share nothing with the code.
+"Matches" and "bad" below mean what it says. These hold for all lists and paths, byte for byte:
 
-- No path inside a folder that's called safe to skip would be included, while the lists stay the same.
-- An excluded folder is called safe to skip unless an exception is cited. That's either in a list
-  within the folder, or fits the folder's path as far as its first `**`.
-- Setting or removing a list changes neither the verdict nor the line for a path outside its folder.
+- A call is refused just if its path is bad, or its list has a bad line. The refusal gives the
+  number of the first such line, and nothing changes.
+- A list that's accepted keeps just the lines that aren't blank or comments, with their true numbers
+  and text.
 - The line that's cited for a path matches it and gives the verdict, and no line that's later or in
   a deeper list matches. Nothing is excluded without a line.
-- A list that's accepted keeps every line that isn't blank or a comment, with its true number and
-  text. A call that's refused changes nothing.
-- `decide` and `look_below` always end, and never panic, short of running out of memory.
+- No path inside a folder that's called safe to skip would be included, while the lists stay the
+  same.
+- An excluded folder is called safe to skip unless an exception is cited, of one of two kinds:
+  - It's in the folder's own list or a deeper one, and no later line such as `*` closes that list's
+    whole folder.
+  - It fits the folder's path as far as its first `**`, and overrides every line that closes the
+    folder.
+- Setting or removing a list changes neither the verdict nor the line for a path outside its folder,
+  nor whether a folder that's neither above it nor inside it is safe to skip.
+- A line that's a name of ASCII letters, digits, `.`, `_` and `-`, such as `.env`, matches just the
+  paths that have that name in them.
+- `set_list`, `remove_list`, `decide`, `look_below` and `explain` always end, and never panic, short
+  of running out of memory. The proof doesn't say how soon.
 
 ## What's only tested
 
-- How a line's text becomes a pattern, which names a wildcard or a set matches, and which paths and
-  lines are refused. These have examples, and all but sets, escapes and refusals are also compared
-  with a slow model, in tests/model.tests.
-- The C interface, threads and the walker, by test/hosts.sh.
-- Speed, by hosts/c/bench.c. With 200 lines at the top of a tree and 100,000 lists below it, a
-  question takes about 5 µs, and the tree about 180 MB. The time grows with a path's depth and the
-  number of lines above it.
+- That src/syntax.stet says what this page does. The code that's proved against it has examples,
+  with every byte for every class, and is compared with a separate slow model in tests/. The model
+  has all of the syntax but the byte order mark, bytes that aren't UTF-8, and classes other than
+  `digit`.
+- Which mistake a refusal names, by the same model. The words of `explain` have a few examples.
+- The C interface, threads and the walker, by test/hosts.sh. A `kind` from C is checked on each
+  call.
+- Speed, by hosts/c/bench.c, which sets no limit on it. With 200 lines at the top of a tree and
+  100,000 lists below it, a question takes about 5 µs, and the tree about 180 MB. The time grows
+  with a path's depth and the size of the lists above it. Hostile lists of 2 MB take about 0.1 s
+  each to set and ask.
