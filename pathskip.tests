@@ -69,6 +69,10 @@ test "lines are numbered as an editor does, even in a file from Windows" {
   expect tree.verdict("b") == "out by :4:b  "
 }
 
+test "the last line of a file from Windows counts, even without its final LF" {
+  expect tree_of([("", "*.o\r\nsecret.key\r")]).verdict("secret.key") == "out by :2:secret.key"
+}
+
 test "a list can be replaced and removed" {
   var tree = tree_of([("a", "x"), ("a", "y"), ("a/b", "z")])
   expect tree.verdict("a/x") == "in" and tree.verdict("a/y") == "out by a:1:y"
