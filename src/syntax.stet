@@ -3,7 +3,7 @@
 // It's never built, so it can be slow and plain. Keep it from calling the code or sharing the
 // code's tables, or one slip would change both.
 
-part proofs/plain_names
+part proofs/line_endings, proofs/plain_names
 
 // A path is empty, for the top of the tree, or is names with one slash between each two.
 pub spec fn is_path(path: [u8]) -> Bool {
