@@ -28,7 +28,8 @@
   an unknown class, a backslash at the end of a line or before its final slash, a name that's
   empty, `.` or `..`, or a zero byte. Skipping such a line could copy a secret or drop a file
   without a word.
-- A list may begin with a UTF-8 byte order mark, and its lines may end in CR LF.
+- A list may begin with a UTF-8 byte order mark, and its lines may end in CR LF. A CR at the very
+  end of a list is dropped too. Any other CR is part of its line, as in git.
 - Spaces at the end of a line are dropped unless a backslash escapes them. Those at the start count.
 - Case matters, and Unicode isn't normalized. A wildcard matches a leading dot.
 - `?` and a set match one UTF-8 character, or one byte that isn't part of any. Classes are ASCII.

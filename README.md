@@ -98,7 +98,7 @@ src/syntax.stet says what each path and line means, in definitions that share no
 - A call is refused just if its path is bad, or its list has a bad line. The refusal gives the
   number of the first such line, and nothing changes.
 - A list that's accepted keeps just the lines that aren't blank or comments, with their true numbers
-  and text.
+  and text. It makes no difference whether the last line has its LF.
 - The line that's cited for a path matches it and gives the verdict, and no line that's later or in
   a deeper list matches. Nothing is excluded without a line.
 - No path inside a folder that's called safe to skip would be included, while the lists stay the

@@ -73,6 +73,11 @@ test "the last line of a file from Windows counts, even without its final LF" {
   expect tree_of([("", "*.o\r\nsecret.key\r")]).verdict("secret.key") == "out by :2:secret.key"
 }
 
+test "only one CR is dropped, so a list can name the Icon file of macOS" {
+  tree = tree_of([("", each("Icon\r\r\n", "Icon\r\r", "Icon[\r]"))])
+  expect not tree.decide("Icon\r", :file).is_included and tree.verdict("Icon") == "in"
+}
+
 test "a list can be replaced and removed" {
   var tree = tree_of([("a", "x"), ("a", "y"), ("a/b", "z")])
   expect tree.verdict("a/x") == "in" and tree.verdict("a/y") == "out by a:1:y"

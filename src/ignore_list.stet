@@ -58,7 +58,10 @@ pub fn IgnoreList.parse(folder: [u8], text: [u8]) -> IgnoreList fails Refusal {
 fn lines_of(text: [u8]) -> List<[u8]> {
   claim result == syntax.lines_of(text)
 
-  (text.strip_prefix(byte_order_mark) else text).lines()
+  body = text.strip_prefix(byte_order_mark) else text
+
+  // `lines` only drops a CR that has an LF after it, and the last line may have none.
+  (body.strip_suffix("\r") else body).lines()
 }
 
 // Says that the rules are just the lines that aren't blank or comments, with their true numbers.

@@ -276,9 +276,11 @@ pub spec fn parts_reach(parts: [[u8]], names: [[u8]]) -> Bool {
   wildcard_matches(parts[0], names[0]) and parts_reach(parts[1..], names[1..])
 }
 
-// A list may begin with a byte order mark, and its lines end in LF or CR LF.
+// A list may begin with a byte order mark, and its lines end in LF or CR LF. The last LF may be
+// missing.
 pub spec fn lines_of(text: [u8]) -> [[u8]] {
-  (if text.starts_with([0xef, 0xbb, 0xbf]) { text[3..] } else { text }).line_list()
+  body = if text.starts_with([0xef, 0xbb, 0xbf]) { text[3..] } else { text }
+  (if body.last() == '\r' { body[..body.size - 1] } else { body }).line_list()
 }
 
 // Gives the number, from 1, of the line that a list is refused for.
