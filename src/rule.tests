@@ -65,7 +65,10 @@ test "a slash in a set still ties a pattern to the list's folder, as in git" {
   expect hits("[^/]*.key", "a.key") and not hits("[^/]*.key", "x/a.key")
 }
 
-test "an escaped slash never matches" { expect not hits(`a\/b`, each("a/b", `a\/b`, "ab", "a")) }
+test "an escaped slash is a slash" {
+  expect hits(`a\/b`, "a/b")
+  expect not hits(`a\/b`, each(`a\/b`, "ab", "a", "x/a/b"))
+}
 
 test "a final star matches a folder's contents, and not the folder" {
   line = each("a/*", "a/**", "a/**/*", "a/**/**", "**/a/*")
