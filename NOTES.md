@@ -12,8 +12,6 @@
    "safe to skip" speaks of the lists that it has been given. A caller should give it a folder's own
    list before asking about that folder. A list that's deeper still counts only if the caller knows
    of it some other way, such as its index or a file watcher.
-4. **Should an escaped slash get its list refused?** Here `keys\/a` is accepted and matches nothing,
-   so `keys/a` is copied without a word. Git reads it as `keys/a`.
 
 ## Rules that must always hold
 1. Skipping a folder that's called safe to skip never loses a path that would be included.
@@ -33,8 +31,10 @@
 - Spaces at the end of a line are dropped unless a backslash escapes them. Those at the start count.
 - Case matters, and Unicode isn't normalized. A wildcard matches a leading dot.
 - `?` and a set match one UTF-8 character, or one byte that isn't part of any. Classes are ASCII.
-- `[^a]` means `[!a]`. A slash that's escaped or in a set never matches, since no name has one. As in
-  git, it still ties the line to its list's folder, so `[^/]*.key` doesn't match `x/a.key`.
+- `[^a]` means `[!a]`. A slash in a set never matches, since no name has one. As in git, it still
+  ties the line to its list's folder, so `[^/]*.key` doesn't match `x/a.key`.
+- An escaped slash between two names is a slash, so `keys\/a` means `keys/a`. A line that begins or
+  ends with one is refused.
 - `**` within a name means `*`. A name of three or more stars means `**`.
 - A list doesn't affect its own folder, so the top of the tree is always included.
 - `syncwalk` treats a symbolic link as a file, and stops with status 1 at a list that's refused or

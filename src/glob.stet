@@ -74,7 +74,7 @@ spec fn has_ends_of(tokens: [Token], present: Marks) -> Bool {
   }
 }
 
-// Splits a pattern at its slashes, apart from those in a set such as `[^/]`.
+// Splits a pattern at its slashes, escaped or not, apart from those in a set such as `[^/]`.
 pub fn split_at_slashes(text: [u8]) -> List<[u8]> fails Mistake {
   claim succeeds == (syntax.read_parts(text) is not none)
   claim if succeeds { syntax.read_parts(text) == result }
@@ -89,8 +89,9 @@ pub fn split_at_slashes(text: [u8]) -> List<[u8]> fails Mistake {
       syntax.read_parts(text) is none
     }
 
-    if reader.skip("/") {
-      parts.push(part[..part.size - reader.rest.size - 1])
+    end = part.size - reader.rest.size
+    if reader.skip("/") or reader.skip(`\/`) {
+      parts.push(part[..end])
       part = reader.rest
     } else {
       _ = reader.token()

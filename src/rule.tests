@@ -68,6 +68,8 @@ test "a slash in a set still ties a pattern to the list's folder, as in git" {
 test "an escaped slash is a slash" {
   expect hits(`a\/b`, "a/b")
   expect not hits(`a\/b`, each(`a\/b`, "ab", "a", "x/a/b"))
+  expect hits(`a\\/b`, `a\/b`) and not hits(`a\\/b`, "a/b")
+  expect Rule.parse(each(`\/a`, `a\//b`, `a\/../b`), 1) fails :bad_name
 }
 
 test "a final star matches a folder's contents, and not the folder" {

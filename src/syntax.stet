@@ -174,14 +174,14 @@ pub spec fn is_all_stars(part: [u8]) -> Bool {
   every byte in part { byte == '*' }
 }
 
-// Splits a pattern at each slash that isn't escaped or in a set. Gives none if it's malformed.
+// Splits a pattern at each slash that isn't in a set. Gives none if it's malformed.
 pub spec fn read_parts(text: [u8]) -> [[u8]]? {
   decreases text.size
   claim if result is some(parts) { parts.size > 0 }
 
   rest = try from_slash(text)
   if rest.size == 0 { return [text] }
-  [text[..text.size - rest.size]] + try read_parts(rest[1..])
+  [text[..text.size - rest.size]] + try read_parts(try after_slash(rest))
 }
 
 // Gives the text from the first such slash, or nothing if there isn't one.
@@ -189,8 +189,12 @@ pub spec fn from_slash(text: [u8]) -> [u8]? {
   decreases text.size
   claim if result is some(rest) { rest.size <= text.size }
 
-  if text.size == 0 or text[0] == '/' { text } else { from_slash((try read_piece(text)).1) }
+  if text.size == 0 or after_slash(text) is not none { return text }
+  from_slash((try read_piece(text)).1)
 }
+
+// Gives what follows the slash that text begins with, which may be escaped.
+pub spec fn after_slash(text: [u8]) -> [u8]? { text.strip_prefix("/") else text.strip_prefix(`\/`) }
 
 pub spec fn is_blank_or_comment(line: [u8]) -> Bool {
   line.first() == '#' or every byte in line { byte == ' ' }

@@ -34,7 +34,7 @@ fn read_parts(text: Str) -> List<List<Piece>> fails Mistake {
 
   var parts: List<List<Piece>> = [[]], spellings: List<Text> = [""]
   while rest.pop_front() is some(char) {
-    if char == '/' {
+    if char == '/' or (char == '\\' and take_text(edit rest, "/")) {
       parts.push([])
       spellings.push("")
       continue
