@@ -69,3 +69,7 @@ rm tree/.syncignore
 ln -s .syncignore tree/.syncignore
 expect_stop tree '.syncignore: Too many levels of symbolic links'
 expect_stop missing 'missing: No such file or directory'
+
+# A link to a list that has gone isn't the same as having no list.
+ln -sf unmounted/list tree/.syncignore
+expect_stop tree '.syncignore: No such file or directory'
