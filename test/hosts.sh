@@ -73,3 +73,32 @@ expect_stop missing 'missing: No such file or directory'
 # A link to a list that has gone isn't the same as having no list.
 ln -sf unmounted/list tree/.syncignore
 expect_stop tree '.syncignore: No such file or directory'
+
+# Whatever has a list's name, and however it's reached, the walker obeys it or stops. It never goes
+# on without it.
+write_list() { echo secret > "$1"; }
+for make in write_list mkdir mkfifo 'ln -s /dev/null' 'ln -s gone' 'ln -s gone/list' \
+  'ln -s secret/list' 'ln -s .syncignore'; do
+  for folder in tree tree/inner; do
+    for links in 0 1 2; do
+      rm -r tree
+      mkdir -p $folder
+      touch $folder/secret
+      name=.syncignore
+      for link in $(seq $links); do
+        ln -s link$link $folder/$name
+        name=link$link
+      done
+      $make $folder/$name
+
+      if [ "$make" = write_list ]; then wanted='status 0, exclude'; else wanted='status 1, '; fi
+      status=0
+      timeout 60 ./syncwalk tree > report 2> errors || status=$?
+      found="status $status, $(sed -n 's/ .*secret.*//p' report)"
+      if [ "$found" != "$wanted" ]; then
+        echo "$make in $folder, behind $links links: $found" >&2
+        exit 1
+      fi
+    done
+  done
+done
