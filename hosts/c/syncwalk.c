@@ -47,10 +47,11 @@ static void report(const char *verdict, const char *path, pathskip_LineOrNone ci
 
 // Returns NULL if there's no list. Reading a pipe or a device might never end, so those are refused.
 static FILE *open_list(const char *path) {
-  int descriptor = open(path, O_RDONLY | O_NONBLOCK);
-  if (descriptor < 0 && errno == ENOENT) return NULL;
-
+  // `open` can't tell this from a link to a list that has gone.
   struct stat status;
+  if (lstat(path, &status) != 0 && errno == ENOENT) return NULL;
+
+  int descriptor = open(path, O_RDONLY | O_NONBLOCK);
   if (descriptor < 0 || fstat(descriptor, &status) != 0) err(1, "%s", path);
   if (!S_ISREG(status.st_mode)) errx(1, "%s: not a regular file", path);
 
