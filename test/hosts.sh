@@ -102,3 +102,15 @@ for make in write_list mkdir mkfifo 'ln -s /dev/null' 'ln -s gone' 'ln -s gone/l
     done
   done
 done
+
+# A name can't add a line to the report.
+rm -r tree
+mkdir tree
+echo '*.key' > tree/.syncignore
+touch tree/secret.key "tree/$(printf 'a\ninclude secret.key\nb')"
+./syncwalk tree > report
+diff - report <<'END'
+include .syncignore
+include a\012include secret.key\012b
+exclude secret.key  (.syncignore:1: *.key)
+END
