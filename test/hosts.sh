@@ -114,3 +114,33 @@ include .syncignore
 include a\012include secret.key\012b
 exclude secret.key  (.syncignore:1: *.key)
 END
+
+# Nor can any byte in a path, a cited line or an error reach a terminal as a control character.
+expect_plain_lines() {
+  lines=$(wc -l < report)
+  controls=$(LC_ALL=C tr -cd '\000-\011\013-\037\177' < report | wc -c)
+  if [ "$lines" != "$1" ] || [ "$controls" != 0 ]; then
+    echo "byte $code: $lines lines for $1, with $controls other control characters" >&2
+    exit 1
+  fi
+}
+
+echo '[' > bad_list
+for code in $(seq 255); do
+  if [ "$code" = 47 ]; then continue; fi  # No name has a slash.
+  name=$(printf "a\\$(printf %03o "$code")b")
+  rm -r tree
+  mkdir -p "tree/$name/$name"
+
+  # This line has the byte in it, unless that's an LF, and closes the inner folder.
+  printf '[a\\%s]*/' "${name#a}" | tr -d '\n' > "tree/$name/.syncignore"
+  ./syncwalk tree > report
+  expect_plain_lines 4
+
+  for make in 'cp bad_list' mkfifo 'ln -s gone'; do
+    rm "tree/$name/.syncignore"
+    $make "tree/$name/.syncignore"
+    if ./syncwalk tree > /dev/null 2> report; then exit 1; fi
+    expect_plain_lines 1
+  done
+done
