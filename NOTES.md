@@ -38,5 +38,7 @@
 - `**` within a name means `*`. A name of three or more stars means `**`.
 - A list doesn't affect its own folder, so the top of the tree is always included.
 - `syncwalk` treats a symbolic link as a file, and stops with status 1 at a list that's refused or
-  isn't a regular file, or at anything that it can't read. It does follow a link to a list, and stops
-  if that leads nowhere.
+  isn't a regular file, or at anything that it can't read. It does follow a link to a list, and
+  stops if that leads nowhere.
+- `syncwalk` prints an ASCII control character in a name or a line in octal, as in `\012`. Its
+  report is for people, and looks the same for a name that has those four characters.

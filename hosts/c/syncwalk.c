@@ -19,28 +19,52 @@ static pathskip_Bytes bytes(const char *text) {
   return (pathskip_Bytes){.data = (const uint8_t *)text, .size = strlen(text)};
 }
 
+// Anyone may name a file or write a list, and a control character could fake or hide a line of the
+// report. So those are printed in octal, as in \012.
+static void show(FILE *out, pathskip_Bytes text) {
+  for (size_t i = 0; i < text.size; i++) {
+    uint8_t byte = text.data[i];
+    if (byte < ' ' || byte == 0x7f) {
+      fprintf(out, "\\%03o", byte);
+    } else {
+      putc(byte, out);
+    }
+  }
+}
+
+static _Noreturn void stop(const char *path, const char *why) {
+  fputs("syncwalk: ", stderr);
+  show(stderr, bytes(path));
+  fprintf(stderr, ": %s\n", why);
+  exit(1);
+}
+
 // The caller frees the result.
 static char *join(const char *folder, const char *name) {
   char *path;
-  if (asprintf(&path, "%s%s%s", folder, *folder ? "/" : "", name) < 0) err(1, "%s", name);
+  if (asprintf(&path, "%s%s%s", folder, *folder ? "/" : "", name) < 0) stop(name, strerror(errno));
   return path;
 }
 
 // Going on without a list could copy files that were meant to stay private, so the walk ends.
 static _Noreturn void refuse(const char *path, const pathskip_Refusal *refusal) {
   pathskip_Text why = pathskip_explain(refusal);
-  warnx("%s: %.*s", path, (int)why.size, why.data);
+  char message[200];
+  snprintf(message, sizeof message, "%.*s", (int)why.size, why.data);
   pathskip_drop_Text(&why);
-  exit(1);
+  stop(path, message);
 }
 
 static void report(const char *verdict, const char *path, pathskip_LineOrNone cited) {
-  printf("%-7s %s", verdict, *path ? path : ".");
+  printf("%-7s ", verdict);
+  show(stdout, bytes(*path ? path : "."));
   if (cited.is_some) {
     pathskip_Line line = cited.value;
     printf("  (");
-    if (line.folder.size > 0) printf("%.*s/", (int)line.folder.size, line.folder.data);
-    printf(LIST_NAME ":%lld: %.*s)", (long long)line.number, (int)line.text.size, line.text.data);
+    show(stdout, line.folder);
+    printf("%s" LIST_NAME ":%lld: ", line.folder.size > 0 ? "/" : "", (long long)line.number);
+    show(stdout, line.text);
+    putchar(')');
   }
   putchar('\n');
 }
@@ -52,11 +76,11 @@ static FILE *open_list(const char *path) {
   if (lstat(path, &status) != 0 && errno == ENOENT) return NULL;
 
   int descriptor = open(path, O_RDONLY | O_NONBLOCK);
-  if (descriptor < 0 || fstat(descriptor, &status) != 0) err(1, "%s", path);
-  if (!S_ISREG(status.st_mode)) errx(1, "%s: not a regular file", path);
+  if (descriptor < 0 || fstat(descriptor, &status) != 0) stop(path, strerror(errno));
+  if (!S_ISREG(status.st_mode)) stop(path, "not a regular file");
 
   FILE *file = fdopen(descriptor, "rb");
-  if (!file) err(1, "%s", path);
+  if (!file) stop(path, strerror(errno));
   return file;
 }
 
@@ -68,9 +92,9 @@ static void load_list(pathskip_Tree *tree, const char *folder) {
     uint8_t *text = NULL;
     size_t size = 0;
     for (size_t room = 4096; !feof(file); room *= 2) {
-      if (!(text = realloc(text, room))) err(1, "%s", path);
+      if (!(text = realloc(text, room))) stop(path, strerror(errno));
       size += fread(text + size, 1, room - size, file);
-      if (ferror(file)) err(1, "%s", path);
+      if (ferror(file)) stop(path, strerror(errno));
     }
 
     pathskip_NothingOrRefusal set =
@@ -86,7 +110,7 @@ static void walk(pathskip_Tree *tree, const char *folder);
 
 static void visit(pathskip_Tree *tree, const char *path) {
   struct stat status;
-  if (lstat(path, &status) != 0) err(1, "%s", path);
+  if (lstat(path, &status) != 0) stop(path, strerror(errno));
   pathskip_Kind kind = S_ISDIR(status.st_mode) ? pathskip_Kind_folder : pathskip_Kind_file;
 
   pathskip_DecisionOrRefusal decision = pathskip_Tree_decide(tree, bytes(path), kind);
@@ -110,7 +134,7 @@ static void walk(pathskip_Tree *tree, const char *folder) {
   struct dirent **entries;
   const char *on_disk = *folder ? folder : ".";
   int count = scandir(on_disk, &entries, NULL, alphasort);
-  if (count < 0) err(1, "%s", on_disk);
+  if (count < 0) stop(on_disk, strerror(errno));
   for (int i = 0; i < count; i++) {
     const char *name = entries[i]->d_name;
     if (strcmp(name, ".") != 0 && strcmp(name, "..") != 0) {
@@ -125,7 +149,7 @@ static void walk(pathskip_Tree *tree, const char *folder) {
 
 int main(int argc, char **argv) {
   if (argc != 2) errx(2, "usage: syncwalk FOLDER");
-  if (chdir(argv[1]) != 0) err(1, "%s", argv[1]);
+  if (chdir(argv[1]) != 0) stop(argv[1], strerror(errno));
 
   pathskip_Tree tree;
   pathskip_Tree_new(&tree);
