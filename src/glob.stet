@@ -81,7 +81,6 @@ pub fn split_at_slashes(text: [u8]) -> List<[u8]> fails Mistake {
 
   var reader = Reader { rest: text }, parts = List<[u8]>(), part = text
   while not reader.rest.is_empty() {
-    invariant reader.rest.size <= part.size
     invariant syntax.from_slash(part) == syntax.from_slash(reader.rest)
     invariant if syntax.read_parts(part) is some(others) {
       syntax.read_parts(text) == parts + others

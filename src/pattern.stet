@@ -101,6 +101,7 @@ fn Pattern.fits(self, names: [[u8]]) -> Bool {
 
   var at = @head.size
   for index, run in @runs {
+    // The path matches just if the runs that are left fit after those that have been placed.
     invariant @covers(names) == runs_fit(@runs[index..], names, at)
 
     found = first_fit(run, names, at)
