@@ -7,7 +7,9 @@
    it, such as `!*.md`, keeps the walker in every folder that an earlier line excluded.
 2. **Does an exception that matches a folder bring back all that's in it?** Here it does, since a
    line that matches a folder matches its contents, and the last matching line wins. So `*.key` and
-   then `!docs/` includes `docs/a.key`, where git wouldn't. Lines for secrets belong last.
+   then `!docs/` includes `docs/a.key`, where git wouldn't. Worse, git's usual way to keep only C
+   files (`*`, `!*/`, `!*.c`) includes every file in every subfolder, such as `src/id_rsa`. The
+   alternative is for such an exception to cancel only the lines that exclude the folder itself.
 3. **What about a list that lies unread in an excluded folder?** The library has no disk access, so
    "safe to skip" speaks of the lists that it has been given. A caller should give it a folder's own
    list before asking about that folder. A list that's deeper still counts only if the caller knows

@@ -90,6 +90,9 @@ The syntax is gitignore's, but **exceptions reach further than git's.** One can 
 from an excluded folder, and one that matches a folder brings back all that earlier lines excluded
 from it. So put lines for secrets, and for folders that should never be walked, after the exceptions.
 
+Above all, **don't copy git's `!*/`.** In git, the lines `*`, `!*/` and `!*.c` keep only C files. Here
+they keep every file in every subfolder. Write just `*` and `!*.c`.
+
 ## What's proved
 
 src/syntax.stet says what each path and line means, in definitions that share nothing with the code.

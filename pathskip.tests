@@ -63,6 +63,14 @@ test "an exception for a folder brings back all that earlier lines excluded from
   expect tree_of([("", "!docs/\n*.key")]).verdict("docs/a.key") == "out by :2:*.key"
 }
 
+test "keeping one kind of file takes no !*/, which would keep every subfolder whole" {
+  expect tree_of([("", "*\n!*/\n!*.c")]).verdict("src/id_rsa") == "in by :2:!*/"
+
+  tree = tree_of([("", "*\n!*.c")])
+  expect tree.verdict("src/id_rsa") == "out by :1:*"
+  expect tree.verdict("src/a.c") == "in by :2:!*.c" and tree.advice("src") == "walk by :2:!*.c"
+}
+
 test "lines are numbered as an editor does, even in a file from Windows" {
   tree = tree_of([("", "\u{feff}a\r\n\r\n# note\r\nb  \r\n")])
   expect tree.verdict("a") == "out by :1:a"
