@@ -13,7 +13,17 @@
 3. **What about a list that lies unread in an excluded folder?** The library has no disk access, so
    "safe to skip" speaks of the lists that it has been given. A caller should give it a folder's own
    list before asking about that folder. A list that's deeper still counts only if the caller knows
-   of it some other way, such as its index or a file watcher.
+   of it some other way, such as its index or a file watcher. So after `build/`, `syncwalk` misses a
+   `!keep` in `build/a/.syncignore`, until an unrelated line such as `!*.md` makes it walk there.
+4. **Should a list's size be limited?** Nothing limits it, in the library or in `syncwalk`, which
+   reads a file of any size whole. A hostile list of 2 MB can take 260 MB, and 8 s for each long
+   path. A limit would stop that, but would refuse any honest list that's larger.
+5. **Should `syncwalk` skip an excluded folder whose own list it can't use?** Here it stops, since
+   that list might have an exception. So a `lost+found` that it may not enter, or a broken list in
+   `node_modules`, ends the whole walk, and excluding the folder doesn't help.
+6. **Should a line that's probably a mistake be refused?** As in git, these are accepted and miss
+   the files that were meant: `\./a`, `a[/]b`, a line that begins with a second byte order mark, as
+   when two lists are joined, and a list whose lines end in CR alone.
 
 ## Rules that must always hold
 1. Skipping a folder that's called safe to skip never loses a path that would be included.
@@ -36,7 +46,7 @@
 - `[^a]` means `[!a]`. A slash in a set never matches, since no name has one. As in git, it still
   ties the line to its list's folder, so `[^/]*.key` doesn't match `x/a.key`.
 - An escaped slash between two names is a slash, so `keys\/a` means `keys/a`. A line that begins or
-  ends with one is refused.
+  ends with one is refused. `**\/a` means `**/a`, though git's leaves out an `a` at the top.
 - `**` within a name means `*`. A name of three or more stars means `**`.
 - A list doesn't affect its own folder, so the top of the tree is always included.
 - `syncwalk` treats a symbolic link as a file, and stops with status 1 at a list that's refused or

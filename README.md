@@ -65,10 +65,11 @@ int main(void) {
 - A cited line has a folder, a number and a text. They point into the tree, have no zero byte at
   the end, and last until the tree is changed or dropped.
 - Any number of threads may ask at once, but none while a list is being set or removed.
-- A list of very short lines takes about 130 times its size in memory, and the library sets no
-  limit. If strangers can write lists, limit the size of those that you read.
+- A list can take about 130 times its size in memory, and a hostile one can make each question take
+  seconds. The library sets no limit, so if strangers can write lists, limit those that you read.
 - Running out of memory, or a `kind` that's neither file nor folder, aborts the process unless the
-  call is in `pathskip_TRY` (pathskip_rt.h).
+  call is in `pathskip_TRY` (pathskip_rt.h). Even then, don't use a tree again if a call ran out of
+  memory while changing it.
 
 ## Write a list
 
@@ -114,7 +115,7 @@ src/syntax.stet says what each path and line means, in definitions that share no
 - Setting or removing a list changes neither the verdict nor the line for a path outside its folder,
   nor whether a folder that's neither above it nor inside it is safe to skip.
 - A line that's a name of ASCII letters, digits, `.`, `_` and `-`, such as `.env`, matches just the
-  paths that have that name in them.
+  paths that have that name somewhere below its list's folder.
 - `set_list`, `remove_list`, `decide`, `look_below` and `explain` always end, and never panic, short
   of running out of memory. The proof doesn't say how soon.
 
@@ -124,10 +125,12 @@ src/syntax.stet says what each path and line means, in definitions that share no
   with every byte for every class, and is compared with a separate slow model in tests/. The model
   has all of the syntax but the byte order mark, bytes that aren't UTF-8, and classes other than
   `digit`.
+- That a line which spells out a path matches it, whatever is escaped, by tests/spelling.tests.
 - Which mistake a refusal names, by the same model. The words of `explain` have a few examples.
 - The C interface, threads and the walker, by test/hosts.sh. A `kind` from C is checked on each
   call.
 - Speed, by hosts/c/bench.c, which sets no limit on it. With 200 lines at the top of a tree and
-  100,000 lists below it, a question takes about 5 µs, and the tree about 180 MB. The time grows
-  with a path's depth and the size of the lists above it. Hostile lists of 2 MB take about 0.1 s
-  each to set and ask.
+  100,000 lists below it, a question takes about 5 µs, and the tree about 180 MB. Hostile lists of
+  2 MB take about 0.1 s each to set and to ask about a short path. The time grows with a path's size
+  times the size of the lists above it: measured by hand, such a list took up to 8 s for one path of
+  4 KB.
