@@ -1,37 +1,28 @@
 # Notes
 
 ## Open questions
-1. **Can an exception bring back a file from an excluded folder?** Here it can: `build/` and then
-   `!build/notes.txt` includes the notes. Git would ignore that exception, but then SPEC.md's rule
-   about skipping would have nothing to protect. The price is that an exception with no folder in
-   it, such as `!*.md`, keeps the walker in every folder that an earlier line excluded.
-2. **Does an exception that matches a folder bring back all that's in it?** Here it does, since a
-   line that matches a folder matches its contents, and the last matching line wins. So `*.key` and
-   then `!docs/` includes `docs/a.key`, where git wouldn't. Worse, git's usual way to keep only C
-   files (`*`, `!*/`, `!*.c`) includes every file in every subfolder, such as `src/id_rsa`. The
-   alternative is for such an exception to cancel only the lines that exclude the folder itself.
-3. **What about a list that lies unread in an excluded folder?** The library has no disk access, so
-   "safe to skip" speaks of the lists that it has been given. A caller should give it a folder's own
-   list before asking about that folder. A list that's deeper still counts only if the caller knows
-   of it some other way, such as its index or a file watcher. So after `build/`, `syncwalk` misses a
-   `!keep` in `build/a/.syncignore`, until an unrelated line such as `!*.md` makes it walk there.
-4. **Should a list's size be limited?** Nothing limits it, in the library or in `syncwalk`, which
-   reads a file of any size whole. A hostile list of 2 MB can take 260 MB, and 8 s for each long
-   path. A limit would stop that, but would refuse any honest list that's larger.
-5. **Should `syncwalk` skip an excluded folder whose own list it can't use?** Here it stops, since
-   that list might have an exception. So a `lost+found` that it may not enter, or a broken list in
-   `node_modules`, ends the whole walk, and excluding the folder doesn't help.
-6. **Should a line that's probably a mistake be refused?** As in git, these are accepted and miss
-   the files that were meant: `\./a`, `a[/]b`, a line that begins with a second byte order mark, as
-   when two lists are joined, and a list whose lines end in CR alone.
+1. **Should an exception that no name can fit hold a folder open?** Here it does, since "could name
+   something inside" goes by the folder's path alone, and takes the rest of the line to fit some
+   name. So after `build/`, the mistaken `!build/a[/]b` costs a walk of `build`, but never a file.
 
 ## Rules that must always hold
+README.md says what "names", "depth", "stronger" and "undoes" mean. Where SPEC.md says that a deeper
+list overrides and that the last matching line wins, read rules 3 to 5.
+
 1. Skipping a folder that's called safe to skip never loses a path that would be included.
 2. A list never affects paths outside its own folder.
-3. A deeper list overrides a shallower one, and within a list the last matching line wins.
-4. The line that's cited is the one that decided, and nothing is excluded without one.
-5. An excluded folder that no exception can reach into is called safe to skip.
-6. A list is taken whole or refused whole, and a refusal leaves the lists as they were.
+3. A path is excluded just if an exclusion matches it and no exception undoes that. An exception
+   undoes an exclusion if it's stronger, and its depth on the path is at least as great.
+4. An exception never undoes the exclusion of something deeper than what it names.
+5. Where every folder above a path is included, and any line names the path, the strongest such line
+   gives the verdict, as in git.
+6. An excluded path cites the strongest exclusion that isn't undone. An included one cites the
+   strongest exception that undoes an exclusion, or else the strongest that matches, if any does.
+7. An excluded folder is called safe to skip, unless an exception that's stronger than its exclusion
+   could name something inside it.
+8. A folder is called safe to skip if a line excludes all that's in it, and no stronger exception
+   matches the folder or could name something inside it.
+9. A list is taken whole or refused whole, and a refusal leaves the lists as they were.
 
 ## Other rules
 - A list is refused, with the number of its first bad line, for an unclosed `[`, a backward range,
@@ -48,6 +39,11 @@
 - An escaped slash between two names is a slash, so `keys\/a` means `keys/a`. A line that begins or
   ends with one is refused. `**\/a` means `**/a`, though git's leaves out an `a` at the top.
 - `**` within a name means `*`. A name of three or more stars means `**`.
+- `a/**/` names the folders in `a` at every depth, and `a/*/` only those directly in it.
+- An included folder is safe to skip if all that's in it stays excluded, as `cache/keep` is after
+  `cache/**` and `!cache/keep/`.
+- A folder that has to be walked may cite an exception that only names it or a folder above it, but
+  only if that exception is deep enough to undo each line that closes the folder.
 - A list doesn't affect its own folder, so the top of the tree is always included.
 - `syncwalk` treats a symbolic link as a file, and stops with status 1 at a list that's refused or
   isn't a regular file, or at anything that it can't read. It does follow a link to a list, and
