@@ -90,7 +90,7 @@ pub fn IgnoreList.last_match(self, path: [u8], kind: Kind) -> read Rule? {
 
   names = path.split('/').list()
   present = marks.of_names(names)
-  @rules.last_where(each => each.matches(names, present, kind))
+  @rules.last_where(each => each.depth(names, present, kind) > 0)
 }
 
 // Returns the last rule that settles whether a folder can be skipped. `prefix` leads to it from the

@@ -1,7 +1,7 @@
 // Matches a path, as a list of names, against a pattern such as `src/**/gen/*.c`.
 //
 // A pattern only has to match the start of a path, because what matches a folder also matches all
-// that's in it.
+// that's in it. What it names is the start that it fits.
 
 part proofs/longer_paths, proofs/parts, proofs/shortcuts
 
@@ -33,6 +33,29 @@ spec fn runs_fit(runs: [List<Glob>], names: [[u8]], at: Int) -> Bool {
   if at > names.size { return false }
   (run_fits(runs[0], names, at) and runs_fit(runs[1..], names, at + runs[0].size))
     or runs_fit(runs, names, at + 1)
+}
+
+// What it means to fit a path exactly: as with `covers`, but no name is left over.
+pub spec fn Pattern.spans(self, names: [[u8]]) -> Bool {
+  run_fits(@head, names, 0) and runs_span(@runs, names, @head.size)
+}
+
+spec fn runs_span(runs: [List<Glob>], names: [[u8]], at: Int) -> Bool {
+  decreases (runs.size, max(0, names.size + 1 - at))
+
+  if runs.size == 0 { return at == names.size }
+  if at > names.size { return false }
+  (run_fits(runs[0], names, at) and runs_span(runs[1..], names, at + runs[0].size))
+    or runs_span(runs, names, at + 1)
+}
+
+// Gives the number of names in the longest start of a path that the pattern fits exactly.
+pub spec fn Pattern.longest_span(self, names: [[u8]]) -> Int? {
+  decreases names.size
+  claim if result is some(end) { 0 <= end <= names.size }
+
+  if @spans(names) { return names.size }
+  if names.size == 0 { none } else { @longest_span(names[..names.size - 1]) }
 }
 
 spec fn run_fits(run: [Glob], names: [[u8]], at: Int) -> Bool {
@@ -92,6 +115,17 @@ pub inline fn Pattern.matches(self, names: [[u8]], present: Marks) -> Bool {
   marks.include(present, @needs) and @fits(names)
 }
 
+// Returns the number of names in the longest start of a path that the pattern fits.
+pub inline fn Pattern.longest_fit(self, names: [[u8]], present: Marks) -> Size? {
+  claim if marks.include_all(present, names) { result == @longest_span(names) }
+
+  if not @matches(names, present) { return none }
+
+  // The last run fits after the others, so the last place where it fits is after them too.
+  last = @runs.last() else return @head.size
+  (try last_fit(last, names)) + last.size
+}
+
 // Taking the first place where each run fits leaves the most room for the rest, so there's no need
 // to backtrack.
 fn Pattern.fits(self, names: [[u8]]) -> Bool {
@@ -125,6 +159,17 @@ fn first_fit(run: [Glob], names: [[u8]], start: Size) -> Size? {
   claim every at in start..(result else (names.size + 1)) { not run_fits(run, names, at) }
 
   for at in start..names.size - run.size + 1 {
+    if fits_at(run, names, at) { return at }
+  }
+
+  none
+}
+
+fn last_fit(run: [Glob], names: [[u8]]) -> Size? {
+  claim if result is some(at) { run_fits(run, names, at) }
+  claim every at in (result else -1) + 1..names.size + 1 { not run_fits(run, names, at) }
+
+  for at in reverse 0..names.size - run.size + 1 {
     if fits_at(run, names, at) { return at }
   }
 

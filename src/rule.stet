@@ -9,8 +9,8 @@ import ./paths { Kind }
 import ./pattern { Pattern }
 import ./syntax { Meaning }
 
-// What a rule's pattern has to name: a file or a folder, a folder (`build/`), or a folder whose
-// contents are meant, though it isn't itself (`build/*` or `build/**`).
+// What a rule's pattern has to fit: a file or a folder, a folder (`build/`), or a folder in which
+// each entry is named, though it isn't itself (`build/*` or `build/**`).
 type Target = anything | folder | contents
 
 pub type Rule {
@@ -54,9 +54,10 @@ fn parse_body(text: [u8]) -> (Pattern, Target) fails Mistake {
 
   proof stars_are_readable_parts(parts)
 
-  // A final `**` needs at least one name, and so means the same as `*`.
-  if pattern.is_any_depth(parts[parts.size - 1]) { parts[parts.size - 1] = "*" }
   if not body.has('/') { parts.insert(0, "**") }
+
+  // A final `**` needs at least one name, and so means the same as `**/*`.
+  if pattern.is_any_depth(parts[parts.size - 1]) { parts.push("*") }
 
   last = parts.size - 1
   if text.ends_with("/") { return (Pattern.parse(parts), :folder) }
@@ -81,14 +82,18 @@ fn without_trailing_spaces(line: [u8]) -> [u8] {
   line[..end]
 }
 
-// Returns whether the rule matches a path, or a folder above it. `names` leads to the path from the
-// list's folder, and `present` is their marks.
-pub fn Rule.matches(self, names: [[u8]], present: Marks, kind: Kind) -> Bool {
+// Returns the depth of the deepest thing that the rule names, among a path and the folders above
+// it, or 0 if it doesn't match. `names` leads to the path from the list's folder, and `present` is
+// their marks.
+pub fn Rule.depth(self, names: [[u8]], present: Marks, kind: Kind) -> Int {
   require not names.is_empty()
-  claim if marks.include_all(present, names) { result == @applies(names, kind) }
+  claim if marks.include_all(present, names) {
+    result == syntax.line_depth(@text, names, kind is :folder)
+  }
 
   eligible = if can_match_itself(@target, kind) { names } else { names[..names.size - 1] }
-  @pattern.matches(eligible, present)
+  end = @pattern.longest_fit(eligible, present) else return 0
+  if @target is :contents { end + 1 } else { end }
 }
 
 pub spec fn Rule.applies(self, names: [[u8]], kind: Kind) -> Bool {

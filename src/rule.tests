@@ -1,8 +1,10 @@
-fn hits(line: [u8], entry: [u8], kind: Kind = :file) -> Bool {
+fn depth_of(line: [u8], entry: [u8], kind: Kind = :file) -> Int {
   rule = Rule.parse(line, 1) else panic("the line has no rule")
   names = entry.split('/').list()
-  rule.matches(names, marks.of_names(names), kind)
+  rule.depth(names, marks.of_names(names), kind)
 }
+
+fn hits(line: [u8], entry: [u8], kind: Kind = :file) -> Bool { depth_of(line, entry, kind) > 0 }
 
 test "comments and blank lines aren't rules" {
   expect Rule.parse(each("", "   ", "#", "# [not a set"), 1) is none
@@ -76,6 +78,20 @@ test "a final star matches a folder's contents, and not the folder" {
   line = each("a/*", "a/**", "a/**/*", "a/**/**", "**/a/*")
   expect hits(line, each("a/b", "a/b/c"), each(Kind.all))
   expect not hits(line, "a", :folder)
+}
+
+test "a line's depth is that of the deepest thing that it names" {
+  expect depth_of("a", "a/b/a/c") == 3 and depth_of("/a", "a/b/a/c") == 1
+  expect depth_of("a/", "a/b/a", :folder) == 3 and depth_of("a/", "a/b/a", :file) == 1
+  expect depth_of("a/**/b/c", "a/b/c/b/c/b") == 5
+  expect depth_of("**/a/**/a", "a/a/b") == 2 and depth_of("**/a/**/a", "b/a/b") == 0
+}
+
+test "a final star names what's directly in a folder, and two name it at every depth" {
+  expect depth_of(each("a/*", "a/*/", "/*/*", "**/a/*"), "a/b/c/d") == 2
+  expect depth_of(each("a/**", "a/**/*", "a/**/**", "*", "**", "/**"), "a/b/c/d") == 4
+  expect depth_of(each("a/**/", "*/", "**/"), "a/b/c/d", :file) == 3
+  expect depth_of(each("a/**/", "*/", "**/"), "a/b/c/d", :folder) == 4
 }
 
 test "a line that could never match is refused" {

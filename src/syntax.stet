@@ -166,6 +166,19 @@ pub spec fn parts_match(parts: [[u8]], names: [[u8]]) -> Bool {
   }
 }
 
+// Says whether the parts fit that very path, with no name left over.
+pub spec fn parts_fit(parts: [[u8]], names: [[u8]]) -> Bool {
+  decreases (parts.size, names.size)
+
+  if parts.size == 0 { return names.size == 0 }
+  if names.size == 0 { return false }
+  if is_any_depth(parts[0]) {
+    parts.size == 1 or parts_fit(parts[1..], names) or parts_fit(parts, names[1..])
+  } else {
+    wildcard_matches(parts[0], names[0]) and parts_fit(parts[1..], names[1..])
+  }
+}
+
 pub spec fn is_any_depth(part: [u8]) -> Bool { part.size > 1 and is_all_stars(part) }
 
 pub spec fn is_stars(part: [u8]) -> Bool { part == "*" or is_any_depth(part) }
@@ -256,6 +269,25 @@ pub spec fn line_matches(line: [u8], names: [[u8]], is_folder: Bool) -> Bool {
     meaning.parts,
     if meaning.is_for_folders and not is_folder { names[..names.size - 1] } else { names },
   )
+}
+
+// Says whether a line names a path, by fitting that very path and not just a folder above it.
+pub spec fn line_names(line: [u8], names: [[u8]], is_folder: Bool) -> Bool {
+  opaque
+
+  meaning = read_line(line) else return false
+  (is_folder or not meaning.is_for_folders) and parts_fit(meaning.parts, names)
+}
+
+// Gives the depth of the deepest thing that a line names, among a path and the folders above it.
+// What's directly in the list's folder is at depth 1. Gives 0 if the line names none of them.
+pub spec fn line_depth(line: [u8], names: [[u8]], is_folder: Bool) -> Int {
+  decreases names.size
+  claim 0 <= result <= names.size
+
+  if names.size == 0 { return 0 }
+  if line_names(line, names, is_folder) { return names.size }
+  line_depth(line, names[..names.size - 1], is_folder: true)
 }
 
 // Says whether a line closes a folder, by matching it or by ending in a `*` or `**` that matches
