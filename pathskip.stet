@@ -9,7 +9,7 @@ part proofs/tree
 must only panic explicitly
 
 import sorted { SortedMap }
-import ./src/ignore_list { IgnoreList, Line }
+import ./src/ignore_list { IgnoreList, Line, Tally }
 import ./src/mistake { Refusal }
 import ./src/paths { Kind }
 import ./src/rule { Rule }
@@ -133,36 +133,152 @@ export fn Tree.decide(self, path: [u8], kind: Kind) -> Decision fails Refusal {
     }
   }
 
-  // No line that matches is in a deeper list, or later in the same one.
+  // A path is excluded just if some exclusion isn't undone, and the strongest of those is cited.
   claim if succeeds {
-    every _, list in @lists {
-      every rule in list.rules {
-        if list.hits(rule, path, kind) { result.line is some(line) and yields_to(list, rule, line) }
+    if result.is_included {
+      @is_all_undone(path, kind)
+    } else {
+      result.line is some(line) and @is_strongest_standing(line, path, kind)
+    }
+  }
+
+  // An included path cites the strongest exception that undoes an exclusion. If there's nothing to
+  // undo, it cites the strongest line that matches.
+  claim if succeeds and result.is_included {
+    if @has_exclusion(path, kind) {
+      result.line is some(line) and @is_strongest_to_undo(line, path, kind)
+    } else {
+      every _, list in @lists {
+        every rule in list.rules {
+          if list.hits(rule, path, kind) {
+            result.line is some(line) and yields_to(list, rule, line)
+          }
+        }
       }
     }
   }
 
   check_path(path)
-  for at in reverse 0..path.size {
-    // No deeper list has a line that matches.
-    invariant every prefix, list in @lists {
-      prefix.size < at or every rule in list.rules { not list.hits(rule, path, kind) }
-    }
-
-    if not paths.is_prefix_end(path, at) { continue }
-    list = @lists.get(path[..at]) else continue
-    rule = list.last_match(path[at..], kind) else continue
-    return Decision { is_included: rule.is_exception, line: list.cite(rule) }
+  var tally = Tally {}
+  if @standing_exclusion(path, kind, edit tally) is some(line) {
+    return Decision { is_included: false, line }
   }
 
-  Decision { is_included: true, line: none }
+  if tally.deepest_exception == 0 { return Decision { is_included: true, line: none } }
+
+  // Any exception that undoes an exclusion is deep enough for the shallowest.
+  line = @strongest_match(path, kind, tally.shallowest_exclusion else 1)
+  Decision { is_included: true, line }
+}
+
+// Returns the strongest exclusion that isn't undone. If there's none, every line is in the tally.
+fn Tree.standing_exclusion(self, path: [u8], kind: Kind, edit tally: Tally) -> Line? {
+  from self
+
+  for at in reverse 0..path.size {
+    if not paths.is_prefix_end(path, at) { continue }
+    list = @lists.get(path[..at]) else continue
+    rule = list.last_standing(path[at..], kind, edit tally) else continue
+    return list.cite(rule)
+  }
+
+  none
+}
+
+// Returns the strongest line whose depth on a path is at least `least`.
+fn Tree.strongest_match(self, path: [u8], kind: Kind, least: Int) -> Line? {
+  from self
+  require least > 0
+
+  for at in reverse 0..path.size {
+    if not paths.is_prefix_end(path, at) { continue }
+    list = @lists.get(path[..at]) else continue
+    rule = list.last_match(path[at..], kind, least) else continue
+    return list.cite(rule)
+  }
+
+  none
+}
+
+// An exception undoes an exclusion that matches if it's stronger, and its depth is at least as
+// great.
+spec fn undoes(
+  list: IgnoreList,
+  exception: Rule,
+  other: IgnoreList,
+  exclusion: Rule,
+  path: [u8],
+  kind: Kind,
+) -> Bool {
+  is_stronger = list.folder.size > other.folder.size
+    or (list.folder == other.folder and exception.number > exclusion.number)
+
+  exception.is_exception
+    and excludes(other, exclusion, path, kind)
+    and is_stronger
+    and list.depth_on(exception, path, kind) >= other.depth_on(exclusion, path, kind)
+}
+
+spec fn excludes(list: IgnoreList, rule: Rule, path: [u8], kind: Kind) -> Bool {
+  not rule.is_exception and list.depth_on(rule, path, kind) > 0
+}
+
+// Says that a rule is an exclusion that matches, and that no exception undoes it.
+spec fn Tree.stands(self, list: IgnoreList, rule: Rule, path: [u8], kind: Kind) -> Bool {
+  excludes(list, rule, path, kind) and every _, other in @lists {
+    every exception in other.rules { not undoes(other, exception, list, rule, path, kind) }
+  }
+}
+
+spec fn Tree.undoes_any(self, list: IgnoreList, rule: Rule, path: [u8], kind: Kind) -> Bool {
+  any _, other in @lists {
+    any exclusion in other.rules { undoes(list, rule, other, exclusion, path, kind) }
+  }
+}
+
+spec fn Tree.has_exclusion(self, path: [u8], kind: Kind) -> Bool {
+  any _, list in @lists {
+    any rule in list.rules { excludes(list, rule, path, kind) }
+  }
+}
+
+spec fn Tree.is_all_undone(self, path: [u8], kind: Kind) -> Bool {
+  every _, list in @lists {
+    every rule in list.rules { not @stands(list, rule, path, kind) }
+  }
+}
+
+spec fn Tree.is_strongest_standing(self, line: Line, path: [u8], kind: Kind) -> Bool {
+  cited = @lists.get(paths.prefix(line.folder)) else return false
+  is_standing = any rule in cited.rules {
+    is_cited(cited, rule, line) and @stands(cited, rule, path, kind)
+  }
+
+  is_standing and every _, list in @lists {
+    every rule in list.rules {
+      if @stands(list, rule, path, kind) { yields_to(list, rule, line) }
+    }
+  }
+}
+
+spec fn Tree.is_strongest_to_undo(self, line: Line, path: [u8], kind: Kind) -> Bool {
+  cited = @lists.get(paths.prefix(line.folder)) else return false
+  is_undoing = any rule in cited.rules {
+    is_cited(cited, rule, line) and @undoes_any(cited, rule, path, kind)
+  }
+
+  is_undoing and every _, list in @lists {
+    every rule in list.rules {
+      if @undoes_any(list, rule, path, kind) { yields_to(list, rule, line) }
+    }
+  }
 }
 
 spec fn is_cited(list: IgnoreList, rule: Rule, line: Line) -> Bool {
   line.folder == list.folder and line.number == rule.number and line.text == rule.text
 }
 
-// Says whether a rule is the cited one, or is overridden by it.
+// Says whether a rule is the cited one, or is weaker.
 spec fn yields_to(list: IgnoreList, rule: Rule, line: Line) -> Bool {
   list.folder.size < line.folder.size or (list.folder == line.folder and rule.number <= line.number)
 }

@@ -26,7 +26,7 @@ test "a path that no line matches is included" {
   expect tree_of([("", "*.o")]).verdict("a.c") == "in"
 }
 
-test "the last matching line wins" {
+test "of the lines that name a path, the last wins" {
   tree = tree_of([("", "*.log\n!keep*\nkeep-not.log\n*.tmp\n*.tmp")])
   expect tree.verdict("a.log") == "out by :1:*.log"
   expect tree.verdict("keep.log") == "in by :2:!keep*"
@@ -58,17 +58,67 @@ test "an exception brings a file back from an excluded folder" {
   expect tree.verdict("build/x/c.txt") == "out by :1:build/"
 }
 
-test "an exception for a folder brings back all that earlier lines excluded from it" {
-  expect tree_of([("", "*.key\n!docs/")]).verdict("docs/a.key") == "in by :2:!docs/"
-  expect tree_of([("", "!docs/\n*.key")]).verdict("docs/a.key") == "out by :2:*.key"
+test "git's way to keep one kind of file keeps no other" {
+  tree = tree_of([("", "*\n!*/\n!*.c")])
+  expect tree.verdict("src", :folder) == "in by :2:!*/"
+  expect tree.advice("src") == "walk by :3:!*.c"
+  expect tree.verdict("src/a.c") == "in by :3:!*.c"
+  expect tree.verdict("src/id_rsa") == "out by :1:*"
+  expect tree_of([("", "*\n!*.c\n!*/")]).verdict("src/a.c") == "in by :2:!*.c"
 }
 
-test "keeping one kind of file takes no !*/, which would keep every subfolder whole" {
-  expect tree_of([("", "*\n!*/\n!*.c")]).verdict("src/id_rsa") == "in by :2:!*/"
-
+test "keeping one kind of file takes no !*/" {
   tree = tree_of([("", "*\n!*.c")])
   expect tree.verdict("src/id_rsa") == "out by :1:*"
   expect tree.verdict("src/a.c") == "in by :2:!*.c" and tree.advice("src") == "walk by :2:!*.c"
+}
+
+test "an exception for a folder doesn't bring back what was excluded inside it" {
+  tree = tree_of([("", "*.key\n!docs/")])
+  expect tree.verdict("docs/a.key") == "out by :1:*.key"
+  expect tree.verdict("docs/a.txt") == "in by :2:!docs/"
+  expect tree_of([("", "!docs/\n*.key")]).verdict("docs/a.key") == "out by :2:*.key"
+}
+
+test "an exception that ends in two stars brings back everything in a folder" {
+  expect tree_of([("", "*.key\n!docs/**")]).verdict("docs/x/a.key") == "in by :2:!docs/**"
+  expect tree_of([("", "*.key\n!docs/*")]).verdict("docs/x/a.key") == "out by :1:*.key"
+}
+
+test "depths in different lists are compared from the top of the tree" {
+  expect tree_of([("", "*.key"), ("docs", "!old/")]).verdict("docs/old/a.key") == "out by :1:*.key"
+
+  tree = tree_of([("", "*.key"), ("docs", "!old/\n!a.key")])
+  expect tree.verdict("docs/old/a.key") == "in by docs:2:!a.key"
+}
+
+test "an exception for a folder undoes the exclusion of a folder above it" {
+  tree = tree_of([("", "build/\n*.o\n!/build/docs/")])
+  expect tree.verdict("build/docs/a.pdf") == "in by :3:!/build/docs/"
+  expect tree.verdict("build/docs/a.o") == "out by :2:*.o"
+  expect tree.verdict("build/a.pdf") == "out by :1:build/"
+  expect tree.advice("build") == "walk by :3:!/build/docs/"
+  expect tree.advice("build/obj") == "skip by :1:build/"
+}
+
+test "the strongest exception that undoes an exclusion is cited, even if it isn't the deepest" {
+  tree = tree_of([("", "*.key\n!a.key\nbuild/\n!build/")])
+  expect tree.verdict("build/a.key") == "in by :4:!build/"
+  expect tree.verdict("build/b.key") == "out by :1:*.key"
+}
+
+test "a folder that's brought back keeps its contents from one star, but not from two" {
+  expect tree_of([("", "cache/*\n!cache/keep/")]).verdict("cache/keep/a") == "in by :2:!cache/keep/"
+
+  tree = tree_of([("", "cache/**\n!cache/keep/")])
+  expect tree.verdict("cache/keep", :folder) == "in by :2:!cache/keep/"
+  expect tree.verdict("cache/keep/a") == "out by :1:cache/**"
+}
+
+test "an exception doesn't undo a stronger exclusion, however deep it is" {
+  tree = tree_of([("", "!*.md\nbuild/")])
+  expect tree.verdict("build/a.md") == "out by :2:build/"
+  expect tree.advice("build") == "skip by :2:build/"
 }
 
 test "lines are numbered as an editor does, even in a file from Windows" {

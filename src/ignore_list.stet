@@ -6,7 +6,12 @@ import ./paths { Kind }
 import ./rule { Rule }
 import ./syntax
 
-pub type IgnoreList { pub readonly folder: List<u8>, pub readonly rules: List<Rule> }
+pub type IgnoreList {
+  pub readonly folder: List<u8>,
+  pub readonly rules: List<Rule>,
+  folder_depth: Size,
+}
+  claim @folder_depth == paths.names_in(paths.prefix(@folder)).size
   claim every j in 0..@rules.size {
     every i in 0..j { @rules[i].number < @rules[j].number }
   }
@@ -16,6 +21,21 @@ pub spec fn IgnoreList.hits(self, candidate: Rule, path: [u8], kind: Kind) -> Bo
   paths.is_inside(path, @folder)
     and candidate.applies(path[paths.prefix(@folder).size..].parts('/'), kind)
 }
+
+// Gives a rule's depth on a path, or 0 if it doesn't match. Both go from the top of the tree.
+pub spec fn IgnoreList.depth_on(self, candidate: Rule, path: [u8], kind: Kind) -> Int {
+  if not paths.is_inside(path, @folder) { return 0 }
+  @depth(candidate, path[paths.prefix(@folder).size..], kind)
+}
+
+// The same, for a path that's given from the list's folder.
+pub spec fn IgnoreList.depth(self, candidate: Rule, path: [u8], kind: Kind) -> Int {
+  depth = syntax.line_depth(candidate.text, path.parts('/'), kind is :folder)
+  if depth == 0 { 0 } else { @folder_depth + depth }
+}
+
+// The depths of the matching lines that have been passed, going from the strongest to the weakest.
+pub data Tally { deepest_exception: Int = 0, shallowest_exclusion: Int? = none }
 
 // A line of a list. Its bytes belong to the Tree, and last until that's next changed or dropped.
 pub data Line {
@@ -52,7 +72,7 @@ pub fn IgnoreList.parse(folder: [u8], text: [u8]) -> IgnoreList fails Refusal {
     if parsed is some(found) { rules.push(found) }
   }
 
-  IgnoreList { folder, rules }
+  IgnoreList { folder, rules, folder_depth: paths.depth_of(paths.prefix_of(folder)) }
 }
 
 fn lines_of(text: [u8]) -> List<[u8]> {
@@ -77,20 +97,47 @@ pub spec fn are_lines_of(rules: [Rule], lines: [[u8]]) -> Bool {
   }
 }
 
-// Returns the last rule that matches a path, which is given from the list's folder.
-pub fn IgnoreList.last_match(self, path: [u8], kind: Kind) -> read Rule? {
+// Returns the last rule whose depth on a path is at least `least`. The path is given from the
+// list's folder.
+pub fn IgnoreList.last_match(self, path: [u8], kind: Kind, least: Int) -> read Rule? {
   from self
+  require least > 0
   claim if result is some(found) {
-    found.applies(path.parts('/'), kind) and any each in @rules { identical(each, found) }
+    @depth(found, path, kind) >= least and any each in @rules { identical(each, found) }
   }
 
   claim every each in @rules {
-    if each.applies(path.parts('/'), kind) { result is some(found) and each.number <= found.number }
+    if @depth(each, path, kind) >= least { result is some(found) and each.number <= found.number }
   }
 
   names = path.split('/').list()
   present = marks.of_names(names)
-  @rules.last_where(each => each.depth(names, present, kind) > 0)
+  needed = max(1, least - @folder_depth)
+  @rules.last_where(each => each.depth(names, present, kind) >= needed)
+}
+
+// Returns the last exclusion that isn't undone, by a later rule or by an exception in the tally.
+// It adds the rules that it passes to the tally.
+pub fn IgnoreList.last_standing(self, path: [u8], kind: Kind, edit tally: Tally) -> read Rule? {
+  from self
+
+  names = path.split('/').list()
+  present = marks.of_names(names)
+  for each in reverse @rules {
+    below = each.depth(names, present, kind)
+    if below == 0 { continue }
+
+    depth = @folder_depth + below
+    if each.is_exception {
+      tally.deepest_exception = max(tally.deepest_exception, depth)
+    } else if depth > tally.deepest_exception {
+      return each
+    } else {
+      tally.shallowest_exclusion = min(tally.shallowest_exclusion else depth, depth)
+    }
+  }
+
+  none
 }
 
 // Returns the last rule that settles whether a folder can be skipped. `prefix` leads to it from the

@@ -36,6 +36,9 @@ pub spec fn names_in(start: [u8]) -> [[u8]] {
   parts[..parts.size - 1]
 }
 
+// Returns the depth of a prefix's folder: 2 for `a/b/`, and 0 for the top.
+pub fn depth_of(start: [u8]) -> Size { start.count(byte => byte == '/') }
+
 // A folder isn't inside itself.
 pub spec fn is_inside(path: [u8], folder: [u8]) -> Bool {
   prefix(folder).is_prefix_of(path) and prefix(folder).size < path.size

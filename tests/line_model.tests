@@ -91,16 +91,18 @@ fn take_text(edit rest: Deque<Char>, text: Str) -> Bool {
   true
 }
 
-// Tries the path itself, and then each folder above it.
-pub fn ModelLine.matches(self, path: Str, kind: Kind) -> Bool {
+// Returns whether the line fits that very path.
+pub fn ModelLine.names(self, path: Str, kind: Kind) -> Bool {
+  if @is_for_folders and kind is :file { return false }
   names = path.split('/').list()
-  for end in 1..=names.size {
-    if @is_for_folders and end == names.size and kind is :file { continue }
-    start = if @is_anchored { 0 } else { end - 1 }
-    if path_fits(@parts, names[start..end]) { return true }
-  }
+  path_fits(@parts, if @is_anchored { names[..] } else { names[names.size - 1..] })
+}
 
-  false
+// Returns the deepest thing that the line names, among the path and the folders above it.
+pub fn ModelLine.deepest_named(self, path: Str, kind: Kind) -> Text? {
+  if @names(path, kind) { return path }
+  (above, name) = path.cut_last('/')
+  if name is none { none } else { @deepest_named(above, :folder) }
 }
 
 // Returns whether the parts of a pattern match the whole of a path.

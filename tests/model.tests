@@ -3,6 +3,7 @@
 import random { Rng }
 import ./line_model { ModelLine }
 import /pathskip { Tree }
+import /src/ignore_list { Line }
 import /src/mistake { BadLine }
 import /src/paths { Kind }
 
@@ -33,19 +34,47 @@ fn try_list(edit tree: Tree, folder: Str, text: Str) -> BadLine? {
   none
 }
 
-// Reads every line from the top of the tree down, and keeps the last that matches.
-fn Model.deciding_line(self, path: Str, kind: Kind) -> Cited? {
-  var found: Cited? = none
+data Match { line: Cited, is_exception: Bool, depth: Int }
+
+fn depth_of(path: Str) -> Int {
+  if path == "" { 0 } else { path.split('/').count() }
+}
+
+// Lists the lines that match a path, from the weakest to the strongest.
+fn Model.matches(self, path: Str, kind: Kind) -> List<Match> {
+  var found = List<Match>()
   for folder in @lists.keys().sorted_by(key => key.size) {
     inside = path.strip_prefix(if folder == "" { "" } else { "{folder}/" }) else continue
     for index, entry in @lists[folder] {
-      if entry.meaning is some(line) and line.matches(inside, kind) {
-        found = Cited { folder, number: index + 1, text: entry.text }
-      }
+      named = (entry.meaning else continue).deepest_named(inside, kind) else continue
+      found.push(Match {
+        line: Cited { folder, number: index + 1, text: entry.text },
+        is_exception: entry.text.starts_with("!"),
+        depth: depth_of(folder) + depth_of(named),
+      })
     }
   }
 
   found
+}
+
+fn undoes(stronger: Match, weaker: Match) -> Bool {
+  stronger.is_exception and not weaker.is_exception and stronger.depth >= weaker.depth
+}
+
+// Tries every pair of matching lines.
+fn Model.deciding_line(self, path: Str, kind: Kind) -> Cited? {
+  found = @matches(path, kind)
+  for at, each in reverse found {
+    is_undone = found[at + 1..].any(stronger => undoes(stronger, each))
+    if not each.is_exception and not is_undone { return each.line }
+  }
+
+  for at, each in reverse found {
+    if found[..at].any(weaker => undoes(each, weaker)) { return each.line }
+  }
+
+  found.last()?.line
 }
 
 // Each begins with `a`, and `a.` sorts before `a/` while `aé` sorts after it.
@@ -76,9 +105,19 @@ fn random_line(edit rng: Rng) -> Text {
   "{bang}{start}{pick(edit rng, globs, count)}{end}{spaces}"
 }
 
+// Short lines overlap far more often, and half of these are exceptions.
+fn short_line(edit rng: Rng) -> Text {
+  bang = if rng.below(2) == 0 { "!" } else { "" }
+  start = if rng.below(2) == 0 { "/" } else { "" }
+  end = if rng.below(3) == 0 { "/" } else { "" }
+  count = 1 + rng.below(2)
+  "{bang}{start}{pick(edit rng, few_globs, count)}{end}"
+}
+
 // Sets, replaces and removes lists at random, in both. Some of the lists are refused.
 fn random_world(seed: Int) -> (Tree, Model) {
   var rng = random.new(seed), tree = Tree.new(), model = Model {}
+  is_crowded = each(false, true)
   for _ in 0..8 {
     depth = rng.below(3)
     folder = pick(edit rng, few_names, depth)
@@ -86,8 +125,11 @@ fn random_world(seed: Int) -> (Tree, Model) {
       tree.remove_list(folder)
       model.lists.swap_remove(folder)
     } else {
-      count = rng.below(5)
-      lines = List.filled_by(count, _ => random_line(edit rng))
+      count = rng.below(if is_crowded { 7 } else { 5 })
+      lines = List.filled_by(count, _ => {
+        if is_crowded { short_line(edit rng) } else { random_line(edit rng) }
+      })
+
       ending = if rng.below(4) == 0 { "\r\n" } else { "\n" }
       expect try_list(edit tree, folder, lines.join(ending)) == model.set_list(folder, lines)
     }
@@ -96,19 +138,18 @@ fn random_world(seed: Int) -> (Tree, Model) {
   (tree, model)
 }
 
+fn copy_of(line: Line?) -> Cited? {
+  cited = try line
+  Cited { folder: cited.folder.utf8_lossy(), number: cited.number, text: cited.text.utf8_lossy() }
+}
+
 test "each path is decided by the line that the model finds" (seed: u32) {
   (tree, model) = random_world(seed)
   for path in paths_down_to(4) {
     for kind in Kind.all {
       decision = tree.decide(path, kind)
       expected = model.deciding_line(path, kind)
-      cited = decision.line.map(line => Cited {
-        folder: line.folder.utf8_lossy(),
-        number: line.number,
-        text: line.text.utf8_lossy(),
-      })
-
-      expect cited == expected
+      expect copy_of(decision.line) == expected
       expect decision.is_included == (expected.map(line => line.text.starts_with("!")) else true)
     }
   }
@@ -153,7 +194,7 @@ fn compare_lines(lines: [Text], paths: [Text], kinds: [Kind] = [:file]) {
     meaning = (model.lists.get("") else continue)[0].meaning
     for path in paths {
       for kind in kinds {
-        is_match = meaning is some(known) and known.matches(path, kind)
+        is_match = meaning is some(known) and known.deepest_named(path, kind) is not none
         expect (line, path, tree.decide(path, kind).line is not none) == (line, path, is_match)
       }
     }
