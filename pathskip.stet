@@ -9,9 +9,9 @@ part proofs/tree
 must only panic explicitly
 
 import sorted { SortedMap }
-import ./src/ignore_list { IgnoreList, Line, Tally }
+import ./src/ignore_list { IgnoreList, Line, Match, Tally }
 import ./src/mistake { Refusal }
-import ./src/paths { Kind }
+import ./src/paths { Kind, Subject }
 import ./src/rule { Rule }
 import ./src/syntax
 
@@ -127,7 +127,7 @@ export fn Tree.decide(self, path: [u8], kind: Kind) -> Decision fails Refusal {
   // The cited line is in a list above the path, matches it, and gives the verdict.
   claim if succeeds and result.line is some(line) {
     @lists.get(paths.prefix(line.folder)) is some(list) and any rule in list.rules {
-      is_cited(list, rule, line)
+      list.is_cited(rule, line)
         and list.hits(rule, path, kind)
         and result.is_included == rule.is_exception
     }
@@ -136,17 +136,17 @@ export fn Tree.decide(self, path: [u8], kind: Kind) -> Decision fails Refusal {
   // A path is excluded just if some exclusion isn't undone, and the strongest of those is cited.
   claim if succeeds {
     if result.is_included {
-      @is_all_undone(path, kind)
+      @is_all_undone(path, :known(kind))
     } else {
-      result.line is some(line) and @is_strongest_standing(line, path, kind)
+      result.line is some(line) and @is_strongest_standing(line, path, :known(kind))
     }
   }
 
   // An included path cites the strongest exception that undoes an exclusion. If there's nothing to
   // undo, it cites the strongest line that matches.
   claim if succeeds and result.is_included {
-    if @has_exclusion(path, kind) {
-      result.line is some(line) and @is_strongest_to_undo(line, path, kind)
+    if @has_exclusion(path, :known(kind)) {
+      result.line is some(line) and @is_strongest_to_undo(line, path, :known(kind))
     } else {
       every _, list in @lists {
         every rule in list.rules {
@@ -160,41 +160,39 @@ export fn Tree.decide(self, path: [u8], kind: Kind) -> Decision fails Refusal {
 
   check_path(path)
   var tally = Tally {}
-  if @standing_exclusion(path, kind, edit tally) is some(line) {
+  if @standing_exclusion(path, :known(kind), edit tally) is some(line) {
     return Decision { is_included: false, line }
   }
 
   if tally.deepest_exception == 0 { return Decision { is_included: true, line: none } }
 
   // Any exception that undoes an exclusion is deep enough for the shallowest.
-  line = @strongest_match(path, kind, tally.shallowest_exclusion else 1)
-  Decision { is_included: true, line }
+  strongest = @strongest_match(path, :known(kind), tally.shallowest_exclusion)
+  Decision { is_included: true, line: strongest?.line }
 }
 
 // Returns the strongest exclusion that isn't undone. If there's none, every line is in the tally.
-fn Tree.standing_exclusion(self, path: [u8], kind: Kind, edit tally: Tally) -> Line? {
+fn Tree.standing_exclusion(self, path: [u8], subject: Subject, edit tally: Tally) -> Line? {
   from self
 
-  for at in reverse 0..path.size {
+  for at in reverse 0..paths.prefix_limit(path, subject) {
     if not paths.is_prefix_end(path, at) { continue }
     list = @lists.get(path[..at]) else continue
-    rule = list.last_standing(path[at..], kind, edit tally) else continue
+    rule = list.last_standing(path[at..], subject, edit tally) else continue
     return list.cite(rule)
   }
 
   none
 }
 
-// Returns the strongest line whose depth on a path is at least `least`.
-fn Tree.strongest_match(self, path: [u8], kind: Kind, least: Int) -> Line? {
+// Returns the strongest line that matches a path, of those whose depth on it is at least `least`.
+fn Tree.strongest_match(self, path: [u8], subject: Subject, least: Int) -> Match? {
   from self
-  require least > 0
 
-  for at in reverse 0..path.size {
+  for at in reverse 0..paths.prefix_limit(path, subject) {
     if not paths.is_prefix_end(path, at) { continue }
     list = @lists.get(path[..at]) else continue
-    rule = list.last_match(path[at..], kind, least) else continue
-    return list.cite(rule)
+    if list.last_match(path[at..], subject, least) is some(found) { return found }
   }
 
   none
@@ -208,74 +206,70 @@ spec fn undoes(
   other: IgnoreList,
   exclusion: Rule,
   path: [u8],
-  kind: Kind,
+  subject: Subject,
 ) -> Bool {
   is_stronger = list.folder.size > other.folder.size
     or (list.folder == other.folder and exception.number > exclusion.number)
 
   exception.is_exception
-    and excludes(other, exclusion, path, kind)
+    and excludes(other, exclusion, path, subject)
     and is_stronger
-    and list.depth_on(exception, path, kind) >= other.depth_on(exclusion, path, kind)
+    and list.depth_on(exception, path, subject) >= other.depth_on(exclusion, path, subject)
 }
 
-spec fn excludes(list: IgnoreList, rule: Rule, path: [u8], kind: Kind) -> Bool {
-  not rule.is_exception and list.depth_on(rule, path, kind) > 0
+spec fn excludes(list: IgnoreList, rule: Rule, path: [u8], subject: Subject) -> Bool {
+  not rule.is_exception and list.depth_on(rule, path, subject) > 0
 }
 
 // Says that a rule is an exclusion that matches, and that no exception undoes it.
-spec fn Tree.stands(self, list: IgnoreList, rule: Rule, path: [u8], kind: Kind) -> Bool {
-  excludes(list, rule, path, kind) and every _, other in @lists {
-    every exception in other.rules { not undoes(other, exception, list, rule, path, kind) }
+spec fn Tree.stands(self, list: IgnoreList, rule: Rule, path: [u8], subject: Subject) -> Bool {
+  excludes(list, rule, path, subject) and every _, other in @lists {
+    every exception in other.rules { not undoes(other, exception, list, rule, path, subject) }
   }
 }
 
-spec fn Tree.undoes_any(self, list: IgnoreList, rule: Rule, path: [u8], kind: Kind) -> Bool {
+spec fn Tree.undoes_any(self, list: IgnoreList, rule: Rule, path: [u8], subject: Subject) -> Bool {
   any _, other in @lists {
-    any exclusion in other.rules { undoes(list, rule, other, exclusion, path, kind) }
+    any exclusion in other.rules { undoes(list, rule, other, exclusion, path, subject) }
   }
 }
 
-spec fn Tree.has_exclusion(self, path: [u8], kind: Kind) -> Bool {
+spec fn Tree.has_exclusion(self, path: [u8], subject: Subject) -> Bool {
   any _, list in @lists {
-    any rule in list.rules { excludes(list, rule, path, kind) }
+    any rule in list.rules { excludes(list, rule, path, subject) }
   }
 }
 
-spec fn Tree.is_all_undone(self, path: [u8], kind: Kind) -> Bool {
+spec fn Tree.is_all_undone(self, path: [u8], subject: Subject) -> Bool {
   every _, list in @lists {
-    every rule in list.rules { not @stands(list, rule, path, kind) }
+    every rule in list.rules { not @stands(list, rule, path, subject) }
   }
 }
 
-spec fn Tree.is_strongest_standing(self, line: Line, path: [u8], kind: Kind) -> Bool {
+spec fn Tree.is_strongest_standing(self, line: Line, path: [u8], subject: Subject) -> Bool {
   cited = @lists.get(paths.prefix(line.folder)) else return false
   is_standing = any rule in cited.rules {
-    is_cited(cited, rule, line) and @stands(cited, rule, path, kind)
+    cited.is_cited(rule, line) and @stands(cited, rule, path, subject)
   }
 
   is_standing and every _, list in @lists {
     every rule in list.rules {
-      if @stands(list, rule, path, kind) { yields_to(list, rule, line) }
+      if @stands(list, rule, path, subject) { yields_to(list, rule, line) }
     }
   }
 }
 
-spec fn Tree.is_strongest_to_undo(self, line: Line, path: [u8], kind: Kind) -> Bool {
+spec fn Tree.is_strongest_to_undo(self, line: Line, path: [u8], subject: Subject) -> Bool {
   cited = @lists.get(paths.prefix(line.folder)) else return false
   is_undoing = any rule in cited.rules {
-    is_cited(cited, rule, line) and @undoes_any(cited, rule, path, kind)
+    cited.is_cited(rule, line) and @undoes_any(cited, rule, path, subject)
   }
 
   is_undoing and every _, list in @lists {
     every rule in list.rules {
-      if @undoes_any(list, rule, path, kind) { yields_to(list, rule, line) }
+      if @undoes_any(list, rule, path, subject) { yields_to(list, rule, line) }
     }
   }
-}
-
-spec fn is_cited(list: IgnoreList, rule: Rule, line: Line) -> Bool {
-  line.folder == list.folder and line.number == rule.number and line.text == rule.text
 }
 
 // Says whether a rule is the cited one, or is weaker.
@@ -309,42 +303,54 @@ export fn Tree.look_below(self, folder: [u8]) -> Outlook fails Refusal {
   prefix = paths.prefix_of(folder)
   if @exception_within(prefix) is some(line) { return Outlook { is_safe_to_skip: false, line } }
 
-  for at in reverse 0..prefix.size + 1 {
-    invariant every above, list in @lists {
-      above.size < at or every rule in list.rules { not list.settles(rule, folder) }
-    }
-
-    if not paths.is_prefix_end(prefix, at) { continue }
-    list = @lists.get(prefix[..at]) else continue
-    rule = list.last_to_settle(prefix[at..]) else continue
-    return Outlook { is_safe_to_skip: not rule.is_exception, line: list.cite(rule) }
+  // Nearly always the strongest line settles it: an exclusion can't be undone, and an exception
+  // that's deeper than the folder undoes them all.
+  strongest = @strongest_match(prefix, :any_entry, least: 0)
+    else return Outlook { is_safe_to_skip: false, line: none }
+  if not strongest.is_exception or strongest.depth > paths.depth_of(prefix) {
+    return Outlook { is_safe_to_skip: not strongest.is_exception, line: strongest.line }
   }
 
-  Outlook { is_safe_to_skip: false, line: none }
+  var tally = Tally {}
+  if @standing_exclusion(prefix, :any_entry, edit tally) is some(line) {
+    return Outlook { is_safe_to_skip: true, line }
+  }
+
+  // An exception that's too shallow for one of the exclusions isn't what holds the folder open.
+  opening = @strongest_match(prefix, :any_entry, tally.deepest_exclusion)
+  Outlook { is_safe_to_skip: false, line: opening?.line }
 }
 
 spec fn Tree.is_closed_by(self, line: Line, folder: [u8]) -> Bool {
-  @is_last_word(line, folder, is_exception: false)
+  @is_strongest_standing(line, paths.prefix(folder), :any_entry)
     and not @has_exception_within(paths.prefix(folder))
 }
 
 spec fn Tree.is_held_open_by(self, line: Line, folder: [u8]) -> Bool {
-  @is_last_word(line, folder, is_exception: true)
-    or @is_exception_within(line, paths.prefix(folder))
+  prefix = paths.prefix(folder)
+  @is_exception_within(line, prefix)
+    or (@is_all_undone(prefix, :any_entry) and @is_strongest_opening(line, prefix))
 }
 
-// Says that a line settles a folder, and overrides every other line that does.
-spec fn Tree.is_last_word(self, line: Line, folder: [u8], is_exception: Bool) -> Bool {
+// Says that a line is the strongest of the exceptions that are as deep as every closing line.
+spec fn Tree.is_strongest_opening(self, line: Line, prefix: [u8]) -> Bool {
   cited = @lists.get(paths.prefix(line.folder)) else return false
-  is_settled = any rule in cited.rules {
-    is_cited(cited, rule, line)
-      and rule.is_exception == is_exception
-      and cited.settles(rule, folder)
+  is_opening = any rule in cited.rules {
+    cited.is_cited(rule, line) and @opens(cited, rule, prefix)
   }
 
-  is_settled and every _, list in @lists {
+  is_opening and every _, list in @lists {
     every rule in list.rules {
-      if list.settles(rule, folder) { yields_to(list, rule, line) }
+      if @opens(list, rule, prefix) { yields_to(list, rule, line) }
+    }
+  }
+}
+
+spec fn Tree.opens(self, list: IgnoreList, rule: Rule, prefix: [u8]) -> Bool {
+  depth = list.depth_on(rule, prefix, :any_entry)
+  rule.is_exception and depth > 0 and every _, other in @lists {
+    every closing in other.rules {
+      closing.is_exception or other.depth_on(closing, prefix, :any_entry) <= depth
     }
   }
 }
@@ -352,7 +358,7 @@ spec fn Tree.is_last_word(self, line: Line, folder: [u8], is_exception: Bool) ->
 spec fn Tree.is_exception_within(self, line: Line, prefix: [u8]) -> Bool {
   list = @lists.get(paths.prefix(line.folder)) else return false
   prefix.is_prefix_of(paths.prefix(list.folder))
-    and any rule in list.rules { is_cited(list, rule, line) and list.is_live_exception(rule) }
+    and any rule in list.rules { list.is_cited(rule, line) and list.is_live_exception(rule) }
 }
 
 spec fn Tree.has_exception_within(self, prefix: [u8]) -> Bool {
@@ -375,8 +381,7 @@ fn Tree.exception_within(self, prefix: [u8]) -> Line? {
 
   if not nearest.key.starts_with(prefix) { return none }
 
-  list = @lists[nearest.key]
-  list.cite(list.live_exception() else panic("each list in with_exceptions has one"))
+  @lists[nearest.key].live_exception() else panic("each list in with_exceptions has one")
 }
 
 // Returns a sentence about a refusal, for a log.

@@ -207,6 +207,44 @@ test "an exception for any depth keeps a folder open only if it comes later" {
   expect tree_of([("", "!*.md"), ("a", "build/")]).advice("a/build") == "skip by a:1:build/"
 }
 
+test "an exception that can only name a folder above doesn't keep an excluded one open" {
+  tree = tree_of([("", "obj/\n!/docs/")])
+  expect tree.verdict("docs/obj", :folder) == "out by :1:obj/"
+  expect tree.advice("docs/obj") == "skip by :1:obj/"
+  expect tree_of([("", "obj/\n!/*")]).advice("docs/obj") == "skip by :1:obj/"
+  expect tree_of([("", "obj/"), ("a", "!/docs/")]).advice("a/docs/obj") == "skip by :1:obj/"
+}
+
+test "one that could also name a folder inside does" {
+  tree = tree_of([("", "obj/\n!docs/")])
+  expect tree.verdict("docs/obj", :folder) == "out by :1:obj/"
+  expect tree.advice("docs/obj") == "walk by :2:!docs/"
+  expect tree.verdict("docs/obj/docs/a") == "in by :2:!docs/"
+}
+
+test "a final star keeps open only the folder whose entries it names" {
+  expect tree_of([("", "obj/\n!a/obj/*")]).advice("a/obj") == "walk by :2:!a/obj/*"
+  expect tree_of([("", "obj/\n!a/*")]).advice("a/b/obj") == "skip by :1:obj/"
+  expect tree_of([("", "obj/\n!a/**")]).advice("a/b/obj") == "walk by :2:!a/**"
+}
+
+test "the exception that's cited is the one that holds the folder open" {
+  expect tree_of([("", "obj/\n!*.md\ndocs/\n!/docs/")]).advice("docs/obj") == "walk by :2:!*.md"
+  expect tree_of([("", "*\n!*.c\n!/src/")]).advice("src") == "walk by :2:!*.c"
+  expect tree_of([("", "!*.md\nbuild/\n!/build/")]).advice("build") == "walk by :3:!/build/"
+}
+
+test "a folder that's brought back is safe to skip if its contents aren't" {
+  expect tree_of([("", "cache/**\n!cache/keep/")]).advice("cache/keep") == "skip by :1:cache/**"
+  expect tree_of([("", "cache/*\n!cache/keep/")]).advice("cache/keep") == "walk by :2:!cache/keep/"
+}
+
+test "a folder is closed by the strongest exclusion that isn't undone" {
+  tree = tree_of([("", "obj/\ndocs/\n!/docs/")])
+  expect tree.advice("docs/obj") == "skip by :1:obj/"
+  expect tree.advice("docs/x") == "walk by :3:!/docs/"
+}
+
 test "an exception in a list further down keeps the folders above it open" {
   tree = tree_of([("", "*"), ("a/b/c", "!keep")])
   expect tree.advice(each("", "a", "a/b", "a/b/c", "a/b/c/d")) == "walk by a/b/c:1:!keep"

@@ -2,7 +2,7 @@
 
 import ./marks
 import ./mistake { BadLine, Refusal }
-import ./paths { Kind }
+import ./paths { Kind, Subject }
 import ./rule { Rule }
 import ./syntax
 
@@ -23,19 +23,41 @@ pub spec fn IgnoreList.hits(self, candidate: Rule, path: [u8], kind: Kind) -> Bo
 }
 
 // Gives a rule's depth on a path, or 0 if it doesn't match. Both go from the top of the tree.
-pub spec fn IgnoreList.depth_on(self, candidate: Rule, path: [u8], kind: Kind) -> Int {
-  if not paths.is_inside(path, @folder) { return 0 }
-  @depth(candidate, path[paths.prefix(@folder).size..], kind)
+pub spec fn IgnoreList.depth_on(self, candidate: Rule, path: [u8], subject: Subject) -> Int {
+  own = paths.prefix(@folder)
+  is_governed = if subject is :any_entry {
+    own.is_prefix_of(path)
+  } else {
+    paths.is_inside(path, @folder)
+  }
+
+  if is_governed { @depth(candidate, path[own.size..], subject) } else { 0 }
 }
 
 // The same, for a path that's given from the list's folder.
-pub spec fn IgnoreList.depth(self, candidate: Rule, path: [u8], kind: Kind) -> Int {
-  depth = syntax.line_depth(candidate.text, path.parts('/'), kind is :folder)
+pub spec fn IgnoreList.depth(self, candidate: Rule, path: [u8], subject: Subject) -> Int {
+  depth = candidate.depth_on(path.parts('/'), subject)
   if depth == 0 { 0 } else { @folder_depth + depth }
 }
 
 // The depths of the matching lines that have been passed, going from the strongest to the weakest.
-pub data Tally { deepest_exception: Int = 0, shallowest_exclusion: Int? = none }
+// Each is 0 until there's such a line.
+pub data Tally {
+  deepest_exception: Int = 0,
+  deepest_exclusion: Int = 0,
+  shallowest_exclusion: Int = 0,
+}
+
+fn Tally.add(edit self, is_exception: Bool, depth: Int) {
+  if is_exception {
+    @deepest_exception = max(@deepest_exception, depth)
+  } else {
+    @deepest_exclusion = max(@deepest_exclusion, depth)
+    if @shallowest_exclusion == 0 or depth < @shallowest_exclusion { @shallowest_exclusion = depth }
+  }
+}
+
+pub data Match { line: Line, is_exception: Bool, depth: Int }
 
 // A line of a list. Its bytes belong to the Tree, and last until that's next changed or dropped.
 pub data Line {
@@ -97,78 +119,58 @@ pub spec fn are_lines_of(rules: [Rule], lines: [[u8]]) -> Bool {
   }
 }
 
-// Returns the last rule whose depth on a path is at least `least`. The path is given from the
-// list's folder.
-pub fn IgnoreList.last_match(self, path: [u8], kind: Kind, least: Int) -> read Rule? {
-  from self
-  require least > 0
-  claim if result is some(found) {
-    @depth(found, path, kind) >= least and any each in @rules { identical(each, found) }
-  }
-
-  claim every each in @rules {
-    if @depth(each, path, kind) >= least { result is some(found) and each.number <= found.number }
-  }
-
-  names = path.split('/').list()
-  present = marks.of_names(names)
-  needed = max(1, least - @folder_depth)
-  @rules.last_where(each => each.depth(names, present, kind) >= needed)
-}
-
-// Returns the last exclusion that isn't undone, by a later rule or by an exception in the tally.
-// It adds the rules that it passes to the tally.
-pub fn IgnoreList.last_standing(self, path: [u8], kind: Kind, edit tally: Tally) -> read Rule? {
+// Returns the last rule whose depth on a path is at least `least`, which may be 0 for any match.
+// The path is given from the list's folder.
+pub fn IgnoreList.last_match(self, path: [u8], subject: Subject, least: Int) -> Match? {
   from self
 
   names = path.split('/').list()
   present = marks.of_names(names)
   for each in reverse @rules {
-    below = each.depth(names, present, kind)
-    if below == 0 { continue }
-
+    below = each.depth(names, present, subject)
     depth = @folder_depth + below
-    if each.is_exception {
-      tally.deepest_exception = max(tally.deepest_exception, depth)
-    } else if depth > tally.deepest_exception {
-      return each
-    } else {
-      tally.shallowest_exclusion = min(tally.shallowest_exclusion else depth, depth)
+    if below > 0 and depth >= least {
+      return Match { line: @cite(each), is_exception: each.is_exception, depth }
     }
   }
 
   none
 }
 
-// Returns the last rule that settles whether a folder can be skipped. `prefix` leads to it from the
-// list's folder, as in `a/b/`, and is empty for the list's folder itself.
-pub fn IgnoreList.last_to_settle(self, prefix: [u8]) -> read Rule? {
+// Returns the last exclusion that isn't undone, by a later rule or by an exception in the tally.
+// It adds the rules that it passes to the tally.
+pub fn IgnoreList.last_standing(
+  self,
+  path: [u8],
+  subject: Subject,
+  edit tally: Tally,
+) -> read Rule? {
   from self
-  claim if result is some(found) {
-    found.settles(paths.names_in(prefix)) and any each in @rules { identical(each, found) }
-  }
 
-  claim every each in @rules {
-    if each.settles(paths.names_in(prefix)) {
-      result is some(found) and each.number <= found.number
-    }
-  }
-
-  parts = prefix.split('/').list()
-  names = parts[..parts.size - 1]
+  names = path.split('/').list()
   present = marks.of_names(names)
-  @rules.last_where(each => each.settles_folder(names, present))
+  for each in reverse @rules {
+    below = each.depth(names, present, subject)
+    if below == 0 { continue }
+
+    depth = @folder_depth + below
+    if not each.is_exception and depth > tally.deepest_exception { return each }
+    tally.add(each.is_exception, depth)
+  }
+
+  none
 }
 
 // Returns the last exception, unless a later line excludes everything, as `*` does.
-pub fn IgnoreList.live_exception(self) -> read Rule? {
+pub fn IgnoreList.live_exception(self) -> Line? {
+  from self
   claim (result is not none) == @has_live_exception()
-  claim if result is some(found) {
-    @is_live_exception(found) and any each in @rules { identical(each, found) }
+  claim if result is some(line) {
+    any each in @rules { @is_cited(each, line) and @is_live_exception(each) }
   }
 
-  last = try @last_to_settle("")
-  if last.is_exception { last } else { none }
+  last = try @last_match("", :any_entry, least: 0)
+  if last.is_exception { last.line } else { none }
 }
 
 pub spec fn IgnoreList.has_live_exception(self) -> Bool {
@@ -191,4 +193,8 @@ pub spec fn IgnoreList.settles(self, candidate: Rule, folder: [u8]) -> Bool {
 
 pub fn IgnoreList.cite(self, cited: Rule) -> Line {
   Line { folder: @folder, number: cited.number, text: cited.text }
+}
+
+pub spec fn IgnoreList.is_cited(self, candidate: Rule, line: Line) -> Bool {
+  line.folder == @folder and line.number == candidate.number and line.text == candidate.text
 }

@@ -4,6 +4,10 @@ import ./syntax
 
 pub type Kind = file | folder
 
+// What a question is about: one path, or whichever entry of a folder has the best hope of being
+// included. That entry's name isn't known, so it's left empty, and its path is the folder's prefix.
+pub type Subject = known(Kind) | any_entry
+
 // Each path has just one spelling. Otherwise `a/../b` would be judged by the list in `a`, and `./a`
 // would slip past the line `/a`.
 pub fn is_valid(path: [u8]) -> Bool {
@@ -49,4 +53,9 @@ pub fn is_prefix_end(path: [u8], at: Size) -> Bool {
   require at <= path.size
 
   at == 0 or path[at - 1] == '/'
+}
+
+// The folders above a subject have prefixes that are shorter than this.
+pub fn prefix_limit(path: [u8], subject: Subject) -> Size {
+  if subject is :any_entry { path.size + 1 } else { path.size }
 }

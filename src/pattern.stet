@@ -67,6 +67,10 @@ pub spec fn Pattern.reaches(self, names: [[u8]]) -> Bool {
   run_fits(@head[..min(@head.size, names.size)], names, 0)
 }
 
+pub spec fn Pattern.could_span_longer(self, names: [[u8]], extra: Int) -> Bool {
+  @reaches(names) and (@runs.size > 0 or @head.size >= names.size + extra)
+}
+
 spec fn meets_needs(present: Marks, run: [Glob]) -> Bool {
   every each in run { marks.include(present, each.needs) }
 }
@@ -108,7 +112,7 @@ pub fn is_any_depth(part: [u8]) -> Bool {
   part.size >= 2 and part.all(byte => byte == '*')
 }
 
-pub inline fn Pattern.matches(self, names: [[u8]], present: Marks) -> Bool {
+inline fn Pattern.matches(self, names: [[u8]], present: Marks) -> Bool {
   claim if marks.include_all(present, names) { result == @covers(names) }
 
   proof marks_lose_no_match(self, names, present)
@@ -146,12 +150,13 @@ fn Pattern.fits(self, names: [[u8]]) -> Bool {
   true
 }
 
-// Returns false if no path that begins with these names can match. Only the head can rule that out,
-// since a `**` may pass over all the names that follow it.
-pub fn Pattern.may_match_longer(self, names: [[u8]]) -> Bool {
-  claim result == @reaches(names)
+// Returns whether the pattern may fit these names with at least `extra` more after them.
+// Only the head can rule that out, since a `**` may pass over all the names that follow it.
+pub fn Pattern.may_span_longer(self, names: [[u8]], extra: Size) -> Bool {
+  claim result == @could_span_longer(names, extra)
 
-  fits_at(@head.first_items(names.size), names, 0)
+  (not @runs.is_empty() or @head.size >= names.size + extra)
+    and fits_at(@head.first_items(names.size), names, 0)
 }
 
 fn first_fit(run: [Glob], names: [[u8]], start: Size) -> Size? {

@@ -5,7 +5,7 @@ part proofs/lines
 import ./glob
 import ./marks { Marks }
 import ./mistake { Mistake }
-import ./paths { Kind }
+import ./paths { Kind, Subject }
 import ./pattern { Pattern }
 import ./syntax { Meaning }
 
@@ -85,15 +85,40 @@ fn without_trailing_spaces(line: [u8]) -> [u8] {
 // Returns the depth of the deepest thing that the rule names, among a path and the folders above
 // it, or 0 if it doesn't match. `names` leads to the path from the list's folder, and `present` is
 // their marks.
-pub fn Rule.depth(self, names: [[u8]], present: Marks, kind: Kind) -> Int {
+pub fn Rule.depth(self, names: [[u8]], present: Marks, subject: Subject) -> Int {
   require not names.is_empty()
-  claim if marks.include_all(present, names) {
-    result == syntax.line_depth(@text, names, kind is :folder)
-  }
+  claim if marks.include_all(present, names) { result == @depth_on(names, subject) }
 
-  eligible = if can_match_itself(@target, kind) { names } else { names[..names.size - 1] }
+  folder = names[..names.size - 1]
+  if subject is :any_entry and @is_exception and @may_name_inside(folder) { return names.size }
+
+  eligible = if can_match_itself(@target, subject) { names } else { folder }
   end = @pattern.longest_fit(eligible, present) else return 0
   if @target is :contents { end + 1 } else { end }
+}
+
+fn Rule.may_name_inside(self, folder: [[u8]]) -> Bool {
+  claim result == syntax.line_could_name_inside(@text, folder)
+
+  @pattern.may_span_longer(folder, extra: if @target is :contents { 0 } else { 1 })
+}
+
+// An exception names a folder's unknown entry if it could name anything inside the folder, and an
+// exclusion only does if it names every entry.
+pub spec fn Rule.depth_on(self, names: [[u8]], subject: Subject) -> Int {
+  opaque
+
+  if subject is :known(kind) { return syntax.line_depth(@text, names, kind is :folder) }
+  if names.size == 0 { return 0 }
+
+  folder = names[..names.size - 1]
+  if @is_exception and syntax.line_could_name_inside(@text, folder) { return names.size }
+  pattern_depth(@pattern, @target, folder)
+}
+
+spec fn pattern_depth(found: Pattern, target: Target, eligible: [[u8]]) -> Int {
+  end = found.longest_span(eligible) else return 0
+  if target is :contents { end + 1 } else { end }
 }
 
 pub spec fn Rule.applies(self, names: [[u8]], kind: Kind) -> Bool {
@@ -106,21 +131,16 @@ pub spec fn Rule.applies(self, names: [[u8]], kind: Kind) -> Bool {
   syntax.line_matches(@text, names, kind is :folder)
 }
 
-table can_match_itself(target: Target, kind: Kind) -> Bool {
-  :anything | _       => true
-  :folder   | :folder => true
-  :folder   | :file   => false
-  :contents | _       => false
+table can_match_itself(target: Target, subject: Subject) -> Bool {
+  _         | :any_entry      => false
+  :anything | _               => true
+  :folder   | :known(:folder) => true
+  :folder   | :known(:file)   => false
+  :contents | _               => false
 }
 
-// Returns whether the rule settles if a folder can be skipped, whatever the rules that it overrides
-// say. An exception does if it might match anything inside, and an exclusion if it matches it all.
-pub fn Rule.settles_folder(self, names: [[u8]], present: Marks) -> Bool {
-  claim if marks.include_all(present, names) { result == @settles(names) }
-
-  if @is_exception { @pattern.may_match_longer(names) } else { @pattern.matches(names, present) }
-}
-
+// Says whether the rule has a say in whether a folder can be skipped. An exception does if it might
+// match anything inside, and an exclusion if it matches it all.
 pub spec fn Rule.settles(self, names: [[u8]]) -> Bool {
   opaque
 

@@ -1,7 +1,7 @@
 fn depth_of(line: [u8], entry: [u8], kind: Kind = :file) -> Int {
   rule = Rule.parse(line, 1) else panic("the line has no rule")
   names = entry.split('/').list()
-  rule.depth(names, marks.of_names(names), kind)
+  rule.depth(names, marks.of_names(names), :known(kind))
 }
 
 fn hits(line: [u8], entry: [u8], kind: Kind = :file) -> Bool { depth_of(line, entry, kind) > 0 }

@@ -307,6 +307,16 @@ pub spec fn line_reaches(line: [u8], folder: [[u8]]) -> Bool {
   read_line(line) is some(meaning) and parts_reach(meaning.parts, folder)
 }
 
+// Says whether a line could name something inside a folder: it reaches into the folder, and either
+// has more parts than lead there, or has a `**`.
+pub spec fn line_could_name_inside(line: [u8], folder: [[u8]]) -> Bool {
+  opaque
+
+  meaning = read_line(line) else return false
+  parts_reach(meaning.parts, folder)
+    and (meaning.parts.size > folder.size or any part in meaning.parts { is_any_depth(part) })
+}
+
 pub spec fn parts_reach(parts: [[u8]], names: [[u8]]) -> Bool {
   if parts.size == 0 or names.size == 0 or is_any_depth(parts[0]) { return true }
   wildcard_matches(parts[0], names[0]) and parts_reach(parts[1..], names[1..])

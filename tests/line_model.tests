@@ -105,11 +105,25 @@ pub fn ModelLine.deepest_named(self, path: Str, kind: Kind) -> Text? {
   if name is none { none } else { @deepest_named(above, :folder) }
 }
 
+// Returns whether the line could name something inside a folder, whose names are given. It takes
+// each part that's left over to fit some name.
+pub fn ModelLine.could_name_inside(self, folder: [Str]) -> Bool {
+  if not @is_anchored { return true }
+  for end in 0..=@parts.size {
+    goes_on = end < @parts.size or is_any_depth(@parts[end - 1])
+    if goes_on and path_fits(@parts[..end], folder) { return true }
+  }
+
+  false
+}
+
+fn is_any_depth(part: [Piece]) -> Bool { part.size > 1 and part.all(piece => piece is :star) }
+
 // Returns whether the parts of a pattern match the whole of a path.
 fn path_fits(parts: [List<Piece>], names: [Str]) -> Bool {
   first = parts.first() else return names.is_empty()
   if names.is_empty() { return false }
-  if first.size > 1 and first.all(piece => piece is :star) {
+  if is_any_depth(first) {
     return parts.size == 1 or path_fits(parts[1..], names) or path_fits(parts, names[1..])
   }
 

@@ -181,6 +181,31 @@ test "an excluded folder is only kept open by an exception" (seed: u32) {
   }
 }
 
+// Returns whether a line is an exception that could name something inside a folder.
+fn Model.could_open(self, line: Cited, folder: Str) -> Bool {
+  meaning = @lists[line.folder][line.number - 1].meaning else return false
+  if not line.text.starts_with("!") { return false }
+  if "{line.folder}/".starts_with("{folder}/") { return true }
+
+  inside = folder.strip_prefix(if line.folder == "" { "" } else { "{line.folder}/" })
+  meaning.could_name_inside((inside else return false).split('/').list())
+}
+
+test "an excluded folder is only kept open by a stronger exception that could name something in it" (
+  seed: u32,
+) {
+  (tree, model) = random_world(seed)
+  for folder in paths_down_to(4) {
+    exclusion = model.deciding_line(folder, :folder) else continue
+    outlook = tree.look_below(folder)
+    if exclusion.text.starts_with("!") or outlook.is_safe_to_skip { continue }
+
+    expect copy_of(outlook.line) is some(cited)
+      and model.could_open(cited, folder)
+      and (cited.folder.size, cited.number) > (exclusion.folder.size, exclusion.number)
+  }
+}
+
 fn words_up_to(size: Int, letters: [Str]) -> List<Text> {
   if size == 0 { return [] }
   (words_up_to(size - 1, letters) + [""]).flat_map(word => letters.map(letter => word + letter))
