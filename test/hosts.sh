@@ -46,6 +46,21 @@ include src/cache
 include src/keep.log  (src/.syncignore:1000: !keep.log)
 END
 
+# Git's way to keep only C files copies no key, and an exception for docs doesn't reopen its obj.
+mkdir -p sources/src sources/docs/obj
+touch sources/src/a.c sources/src/id_rsa sources/docs/obj/b.c
+printf '%s\n' '*' '!*/' '!*.c' 'obj/' '!/docs/' > sources/.syncignore
+./syncwalk sources > report
+diff - report <<'END'
+exclude .syncignore  (.syncignore:1: *)
+include docs  (.syncignore:5: !/docs/)
+exclude docs/obj  (.syncignore:4: obj/)
+skip    docs/obj  (.syncignore:4: obj/)
+include src  (.syncignore:2: !*/)
+include src/a.c  (.syncignore:3: !*.c)
+exclude src/id_rsa  (.syncignore:1: *)
+END
+
 # Expects a walk of a folder to end with status 1, and to print just the given message.
 expect_stop() {
   status=0

@@ -155,6 +155,40 @@ test "each path is decided by the line that the model finds" (seed: u32) {
   }
 }
 
+fn Model.lines_that_name(self, path: Str, kind: Kind) -> List<Match> {
+  @matches(path, kind).filter(each => each.depth == depth_of(path))
+}
+
+test "a path that an exclusion names only comes back by an exception that names it too" (
+  seed: u32,
+) {
+  (tree, model) = random_world(seed)
+  for path in paths_down_to(4) {
+    for kind in Kind.all {
+      if model.lines_that_name(path, kind).last() is some(strongest)
+          and not strongest.is_exception {
+        expect not tree.decide(path, kind).is_included
+      }
+    }
+  }
+}
+
+test "below included folders, the strongest line that names a path gives the verdict" (seed: u32) {
+  (tree, model) = random_world(seed)
+  var reached = Set<Text>.of([""])
+  for path in paths_down_to(4).sorted_by(each => each.size) {
+    (above, name) = path.cut_last('/')
+    if name is not none and not reached.has(above) { continue }
+    if tree.decide(path, :folder).is_included { reached.add(path) }
+
+    // As in git, a path that no line names is then included.
+    for kind in Kind.all {
+      expected = model.lines_that_name(path, kind).last()?.is_exception else true
+      expect tree.decide(path, kind).is_included == expected
+    }
+  }
+}
+
 test "nothing in a folder that's safe to skip is included" (seed: u32) {
   (tree, model) = random_world(seed)
   for folder in paths_down_to(2) + [""] {

@@ -86,6 +86,21 @@ static void try_huge_lists(void) {
   free(text);
 }
 
+// Each of 300,000 exclusions is undone, which would take minutes if every pair of lines were tried.
+static void try_many_undone_lines(void) {
+  char *text = malloc(HUGE_LIST + 100);
+  assert(text);
+  char *end = text;
+  while (end < text + HUGE_LIST) end = stpcpy(end, "/7\n!/7\n");
+  set_list("shared", text);
+  free(text);
+
+  lap_start = clock();
+  assert(is_included("shared/7/b") && !is_included("shared/7/b.log"));
+  assert(!can_skip("shared/7") && can_skip("shared/7/node_modules"));
+  lap("2 MB of lines that undo each other", 4);
+}
+
 int main(void) {
   char path[2 * DEPTH + 20];
   pathskip_Tree_new(&tree);
@@ -123,6 +138,7 @@ int main(void) {
   lap("2,000 levels, with a list at each", 2);
 
   try_huge_lists();
+  try_many_undone_lines();
 
   pathskip_drop_Tree(&tree);
   return 0;
