@@ -3,7 +3,7 @@
 // A pattern only has to match the start of a path, because what matches a folder also matches all
 // that's in it. What it names is the start that it fits.
 
-part proofs/longer_paths, proofs/parts, proofs/shortcuts
+part proofs/longer_paths, proofs/parts, proofs/shortcuts, proofs/spans
 
 import ./glob { Glob }
 import ./marks { Marks }
@@ -123,11 +123,15 @@ inline fn Pattern.matches(self, names: [[u8]], present: Marks) -> Bool {
 pub inline fn Pattern.longest_fit(self, names: [[u8]], present: Marks) -> Size? {
   claim if marks.include_all(present, names) { result == @longest_span(names) }
 
+  proof @covers_what_it_spans(names)
   if not @matches(names, present) { return none }
 
   // The last run fits after the others, so the last place where it fits is after them too.
+  proof @head_alone_spans_itself(names)
   last = @runs.last() else return @head.size
-  (try last_fit(last, names)) + last.size
+  found = last_fit(last, names)
+  proof last_fit_is_longest(self, names, found else -1)
+  (try found) + last.size
 }
 
 // Taking the first place where each run fits leaves the most room for the rest, so there's no need

@@ -89,6 +89,7 @@ pub fn Rule.depth(self, names: [[u8]], present: Marks, subject: Subject) -> Int 
   require not names.is_empty()
   claim if marks.include_all(present, names) { result == @depth_on(names, subject) }
 
+  proof line_depth_as_read(@pattern, @target, @text, names, subject is :known(:folder))
   folder = names[..names.size - 1]
   if subject is :any_entry and @is_exception and @may_name_inside(folder) { return names.size }
 
@@ -100,6 +101,7 @@ pub fn Rule.depth(self, names: [[u8]], present: Marks, subject: Subject) -> Int 
 fn Rule.may_name_inside(self, folder: [[u8]]) -> Bool {
   claim result == syntax.line_could_name_inside(@text, folder)
 
+  proof line_settles_as_read(@pattern, @target, @text, folder)
   @pattern.may_span_longer(folder, extra: if @target is :contents { 0 } else { 1 })
 }
 
@@ -107,6 +109,8 @@ fn Rule.may_name_inside(self, folder: [[u8]]) -> Bool {
 // exclusion only does if it names every entry.
 pub spec fn Rule.depth_on(self, names: [[u8]], subject: Subject) -> Int {
   opaque
+
+  claim 0 <= result <= names.size
 
   if subject is :known(kind) { return syntax.line_depth(@text, names, kind is :folder) }
   if names.size == 0 { return 0 }
@@ -165,4 +169,67 @@ pub proof fn Rule.settles_what_it_matches(self, folder: [[u8]]) {
   claim if @applies(folder, :folder) { @settles(folder) }
 
   if folder.size > 0 { @pattern.carries_over(folder[..folder.size - 1], folder) }
+}
+
+// A rule has a depth on just the paths that it matches, and the folders that it settles.
+pub proof fn Rule.has_depth_if_it_applies(self, names: [[u8]], kind: Kind) {
+  claim @applies(names, kind) == (@depth_on(names, :known(kind)) > 0)
+
+  if names.size > 0 {
+    line_depth_as_read(@pattern, @target, @text, names, kind is :folder)
+    @covers_if_deep(names)
+    @covers_if_deep(names[..names.size - 1])
+  }
+}
+
+pub proof fn Rule.has_depth_if_it_settles(self, names: [[u8]]) {
+  require names.size > 0
+  claim @settles(names[..names.size - 1]) == (@depth_on(names, :any_entry) > 0)
+
+  folder = names[..names.size - 1]
+  line_settles_as_read(@pattern, @target, @text, folder)
+  @covers_if_deep(folder)
+}
+
+proof fn Rule.covers_if_deep(self, names: [[u8]]) {
+  claim @pattern.covers(names) == (pattern_depth(@pattern, @target, names) > 0)
+  decreases names.size
+
+  line_names_as_read(@pattern, @target, @text, names, true)
+  @pattern.covers_what_it_spans(names)
+  if names.size > 0 { @covers_if_deep(names[..names.size - 1]) }
+}
+
+// No path inside a folder does better than its unknown entry, which has `names`. An exclusion is at
+// least as deep on that path, and an exception that doesn't name the entry is no deeper.
+pub proof fn Rule.bounds_paths_inside(self, names: [[u8]], inside: [[u8]], kind: Kind) {
+  require 0 < names.size <= inside.size, names[..names.size - 1].is_prefix_of(inside)
+
+  spec (on_entry, on_path) = (@depth_on(names, :any_entry), @depth_on(inside, :known(kind)))
+  claim if @is_exception {
+    on_entry == names.size or on_path <= on_entry
+  } else {
+    on_path >= on_entry
+  }
+
+  folder = names[..names.size - 1]
+  line_settles_as_read(@pattern, @target, @text, folder)
+  line_depth_as_read(@pattern, @target, @text, inside, kind is :folder)
+  @pattern.span_carries_over(folder, inside)
+  @pattern.span_carries_over(folder, inside[..inside.size - 1])
+}
+
+// On a folder's unknown entry, a rule is at least as deep as on the folder. An exception is only
+// deeper if it could name something inside.
+pub proof fn Rule.bounds_the_folder(self, names: [[u8]]) {
+  require names.size > 1
+
+  spec folder = names[..names.size - 1]
+  spec (on_entry, on_folder) = (@depth_on(names, :any_entry), @depth_on(folder, :known(:folder)))
+  claim on_entry >= on_folder
+  claim not @is_exception or syntax.line_could_name_inside(@text, folder) or on_entry == on_folder
+
+  line_settles_as_read(@pattern, @target, @text, folder)
+  line_depth_as_read(@pattern, @target, @text, folder, true)
+  @pattern.span_carries_over(folder[..folder.size - 1], folder)
 }

@@ -8,18 +8,23 @@ spec fn are_read_from_line(found: Pattern, target: Target, line: [u8]) -> Bool {
   syntax.read_line(line) is some(meaning) and are_read_from(found, target, meaning)
 }
 
-// A final `*` or `**` is left out of the pattern, unless the line is for folders.
+// A final `*` is left out of the pattern, unless the line is for folders.
 spec fn are_read_from(found: Pattern, target: Target, meaning: Meaning) -> Bool {
-  last = meaning.parts.last() else return false
-  others = meaning.parts[..meaning.parts.size - 1]
+  if meaning.parts.size == 0 { return false }
+
+  parts = spelled_out(meaning.parts)
   if meaning.is_for_folders {
-    target is :folder
-      and found.is_read_from(others + [if syntax.is_any_depth(last) { "*".bytes } else { last }])
-  } else if syntax.is_stars(last) {
-    target is :contents and found.is_read_from(others)
+    target is :folder and found.is_read_from(parts)
+  } else if parts[parts.size - 1] == "*" {
+    target is :contents and found.is_read_from(parts[..parts.size - 1])
   } else {
-    target is :anything and found.is_read_from(meaning.parts)
+    target is :anything and found.is_read_from(parts)
   }
+}
+
+// A final `**` is read as `**/*`.
+spec fn spelled_out(parts: [[u8]]) -> [[u8]] {
+  if parts.last() is some(last) and syntax.is_any_depth(last) { parts + ["*".bytes] } else { parts }
 }
 
 spec fn pattern_applies(found: Pattern, target: Target, names: [[u8]], kind: Kind) -> Bool {
@@ -51,19 +56,36 @@ proof fn star_matches_any(name: [u8]) {
   if name.size > 0 { star_matches_any(syntax.after_char(name)) }
 }
 
-// A final `*` or `**` matches any one name after what the other parts cover.
-proof fn final_stars_need_a_name(others: [[u8]], stars: [u8], names: [[u8]]) {
-  require syntax.is_stars(stars)
-  claim syntax.parts_match(others + [stars], names)
+proof fn spelling_out_changes_nothing(parts: [[u8]], names: [[u8]]) {
+  require parts.last() is some(last) and syntax.is_any_depth(last)
+  claim syntax.parts_match(parts + ["*".bytes], names) == syntax.parts_match(parts, names)
+  claim syntax.parts_fit(parts + ["*".bytes], names) == syntax.parts_fit(parts, names)
+  decreases (parts.size, names.size)
+
+  if names.size > 0 {
+    star_matches_any(names[0])
+    spelling_out_changes_nothing(parts, names[1..])
+    if parts.size > 1 {
+      spelling_out_changes_nothing(parts[1..], names)
+      spelling_out_changes_nothing(parts[1..], names[1..])
+    }
+  }
+}
+
+// A final `*` matches any one name after what the other parts cover.
+proof fn a_final_star_needs_a_name(others: [[u8]], names: [[u8]]) {
+  claim syntax.parts_match(others + ["*".bytes], names)
     == (names.size > 0 and pattern.parts_cover(others, names[..names.size - 1]))
+  claim syntax.parts_fit(others + ["*".bytes], names)
+    == (names.size > 0 and pattern.parts_span(others, names[..names.size - 1]))
   decreases (others.size, names.size)
 
   if names.size > 0 {
     star_matches_any(names[0])
     if others.size > 0 {
-      final_stars_need_a_name(others[1..], stars, names)
-      final_stars_need_a_name(others[1..], stars, names[1..])
-      final_stars_need_a_name(others, stars, names[1..])
+      a_final_star_needs_a_name(others[1..], names)
+      a_final_star_needs_a_name(others[1..], names[1..])
+      a_final_star_needs_a_name(others, names[1..])
     }
   }
 }
@@ -71,6 +93,7 @@ proof fn final_stars_need_a_name(others: [[u8]], stars: [u8], names: [[u8]]) {
 proof fn covering_is_matching(parts: [[u8]], names: [[u8]]) {
   require parts.size == 0 or not syntax.is_any_depth(parts[parts.size - 1])
   claim pattern.parts_cover(parts, names) == syntax.parts_match(parts, names)
+  claim pattern.parts_span(parts, names) == syntax.parts_fit(parts, names)
   decreases (parts.size, names.size)
 
   if parts.size > 0 {
@@ -91,16 +114,27 @@ proof fn meaning_reads_true(found: Pattern, target: Target, meaning: Meaning, na
       found.covers(names)
     }
 
-  (others, last) = (meaning.parts[..meaning.parts.size - 1], meaning.parts[meaning.parts.size - 1])
-  if syntax.is_stars(last) { final_stars_need_a_name(others, last, names) }
+  claim syntax.parts_fit(meaning.parts, names)
+    == if target is :contents {
+      names.size > 0 and found.spans(names[..names.size - 1])
+    } else {
+      found.spans(names)
+    }
+
+  if syntax.is_any_depth(meaning.parts[meaning.parts.size - 1]) {
+    spelling_out_changes_nothing(meaning.parts, names)
+  }
+
+  parts = spelled_out(meaning.parts)
   if target is :contents {
-    // The final stars were left out of the pattern.
+    // The final star was left out of the pattern.
+    others = parts[..parts.size - 1]
+    prove parts == others + ["*".bytes]
+    a_final_star_needs_a_name(others, names)
     if names.size > 0 { found.reads_true(others, names[..names.size - 1]) }
-  } else if syntax.is_any_depth(last) {
-    // A final `**/` was read as `*/`.
-    covering_is_matching(others + ["*".bytes], names)
   } else {
-    found.reads_true(meaning.parts, names)
+    covering_is_matching(parts, names)
+    found.reads_true(parts, names)
   }
 }
 
@@ -114,15 +148,58 @@ proof fn line_reads_true(found: Pattern, target: Target, line: [u8], names: [[u8
   }
 }
 
-// A final `*` or `**` fits any name, so it makes no difference to how far a line reaches.
-proof fn final_stars_always_reach(others: [[u8]], stars: [u8], names: [[u8]]) {
-  require syntax.is_stars(stars)
-  claim syntax.parts_reach(others + [stars], names) == syntax.parts_reach(others, names)
+proof fn line_names_as_read(
+  found: Pattern,
+  target: Target,
+  line: [u8],
+  names: [[u8]],
+  is_folder: Bool,
+) {
+  require are_read_from_line(found, target, line)
+  claim syntax.line_names(line, names, is_folder)
+    == if target is :contents {
+      names.size > 0 and found.spans(names[..names.size - 1])
+    } else {
+      (is_folder or target is :anything) and found.spans(names)
+    }
+
+  claim target is :contents or not found.spans([])
+
+  if syntax.read_line(line) is some(meaning) {
+    meaning_reads_true(found, target, meaning, names)
+    meaning_reads_true(found, target, meaning, [])
+  }
+}
+
+proof fn line_depth_as_read(
+  found: Pattern,
+  target: Target,
+  line: [u8],
+  names: [[u8]],
+  is_folder: Bool,
+) {
+  require are_read_from_line(found, target, line), names.size > 0
+
+  spec is_eligible = target is :anything or (target is :folder and is_folder)
+  claim syntax.line_depth(line, names, is_folder)
+    == pattern_depth(found, target, if is_eligible { names } else { names[..names.size - 1] })
+
+  decreases names.size
+
+  line_names_as_read(found, target, line, names, is_folder)
+  if names.size > 1 {
+    line_depth_as_read(found, target, line, names[..names.size - 1], true)
+  }
+}
+
+// A final `*` fits any name, so it makes no difference to how far a line reaches.
+proof fn a_final_star_always_reaches(others: [[u8]], names: [[u8]]) {
+  claim syntax.parts_reach(others + ["*".bytes], names) == syntax.parts_reach(others, names)
   decreases names.size
 
   if names.size > 0 {
     star_matches_any(names[0])
-    if others.size > 0 { final_stars_always_reach(others[1..], stars, names[1..]) }
+    if others.size > 0 { a_final_star_always_reaches(others[1..], names[1..]) }
   }
 }
 
@@ -130,15 +207,21 @@ proof fn line_settles_as_read(found: Pattern, target: Target, line: [u8], folder
   require are_read_from_line(found, target, line)
   claim found.covers(folder) == syntax.line_closes(line, folder)
   claim found.reaches(folder) == syntax.line_reaches(line, folder)
+  claim found.could_span_longer(folder, if target is :contents { 0 } else { 1 })
+    == syntax.line_could_name_inside(line, folder)
 
   if syntax.read_line(line) is some(meaning) {
     meaning_reads_true(found, target, meaning, folder)
+    meaning_reads_true(found, target, meaning, folder + ["any file".bytes])
 
-    (others, last) =
-      (meaning.parts[..meaning.parts.size - 1], meaning.parts[meaning.parts.size - 1])
-    if syntax.is_stars(last) {
-      final_stars_always_reach(others, last, folder)
-      found.reads_true(if target is :contents { others } else { others + ["*".bytes] }, folder)
-    }
+    parts = spelled_out(meaning.parts)
+    kept = if target is :contents { parts[..parts.size - 1] } else { parts }
+    a_final_star_always_reaches(meaning.parts, folder)
+    a_final_star_always_reaches(kept, folder)
+    found.reads_true(kept, folder)
+    found.is_as_long_as_read(kept, folder, if target is :contents { 0 } else { 1 })
+    prove syntax.parts_reach(kept, folder) == syntax.parts_reach(meaning.parts, folder)
+    prove (any part in kept { syntax.is_any_depth(part) })
+      == any part in meaning.parts { syntax.is_any_depth(part) }
   }
 }

@@ -20,3 +20,13 @@ proof fn runs_fit_longer(runs: [List<Glob>], names: [[u8]], longer: [[u8]], at: 
     runs_fit_longer(runs, names, longer, at + 1)
   }
 }
+
+// A longer path has the same longest span, or else one that goes past these names.
+pub proof fn Pattern.span_carries_over(self, names: [[u8]], longer: [[u8]]) {
+  require names.is_prefix_of(longer)
+  claim @longest_span(longer) == @longest_span(names)
+    or (@longest_span(longer) is some(end) and end > names.size and @could_span_longer(names, 1))
+  decreases longer.size
+
+  if longer.size > names.size { @span_carries_over(names, longer[..longer.size - 1]) }
+}

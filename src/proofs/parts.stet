@@ -58,13 +58,37 @@ pub spec fn parts_cover(parts: [[u8]], names: [[u8]]) -> Bool {
   }
 }
 
+// And this is `syntax.parts_fit`, with the same exception.
+pub spec fn parts_span(parts: [[u8]], names: [[u8]]) -> Bool {
+  decreases (parts.size, names.size)
+
+  if parts.size == 0 { return names.size == 0 }
+  if syntax.is_any_depth(parts[0]) {
+    parts_span(parts[1..], names) or (names.size > 0 and parts_span(parts, names[1..]))
+  } else {
+    names.size > 0
+      and syntax.wildcard_matches(parts[0], names[0])
+      and parts_span(parts[1..], names[1..])
+  }
+}
+
 pub proof fn Pattern.reads_true(self, parts: [[u8]], names: [[u8]]) {
   require @is_read_from(parts)
   claim @covers(names) == parts_cover(parts, names)
+  claim @spans(names) == parts_span(parts, names)
   claim @reaches(names) == syntax.parts_reach(parts, names)
 
   runs_fit_as_parts(@head, @runs, parts, names, 0)
   head_reaches_as_parts(@head, @runs, parts, names)
+}
+
+pub proof fn Pattern.is_as_long_as_read(self, parts: [[u8]], names: [[u8]], extra: Int) {
+  require @is_read_from(parts)
+  claim @could_span_longer(names, extra)
+    == (@reaches(names)
+      and (parts.size >= names.size + extra or any part in parts { syntax.is_any_depth(part) }))
+
+  if @runs.size > 0 { prove syntax.is_any_depth(parts[@head.size]) }
 }
 
 proof fn head_reaches_as_parts(head: [Glob], runs: [List<Glob>], parts: [[u8]], names: [[u8]]) {
@@ -88,6 +112,8 @@ proof fn runs_fit_as_parts(
   require are_read_from(in_order(head, runs), parts), 0 <= at <= names.size
   claim (run_fits(head, names, at) and runs_fit(runs, names, at + head.size))
     == parts_cover(parts, names[at..])
+  claim (run_fits(head, names, at) and runs_span(runs, names, at + head.size))
+    == parts_span(parts, names[at..])
   decreases (parts.size, names.size - at)
 
   if head.size > 0 {
