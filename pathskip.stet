@@ -159,6 +159,7 @@ export fn Tree.decide(self, path: [u8], kind: Kind) -> Decision fails Refusal {
   }
 
   check_path(path)
+  proof hits_have_depth(self, path, kind)
   var tally = Tally {}
   if @standing_exclusion(path, :known(kind), edit tally) is some(line) {
     return Decision { is_included: false, line }
@@ -168,16 +169,30 @@ export fn Tree.decide(self, path: [u8], kind: Kind) -> Decision fails Refusal {
 
   // Any exception that undoes an exclusion is deep enough for the shallowest.
   strongest = @strongest_match(path, :known(kind), tally.shallowest_exclusion)
+  proof the_match_undoes(self, tally, strongest, path, :known(kind))
   Decision { is_included: true, line: strongest?.line }
 }
 
 // Returns the strongest exclusion that isn't undone. If there's none, every line is in the tally.
 fn Tree.standing_exclusion(self, path: [u8], subject: Subject, edit tally: Tally) -> Line? {
   from self
+  require tally == Tally {}
+  claim if result is some(line) {
+    @is_strongest_standing(line, path, subject)
+  } else {
+    @is_all_undone(path, subject) and @is_tally(tally, 0, path, subject)
+  }
 
   for at in reverse 0..paths.prefix_limit(path, subject) {
+    // The deeper lists are in the tally, and each of their exclusions is undone.
+    invariant @is_tally(tally, at, path, subject)
+    invariant every prefix, list in @lists {
+      prefix.size < at or every rule in list.rules { not @stands(list, rule, path, subject) }
+    }
+
     if not paths.is_prefix_end(path, at) { continue }
     list = @lists.get(path[..at]) else continue
+    proof stands_in_its_list(self, list, tally, path, subject)
     rule = list.last_standing(path[at..], subject, edit tally) else continue
     return list.cite(rule)
   }
@@ -188,14 +203,76 @@ fn Tree.standing_exclusion(self, path: [u8], subject: Subject, edit tally: Tally
 // Returns the strongest line that matches a path, of those whose depth on it is at least `least`.
 fn Tree.strongest_match(self, path: [u8], subject: Subject, least: Int) -> Match? {
   from self
+  claim @is_strongest_match(result, path, subject, least)
 
   for at in reverse 0..paths.prefix_limit(path, subject) {
+    // No deeper list has such a line.
+    invariant every prefix, list in @lists {
+      prefix.size < at
+        or every rule in list.rules { list.depth_on(rule, path, subject) < max(least, 1) }
+    }
+
     if not paths.is_prefix_end(path, at) { continue }
     list = @lists.get(path[..at]) else continue
     if list.last_match(path[at..], subject, least) is some(found) { return found }
   }
 
   none
+}
+
+spec fn Tree.is_strongest_match(
+  self,
+  strongest: Match?,
+  path: [u8],
+  subject: Subject,
+  least: Int,
+) -> Bool {
+  is_real = if strongest is some(found) {
+    found.depth >= max(least, 1)
+      and @lists.get(paths.prefix(found.line.folder)) is some(list)
+      and any rule in list.rules {
+        list.is_cited(rule, found.line)
+          and rule.is_exception == found.is_exception
+          and list.depth_on(rule, path, subject) == found.depth
+      }
+  } else {
+    true
+  }
+
+  is_real and every _, list in @lists {
+    every rule in list.rules {
+      if list.depth_on(rule, path, subject) >= max(least, 1) {
+        strongest is some(found) and yields_to(list, rule, found.line)
+      }
+    }
+  }
+}
+
+// Says that a tally is of just the lists whose prefixes have at least `start` bytes.
+spec fn Tree.is_tally(self, tally: Tally, start: Int, path: [u8], subject: Subject) -> Bool {
+  @has_depth(start, path, subject, is_exception: true, depth: tally.deepest_exception)
+    and @has_depth(start, path, subject, is_exception: false, depth: tally.deepest_exclusion)
+    and @has_depth(start, path, subject, is_exception: false, depth: tally.shallowest_exclusion)
+    and every prefix, list in @lists {
+      prefix.size < start or every rule in list.rules {
+        tally.bounds(rule.is_exception, list.depth_on(rule, path, subject))
+      }
+    }
+}
+
+spec fn Tree.has_depth(
+  self,
+  start: Int,
+  path: [u8],
+  subject: Subject,
+  is_exception: Bool,
+  depth: Int,
+) -> Bool {
+  depth == 0 or any prefix, list in @lists {
+    prefix.size >= start and any rule in list.rules {
+      rule.is_exception == is_exception and list.depth_on(rule, path, subject) == depth
+    }
+  }
 }
 
 // An exception undoes an exclusion that matches if it's stronger, and its depth is at least as
@@ -208,13 +285,16 @@ spec fn undoes(
   path: [u8],
   subject: Subject,
 ) -> Bool {
-  is_stronger = list.folder.size > other.folder.size
-    or (list.folder == other.folder and exception.number > exclusion.number)
-
   exception.is_exception
     and excludes(other, exclusion, path, subject)
-    and is_stronger
+    and is_stronger(list, exception, other, exclusion)
     and list.depth_on(exception, path, subject) >= other.depth_on(exclusion, path, subject)
+}
+
+// Of two lines that match a path, the stronger is in a deeper list, or later in the same one.
+spec fn is_stronger(list: IgnoreList, rule: Rule, other: IgnoreList, weaker: Rule) -> Bool {
+  list.folder.size > other.folder.size
+    or (list.folder == other.folder and rule.number > weaker.number)
 }
 
 spec fn excludes(list: IgnoreList, rule: Rule, path: [u8], subject: Subject) -> Bool {
@@ -301,6 +381,7 @@ export fn Tree.look_below(self, folder: [u8]) -> Outlook fails Refusal {
 
   check_path(folder)
   prefix = paths.prefix_of(folder)
+  proof entry_depths(self, folder)
   if @exception_within(prefix) is some(line) { return Outlook { is_safe_to_skip: false, line } }
 
   // Nearly always the strongest line settles it: an exclusion can't be undone, and an exception
@@ -318,6 +399,7 @@ export fn Tree.look_below(self, folder: [u8]) -> Outlook fails Refusal {
 
   // An exception that's too shallow for one of the exclusions isn't what holds the folder open.
   opening = @strongest_match(prefix, :any_entry, tally.deepest_exclusion)
+  proof the_match_opens(self, tally, opening, prefix)
   Outlook { is_safe_to_skip: false, line: opening?.line }
 }
 

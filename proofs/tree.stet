@@ -9,32 +9,128 @@ proof fn prefixed_keys_are_adjacent(prefix: [u8], between: [u8], key: [u8]) {
   claim if not between.less(prefix) and not key.less(between) { prefix.is_prefix_of(between) }
 }
 
-// Says that what a list's rules tell of a folder holds for a path inside it.
-spec fn is_sound(list: IgnoreList, folder: [u8], path: [u8], kind: Kind) -> Bool {
-  every rule in list.rules {
-    if rule.is_exception {
-      not list.hits(rule, path, kind) or list.settles(rule, folder)
-    } else {
-      not list.settles(rule, folder) or list.hits(rule, path, kind)
+// The tally of the deeper lists is all that a list needs to know of them.
+proof fn stands_in_its_list(
+  tree: Tree,
+  list: IgnoreList,
+  tally: Tally,
+  path: [u8],
+  subject: Subject,
+) {
+  spec own = paths.prefix(list.folder)
+
+  require identical(tree.lists.get(own), some(list))
+  require own.is_prefix_of(path), own.size < path.size or subject is :any_entry
+  require tree.is_tally(tally, own.size + 1, path, subject)
+
+  claim every rule in list.rules {
+    tree.stands(list, rule, path, subject) == list.stands(rule, path[own.size..], subject, tally)
+  }
+}
+
+// If every exclusion is undone, the strongest line that's as deep as one of them undoes it.
+proof fn the_match_undoes_those_as_deep(
+  tree: Tree,
+  found: Match,
+  path: [u8],
+  subject: Subject,
+  least: Int,
+) {
+  require tree.is_all_undone(path, subject), tree.is_strongest_match(found, path, subject, least)
+  require tree.has_depth(0, path, subject, is_exception: false, depth: least)
+
+  spec cited = tree.lists[paths.prefix(found.line.folder)]
+  claim found.is_exception
+  claim every rule in cited.rules {
+    if least > 0 and cited.is_cited(rule, found.line) {
+      tree.undoes_any(cited, rule, path, subject)
+    }
+  }
+
+  prove every rule in cited.rules {
+    if cited.is_cited(rule, found.line) {
+      not tree.stands(cited, rule, path, subject)
+        and rule.is_exception == found.is_exception
+        and cited.depth_on(rule, path, subject) == found.depth
+    }
+  }
+
+  prove found.is_exception
+  prove every _, list in tree.lists {
+    every rule in list.rules {
+      if excludes(list, rule, path, subject) and list.depth_on(rule, path, subject) == least {
+        every exception in cited.rules {
+          if cited.is_cited(exception, found.line) {
+            undoes(cited, exception, list, rule, path, subject)
+          }
+        }
+      }
+    }
+  } by {
+    prove not tree.stands(list, rule, path, subject)
+  }
+}
+
+proof fn the_match_undoes(
+  tree: Tree,
+  tally: Tally,
+  strongest: Match?,
+  path: [u8],
+  subject: Subject,
+) {
+  require tree.is_all_undone(path, subject), tree.is_tally(tally, 0, path, subject)
+  require tree.is_strongest_match(strongest, path, subject, tally.shallowest_exclusion)
+  claim if strongest is some(found) { found.is_exception }
+  claim if tree.has_exclusion(path, subject) {
+    strongest is some(found) and tree.is_strongest_to_undo(found.line, path, subject)
+  }
+
+  if strongest is some(found) {
+    the_match_undoes_those_as_deep(tree, found, path, subject, tally.shallowest_exclusion)
+  }
+}
+
+proof fn the_match_opens(tree: Tree, tally: Tally, strongest: Match?, prefix: [u8]) {
+  require tree.is_all_undone(prefix, :any_entry), tree.is_tally(tally, 0, prefix, :any_entry)
+  require tree.is_strongest_match(strongest, prefix, :any_entry, tally.deepest_exclusion)
+  claim if strongest is some(found) { tree.is_strongest_opening(found.line, prefix) }
+
+  prove every _, list in tree.lists {
+    every rule in list.rules {
+      tree.opens(list, rule, prefix)
+        == (rule.is_exception
+          and list.depth_on(rule, prefix, :any_entry) >= max(tally.deepest_exclusion, 1))
+    }
+  }
+
+  if strongest is some(found) {
+    the_match_undoes_those_as_deep(tree, found, prefix, :any_entry, tally.deepest_exclusion)
+  }
+}
+
+proof fn hits_have_depth(tree: Tree, path: [u8], kind: Kind) {
+  claim every _, list in tree.lists {
+    every rule in list.rules {
+      list.hits(rule, path, kind) == (list.depth_on(rule, path, :known(kind)) > 0)
+    }
+  } by {
+    if paths.is_inside(path, list.folder) {
+      rule.has_depth_if_it_applies(path[paths.prefix(list.folder).size..].parts('/'), kind)
     }
   }
 }
 
-proof fn list_is_sound(list: IgnoreList, folder: [u8], path: [u8], kind: Kind) {
-  require paths.is_inside(path, folder)
-  require paths.prefix(list.folder).is_prefix_of(paths.prefix(folder))
-  claim is_sound(list, folder, path, kind)
-
-  (start, end) = (paths.prefix(list.folder).size, paths.prefix(folder).size)
-  between = paths.prefix(folder)[start..]
-  if start < end { parts_join(folder[start..], '/', path[end..]) }
-
-  (above, below) = (paths.names_in(between), path[end..].parts('/'))
-  prove path[start..].parts('/') == above + below
-  prove every rule in list.rules {
-    if rule.is_exception and list.hits(rule, path, kind) { list.settles(rule, folder) }
+// A line has a depth on a folder's unknown entry just if it settles the folder, and at most it
+// names that entry.
+proof fn entry_depths(tree: Tree, folder: [u8]) {
+  spec prefix = paths.prefix(folder)
+  claim every _, list in tree.lists {
+    every rule in list.rules {
+      depth = list.depth_on(rule, prefix, :any_entry)
+      list.settles(rule, folder) == (depth > 0) and depth <= prefix.parts('/').size
+    }
   } by {
-    rule.settles_soundly(above, below, kind)
+    list.entry_depth(rule, folder)
   }
 }
 
@@ -47,42 +143,68 @@ pub proof fn skipping_loses_nothing(tree: Tree, folder: [u8], path: [u8], kind: 
 
   if tree.look_below(folder) returns outlook
       and outlook.is_safe_to_skip
-      and outlook.line is some(closing) {
-    closing_list = tree.lists[paths.prefix(closing.folder)]
-    list_is_sound(closing_list, folder, path, kind)
-    if tree.decide(path, kind) returns decision and decision.line is some(deciding) {
-      exceptions_yield(tree, closing, folder, tree.lists[paths.prefix(deciding.folder)], path, kind)
+      and outlook.line is some(closing)
+      and tree.decide(path, kind) returns decision {
+    tree.lists[paths.prefix(closing.folder)].holds_inside(folder, path, kind)
+    prove tree.has_exclusion(path, :known(kind))
+    if decision.is_included and decision.line is some(cited) {
+      a_closed_folder_excludes(tree, closing, folder, path, kind, cited)
     }
   }
 }
 
-// In a closed folder, each exception that matches is overridden, either by the closing line or by a
-// later one in its own list.
-proof fn exceptions_yield(
+proof fn a_closed_folder_excludes(
   tree: Tree,
   closing: Line,
   folder: [u8],
-  list: IgnoreList,
   path: [u8],
   kind: Kind,
+  cited: Line,
 ) {
   require paths.is_inside(path, folder), tree.is_closed_by(closing, folder)
-  require identical(tree.lists.get(paths.prefix(list.folder)), some(list))
-  claim every rule in list.rules {
-    if rule.is_exception and list.hits(rule, path, kind) {
-      yields_to(list, rule, closing)
-        or any later in list.rules { later.number > rule.number and list.hits(later, path, kind) }
+  require tree.is_strongest_to_undo(cited, path, :known(kind))
+  claim not tree.is_all_undone(path, :known(kind))
+
+  prefix = paths.prefix(folder)
+  list = tree.lists[paths.prefix(cited.folder)]
+  prove paths.is_inside(path, list.folder)
+  if paths.prefix(list.folder).is_prefix_of(prefix) {
+    // Whatever undoes the closing line on the path would undo it on the folder's entry too.
+    closing_list = tree.lists[paths.prefix(closing.folder)]
+    closing_list.holds_inside(folder, path, kind)
+    prove every rule in closing_list.rules {
+      if tree.stands(closing_list, rule, prefix, :any_entry) {
+        tree.stands(closing_list, rule, path, :known(kind))
+      }
+    } by {
+      closing_list.entry_depth(rule, folder)
+      prove every _, other in tree.lists {
+        every exception in other.rules {
+          if undoes(other, exception, closing_list, rule, path, :known(kind)) {
+            undoes(other, exception, closing_list, rule, prefix, :any_entry)
+          }
+        }
+      } by {
+        prove tree.undoes_any(other, exception, path, :known(kind))
+        prove paths.prefix(other.folder).is_prefix_of(prefix)
+        other.holds_inside(folder, path, kind)
+      }
     }
-  }
-
-  if paths.prefix(list.folder).is_prefix_of(paths.prefix(folder)) {
-    list_is_sound(list, folder, path, kind)
-  } else if paths.is_inside(path, list.folder) {
+  } else {
     // The list is inside the closed folder, so a line such as `*` follows all of its exceptions.
-    prove paths.prefix(folder).is_prefix_of(paths.prefix(list.folder))
+    prove prefix.is_prefix_of(paths.prefix(list.folder))
+    prove not list.has_live_exception()
 
-    // Such a line matches every path in the list's own folder.
-    list_is_sound(list, list.folder, path, kind)
+    // Such a line matches every path in the list's own folder, and is stronger than the cited one.
+    list.holds_inside(list.folder, path, kind)
+    prove every rule in list.rules {
+      if rule.number > cited.number and not rule.is_exception and rule.settles([]) {
+        tree.stands(list, rule, path, :known(kind))
+      }
+    } by {
+      list.entry_depth(rule, list.folder)
+      prove excludes(list, rule, path, :known(kind))
+    }
   }
 }
 
@@ -98,6 +220,59 @@ pub proof fn lists_stay_in_their_folders(
   claim if before.decide(path, kind) returns first and after.decide(path, kind) returns second {
     first == second
   }
+
+  other_lists_decide(before, after, folder, path, :known(kind))
+  other_lists_decide(after, before, folder, path, :known(kind))
+  hits_have_depth(before, path, kind)
+  hits_have_depth(after, path, kind)
+  if before.decide(path, kind) returns first and after.decide(path, kind) returns second {
+    prove first.is_included == second.is_included
+    prove (first.line is none) == (second.line is none)
+    if first.line is some(one) and second.line is some(other) {
+      list = before.lists[paths.prefix(one.folder)]
+      prove identical(after.lists.get(paths.prefix(one.folder)), some(list))
+      prove every rule in list.rules {
+        if list.is_cited(rule, one) { yields_to(list, rule, other) }
+      }
+
+      later = after.lists[paths.prefix(other.folder)]
+      prove identical(before.lists.get(paths.prefix(other.folder)), some(later))
+      prove every rule in later.rules {
+        if later.is_cited(rule, other) { yields_to(later, rule, one) }
+      }
+
+      prove one.folder == other.folder and one.number == other.number
+    }
+  }
+}
+
+// What's said of a subject carries over to a tree that only differs in a list that isn't above it.
+proof fn other_lists_decide(before: Tree, after: Tree, folder: [u8], path: [u8], subject: Subject) {
+  require after.differs_only_at(folder, before)
+  require not paths.prefix(folder).is_prefix_of(path)
+    or (subject is :known(_) and paths.prefix(folder) == path)
+  claim every prefix, list in before.lists {
+    every rule in list.rules {
+      if list.depth_on(rule, path, subject) > 0 { identical(after.lists.get(prefix), some(list)) }
+    }
+  }
+
+  claim every _, list in before.lists {
+    every rule in list.rules {
+      if before.stands(list, rule, path, subject) { after.stands(list, rule, path, subject) }
+    }
+  }
+
+  claim every _, list in before.lists {
+    every rule in list.rules {
+      if before.undoes_any(list, rule, path, subject) {
+        after.undoes_any(list, rule, path, subject)
+      }
+    }
+  }
+
+  claim if after.is_all_undone(path, subject) { before.is_all_undone(path, subject) }
+  claim if before.has_exclusion(path, subject) { after.has_exclusion(path, subject) }
 }
 
 // Nor does it change whether another folder is skipped, unless one of the two is inside the other.
@@ -108,26 +283,126 @@ pub proof fn lists_leave_other_folders_alone(before: Tree, after: Tree, folder: 
   claim if before.look_below(other) returns first and after.look_below(other) returns second {
     first.is_safe_to_skip == second.is_safe_to_skip
   }
+
+  prefix = paths.prefix(other)
+  other_lists_decide(before, after, folder, prefix, :any_entry)
+  other_lists_decide(after, before, folder, prefix, :any_entry)
+  prove before.has_exception_within(prefix) == after.has_exception_within(prefix)
 }
 
-// An excluded folder is safe to skip, unless an exception that reaches into it is cited.
+// An excluded folder is safe to skip, unless the line that's cited is an exception that's stronger
+// than the folder's exclusion, and could name something inside it.
 pub proof fn only_an_exception_holds_a_folder_open(tree: Tree, folder: [u8]) {
   claim if tree.decide(folder, :folder) returns decision
       and tree.look_below(folder) returns outlook {
     decision.is_included
       or outlook.is_safe_to_skip
-      or (outlook.line is some(line) and tree.is_held_open_by(line, folder))
+      or (outlook.line is some(line)
+        and decision.line is some(exclusion)
+        and (line.folder.size, line.number) > (exclusion.folder.size, exclusion.number)
+        and (tree.is_exception_within(line, paths.prefix(folder))
+          or tree.is_exception_into(line, folder)))
   }
 
-  if tree.decide(folder, :folder) returns decision and decision.line is some(line) {
-    list = tree.lists[paths.prefix(line.folder)]
-    start = paths.prefix(list.folder).size
-    parts_join(folder[start..], '/', [])
-    prove every rule in list.rules {
-      if list.hits(rule, folder, :folder) { list.settles(rule, folder) }
-    } by {
-      rule.settles_what_it_matches(folder[start..].parts('/'))
+  if tree.decide(folder, :folder) returns decision
+      and not decision.is_included
+      and decision.line is some(exclusion)
+      and tree.look_below(folder) returns outlook
+      and not outlook.is_safe_to_skip {
+    entry_depths(tree, folder)
+    closing_list = tree.lists[paths.prefix(exclusion.folder)]
+    closing_list.holds_for_folder(folder)
+    prove outlook.line is not none
+    if outlook.line is some(line) and not tree.is_exception_within(line, paths.prefix(folder)) {
+      list = tree.lists[paths.prefix(line.folder)]
+      if closing_list.rules.first_where(rule => rule.number == exclusion.number) is some(closing)
+          and list.rules.first_where(rule => rule.number == line.number) is some(opening) {
+        an_opening_reaches_inside(tree, folder, closing_list, closing, list, opening, line)
+      }
     }
+  }
+}
+
+proof fn an_opening_reaches_inside(
+  tree: Tree,
+  folder: [u8],
+  closing_list: IgnoreList,
+  closing: Rule,
+  list: IgnoreList,
+  opening: Rule,
+  line: Line,
+) {
+  spec prefix = paths.prefix(folder)
+
+  require tree.has_rule(closing_list, closing),
+    tree.stands(closing_list, closing, folder, :known(:folder))
+  require syntax.is_path(folder)
+  require tree.has_rule(list, opening),
+    list.is_cited(opening, line),
+    tree.opens(list, opening, prefix)
+  require tree.is_all_undone(prefix, :any_entry), tree.is_strongest_opening(line, prefix)
+
+  claim is_stronger(list, opening, closing_list, closing)
+  claim tree.is_exception_within(line, prefix) or tree.is_exception_into(line, folder)
+
+  if folder.size > 0 { parts_join(folder[..folder.size - 1], '/', []) }
+  prove folder.last() != '/'
+  prove every key, other in tree.lists {
+    if key.is_prefix_of(prefix) {
+      other.folder == folder or paths.is_inside(folder, other.folder)
+    }
+  }
+
+  closing_list.holds_for_folder(folder)
+  entry_depths(tree, folder)
+  prove not tree.stands(closing_list, closing, prefix, :any_entry)
+
+  // What undoes the exclusion on the folder's entry, but not on the folder, names that entry.
+  prove every _, other in tree.lists {
+    every rule in other.rules {
+      if undoes(other, rule, closing_list, closing, prefix, :any_entry) {
+        tree.opens(other, rule, prefix)
+      }
+    }
+  } by {
+    other.entry_depth(rule, folder)
+    if paths.is_inside(folder, other.folder) { other.holds_for_folder(folder) }
+    prove not undoes(other, rule, closing_list, closing, folder, :known(:folder))
+    prove other.depth_on(rule, prefix, :any_entry) == prefix.parts('/').size
+  }
+
+  prove is_stronger(list, opening, closing_list, closing)
+  if paths.is_inside(folder, list.folder) {
+    list.holds_for_folder(folder)
+    prove not undoes(list, opening, closing_list, closing, folder, :known(:folder))
+    prove list.could_name_inside(opening, folder)
+  } else {
+    // It's in the folder's own list, where a line that cancelled it would be undone by a later one.
+    prove list.folder == folder
+    prove every later in list.rules {
+      if later.number > opening.number and not later.is_exception { not later.settles([]) }
+    } by {
+      list.entry_depth(later, folder)
+      prove not tree.stands(list, later, prefix, :any_entry)
+      prove every rule in list.rules {
+        if rule.is_exception { tree.opens(list, rule, prefix) }
+      } by {
+        list.entry_depth(rule, folder)
+      }
+    }
+  }
+}
+
+spec fn Tree.has_rule(self, list: IgnoreList, rule: Rule) -> Bool {
+  identical(@lists.get(paths.prefix(list.folder)), some(list))
+    and any each in list.rules { identical(each, rule) }
+}
+
+// Says that a line is an exception from a list above a folder, and could name something inside it.
+spec fn Tree.is_exception_into(self, line: Line, folder: [u8]) -> Bool {
+  list = @lists.get(paths.prefix(line.folder)) else return false
+  any rule in list.rules {
+    list.is_cited(rule, line) and rule.is_exception and list.could_name_inside(rule, folder)
   }
 }
 

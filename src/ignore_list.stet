@@ -1,5 +1,7 @@
 // The rules of one folder's ignore list.
 
+part proofs/entries
+
 import ./marks
 import ./mistake { BadLine, Refusal }
 import ./paths { Kind, Subject }
@@ -24,6 +26,14 @@ pub spec fn IgnoreList.hits(self, candidate: Rule, path: [u8], kind: Kind) -> Bo
 
 // Gives a rule's depth on a path, or 0 if it doesn't match. Both go from the top of the tree.
 pub spec fn IgnoreList.depth_on(self, candidate: Rule, path: [u8], subject: Subject) -> Int {
+  opaque
+
+  claim result >= 0
+  claim if result > 0 {
+    paths.prefix(@folder).is_prefix_of(path)
+      and (subject is :any_entry or paths.prefix(@folder).size < path.size)
+  }
+
   own = paths.prefix(@folder)
   is_governed = if subject is :any_entry {
     own.is_prefix_of(path)
@@ -36,6 +46,8 @@ pub spec fn IgnoreList.depth_on(self, candidate: Rule, path: [u8], subject: Subj
 
 // The same, for a path that's given from the list's folder.
 pub spec fn IgnoreList.depth(self, candidate: Rule, path: [u8], subject: Subject) -> Int {
+  claim result >= 0
+
   depth = candidate.depth_on(path.parts('/'), subject)
   if depth == 0 { 0 } else { @folder_depth + depth }
 }
@@ -43,12 +55,24 @@ pub spec fn IgnoreList.depth(self, candidate: Rule, path: [u8], subject: Subject
 // The depths of the matching lines that have been passed, going from the strongest to the weakest.
 // Each is 0 until there's such a line.
 pub data Tally {
-  deepest_exception: Int = 0,
-  deepest_exclusion: Int = 0,
-  shallowest_exclusion: Int = 0,
+  deepest_exception: Size = 0,
+  deepest_exclusion: Size = 0,
+  shallowest_exclusion: Size = 0,
 }
 
-fn Tally.add(edit self, is_exception: Bool, depth: Int) {
+// Says that a line doesn't match, or that its depth is within the tally's.
+pub spec fn Tally.bounds(self, is_exception: Bool, depth: Int) -> Bool {
+  if is_exception { return depth <= @deepest_exception }
+  depth == 0 or 0 < @shallowest_exclusion <= depth <= @deepest_exclusion
+}
+
+pub spec fn Tally.bounds_all_of(self, other: Tally) -> Bool {
+  other.deepest_exception <= @deepest_exception
+    and other.deepest_exclusion <= @deepest_exclusion
+    and (other.shallowest_exclusion == 0 or 0 < @shallowest_exclusion <= other.shallowest_exclusion)
+}
+
+fn Tally.add(edit self, is_exception: Bool, depth: Size) {
   if is_exception {
     @deepest_exception = max(@deepest_exception, depth)
   } else {
@@ -123,6 +147,19 @@ pub spec fn are_lines_of(rules: [Rule], lines: [[u8]]) -> Bool {
 // The path is given from the list's folder.
 pub fn IgnoreList.last_match(self, path: [u8], subject: Subject, least: Int) -> Match? {
   from self
+  claim if result is some(found) {
+    found.depth >= max(least, 1) and any each in @rules {
+      @is_cited(each, found.line)
+        and each.is_exception == found.is_exception
+        and @depth(each, path, subject) == found.depth
+    }
+  }
+
+  claim every each in @rules {
+    if @depth(each, path, subject) >= max(least, 1) {
+      result is some(found) and each.number <= found.line.number
+    }
+  }
 
   names = path.split('/').list()
   present = marks.of_names(names)
@@ -147,9 +184,25 @@ pub fn IgnoreList.last_standing(
 ) -> read Rule? {
   from self
 
+  spec before = old tally
+  claim if result is some(found) {
+    @stands(found, path, subject, before) and any each in @rules { identical(each, found) }
+  }
+
+  claim every each in @rules {
+    if @stands(each, path, subject, before) {
+      result is some(found) and each.number <= found.number
+    }
+  }
+
+  claim if result is none { @is_added(0, path, subject, before, tally) }
+
   names = path.split('/').list()
   present = marks.of_names(names)
-  for each in reverse @rules {
+  for at, each in reverse @rules {
+    invariant @is_added(at, path, subject, before, tally)
+    invariant every i in at..@rules.size { not @stands(@rules[i], path, subject, before) }
+
     below = each.depth(names, present, subject)
     if below == 0 { continue }
 
@@ -161,12 +214,69 @@ pub fn IgnoreList.last_standing(
   none
 }
 
+pub spec fn IgnoreList.stands(
+  self,
+  candidate: Rule,
+  path: [u8],
+  subject: Subject,
+  tally: Tally,
+) -> Bool {
+  depth = @depth(candidate, path, subject)
+  not candidate.is_exception and depth > tally.deepest_exception and every later in @rules {
+    later.number <= candidate.number
+      or not later.is_exception
+      or @depth(later, path, subject) < depth
+  }
+}
+
+// Says that one tally is another with the rules from `start` on added to it.
+pub spec fn IgnoreList.is_added(
+  self,
+  start: Int,
+  path: [u8],
+  subject: Subject,
+  before: Tally,
+  after: Tally,
+) -> Bool {
+  require 0 <= start <= @rules.size
+
+  after.bounds_all_of(before)
+    and (after.deepest_exception == before.deepest_exception
+      or @has_depth(start, path, subject, is_exception: true, depth: after.deepest_exception))
+    and (after.deepest_exclusion == before.deepest_exclusion
+      or @has_depth(start, path, subject, is_exception: false, depth: after.deepest_exclusion))
+    and (after.shallowest_exclusion == before.shallowest_exclusion
+      or @has_depth(start, path, subject, is_exception: false, depth: after.shallowest_exclusion))
+    and every i in start..@rules.size {
+      after.bounds(@rules[i].is_exception, @depth(@rules[i], path, subject))
+    }
+}
+
+pub spec fn IgnoreList.has_depth(
+  self,
+  start: Int,
+  path: [u8],
+  subject: Subject,
+  is_exception: Bool,
+  depth: Int,
+) -> Bool {
+  require 0 <= start
+
+  any i in start..@rules.size {
+    @rules[i].is_exception == is_exception and @depth(@rules[i], path, subject) == depth
+  }
+}
+
 // Returns the last exception, unless a later line excludes everything, as `*` does.
 pub fn IgnoreList.live_exception(self) -> Line? {
   from self
   claim (result is not none) == @has_live_exception()
   claim if result is some(line) {
     any each in @rules { @is_cited(each, line) and @is_live_exception(each) }
+  }
+
+  prove every each in @rules { each.settles([]) == (@depth(each, "", :any_entry) > 0) } by {
+    each.has_depth_if_it_settles("".parts('/'))
   }
 
   last = try @last_match("", :any_entry, least: 0)
@@ -189,6 +299,15 @@ pub spec fn IgnoreList.is_live_exception(self, candidate: Rule) -> Bool {
 pub spec fn IgnoreList.settles(self, candidate: Rule, folder: [u8]) -> Bool {
   (own, other) = (paths.prefix(@folder), paths.prefix(folder))
   own.is_prefix_of(other) and candidate.settles(paths.names_in(other[own.size..]))
+}
+
+// Says whether one of the list's rules could name something in a folder that's inside the list's.
+pub spec fn IgnoreList.could_name_inside(self, candidate: Rule, folder: [u8]) -> Bool {
+  paths.is_inside(folder, @folder)
+    and syntax.line_could_name_inside(
+      candidate.text,
+      folder[paths.prefix(@folder).size..].parts('/'),
+    )
 }
 
 pub fn IgnoreList.cite(self, cited: Rule) -> Line {

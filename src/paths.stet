@@ -41,7 +41,20 @@ pub spec fn names_in(start: [u8]) -> [[u8]] {
 }
 
 // Returns the depth of a prefix's folder: 2 for `a/b/`, and 0 for the top.
-pub fn depth_of(start: [u8]) -> Size { start.count(byte => byte == '/') }
+pub fn depth_of(start: [u8]) -> Size {
+  claim result == names_in(start).size
+
+  proof each_slash_ends_a_part(start)
+  start.count(byte => byte == '/')
+}
+
+proof fn each_slash_ends_a_part(text: [u8]) {
+  claim text.parts('/').size == text.count(byte => byte == '/') + 1
+  decreases text.size
+
+  end = text.find_or_end('/')
+  if end < text.size { each_slash_ends_a_part(text[end + 1..]) }
+}
 
 // A folder isn't inside itself.
 pub spec fn is_inside(path: [u8], folder: [u8]) -> Bool {

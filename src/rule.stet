@@ -155,22 +155,6 @@ pub spec fn Rule.settles(self, names: [[u8]]) -> Bool {
   if @is_exception { syntax.line_reaches(@text, names) } else { syntax.line_closes(@text, names) }
 }
 
-pub proof fn Rule.settles_soundly(self, folder: [[u8]], rest: [[u8]], kind: Kind) {
-  require rest.size > 0
-  claim if @is_exception and @applies(folder + rest, kind) { @settles(folder) }
-  claim if not @is_exception and @settles(folder) { @applies(folder + rest, kind) }
-
-  names = folder + rest
-  @pattern.carries_over(folder, names)
-  @pattern.carries_over(folder, names[..names.size - 1])
-}
-
-pub proof fn Rule.settles_what_it_matches(self, folder: [[u8]]) {
-  claim if @applies(folder, :folder) { @settles(folder) }
-
-  if folder.size > 0 { @pattern.carries_over(folder[..folder.size - 1], folder) }
-}
-
 // A rule has a depth on just the paths that it matches, and the folders that it settles.
 pub proof fn Rule.has_depth_if_it_applies(self, names: [[u8]], kind: Kind) {
   claim @applies(names, kind) == (@depth_on(names, :known(kind)) > 0)

@@ -1,0 +1,104 @@
+// What a rule's depth on a folder's unknown entry tells of the folder, and of the paths inside it.
+
+part of ignore_list
+
+// A path's names are those that lead to the list's folder, and then the rest.
+proof fn names_split(folder: [u8], path: [u8]) {
+  spec own = paths.prefix(folder)
+
+  require own.is_prefix_of(path)
+
+  claim path.parts('/') == paths.names_in(own) + path[own.size..].parts('/')
+
+  if folder.size > 0 {
+    parts_join(folder, '/', [])
+    parts_join(folder, '/', path[own.size..])
+  }
+}
+
+// A rule has a depth on the entry just if it settles the folder, and at most it names that entry.
+pub proof fn IgnoreList.entry_depth(self, candidate: Rule, folder: [u8]) {
+  spec prefix = paths.prefix(folder)
+  claim @settles(candidate, folder) == (@depth_on(candidate, prefix, :any_entry) > 0)
+  claim @depth_on(candidate, prefix, :any_entry) <= prefix.parts('/').size
+  claim if candidate.is_exception and (@folder == folder or @could_name_inside(candidate, folder)) {
+    @depth_on(candidate, prefix, :any_entry) == prefix.parts('/').size
+  }
+
+  own = paths.prefix(@folder)
+  if own.is_prefix_of(prefix) {
+    names_split(@folder, prefix)
+    candidate.has_depth_if_it_settles(prefix[own.size..].parts('/'))
+    if own.size < prefix.size { parts_join(folder[own.size..], '/', []) }
+  }
+}
+
+// This is `Rule.bounds_paths_inside`, for each rule and with depths from the top of the tree.
+pub spec fn IgnoreList.is_sound(self, folder: [u8], path: [u8], kind: Kind) -> Bool {
+  prefix = paths.prefix(folder)
+  every each in @rules {
+    (on_entry, on_path) = (@depth_on(each, prefix, :any_entry), @depth_on(each, path, :known(kind)))
+    if each.is_exception {
+      on_entry == prefix.parts('/').size or on_path <= on_entry
+    } else {
+      on_path >= on_entry
+    }
+  }
+}
+
+pub proof fn IgnoreList.holds_inside(self, folder: [u8], path: [u8], kind: Kind) {
+  require paths.is_inside(path, folder)
+  require paths.prefix(@folder).is_prefix_of(paths.prefix(folder))
+  claim @is_sound(folder, path, kind)
+
+  (start, end) = (paths.prefix(@folder).size, paths.prefix(folder).size)
+  between = paths.prefix(folder)[start..]
+  names_split(@folder, paths.prefix(folder))
+  if start < end {
+    parts_join(folder[start..], '/', path[end..])
+    parts_join(folder[start..], '/', [])
+  }
+
+  (names, inside) = (between.parts('/'), path[start..].parts('/'))
+  prove inside == paths.names_in(between) + path[end..].parts('/')
+  prove every each in @rules {
+    (on_entry, on_path) = (each.depth_on(names, :any_entry), each.depth_on(inside, :known(kind)))
+    if each.is_exception {
+      on_entry == names.size or on_path <= on_entry
+    } else {
+      on_path >= on_entry
+    }
+  } by {
+    each.bounds_paths_inside(names, inside, kind)
+  }
+}
+
+// And this is `Rule.bounds_the_folder`.
+pub spec fn IgnoreList.is_sound_for_folder(self, folder: [u8]) -> Bool {
+  every each in @rules {
+    on_entry = @depth_on(each, paths.prefix(folder), :any_entry)
+    on_folder = @depth_on(each, folder, :known(:folder))
+    on_entry >= on_folder
+      and (not each.is_exception or @could_name_inside(each, folder) or on_entry == on_folder)
+  }
+}
+
+pub proof fn IgnoreList.holds_for_folder(self, folder: [u8]) {
+  require paths.is_inside(folder, @folder)
+  claim @is_sound_for_folder(folder)
+
+  start = paths.prefix(@folder).size
+  parts_join(folder[start..], '/', [])
+  (names, above) = (paths.prefix(folder)[start..].parts('/'), folder[start..].parts('/'))
+  prove names[..names.size - 1] == above
+  prove every each in @rules {
+    (on_entry, on_folder) =
+      (each.depth_on(names, :any_entry), each.depth_on(above, :known(:folder)))
+    on_entry >= on_folder
+      and (not each.is_exception
+        or syntax.line_could_name_inside(each.text, above)
+        or on_entry == on_folder)
+  } by {
+    each.bounds_the_folder(names)
+  }
+}
