@@ -1,6 +1,6 @@
 // The rules of one folder's ignore list.
 
-part proofs/entries
+part proofs/depths, proofs/entries
 
 import ./marks
 import ./mistake { BadLine, Refusal }
@@ -22,6 +22,19 @@ pub type IgnoreList {
 pub spec fn IgnoreList.hits(self, candidate: Rule, path: [u8], kind: Kind) -> Bool {
   paths.is_inside(path, @folder)
     and candidate.applies(path[paths.prefix(@folder).size..].parts('/'), kind)
+}
+
+// Says whether one of the list's rules names what's at some depth on a path: the path itself, or a
+// folder above it.
+pub spec fn IgnoreList.names_at(self, candidate: Rule, path: [u8], kind: Kind, depth: Int) -> Bool {
+  (names, start) = (path.parts('/'), paths.names_in(paths.prefix(@folder)).size)
+  paths.is_inside(path, @folder)
+    and start < depth <= names.size
+    and syntax.line_names(
+      candidate.text,
+      names[start..depth],
+      depth < names.size or kind is :folder,
+    )
 }
 
 // Gives a rule's depth on a path, or 0 if it doesn't match. Both go from the top of the tree.
