@@ -3,7 +3,7 @@
 // A path is given from the top of the tree, with one slash between its names, as in `src/main.c`.
 // The top itself is the empty path.
 
-part proofs/exceptions, proofs/tree
+part proofs/exceptions, proofs/tally, proofs/tree
 
 // A panic would end the daemon, and anyone who shares a folder can write a list or name a file.
 must only panic explicitly
@@ -193,8 +193,9 @@ fn Tree.standing_exclusion(self, path: [u8], subject: Subject, edit tally: Tally
     if not paths.is_prefix_end(path, at) { continue }
     list = @lists.get(path[..at]) else continue
     proof stands_in_its_list(self, list, tally, path, subject)
-    rule = list.last_standing(path[at..], subject, edit tally) else continue
-    return list.cite(rule)
+    spec before = tally
+    if list.last_standing(path[at..], subject, edit tally) is some(rule) { return list.cite(rule) }
+    proof the_tally_takes_in_a_list(self, list, before, tally, path, subject)
   }
 
   none
@@ -218,61 +219,6 @@ fn Tree.strongest_match(self, path: [u8], subject: Subject, least: Int) -> Match
   }
 
   none
-}
-
-spec fn Tree.is_strongest_match(
-  self,
-  strongest: Match?,
-  path: [u8],
-  subject: Subject,
-  least: Int,
-) -> Bool {
-  is_real = if strongest is some(found) {
-    found.depth >= max(least, 1)
-      and @lists.get(paths.prefix(found.line.folder)) is some(list)
-      and any rule in list.rules {
-        list.is_cited(rule, found.line)
-          and rule.is_exception == found.is_exception
-          and list.depth_on(rule, path, subject) == found.depth
-      }
-  } else {
-    true
-  }
-
-  is_real and every _, list in @lists {
-    every rule in list.rules {
-      if list.depth_on(rule, path, subject) >= max(least, 1) {
-        strongest is some(found) and yields_to(list, rule, found.line)
-      }
-    }
-  }
-}
-
-// Says that a tally is of just the lists whose prefixes have at least `start` bytes.
-spec fn Tree.is_tally(self, tally: Tally, start: Int, path: [u8], subject: Subject) -> Bool {
-  @has_depth(start, path, subject, is_exception: true, depth: tally.deepest_exception)
-    and @has_depth(start, path, subject, is_exception: false, depth: tally.deepest_exclusion)
-    and @has_depth(start, path, subject, is_exception: false, depth: tally.shallowest_exclusion)
-    and every prefix, list in @lists {
-      prefix.size < start or every rule in list.rules {
-        tally.bounds(rule.is_exception, list.depth_on(rule, path, subject))
-      }
-    }
-}
-
-spec fn Tree.has_depth(
-  self,
-  start: Int,
-  path: [u8],
-  subject: Subject,
-  is_exception: Bool,
-  depth: Int,
-) -> Bool {
-  depth == 0 or any prefix, list in @lists {
-    prefix.size >= start and any rule in list.rules {
-      rule.is_exception == is_exception and list.depth_on(rule, path, subject) == depth
-    }
-  }
 }
 
 // An exception undoes an exclusion that matches if it's stronger, and its depth is at least as

@@ -9,105 +9,6 @@ proof fn prefixed_keys_are_adjacent(prefix: [u8], between: [u8], key: [u8]) {
   claim if not between.less(prefix) and not key.less(between) { prefix.is_prefix_of(between) }
 }
 
-// The tally of the deeper lists is all that a list needs to know of them.
-proof fn stands_in_its_list(
-  tree: Tree,
-  list: IgnoreList,
-  tally: Tally,
-  path: [u8],
-  subject: Subject,
-) {
-  spec own = paths.prefix(list.folder)
-
-  require identical(tree.lists.get(own), some(list))
-  require own.is_prefix_of(path), own.size < path.size or subject is :any_entry
-  require tree.is_tally(tally, own.size + 1, path, subject)
-
-  claim every rule in list.rules {
-    tree.stands(list, rule, path, subject) == list.stands(rule, path[own.size..], subject, tally)
-  }
-}
-
-// If every exclusion is undone, the strongest line that's as deep as one of them undoes it.
-proof fn the_match_undoes_those_as_deep(
-  tree: Tree,
-  found: Match,
-  path: [u8],
-  subject: Subject,
-  least: Int,
-) {
-  require tree.is_all_undone(path, subject), tree.is_strongest_match(found, path, subject, least)
-  require tree.has_depth(0, path, subject, is_exception: false, depth: least)
-
-  spec cited = tree.lists[paths.prefix(found.line.folder)]
-  claim found.is_exception
-  claim every rule in cited.rules {
-    if least > 0 and cited.is_cited(rule, found.line) {
-      tree.undoes_any(cited, rule, path, subject)
-    }
-  }
-
-  prove every rule in cited.rules {
-    if cited.is_cited(rule, found.line) {
-      not tree.stands(cited, rule, path, subject)
-        and rule.is_exception == found.is_exception
-        and cited.depth_on(rule, path, subject) == found.depth
-    }
-  }
-
-  prove found.is_exception
-  prove every _, list in tree.lists {
-    every rule in list.rules {
-      if excludes(list, rule, path, subject) and list.depth_on(rule, path, subject) == least {
-        every exception in cited.rules {
-          if cited.is_cited(exception, found.line) {
-            undoes(cited, exception, list, rule, path, subject)
-          }
-        }
-      }
-    }
-  } by {
-    prove not tree.stands(list, rule, path, subject)
-  }
-}
-
-proof fn the_match_undoes(
-  tree: Tree,
-  tally: Tally,
-  strongest: Match?,
-  path: [u8],
-  subject: Subject,
-) {
-  require tree.is_all_undone(path, subject), tree.is_tally(tally, 0, path, subject)
-  require tree.is_strongest_match(strongest, path, subject, tally.shallowest_exclusion)
-  claim if strongest is some(found) { found.is_exception }
-  claim if tree.has_exclusion(path, subject) {
-    strongest is some(found) and tree.is_strongest_to_undo(found.line, path, subject)
-  }
-
-  if strongest is some(found) {
-    the_match_undoes_those_as_deep(tree, found, path, subject, tally.shallowest_exclusion)
-  }
-}
-
-proof fn the_match_opens(tree: Tree, tally: Tally, strongest: Match?, prefix: [u8]) {
-  require tree.is_all_undone(prefix, :any_entry), tree.is_tally(tally, 0, prefix, :any_entry)
-  require tree.is_strongest_match(strongest, prefix, :any_entry, tally.deepest_exclusion)
-  claim if strongest is some(found) { tree.is_strongest_opening(found.line, prefix) }
-
-  prove every _, list in tree.lists {
-    every rule in list.rules {
-      tree.opens(list, rule, prefix)
-        == (rule.is_exception
-          and list.depth_on(rule, prefix, :any_entry) >= max(tally.deepest_exclusion, 1))
-    }
-  }
-
-  if strongest is some(found) {
-    the_match_undoes_those_as_deep(tree, found, prefix, :any_entry, tally.deepest_exclusion)
-  }
-}
-
 proof fn hits_have_depth(tree: Tree, path: [u8], kind: Kind) {
   claim every _, list in tree.lists {
     every rule in list.rules {

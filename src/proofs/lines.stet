@@ -145,6 +145,7 @@ proof fn line_reads_true(found: Pattern, target: Target, line: [u8], names: [[u8
 
   if syntax.read_line(line) is some(meaning) and names.size > 0 {
     meaning_reads_true(found, target, meaning, names)
+    meaning_reads_true(found, target, meaning, names[..names.size - 1])
   }
 }
 
