@@ -72,12 +72,12 @@ pub proof fn the_strongest_to_name_a_path_decides(
       every rule in other.rules { not tree.stands(other, rule, path, :known(kind)) }
     } by {
       other.depth_is_deepest_named(rule, path, kind, depth)
-      if other.depth_on(rule, path, :known(kind)) == depth {
-        prove rule.is_exception or undoes(list, strongest, other, rule, path, :known(kind))
-      } else if excludes(other, rule, path, :known(kind)) {
+
+      // An exclusion that names the path is weaker. Any other is undone on the folder that it
+      // names.
+      if 0 < other.depth_on(rule, path, :known(kind)) < depth {
         end = ignore_list.size_of_names(path, other.depth_on(rule, path, :known(kind)))
         other.names_a_folder_above(rule, path, kind)
-        prove tree.is_all_undone(path[..end], :known(:folder))
         undone_above_is_undone(tree, other, rule, path, kind, end)
       }
     }

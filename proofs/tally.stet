@@ -77,16 +77,6 @@ proof fn the_tally_takes_in_a_list(
   prove every rule in list.rules {
     list.depth_on(rule, path, subject) == list.depth(rule, path[own.size..], subject)
   }
-
-  prove tree.has_depth(own.size, path, subject, is_exception: true, depth: after.deepest_exception)
-  prove tree.has_depth(own.size, path, subject, is_exception: false, depth: after.deepest_exclusion)
-  prove tree.has_depth(
-    own.size,
-    path,
-    subject,
-    is_exception: false,
-    depth: after.shallowest_exclusion,
-  )
 }
 
 // The tally of the deeper lists is all that a list needs to know of them.
@@ -133,21 +123,6 @@ proof fn the_match_undoes_those_as_deep(
         and rule.is_exception == found.is_exception
         and cited.depth_on(rule, path, subject) == found.depth
     }
-  }
-
-  prove found.is_exception
-  prove every _, list in tree.lists {
-    every rule in list.rules {
-      if excludes(list, rule, path, subject) and list.depth_on(rule, path, subject) == least {
-        every exception in cited.rules {
-          if cited.is_cited(exception, found.line) {
-            undoes(cited, exception, list, rule, path, subject)
-          }
-        }
-      }
-    }
-  } by {
-    prove not tree.stands(list, rule, path, subject)
   }
 }
 

@@ -47,7 +47,6 @@ pub proof fn skipping_loses_nothing(tree: Tree, folder: [u8], path: [u8], kind: 
       and outlook.line is some(closing)
       and tree.decide(path, kind) returns decision {
     tree.lists[paths.prefix(closing.folder)].holds_inside(folder, path, kind)
-    prove tree.has_exclusion(path, :known(kind))
     if decision.is_included and decision.line is some(cited) {
       a_closed_folder_excludes(tree, closing, folder, path, kind, cited)
     }
@@ -68,7 +67,6 @@ proof fn a_closed_folder_excludes(
 
   prefix = paths.prefix(folder)
   list = tree.lists[paths.prefix(cited.folder)]
-  prove paths.is_inside(path, list.folder)
   if paths.prefix(list.folder).is_prefix_of(prefix) {
     // Whatever undoes the closing line on the path would undo it on the folder's entry too.
     closing_list = tree.lists[paths.prefix(closing.folder)]
@@ -78,7 +76,6 @@ proof fn a_closed_folder_excludes(
         tree.stands(closing_list, rule, path, :known(kind))
       }
     } by {
-      closing_list.entry_depth(rule, folder)
       prove every _, other in tree.lists {
         every exception in other.rules {
           if undoes(other, exception, closing_list, rule, path, :known(kind)) {
@@ -86,8 +83,6 @@ proof fn a_closed_folder_excludes(
           }
         }
       } by {
-        prove tree.undoes_any(other, exception, path, :known(kind))
-        prove paths.prefix(other.folder).is_prefix_of(prefix)
         other.holds_inside(folder, path, kind)
       }
     }
@@ -104,7 +99,6 @@ proof fn a_closed_folder_excludes(
       }
     } by {
       list.entry_depth(rule, list.folder)
-      prove excludes(list, rule, path, :known(kind))
     }
   }
 }
@@ -124,11 +118,8 @@ pub proof fn lists_stay_in_their_folders(
 
   other_lists_decide(before, after, folder, path, :known(kind))
   other_lists_decide(after, before, folder, path, :known(kind))
-  hits_have_depth(before, path, kind)
-  hits_have_depth(after, path, kind)
   if before.decide(path, kind) returns first and after.decide(path, kind) returns second {
     prove first.is_included == second.is_included
-    prove (first.line is none) == (second.line is none)
     if first.line is some(one) and second.line is some(other) {
       list = before.lists[paths.prefix(one.folder)]
       prove identical(after.lists.get(paths.prefix(one.folder)), some(list))

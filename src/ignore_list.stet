@@ -214,7 +214,6 @@ pub fn IgnoreList.last_standing(
   present = marks.of_names(names)
   for at, each in reverse @rules {
     invariant @is_added(at, path, subject, before, tally)
-    invariant every i in at..@rules.size { not @stands(@rules[i], path, subject, before) }
 
     below = each.depth(names, present, subject)
     if below == 0 { continue }

@@ -44,16 +44,7 @@ pub spec fn names_in(start: [u8]) -> [[u8]] {
 pub fn depth_of(start: [u8]) -> Size {
   claim result == names_in(start).size
 
-  proof each_slash_ends_a_part(start)
   start.count(byte => byte == '/')
-}
-
-proof fn each_slash_ends_a_part(text: [u8]) {
-  claim text.parts('/').size == text.count(byte => byte == '/') + 1
-  decreases text.size
-
-  end = text.find_or_end('/')
-  if end < text.size { each_slash_ends_a_part(text[end + 1..]) }
 }
 
 // A folder isn't inside itself.

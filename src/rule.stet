@@ -162,7 +162,6 @@ pub proof fn Rule.has_depth_if_it_applies(self, names: [[u8]], kind: Kind) {
   if names.size > 0 {
     line_depth_as_read(@pattern, @target, @text, names, kind is :folder)
     @covers_if_deep(names)
-    @covers_if_deep(names[..names.size - 1])
   }
 }
 
@@ -199,8 +198,9 @@ pub proof fn Rule.bounds_paths_inside(self, names: [[u8]], inside: [[u8]], kind:
   folder = names[..names.size - 1]
   line_settles_as_read(@pattern, @target, @text, folder)
   line_depth_as_read(@pattern, @target, @text, inside, kind is :folder)
+
+  // On the path, the pattern spans what it did on the folder, or else something inside the folder.
   @pattern.span_carries_over(folder, inside)
-  @pattern.span_carries_over(folder, inside[..inside.size - 1])
 }
 
 // On a folder's unknown entry, a rule is at least as deep as on the folder. An exception is only
@@ -215,5 +215,4 @@ pub proof fn Rule.bounds_the_folder(self, names: [[u8]]) {
 
   line_settles_as_read(@pattern, @target, @text, folder)
   line_depth_as_read(@pattern, @target, @text, folder, true)
-  @pattern.span_carries_over(folder[..folder.size - 1], folder)
 }

@@ -34,9 +34,6 @@ pub proof fn IgnoreList.depth_is_deepest_named(
     names_split(@folder, path)
     names = path[paths.prefix(@folder).size..].parts('/')
     line_depth_is_deepest_named(candidate.text, names, kind is :folder, other - @folder_depth)
-    prove every end in 0..names.size + 1 {
-      names[..end] == path.parts('/')[@folder_depth..@folder_depth + end]
-    }
   }
 }
 
@@ -66,7 +63,6 @@ proof fn names_at_carries_over(
   }
 
   parts_join(path[..end], '/', path[end + 1..])
-  prove path[..end] + ['/'] + path[end + 1..] == path
 }
 
 // Gives the size of the first `count` names in a path, with the slashes between them.
@@ -90,11 +86,7 @@ proof fn names_end_at_a_slash(path: [u8], count: Int) {
   decreases path.size
 
   first = path.find_or_end('/')
-  if count > 1 {
-    names_end_at_a_slash(path[first + 1..], count - 1)
-    parts_join(path[..first], '/', path[first + 1..end])
-    prove path[..end] == path[..first] + ['/'] + path[first + 1..end]
-  }
+  if count > 1 { names_end_at_a_slash(path[first + 1..], count - 1) }
 }
 
 // A rule that matches a path without naming it is just as deep on the folder that it does name.
@@ -111,16 +103,9 @@ pub proof fn IgnoreList.names_a_folder_above(self, candidate: Rule, path: [u8], 
   @depth_is_deepest_named(candidate, path, kind, depth)
   own = paths.prefix(@folder)
   if end < own.size {
-    parts_join(own[..end], '/', own[end + 1..])
     prove own[..end] + ['/'] + own[end + 1..] == own and own[..end] == path[..end]
   }
 
-  parts_join(path[..end], '/', path[end + 1..])
   prove path[..end] + ['/'] + path[end + 1..] == path
-  prove syntax.is_name(path[..end].parts('/')[depth - 1])
   if end == own.size { names_split(@folder, path[..end]) }
-  prove own.size < end
-  names_at_carries_over(self, candidate, path, kind, end, depth)
-  @depth_is_deepest_named(candidate, path[..end], :folder, depth)
-  @is_as_deep_inside(candidate, path, kind, end)
 }

@@ -10,10 +10,7 @@ proof fn names_split(folder: [u8], path: [u8]) {
 
   claim path.parts('/') == paths.names_in(own) + path[own.size..].parts('/')
 
-  if folder.size > 0 {
-    parts_join(folder, '/', [])
-    parts_join(folder, '/', path[own.size..])
-  }
+  if folder.size > 0 { parts_join(folder, '/', path[own.size..]) }
 }
 
 // A rule has a depth on the entry just if it settles the folder, and at most it names that entry.
@@ -29,7 +26,6 @@ pub proof fn IgnoreList.entry_depth(self, candidate: Rule, folder: [u8]) {
   if own.is_prefix_of(prefix) {
     names_split(@folder, prefix)
     candidate.has_depth_if_it_settles(prefix[own.size..].parts('/'))
-    if own.size < prefix.size { parts_join(folder[own.size..], '/', []) }
   }
 }
 
@@ -54,13 +50,9 @@ pub proof fn IgnoreList.holds_inside(self, folder: [u8], path: [u8], kind: Kind)
   (start, end) = (paths.prefix(@folder).size, paths.prefix(folder).size)
   between = paths.prefix(folder)[start..]
   names_split(@folder, paths.prefix(folder))
-  if start < end {
-    parts_join(folder[start..], '/', path[end..])
-    parts_join(folder[start..], '/', [])
-  }
+  if start < end { parts_join(folder[start..], '/', path[end..]) }
 
   (names, inside) = (between.parts('/'), path[start..].parts('/'))
-  prove inside == paths.names_in(between) + path[end..].parts('/')
   prove every each in @rules {
     (on_entry, on_path) = (each.depth_on(names, :any_entry), each.depth_on(inside, :known(kind)))
     if each.is_exception {
@@ -90,7 +82,6 @@ pub proof fn IgnoreList.holds_for_folder(self, folder: [u8]) {
   start = paths.prefix(@folder).size
   parts_join(folder[start..], '/', [])
   (names, above) = (paths.prefix(folder)[start..].parts('/'), folder[start..].parts('/'))
-  prove names[..names.size - 1] == above
   prove every each in @rules {
     (on_entry, on_folder) =
       (each.depth_on(names, :any_entry), each.depth_on(above, :known(:folder)))

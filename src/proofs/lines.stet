@@ -129,7 +129,6 @@ proof fn meaning_reads_true(found: Pattern, target: Target, meaning: Meaning, na
   if target is :contents {
     // The final star was left out of the pattern.
     others = parts[..parts.size - 1]
-    prove parts == others + ["*".bytes]
     a_final_star_needs_a_name(others, names)
     if names.size > 0 { found.reads_true(others, names[..names.size - 1]) }
   } else {
@@ -166,10 +165,7 @@ proof fn line_names_as_read(
 
   claim target is :contents or not found.spans([])
 
-  if syntax.read_line(line) is some(meaning) {
-    meaning_reads_true(found, target, meaning, names)
-    meaning_reads_true(found, target, meaning, [])
-  }
+  if syntax.read_line(line) is some(meaning) { meaning_reads_true(found, target, meaning, names) }
 }
 
 proof fn line_depth_as_read(
@@ -218,11 +214,7 @@ proof fn line_settles_as_read(found: Pattern, target: Target, line: [u8], folder
     parts = spelled_out(meaning.parts)
     kept = if target is :contents { parts[..parts.size - 1] } else { parts }
     a_final_star_always_reaches(meaning.parts, folder)
-    a_final_star_always_reaches(kept, folder)
     found.reads_true(kept, folder)
     found.is_as_long_as_read(kept, folder, if target is :contents { 0 } else { 1 })
-    prove syntax.parts_reach(kept, folder) == syntax.parts_reach(meaning.parts, folder)
-    prove (any part in kept { syntax.is_any_depth(part) })
-      == any part in meaning.parts { syntax.is_any_depth(part) }
   }
 }

@@ -87,8 +87,6 @@ pub proof fn Pattern.is_as_long_as_read(self, parts: [[u8]], names: [[u8]], extr
   claim @could_span_longer(names, extra)
     == (@reaches(names)
       and (parts.size >= names.size + extra or any part in parts { syntax.is_any_depth(part) }))
-
-  if @runs.size > 0 { prove syntax.is_any_depth(parts[@head.size]) }
 }
 
 proof fn head_reaches_as_parts(head: [Glob], runs: [List<Glob>], parts: [[u8]], names: [[u8]]) {
