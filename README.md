@@ -60,58 +60,96 @@ int main(void) {
   has a leading, trailing or doubled slash, a `.` or `..`, or a zero byte. It needn't be UTF-8.
 - Prune by `look_below` alone, since an excluded folder may hold included files. It only knows the
   lists that you've set, so set a folder's own list before you ask.
+- An excluded folder is safe to skip unless an exception that's stronger than its exclusion could
+  name something inside it. After `obj/`, `!docs/` holds `docs/obj` open, and `!/docs/` doesn't.
 - `look_below` errs toward walking. After `build/`, `!build/a.txt` and `*.txt`, it still has you
-  walk `build`, though the last line cancels the exception.
+  walk `build`, though the last line cancels the exception. So it does for `!build/a[/]b`, which no
+  name fits.
 - A cited line has a folder, a number and a text. They point into the tree, have no zero byte at
   the end, and last until the tree is changed or dropped.
 - Any number of threads may ask at once, but none while a list is being set or removed.
-- A list can take about 130 times its size in memory, and a hostile one can make each question take
-  seconds. The library sets no limit, so if strangers can write lists, limit those that you read.
 - Running out of memory, or a `kind` that's neither file nor folder, aborts the process unless the
   call is in `pathskip_TRY` (pathskip_rt.h). Even then, don't use a tree again if a call ran out of
   memory while changing it.
 
 ## Write a list
 
-| Line | What it matches |
+| Line | What it names |
 |-|-|
 | `*.log` | That name, at any depth. `*` is any run of characters in a name, and `?` is one. |
 | `[a-c]`, `[!a-c]`, `[[:digit:]]` | One character that's in a set, or isn't. |
 | `/todo`, `doc/*.html` | A path from the list's own folder, as it has a slash before its end. |
 | `build/` | Only a folder. |
 | `a/**/b` | `b`, with any number of folders after `a`. |
-| `cache/*`, `cache/**` | All that's in `cache`, but not `cache` itself. |
-| `!keep.log` | The same as without the `!`, but it includes the path. |
+| `cache/*` | What's directly in `cache`, but not `cache` itself. |
+| `cache/**` | What's in `cache` at every depth, but not `cache` itself. |
+| `!keep.log` | The same as without the `!`, but it's an exception, and not an exclusion. |
 | `# note` | Nothing. A backslash makes the next character plain, as in `\#`, `\!` or `\*`. |
 
-A line that matches a folder matches all that's in it. A deeper list overrides a shallower one, and
-within a list the last matching line wins. A path that no line matches is included.
+A line *names* a file or folder when its pattern fits that very path, and *matches* that and all
+that's inside it. Its *depth* on a path is that of the deepest thing it names, among the path and the
+folders above it. One line is *stronger* than another if it's in a deeper list, or later in the same
+one. Of the lines that match a path:
 
-The syntax is gitignore's, but **exceptions reach further than git's.** One can bring a file back
-from an excluded folder, and one that matches a folder brings back all that earlier lines excluded
-from it. So put lines for secrets, and for folders that should never be walked, after the exceptions.
+- An exception *undoes* an exclusion if it's stronger, and its depth is at least as great. So an
+  exception for a folder undoes exclusions of that folder and of those above it, but not of things
+  inside it.
+- If any exclusion isn't undone, the path is excluded, and the strongest such exclusion is cited.
+- Otherwise it's included. The strongest exception that undoes an exclusion is cited, or else the
+  strongest exception. If no line matches, none is cited.
 
-Above all, **don't copy git's `!*/`.** In git, the lines `*`, `!*/` and `!*.c` keep only C files. Here
-they keep every file in every subfolder. Write just `*` and `!*.c`.
+Take the lines `build/`, `*.o` and `!/build/docs/`:
+
+| Path | Verdict | Why |
+|-|-|-|
+| `build/a.pdf` | Excluded by line 1 | No exception matches. |
+| `build/docs/a.pdf` | Included by line 3 | It names `build/docs`, which is deeper than `build`. |
+| `build/docs/a.o` | Excluded by line 2 | It names the file, which is deeper than `build/docs`. |
+
+To bring back everything in a folder, write `!/build/docs/**`. As in git, `*`, `!*/` and `!*.c` keep
+only folders and C files.
+
+## Limits
+
+- **Unlike in git, an exception can bring something back from an excluded folder.** So one for any
+  depth, such as `!*.md` or `!*/`, keeps the walker in every folder that a weaker line excluded. Put
+  the lines for folders that should never be walked after the exceptions.
+- **A list counts only once the caller has given it.** After `build/`, `syncwalk` skips `build`, and
+  so misses a `!keep` in `build/a/.syncignore`, until a line such as `!*.md` makes it walk there.
+- **Limiting a list's size is the caller's job.** Neither the library nor `syncwalk` does. A list can
+  take about 130 times its size in memory, and a hostile one can make each question take seconds.
+- **`syncwalk` stops at any list that it can't use,** even in an excluded folder, since that list
+  might have an exception. So a `lost+found` that it may not enter ends the whole walk.
+- **Some lines are accepted and miss their files,** as in git: `\./a`, `a[/]b`, a line that begins
+  with a second byte order mark, as when two lists are joined, and lines that end in CR alone.
 
 ## What's proved
 
 src/syntax.stet says what each path and line means, in definitions that share nothing with the code.
-"Matches" and "bad" below mean what it says. These hold for all lists and paths, byte for byte:
+"Names", "matches" and "bad" below mean what it says. These hold for all lists and paths, byte for byte:
 
 - A call is refused just if its path is bad, or its list has a bad line. The refusal gives the
   number of the first such line, and nothing changes.
 - A list that's accepted keeps just the lines that aren't blank or comments, with their true numbers
   and text. It makes no difference whether the last line has its LF.
-- The line that's cited for a path matches it and gives the verdict, and no line that's later or in
-  a deeper list matches. Nothing is excluded without a line.
+- Each path gets the verdict and the line that the rule of undoing gives. The cited line matches the
+  path, and nothing is excluded without a line.
+- An exception never undoes the exclusion of something deeper than what it names. If an exclusion
+  names a path or a folder above it, the path stays excluded unless a stronger exception names that
+  same thing, or something deeper on the way to the path, or the path itself.
+- Where every folder above a path is included, and any line names the path, the strongest such line
+  gives the verdict. Another line may be the one that's cited.
 - No path inside a folder that's called safe to skip would be included, while the lists stay the
   same.
-- An excluded folder is called safe to skip unless an exception is cited, of one of two kinds:
+- An excluded folder is called safe to skip unless an exception is cited that's stronger than the
+  folder's exclusion, and is of one of two kinds:
   - It's in the folder's own list or a deeper one, and no later line such as `*` closes that list's
     whole folder.
-  - It fits the folder's path as far as its first `**`, and overrides every line that closes the
+  - It fits the folder's path as far as its first `**`, and either has a `**` or goes on past the
     folder.
+- Any folder is called safe to skip if a line closes it, as `cache/` and `cache/*` close `cache`,
+  there's no exception of the first kind, and no stronger exception matches the folder or is of the
+  second kind.
 - Setting or removing a list changes neither the verdict nor the line for a path outside its folder,
   nor whether a folder that's neither above it nor inside it is safe to skip.
 - A line that's a name of ASCII letters, digits, `.`, `_` and `-`, such as `.env`, matches just the
@@ -132,5 +170,6 @@ src/syntax.stet says what each path and line means, in definitions that share no
 - Speed, by hosts/c/bench.c, which sets no limit on it. With 200 lines at the top of a tree and
   100,000 lists below it, a question takes about 5 µs, and the tree about 180 MB. Hostile lists of
   2 MB take about 0.1 s each to set and to ask about a short path. The time grows with a path's size
-  times the size of the lists above it: measured by hand, such a list took up to 8 s for one path of
-  4 KB.
+  times the size of the lists above it. Where an exception matches, `decide` may go through those
+  lists twice, and `look_below` three times. Measured by hand, such a list took up to 12 s for one
+  path of 4 KB, or 31 s with an exception.
