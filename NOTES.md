@@ -1,34 +1,44 @@
 # Notes
 
 ## Open questions
-1. **Should an exception that no name can fit hold a folder open?** Here it does, since "could name
-   something inside" goes by the folder's path alone, and takes the rest of the line to fit some
-   name. So after `build/`, the mistaken `!build/a[/]b` costs a walk of `build`, but never a file.
+None.
 
 ## Rules that must always hold
-README.md says what "names", "depth", "stronger" and "undoes" mean. Where SPEC.md says that a deeper
-list overrides and that the last matching line wins, read rules 3 to 5.
+README.md says what "names", "depth", "stronger", "undoes", "final" and "sealed" mean. Where SPEC.md
+says that a deeper list overrides and that the last matching line wins, read rules 3 to 6 and 10.
 
 1. Skipping a folder that's called safe to skip never loses a path that would be included.
 2. A list never affects paths outside its own folder.
 3. A path is excluded just if an exclusion matches it and no exception undoes that. An exception
-   undoes an exclusion if it's stronger, and its depth on the path is at least as great.
+   undoes an exclusion that isn't final if it's stronger, and its depth on the path is at least as
+   great.
 4. An exception never undoes the exclusion of something deeper than what it names.
-5. Where every folder above a path is included, and any line names the path, the strongest such line
-   gives the verdict, as in git.
-6. An excluded path cites the strongest exclusion that isn't undone. An included one cites the
-   strongest exception that undoes an exclusion, or else the strongest that matches, if any does.
+5. Where no final line matches a path, every folder above it is included, and any line names it, the
+   strongest such line gives the verdict, as in git.
+6. Where no final line matches, an excluded path cites the strongest exclusion that isn't undone. An
+   included one cites the strongest exception that undoes an exclusion, or else the strongest that
+   matches, if any does.
 7. An excluded folder is called safe to skip, unless an exception that's stronger than its exclusion
    could name something inside it.
 8. A folder is called safe to skip if a line excludes all that's in it, and no stronger exception
    matches the folder or could name something inside it.
 9. A list is taken whole or refused whole, and a refusal leaves the lists as they were.
+10. No exception, in any list, brings back a path that a final line matches. Such a verdict is called
+    final, and cites the last matching final line of the shallowest list that has one.
+11. A path that no final line matches gets the verdict and line that it would without those lines.
+12. A folder is called sealed just if a final line closes it. It's then safe to skip, and cites the
+    last such line of the shallowest list that has one.
+13. An exception in the list of a sealed folder holds no folder open, for as long as the seal lasts.
+14. Once a list above a folder has sealed it, the lists in that folder and inside it change no answer
+    about any path or folder, and `syncwalk` opens nothing in it.
 
 ## Other rules
 - A list is refused, with the number of its first bad line, for an unclosed `[`, a backward range,
   an unknown class, a backslash at the end of a line or before its final slash, a name that's
   empty, `.` or `..`, or a zero byte. Skipping such a line could copy a secret or drop a file
   without a word.
+- All that follows `final:` and its blanks is the pattern, so `final: final:a` names `final:a`, and
+  `!final:a` is an exception for that name.
 - A list may begin with a UTF-8 byte order mark, and its lines may end in CR LF. A CR at the very
   end of a list is dropped too. Any other CR is part of its line, as in git.
 - Spaces at the end of a line are dropped unless a backslash escapes them. Those at the start count.
@@ -45,8 +55,8 @@ list overrides and that the last matching line wins, read rules 3 to 5.
 - A folder that has to be walked may cite an exception that only names it or a folder above it, but
   only if that exception is deep enough to undo each line that closes the folder.
 - A list doesn't affect its own folder, so the top of the tree is always included.
-- `syncwalk` treats a symbolic link as a file, and stops with status 1 at a list that's refused or
-  isn't a regular file, or at anything that it can't read. It does follow a link to a list, and
-  stops if that leads nowhere.
+- `syncwalk` treats a symbolic link as a file. Outside the folders of rule 14, it stops with status 1
+  at a list that's refused or isn't a regular file, or at anything that it can't read. It does follow
+  a link to a list, and stops if that leads nowhere.
 - `syncwalk` prints an ASCII control character in a name or a line in octal, as in `\012`. Its
   report is for people, and looks the same for a name that has those four characters.
