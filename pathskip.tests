@@ -157,6 +157,20 @@ test "a list with a bad line is refused whole, and the old one stays" {
   expect tree.verdict("old") == "out by :1:old" and tree.verdict("new") == "in"
 }
 
+test "a bad final line is refused like any other, in words that say what's wrong" {
+  (line, words) = each(
+    ("final:", "final: has no pattern after it"),
+    ("final: !a", `final: is followed by !, but an exception can't be final (write \! for a name)`),
+    ("final: #a", `final: is followed by #, but a comment can't be final (write \# for a name)`),
+    ("final: a[", "a [ has no ] before the end of the name"),
+  )
+
+  var tree = tree_of([("", "old")]), said = ""
+  tree.set_list("", "a\n{line}") catch refusal { said = explain(refusal) }
+  expect said == "line 2: {words}"
+  expect tree.verdict("old") == "out by :1:old" and tree.verdict("a") == "in"
+}
+
 test "a path that's spelled another way is refused" {
   var tree = Tree.new()
   path = each("/", "/a", "a/", "a//b", ".", "./a", "a/../b", "a\u{0}")

@@ -7,6 +7,9 @@ pub table Mistake    | message: Str {
   dangling_backslash | "a name ends in a backslash"
   bad_name           | "a name is empty, or is . or .."
   zero_byte          | "the line has a zero byte"
+  empty_final        | "final: has no pattern after it"
+  final_exception    | `final: is followed by !, but an exception can't be final (write \! for a name)`
+  final_comment      | `final: is followed by #, but a comment can't be final (write \# for a name)`
 }
 
 // The first line of a list that couldn't be read. Lines are numbered from 1.

@@ -17,11 +17,17 @@ pub type Rule {
   pub readonly number: Size,    // The line's number, from 1.
   pub readonly text: List<u8>,  // The line as it was written.
   pub readonly is_exception: Bool,
+  pub readonly is_final: Bool,  // It's an exclusion that no exception can undo.
   pattern: Pattern,
   target: Target,
 }
   claim @is_exception == syntax.is_exception(@text)
+  claim @is_final == syntax.is_final(@text)
+  claim not (@is_final and @is_exception)
   claim are_read_from_line(@pattern, @target, @text)
+
+const final_mark = "final:"
+const blanks = ascii_set(" \t")
 
 // Returns none for a comment or a blank line.
 pub fn Rule.parse(text: [u8], number: Size) -> Rule? fails Mistake {
@@ -35,9 +41,24 @@ pub fn Rule.parse(text: [u8], number: Size) -> Rule? fails Mistake {
   line = without_trailing_spaces(text)
   if line.is_empty() or line.starts_with("#") { return none }
 
-  is_exception = line.starts_with("!")
-  (pattern, target) = parse_body(line.strip_prefix("!") else line)
-  Rule { number, text, is_exception, pattern, target }
+  (is_exception, is_final) = (line.starts_with("!"), line.starts_with(final_mark))
+  body = if is_final {
+    final_body(line[final_mark.size..])
+  } else {
+    line.strip_prefix("!") else line
+  }
+
+  (pattern, target) = parse_body(body)
+  Rule { number, text, is_exception, is_final, pattern, target }
+}
+
+// Returns the pattern in what follows `final:`.
+fn final_body(rest: [u8]) -> [u8] fails Mistake {
+  body = rest.trim_start_chars(blanks)
+  if body.is_empty() { fail :empty_final }
+  if body.starts_with("!") { fail :final_exception }
+  if body.starts_with("#") { fail :final_comment }
+  body
 }
 
 fn parse_body(text: [u8]) -> (Pattern, Target) fails Mistake {

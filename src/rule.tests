@@ -16,6 +16,32 @@ test "a leading ! makes an exception, unless it's escaped" {
   expect hits("!a", "a") and hits(`\!a`, "!a") and hits("!!a", "!a") and hits(`\#a`, "#a")
 }
 
+test "a line is final only if it begins with exactly final:" {
+  expect Rule.parse(each("final:a", "final: a", `final: \!a`), 1)?.is_final == true
+
+  line = each(`\final:a`, " final:a", "Final:a", "final :a", "final", "!final:a")
+  expect Rule.parse(line, 1)?.is_final == false
+  expect not hits(line, "a")
+  expect hits(each(`\final:a`, "!final:a", "final: final:a"), "final:a")
+}
+
+test "what follows final: and its blanks is read as an exclusion is" {
+  mark = each("final:", "final: ", "final:\t \t")
+  expect hits(mark + "*.o  ", "x/a.o") and not hits(mark + "a\t", "a")
+  expect hits(mark + "/a", "a") and not hits(mark + "/a", "x/a")
+  expect hits(mark + "a/", "a", :folder) and not hits(mark + "a/", "a", :file)
+  expect hits(mark + `\ a`, " a") and hits(mark + `\!a`, "!a") and hits(mark + `\#a`, "#a")
+}
+
+test "a final line is refused unless the rest is an exclusion" {
+  mark = each("final:", "final: ", "final: \t ")
+  expect Rule.parse(mark, 1) fails :empty_final
+  expect Rule.parse(mark + "!a", 1) fails :final_exception
+  expect Rule.parse(mark + "#a", 1) fails :final_comment
+  expect Rule.parse(mark + "a[", 1) fails :unclosed_set
+  expect Rule.parse(mark + "/", 1) fails :bad_name
+}
+
 test "trailing spaces are dropped, unless they're escaped" {
   expect hits("a  ", "a") and not hits("a ", "a ")
   expect hits(`a\  `, "a ") and hits(`a\\ `, `a\`)

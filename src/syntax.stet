@@ -215,6 +215,8 @@ pub spec fn is_blank_or_comment(line: [u8]) -> Bool {
 
 pub spec fn is_exception(line: [u8]) -> Bool { line.starts_with("!") }
 
+pub spec fn is_final(line: [u8]) -> Bool { line.starts_with("final:") }
+
 pub spec fn is_bad_line(line: [u8]) -> Bool {
   line.has(0) or (not is_blank_or_comment(line) and read_line(line) is none)
 }
@@ -225,7 +227,17 @@ pub spec data Meaning { parts: [[u8]], is_for_folders: Bool }
 // Gives none for a line that's malformed.
 pub spec fn read_line(line: [u8]) -> Meaning? {
   text = trimmed(line)
+  if text.strip_prefix("final:") is some(rest) { return read_final(rest) }
   read_pattern(text.strip_prefix("!") else text)
+}
+
+// After `final:` come any spaces and tabs, and then a pattern that doesn't begin with `!` or `#`.
+pub spec fn read_final(rest: [u8]) -> Meaning? {
+  decreases rest.size
+
+  first = try rest.first()
+  if first == ' ' or first == '\t' { return read_final(rest[1..]) }
+  if first == '!' or first == '#' { none } else { read_pattern(rest) }
 }
 
 pub spec fn read_pattern(text: [u8]) -> Meaning? {

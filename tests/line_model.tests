@@ -18,6 +18,14 @@ pub fn ModelLine.read(text: Str) -> ModelLine? fails Mistake {
 
   if line == "" or line.starts_with("#") { return none }
 
+  if line.starts_with("final:") {
+    line = line.trim_prefix("final:")
+    while line.starts_with(" ") or line.starts_with("\t") { line = line[1..] }
+    if line == "" { fail :empty_final }
+    if line.starts_with("!") { fail :final_exception }
+    if line.starts_with("#") { fail :final_comment }
+  }
+
   body = line.trim_prefix("!").trim_suffix("/")
   ModelLine {
     parts: read_parts(body.trim_prefix("/")),

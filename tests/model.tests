@@ -276,6 +276,11 @@ test "every short line of escapes, spaces and comments agrees with the model" {
   compare_lines(words_up_to(5, letters), words_up_to(2, letters[..5]) + ["a/a", "a/ ", " /a"])
 }
 
+test "every short line with final: in it agrees with the model" {
+  letters: List<Str> = ["final:", "a", " ", "\t", `\`, "#", "!", "/"]
+  compare_lines(words_up_to(4, letters), words_up_to(2, letters[..7]) + ["a/a"])
+}
+
 test "every short line of stars, dots and slashes agrees with the model" {
   lines = words_up_to(5, ["a", "*", "**", "/", ".", "[^/]"])
   compare_lines(lines, ["a", "b", "..a", "a/a", "a/b", "b/a", "a/b/a", "b/a/..."], Kind.all)
@@ -285,7 +290,10 @@ test "any text is either refused or usable" (picks: List<u8>, path: List<u8>) {
   pieces = concat([`[]!^-\*?/.:# a`, "\n\r", [0xc3, 0xa9]])
   text = picks.map(each => pieces[Int(each) % pieces.size])
   var tree = Tree.new()
-  tree.set_list("", text) catch refusal { expect refusal is :bad_line(_) }
+  tree.set_list("", concat([each("", "final:"), text])) catch refusal {
+    expect refusal is :bad_line(_)
+  }
+
   for tried in [path, text] {
     _ = tree.decide(tried, :file) catch refusal { expect refusal is :bad_path }
     _ = tree.look_below(tried) catch refusal { expect refusal is :bad_path }
