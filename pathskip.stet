@@ -22,6 +22,8 @@ pub type Tree {
   // The prefixes of the lists that have a live exception. They're sorted, so that those inside any
   // one folder are next to each other.
   with_exceptions: SortedMap<List<u8>, ()>,
+  // The prefixes of the lists that have a final line, so that the others are only searched once.
+  with_finals: Set<List<u8>>,
 }
   claim every prefix, list in @lists { prefix == paths.prefix(list.folder) }
   claim @with_exceptions.is_valid()
@@ -30,9 +32,14 @@ pub type Tree {
     @with_exceptions.has(prefix) == (@lists.get(prefix) is some(list) and list.has_live_exception())
   }
 
+  claim every prefix: List<u8> {
+    @with_finals.has(prefix) == (@lists.get(prefix) is some(list) and list.has_final())
+  }
+
 pub data Decision {
   is_included: Bool,
-  line: Line?,  // The line that decided. If none matches, the path is included.
+  line: Line?,             // The line that decided. If none matches, the path is included.
+  is_final: Bool = false,  // A final line excludes the path, so no exception can bring it back.
 }
 
 pub data Outlook {
@@ -40,12 +47,14 @@ pub data Outlook {
   // The line that excludes all of the folder's contents, or an exception that may include some. If
   // there's neither, the folder has to be walked.
   line: Line?,
+  // A final line closes the folder, so no list in it can have anything included.
+  is_sealed: Bool = false,
 }
 
 export fn Tree.new() -> Tree {
   claim result.lists.is_empty()
 
-  Tree { lists: Map(), with_exceptions: SortedMap.new() }
+  Tree { lists: Map(), with_exceptions: SortedMap.new(), with_finals: Set() }
 }
 
 // Gives a folder a list, in place of any that it had. `text` is the contents of an ignore file.
@@ -83,6 +92,7 @@ export fn Tree.set_list(edit self, folder: [u8], text: [u8]) fails Refusal {
     add_key(edit @with_exceptions, prefix)
   }
 
+  if list.has_final() { @with_finals.add(prefix) } else { @with_finals.swap_remove(prefix) }
   @lists[prefix] = list
 }
 
@@ -105,6 +115,7 @@ export fn Tree.remove_list(edit self, folder: [u8]) fails Refusal {
   check_path(folder)
   prefix = paths.prefix_of(folder)
   @lists.swap_remove(prefix)
+  @with_finals.swap_remove(prefix)
   _ = @with_exceptions.remove(prefix)
 }
 
@@ -133,8 +144,16 @@ export fn Tree.decide(self, path: [u8], kind: Kind) -> Decision fails Refusal {
     }
   }
 
-  // A path is excluded just if some exclusion isn't undone, and the strongest of those is cited.
-  claim if succeeds {
+  // A path that a final line matches is excluded, and only such a verdict is called final.
+  claim if succeeds { result.is_final == @has_final(path, :known(kind)) }
+  claim if succeeds and result.is_final {
+    not result.is_included
+      and result.line is some(line)
+      and @is_chosen_final(line, path, :known(kind))
+  }
+
+  // Any other is excluded just if some exclusion isn't undone, and the strongest of those is cited.
+  claim if succeeds and not result.is_final {
     if result.is_included {
       @is_all_undone(path, :known(kind))
     } else {
@@ -160,6 +179,10 @@ export fn Tree.decide(self, path: [u8], kind: Kind) -> Decision fails Refusal {
 
   check_path(path)
   proof hits_have_depth(self, path, kind)
+  if @final_line(path, :known(kind)) is some(line) {
+    return Decision { is_included: false, line, is_final: true }
+  }
+
   var tally = Tally {}
   if @standing_exclusion(path, :known(kind), edit tally) is some(line) {
     return Decision { is_included: false, line }
@@ -171,6 +194,55 @@ export fn Tree.decide(self, path: [u8], kind: Kind) -> Decision fails Refusal {
   strongest = @strongest_match(path, :known(kind), tally.shallowest_exclusion)
   proof the_match_undoes(self, tally, strongest, path, :known(kind))
   Decision { is_included: true, line: strongest?.line }
+}
+
+// Returns the last final line that matches, in the shallowest list that has one.
+fn Tree.final_line(self, path: [u8], subject: Subject) -> Line? {
+  from self
+  claim (result is not none) == @has_final(path, subject)
+  claim if result is some(line) { @is_chosen_final(line, path, subject) }
+
+  if @with_finals.is_empty() { return none }
+  for at in 0..paths.prefix_limit(path, subject) {
+    // No shallower list has such a line.
+    invariant every prefix, list in @lists {
+      prefix.size >= at or every rule in list.rules { not is_final_on(list, rule, path, subject) }
+    }
+
+    if not paths.is_prefix_end(path, at) or not @with_finals.has(path[..at]) { continue }
+    list = @lists.get(path[..at]) else panic("each prefix in with_finals has a list")
+    if list.last_final(path[at..], subject) is some(line) { return line }
+  }
+
+  none
+}
+
+spec fn is_final_on(list: IgnoreList, rule: Rule, path: [u8], subject: Subject) -> Bool {
+  rule.is_final and list.depth_on(rule, path, subject) > 0
+}
+
+spec fn Tree.has_final(self, path: [u8], subject: Subject) -> Bool {
+  any _, list in @lists {
+    any rule in list.rules { is_final_on(list, rule, path, subject) }
+  }
+}
+
+// Says that a line is final and matches, and that any other is in a deeper list, or earlier in the
+// same one.
+spec fn Tree.is_chosen_final(self, line: Line, path: [u8], subject: Subject) -> Bool {
+  cited = @lists.get(paths.prefix(line.folder)) else return false
+  is_matching = any rule in cited.rules {
+    cited.is_cited(rule, line) and is_final_on(cited, rule, path, subject)
+  }
+
+  is_matching and every _, list in @lists {
+    every rule in list.rules {
+      if is_final_on(list, rule, path, subject) {
+        list.folder.size > line.folder.size
+          or (list.folder == line.folder and rule.number <= line.number)
+      }
+    }
+  }
 }
 
 // Returns the strongest exclusion that isn't undone. If there's none, every line is in the tally.
@@ -304,13 +376,23 @@ spec fn yields_to(list: IgnoreList, rule: Rule, line: Line) -> Bool {
 }
 
 // Says whether everything below a folder is sure to be excluded, so that it needn't be walked.
-// This goes by the lists that the tree has, so set the folder's own list first.
+// This goes by the lists that the tree has, so set the folder's own list first, unless the folder
+// is sealed without it.
 export fn Tree.look_below(self, folder: [u8]) -> Outlook fails Refusal {
   from self
   claim never panics
   claim terminates
   claim succeeds == syntax.is_path(folder)
-  claim if succeeds and result.is_safe_to_skip {
+
+  // A folder that a final line closes is sealed, and is always safe to skip.
+  claim if succeeds { result.is_sealed == @is_sealed(paths.prefix(folder)) }
+  claim if succeeds and result.is_sealed {
+    result.is_safe_to_skip
+      and result.line is some(line)
+      and @is_chosen_final(line, paths.prefix(folder), :any_entry)
+  }
+
+  claim if succeeds and result.is_safe_to_skip and not result.is_sealed {
     result.line is some(line) and @is_closed_by(line, folder)
   }
 
@@ -328,6 +410,10 @@ export fn Tree.look_below(self, folder: [u8]) -> Outlook fails Refusal {
   check_path(folder)
   prefix = paths.prefix_of(folder)
   proof entry_depths(self, folder)
+  if @final_line(prefix, :any_entry) is some(line) {
+    return Outlook { is_safe_to_skip: true, line, is_sealed: true }
+  }
+
   if @exception_within(prefix) is some(line) { return Outlook { is_safe_to_skip: false, line } }
 
   // Nearly always the strongest line settles it: an exclusion can't be undone, and an exception
@@ -348,6 +434,8 @@ export fn Tree.look_below(self, folder: [u8]) -> Outlook fails Refusal {
   proof the_match_opens(self, tally, opening, prefix)
   Outlook { is_safe_to_skip: false, line: opening?.line }
 }
+
+spec fn Tree.is_sealed(self, prefix: [u8]) -> Bool { @has_final(prefix, :any_entry) }
 
 spec fn Tree.is_closed_by(self, line: Line, folder: [u8]) -> Bool {
   @is_strongest_standing(line, paths.prefix(folder), :any_entry)

@@ -13,12 +13,14 @@ fn citation(line: Line?) -> Text {
 
 fn Tree.verdict(self, path: [u8], kind: Kind = :file) -> Text {
   decision = @decide(path, kind)
-  "{if decision.is_included { "in" } else { "out" }}{citation(decision.line)}"
+  finality = if decision.is_final { " for good" } else { "" }
+  "{if decision.is_included { "in" } else { "out" }}{finality}{citation(decision.line)}"
 }
 
 fn Tree.advice(self, folder: [u8]) -> Text {
   outlook = @look_below(folder)
-  "{if outlook.is_safe_to_skip { "skip" } else { "walk" }}{citation(outlook.line)}"
+  seal = if outlook.is_sealed { " sealed" } else { "" }
+  "{if outlook.is_safe_to_skip { "skip" } else { "walk" }}{seal}{citation(outlook.line)}"
 }
 
 test "a path that no line matches is included" {
@@ -292,4 +294,76 @@ test "an exception that a later star cancels is never cited" {
 test "a later line that leaves some files doesn't cancel an exception" {
   line = each("*/", "/*/*", "*.*")
   expect tree_of([("", "a/"), ("a/b", "!x\n{line}")]).advice("a") == "walk by a/b:1:!x"
+}
+
+test "a later exception doesn't bring back what a final line matches" {
+  tree = tree_of([("", "final: node_modules/\n.env*\n!.env.example")])
+  expect tree.verdict(".env.example") == "in by :3:!.env.example"
+  expect tree.verdict("node_modules/p/.env.example") == "out for good by :1:final: node_modules/"
+  expect tree.verdict(".env") == "out by :2:.env*"
+  expect tree.verdict("node_modules") == "in"
+  expect tree.advice(each("node_modules", "app/node_modules/p"))
+    == "skip sealed by :1:final: node_modules/"
+  expect tree.advice("app") == "walk by :3:!.env.example"
+}
+
+test "nor does one in a deeper list" {
+  tree = tree_of([("", "final: *.key"), ("shared", "!**")])
+  expect tree.verdict("shared/a.key") == "out for good by :1:final: *.key"
+  expect tree.verdict("shared/a.txt") == "in by shared:1:!**"
+  expect tree.advice("shared/old.key") == "skip sealed by :1:final: *.key"
+  expect tree.advice("shared") == "walk by shared:1:!**"
+}
+
+test "of the final lines that match, the last in the shallowest list is cited" {
+  top = "final: *.key\nfinal:/docs/a.*\na.key"
+  tree = tree_of([("", top), ("docs", "final: a.key\nfinal: b.txt")])
+  expect tree.verdict("docs/a.key") == "out for good by :2:final:/docs/a.*"
+  expect tree.verdict("docs/b.txt") == "out for good by docs:2:final: b.txt"
+  expect tree.verdict("b.txt") == "in"
+  expect tree.advice("docs/a.key") == "skip sealed by :2:final:/docs/a.*"
+}
+
+test "a backslash makes a ! after final: plain, or the whole line ordinary" {
+  expect tree_of([("", `final: \!a`)]).verdict("!a") == `out for good by :1:final: \!a`
+
+  tree = tree_of([("", `\final:a`)])
+  expect tree.verdict("final:a") == `out by :1:\final:a` and tree.verdict("a") == "in"
+}
+
+test "a final line counts in a file from Windows, and is cited as it was written" {
+  tree = tree_of([("", "\u{feff}final:\t a \r\n!a\r\n")])
+  expect tree.verdict("a") == "out for good by :1:final:\t a "
+}
+
+test "a final line lasts until its list is replaced or removed" {
+  var tree = tree_of([("a", "final: x"), ("a/b", "!x")])
+  expect tree.set_list("a", "[") fails :bad_line(_)
+  expect tree.verdict("a/b/x") == "out for good by a:1:final: x"
+
+  if each(false, true) { tree.set_list("a", "x") } else { tree.remove_list("a") }
+  expect tree.verdict("a/b/x") == "in by a/b:1:!x"
+}
+
+test "an included folder is sealed if a final line excludes all that's in it" {
+  line = each("final: cache/*", "final: cache/**")
+  tree = tree_of([("", "{line}\n!cache/keep/")])
+  expect tree.verdict("cache", :folder) == "in"
+  expect tree.advice(each("cache", "cache/keep")) == "skip sealed by :1:{line}"
+  expect tree.verdict("cache/keep/a") == "out for good by :1:{line}"
+}
+
+test "a final line for every subfolder seals those, and leaves the files to be walked" {
+  tree = tree_of([("", "final: cache/*/\n!cache/keep/")])
+  expect tree.advice("cache") == "walk by :2:!cache/keep/"
+  expect tree.verdict("cache/a") == "in"
+  expect tree.advice("cache/keep") == "skip sealed by :1:final: cache/*/"
+}
+
+test "a list can seal its own folder, even the top" {
+  tree = tree_of([("work/tmp", "final: *\n!a")])
+  expect tree.verdict("work/tmp", :folder) == "in"
+  expect tree.advice("work/tmp") == "skip sealed by work/tmp:1:final: *"
+  expect tree.verdict("work/tmp/a") == "out for good by work/tmp:1:final: *"
+  expect tree_of([("", "final: *\n!a")]).advice("") == "skip sealed by :1:final: *"
 }

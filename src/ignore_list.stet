@@ -187,6 +187,36 @@ pub fn IgnoreList.last_match(self, path: [u8], subject: Subject, least: Int) -> 
   none
 }
 
+pub fn IgnoreList.has_final(self) -> Bool {
+  claim result == any each in @rules { each.is_final }
+
+  @rules.any(each => each.is_final)
+}
+
+// Returns the last final rule that matches a path, which is given from the list's folder.
+pub fn IgnoreList.last_final(self, path: [u8], subject: Subject) -> Line? {
+  from self
+  claim if result is some(line) {
+    any each in @rules {
+      @is_cited(each, line) and each.is_final and @depth(each, path, subject) > 0
+    }
+  }
+
+  claim every each in @rules {
+    if each.is_final and @depth(each, path, subject) > 0 {
+      result is some(line) and each.number <= line.number
+    }
+  }
+
+  names = path.split('/').list()
+  present = marks.of_names(names)
+  for each in reverse @rules {
+    if each.is_final and each.depth(names, present, subject) > 0 { return @cite(each) }
+  }
+
+  none
+}
+
 // Returns the last exclusion that isn't undone, by a later rule or by an exception in the tally.
 // It adds the rules that it passes to the tally.
 pub fn IgnoreList.last_standing(

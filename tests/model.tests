@@ -62,8 +62,25 @@ fn undoes(stronger: Match, weaker: Match) -> Bool {
   stronger.is_exception and not weaker.is_exception and stronger.depth >= weaker.depth
 }
 
+fn is_final(line: Cited) -> Bool { line.text.starts_with("final:") }
+
+// Of several final lines, it's the one in the shallowest list, and the last of those there.
+fn chosen_final(lines: [Cited]) -> Cited? {
+  copy lines.filter(is_final).min_by(line => (depth_of(line.folder), -line.number))
+}
+
+fn Model.final_line(self, path: Str, kind: Kind) -> Cited? {
+  chosen_final(@matches(path, kind).map(each => each.line))
+}
+
+// Of the wildcards in the random lines, only stars fit the name `zz`. So a line closes a folder
+// just if it matches a file of that name in it.
+fn Model.seal(self, folder: Str) -> Cited? { @final_line("{folder}/zz".trim_prefix("/"), :file) }
+
 // Tries every pair of matching lines.
 fn Model.deciding_line(self, path: Str, kind: Kind) -> Cited? {
+  if @final_line(path, kind) is some(line) { return line }
+
   found = @matches(path, kind)
   for at, each in reverse found {
     is_undone = found[at + 1..].any(stronger => undoes(stronger, each))
@@ -114,10 +131,15 @@ fn short_line(edit rng: Rng) -> Text {
   "{bang}{start}{pick(edit rng, few_globs, count)}{end}"
 }
 
+fn sometimes_final(edit rng: Rng, line: Str) -> Text {
+  if line.starts_with("!") or rng.below(4) > 0 { return line }
+  pick(edit rng, ["final:", "final: ", "final:\t "], 1) + line
+}
+
 // Sets, replaces and removes lists at random, in both. Some of the lists are refused.
 fn random_world(seed: Int) -> (Tree, Model) {
   var rng = random.new(seed), tree = Tree.new(), model = Model {}
-  is_crowded = each(false, true)
+  (is_crowded, has_finals) = (each(false, true), each(false, true))
   for _ in 0..8 {
     depth = rng.below(3)
     folder = pick(edit rng, few_names, depth)
@@ -127,7 +149,8 @@ fn random_world(seed: Int) -> (Tree, Model) {
     } else {
       count = rng.below(if is_crowded { 7 } else { 5 })
       lines = List.filled_by(count, _ => {
-        if is_crowded { short_line(edit rng) } else { random_line(edit rng) }
+        line = if is_crowded { short_line(edit rng) } else { random_line(edit rng) }
+        if has_finals { sometimes_final(edit rng, line) } else { line }
       })
 
       ending = if rng.below(4) == 0 { "\r\n" } else { "\n" }
@@ -151,6 +174,23 @@ test "each path is decided by the line that the model finds" (seed: u32) {
       expected = model.deciding_line(path, kind)
       expect copy_of(decision.line) == expected
       expect decision.is_included == (expected.map(line => line.text.starts_with("!")) else true)
+      expect decision.is_final == (expected.map(is_final) else false)
+    }
+  }
+}
+
+test "a path that no final line matches is decided as it would be without them" (seed: u32) {
+  (tree, model) = random_world(seed)
+  var without = Tree.new()
+  for folder, entries in model.lists {
+    lines = entries.map(entry => if entry.text.starts_with("final:") { "" } else { entry.text })
+    without.set_list(folder, lines.join("\n"))
+  }
+
+  for path in paths_down_to(4) {
+    for kind in Kind.all {
+      if model.final_line(path, kind) is not none { continue }
+      expect tree.decide(path, kind) == without.decide(path, kind)
     }
   }
 }
@@ -173,7 +213,9 @@ test "a path that an exclusion names only comes back by an exception that names 
   }
 }
 
-test "below included folders, the strongest line that names a path gives the verdict" (seed: u32) {
+test "below included folders, the strongest line to name a path decides, unless one is final" (
+  seed: u32,
+) {
   (tree, model) = random_world(seed)
   var reached = Set<Text>.of([""])
   for path in paths_down_to(4).sorted_by(each => each.size) {
@@ -183,8 +225,9 @@ test "below included folders, the strongest line that names a path gives the ver
 
     // As in git, a path that no line names is then included.
     for kind in Kind.all {
-      expected = model.lines_that_name(path, kind).last()?.is_exception else true
-      expect tree.decide(path, kind).is_included == expected
+      in_git = model.lines_that_name(path, kind).last()?.is_exception else true
+      expect tree.decide(path, kind).is_included
+        == (in_git and model.final_line(path, kind) is none)
     }
   }
 }
@@ -198,6 +241,17 @@ test "nothing in a folder that's safe to skip is included" (seed: u32) {
         line = model.deciding_line("{folder}/{rest}".trim_prefix("/"), kind)
         expect line is some(cited) and not cited.text.starts_with("!")
       }
+    }
+  }
+}
+
+test "a folder is sealed by the line that the model finds, and is then safe to skip" (seed: u32) {
+  (tree, model) = random_world(seed)
+  for folder in paths_down_to(4) + [""] {
+    (outlook, seal) = (tree.look_below(folder), model.seal(folder))
+    expect outlook.is_sealed == (seal is not none)
+    if outlook.is_sealed {
+      expect outlook.is_safe_to_skip and copy_of(outlook.line) == seal
     }
   }
 }
