@@ -474,30 +474,37 @@ spec fn Tree.opens(self, list: IgnoreList, rule: Rule, prefix: [u8]) -> Bool {
 spec fn Tree.is_exception_within(self, line: Line, prefix: [u8]) -> Bool {
   list = @lists.get(paths.prefix(line.folder)) else return false
   prefix.is_prefix_of(paths.prefix(list.folder))
+    and not @is_sealed(paths.prefix(list.folder))
     and any rule in list.rules { list.is_cited(rule, line) and list.is_live_exception(rule) }
 }
 
 spec fn Tree.has_exception_within(self, prefix: [u8]) -> Bool {
-  any key, list in @lists { prefix.is_prefix_of(key) and list.has_live_exception() }
+  any key, list in @lists {
+    prefix.is_prefix_of(key) and list.has_live_exception() and not @is_sealed(key)
+  }
 }
 
-// Returns a live exception from the list of a folder, or of any folder inside it.
+// Returns a live exception from the list of a folder, or of any folder inside it. The lists of
+// sealed folders don't count.
 fn Tree.exception_within(self, prefix: [u8]) -> Line? {
   from self
   claim (result is not none) == @has_exception_within(prefix)
   claim if result is some(line) { @is_exception_within(line, prefix) }
 
-  var later = @with_exceptions.iter().at_least(prefix)
-  nearest = try later.next()
-  prove every key, _ in @lists {
-    if prefix.is_prefix_of(key) and not key.less(nearest.key) { prefix.is_prefix_of(nearest.key) }
-  } by {
-    prefixed_keys_are_adjacent(prefix, nearest.key, key)
+  for nearest in @with_exceptions.iter().at_least(prefix) {
+    prove every key, _ in @lists {
+      if prefix.is_prefix_of(key) and not key.less(nearest.key) { prefix.is_prefix_of(nearest.key) }
+    } by {
+      prefixed_keys_are_adjacent(prefix, nearest.key, key)
+    }
+
+    if not nearest.key.starts_with(prefix) { return none }
+    if @final_line(nearest.key, :any_entry) is not none { continue }
+
+    return @lists[nearest.key].live_exception() else panic("each list in with_exceptions has one")
   }
 
-  if not nearest.key.starts_with(prefix) { return none }
-
-  @lists[nearest.key].live_exception() else panic("each list in with_exceptions has one")
+  none
 }
 
 // Returns a sentence about a refusal, for a log.

@@ -367,3 +367,34 @@ test "a list can seal its own folder, even the top" {
   expect tree.verdict("work/tmp/a") == "out for good by work/tmp:1:final: *"
   expect tree_of([("", "final: *\n!a")]).advice("") == "skip sealed by :1:final: *"
 }
+
+test "an exception in a sealed folder holds nothing open, until the seal is gone" {
+  var tree = tree_of([("", "build/\nfinal: /build/vendor/"), ("build/vendor/x", "!keep")])
+  expect tree.advice("build") == "skip by :1:build/"
+  expect tree.advice("") == "walk"
+  expect tree.verdict("build/vendor/x/keep") == "out for good by :2:final: /build/vendor/"
+
+  tree.set_list("", "build/")
+  expect tree.verdict("build/vendor/x/keep") == "in by build/vendor/x:1:!keep"
+  expect tree.advice("build") == "walk by build/vendor/x:1:!keep"
+}
+
+test "nor does one in a list that seals its own folder" {
+  expect tree_of([("work/tmp", "final: *\n!a"), ("", "work/")]).advice("work") == "skip by :1:work/"
+}
+
+test "an exception beside a sealed folder still holds the folders above it open" {
+  beside = each("a/b", "a/m-", "a/m.x", "a/m0", "a/m0/x", "a/mm", "a/z")
+  var tree = tree_of([("", "a/\nfinal: m/"), (beside, "!keep")])
+  for folder in ["a/m", "a/m/m", "a/m/x/y", "a/m/é", "a/n/m"] { tree.set_list(folder, "!x") }
+  expect tree.advice(each("", "a")) == "walk by {beside}:1:!keep"
+}
+
+test "a list in a sealed folder is still set, refused and removed" {
+  var tree = tree_of([("", "final: a/"), ("a/b", "x"), ("a/b", "y"), ("a/c", "z")])
+  expect tree.set_list("a/b", "[") fails :bad_line(_)
+  tree.remove_list("a/c")
+
+  tree.remove_list("")
+  expect tree.verdict("a/b/y") == "out by a/b:1:y" and tree.verdict(each("a/b/x", "a/c/z")) == "in"
+}

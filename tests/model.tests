@@ -179,13 +179,15 @@ test "each path is decided by the line that the model finds" (seed: u32) {
   }
 }
 
+// Leaves a blank line for each final one, so that the others keep their numbers.
+fn without_finals(entries: [Entry]) -> Text {
+  entries.map(entry => if entry.text.starts_with("final:") { "" } else { entry.text }).join("\n")
+}
+
 test "a path that no final line matches is decided as it would be without them" (seed: u32) {
   (tree, model) = random_world(seed)
   var without = Tree.new()
-  for folder, entries in model.lists {
-    lines = entries.map(entry => if entry.text.starts_with("final:") { "" } else { entry.text })
-    without.set_list(folder, lines.join("\n"))
-  }
+  for folder, entries in model.lists { without.set_list(folder, without_finals(entries)) }
 
   for path in paths_down_to(4) {
     for kind in Kind.all {
@@ -253,6 +255,36 @@ test "a folder is sealed by the line that the model finds, and is then safe to s
     if outlook.is_sealed {
       expect outlook.is_safe_to_skip and copy_of(outlook.line) == seal
     }
+  }
+}
+
+test "a folder that isn't sealed gets the answer that it would with no sealed list or final line" (
+  seed: u32,
+) {
+  (tree, model) = random_world(seed)
+  var without = Tree.new()
+  for folder, entries in model.lists {
+    if model.seal(folder) is none { without.set_list(folder, without_finals(entries)) }
+  }
+
+  for folder in paths_down_to(4) + [""] {
+    if model.seal(folder) is none { expect tree.look_below(folder) == without.look_below(folder) }
+  }
+}
+
+test "the lists in a folder that's sealed from above change no answer" (seed: u32) {
+  (tree, model) = random_world(seed)
+  var changed = copy tree, rng = random.new(seed)
+  for folder in paths_down_to(3) {
+    if (model.seal(folder) else continue).folder == folder { continue }
+
+    lines = List.filled_by(rng.below(4), _ => sometimes_final(edit rng, short_line(edit rng)))
+    changed.set_list(folder, lines.join("\n"))
+  }
+
+  for path in paths_down_to(4) + [""] {
+    expect changed.look_below(path) == tree.look_below(path)
+    for kind in Kind.all { expect changed.decide(path, kind) == tree.decide(path, kind) }
   }
 }
 
