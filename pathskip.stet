@@ -491,7 +491,8 @@ fn Tree.exception_within(self, prefix: [u8]) -> Line? {
   claim (result is not none) == @has_exception_within(prefix)
   claim if result is some(line) { @is_exception_within(line, prefix) }
 
-  for nearest in @with_exceptions.iter().at_least(prefix) {
+  var later = @with_exceptions.iter().at_least(prefix)
+  while later.next() is some(nearest) {
     prove every key, _ in @lists {
       if prefix.is_prefix_of(key) and not key.less(nearest.key) { prefix.is_prefix_of(nearest.key) }
     } by {
@@ -499,12 +500,34 @@ fn Tree.exception_within(self, prefix: [u8]) -> Line? {
     }
 
     if not nearest.key.starts_with(prefix) { return none }
-    if @final_line(nearest.key, :any_entry) is not none { continue }
+    if @final_line(nearest.key, :any_entry) is none {
+      return @lists[nearest.key].live_exception() else panic("each list in with_exceptions has one")
+    }
 
-    return @lists[nearest.key].live_exception() else panic("each list in with_exceptions has one")
+    // A sealed folder may have any number of lists in it. They all sort before its name and a `0`,
+    // which is the byte after a slash.
+    if @outermost_sealed(nearest.key) is some(folder) {
+      later = later.at_least(concat([folder, "0"]))
+    }
   }
 
   none
+}
+
+// Returns the shallowest sealed folder that a prefix names, which is never the top of the tree.
+fn Tree.outermost_sealed(self, prefix: [u8]) -> [u8]? {
+  from prefix
+  claim if result is some(folder) {
+    @is_sealed(folder + ['/']) and (folder + ['/']).is_prefix_of(prefix)
+  }
+
+  var slashes = List<Size>()
+  for at, byte in prefix {
+    if byte == '/' { slashes.push(at) }
+  }
+
+  first = slashes.partition_point(at => @final_line(prefix[..at + 1], :any_entry) is none)
+  prefix[..try slashes.get(first)]
 }
 
 // Returns a sentence about a refusal, for a log.

@@ -101,6 +101,21 @@ static void try_many_undone_lines(void) {
   lap("2 MB of lines that undo each other", 4);
 }
 
+// Each of the 100,000 lists has an exception, and they stay in the tree when their folders are sealed.
+static void try_sealed_lists(void) {
+  set_list("", "home/\nfinal: user*/\n");
+  lap_start = clock();
+  for (int i = 0; i < 100; i++) assert(can_skip("home"));
+  lap("above 100 sealed folders", 100);
+
+  set_list("", "home/\nfinal: project*/\n");
+  assert(can_skip("home"));
+  lap("above 100,000 sealed folders", 1);
+
+  set_list("", "home/\n");
+  assert(!can_skip("home"));
+}
+
 int main(void) {
   char path[2 * DEPTH + 20];
   pathskip_Tree_new(&tree);
@@ -139,6 +154,7 @@ int main(void) {
 
   try_huge_lists();
   try_many_undone_lines();
+  try_sealed_lists();
 
   pathskip_drop_Tree(&tree);
   return 0;
