@@ -69,6 +69,39 @@ expect_stop() {
   echo "syncwalk: $2" | diff - report
 }
 
+# Nothing is opened in a folder that's sealed from above. Root may enter any folder, so lost+found
+# also has a list that would stop the walk.
+mkdir -p web/node_modules web/lost+found web/tmp
+touch web/node_modules/a.md web/tmp/a.md
+echo '[' > web/node_modules/.syncignore
+mkfifo web/lost+found/.syncignore
+printf '%s\n' 'final: *' '!a.md' > web/tmp/.syncignore
+printf '%s\n' 'final: node_modules/' 'final: /lost+found/' '!*.md' > web/.syncignore
+chmod 000 web/lost+found
+status=0
+LC_ALL=C timeout 60 ./syncwalk web > report || status=$?
+chmod 700 web/lost+found
+test "$status" = 0
+diff - report <<'END'
+include .syncignore
+exclude lost+found  (.syncignore:2: final: /lost+found/)
+skip    lost+found  (.syncignore:2: final: /lost+found/)
+exclude node_modules  (.syncignore:1: final: node_modules/)
+skip    node_modules  (.syncignore:1: final: node_modules/)
+include tmp
+skip    tmp  (tmp/.syncignore:1: final: *)
+END
+
+# An ordinary exclusion doesn't spare a folder's list, even where no exception holds it open.
+for last in '!*.md' ''; do
+  printf '%s\n' 'node_modules/' 'final: /lost+found/' "$last" > web/.syncignore
+  status=0
+  timeout 60 ./syncwalk web > /dev/null 2> report || status=$?
+  test "$status" = 1
+  echo 'syncwalk: node_modules/.syncignore: line 1: a [ has no ] before the end of the name' |
+    diff - report
+done
+
 # A broken list ends the walk before anything in its folder is included.
 echo 'secret[' > tree/.syncignore
 expect_stop tree '.syncignore: line 1: a [ has no ] before the end of the name'

@@ -84,11 +84,12 @@ static FILE *open_list(const char *path) {
   return file;
 }
 
-// Gives the tree a folder's list, if there is one.
-static void load_list(pathskip_Tree *tree, const char *folder) {
+// Gives the tree a folder's list, and returns whether there is one.
+static bool load_list(pathskip_Tree *tree, const char *folder) {
   char *path = join(folder, LIST_NAME);
   FILE *file = open_list(path);
-  if (file) {
+  bool has_list = file != NULL;
+  if (has_list) {
     uint8_t *text = NULL;
     size_t size = 0;
     for (size_t room = 4096; !feof(file); room *= 2) {
@@ -104,6 +105,13 @@ static void load_list(pathskip_Tree *tree, const char *folder) {
     if (set.kind == pathskip_NothingOrRefusal_failed) refuse(path, &set.failed);
   }
   free(path);
+  return has_list;
+}
+
+static pathskip_Outlook look_below(const pathskip_Tree *tree, const char *folder) {
+  pathskip_OutlookOrRefusal outlook = pathskip_Tree_look_below(tree, bytes(folder));
+  if (outlook.kind == pathskip_OutlookOrRefusal_failed) refuse(folder, &outlook.failed);
+  return outlook.ok;
 }
 
 static void walk(pathskip_Tree *tree, const char *folder);
@@ -122,12 +130,11 @@ static void visit(pathskip_Tree *tree, const char *path) {
 }
 
 static void walk(pathskip_Tree *tree, const char *folder) {
-  load_list(tree, folder);  // This comes first, since it may have an exception.
-
-  pathskip_OutlookOrRefusal outlook = pathskip_Tree_look_below(tree, bytes(folder));
-  if (outlook.kind == pathskip_OutlookOrRefusal_failed) refuse(folder, &outlook.failed);
-  if (outlook.ok.is_safe_to_skip) {
-    report("skip", folder, outlook.ok.line);
+  // Nothing in a sealed folder is opened. In any other, the folder's own list may change the answer.
+  pathskip_Outlook outlook = look_below(tree, folder);
+  if (!outlook.is_sealed && load_list(tree, folder)) outlook = look_below(tree, folder);
+  if (outlook.is_safe_to_skip) {
+    report("skip", folder, outlook.line);
     return;
   }
 

@@ -73,6 +73,18 @@ static void a_removed_list_stops_counting(pathskip_Tree *tree) {
   assert(can_skip(tree, "build"));
 }
 
+static void answers_say_what_is_final(pathskip_Tree *tree) {
+  set_list(tree, "", "final: keys/\nbuild/");
+  assert(decide(tree, "keys/a").is_final && !decide(tree, "keys/a").is_included);
+  assert(!decide(tree, "build/a").is_final && !decide(tree, "a").is_final);
+  assert(pathskip_Tree_look_below(tree, bytes("keys")).ok.is_sealed && can_skip(tree, "keys"));
+  assert(!pathskip_Tree_look_below(tree, bytes("build")).ok.is_sealed && can_skip(tree, "build"));
+
+  pathskip_NothingOrRefusal set = pathskip_Tree_set_list(tree, bytes(""), bytes("final: !a"));
+  assert(set.kind == pathskip_NothingOrRefusal_failed);
+  assert(set.failed.bad_line.mistake == pathskip_Mistake_final_exception);
+}
+
 static void *ask_many_times(void *tree) {
   for (int i = 0; i < 20000; i++) {
     char path[40];
@@ -86,6 +98,7 @@ static void *ask_many_times(void *tree) {
 static void threads_can_ask_at_once(pathskip_Tree *tree) {
   set_list(tree, "", "build/");
   set_list(tree, "build/docs", "!*.pdf");
+  set_list(tree, "build/a", "final: *\n!*.pdf");
   pthread_t threads[4];
   for (int i = 0; i < 4; i++) assert(pthread_create(&threads[i], NULL, ask_many_times, tree) == 0);
   for (int i = 0; i < 4; i++) assert(pthread_join(threads[i], NULL) == 0);
@@ -103,6 +116,7 @@ int main(void) {
   run(empty_bytes_may_be_null);
   run(bad_input_is_refused);
   run(a_removed_list_stops_counting);
+  run(answers_say_what_is_final);
   run(threads_can_ask_at_once);
   return 0;
 }
