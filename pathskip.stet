@@ -3,7 +3,7 @@
 // A path is given from the top of the tree, with one slash between its names, as in `src/main.c`.
 // The top itself is the empty path.
 
-part proofs/exceptions, proofs/tally, proofs/tree
+part proofs/exceptions, proofs/seals, proofs/tally, proofs/tree
 
 // A panic would end the daemon, and anyone who shares a folder can write a list or name a file.
 must only panic explicitly
@@ -211,6 +211,16 @@ fn Tree.final_line(self, path: [u8], subject: Subject) -> Line? {
 
     if not paths.is_prefix_end(path, at) or not @with_finals.has(path[..at]) { continue }
     list = @lists.get(path[..at]) else panic("each prefix in with_finals has a list")
+    prove every key, other in @lists {
+      every rule in other.rules {
+        if key.size == at and is_final_on(other, rule, path, subject) { identical(other, list) }
+      }
+    }
+
+    prove every rule in list.rules {
+      list.depth_on(rule, path, subject) == list.depth(rule, path[at..], subject)
+    }
+
     if list.last_final(path[at..], subject) is some(line) { return line }
   }
 
@@ -401,7 +411,7 @@ export fn Tree.look_below(self, folder: [u8]) -> Outlook fails Refusal {
     if result.line is some(line) {
       @is_held_open_by(line, folder)
     } else {
-      every _, list in @lists {
+      not @has_exception_within(paths.prefix(folder)) and every _, list in @lists {
         every rule in list.rules { not list.settles(rule, folder) }
       }
     }
@@ -444,8 +454,11 @@ spec fn Tree.is_closed_by(self, line: Line, folder: [u8]) -> Bool {
 
 spec fn Tree.is_held_open_by(self, line: Line, folder: [u8]) -> Bool {
   prefix = paths.prefix(folder)
-  @is_exception_within(line, prefix)
-    or (@is_all_undone(prefix, :any_entry) and @is_strongest_opening(line, prefix))
+  if @has_exception_within(prefix) {
+    @is_exception_within(line, prefix) and @is_first_within(line, prefix)
+  } else {
+    @is_all_undone(prefix, :any_entry) and @is_strongest_opening(line, prefix)
+  }
 }
 
 // Says that a line is the strongest of the exceptions that are as deep as every closing line.
@@ -478,6 +491,16 @@ spec fn Tree.is_exception_within(self, line: Line, prefix: [u8]) -> Bool {
     and any rule in list.rules { list.is_cited(rule, line) and list.is_live_exception(rule) }
 }
 
+// Says that any other such exception is in a list that sorts later, or is earlier in the same one.
+spec fn Tree.is_first_within(self, line: Line, prefix: [u8]) -> Bool {
+  every key, list in @lists {
+    if prefix.is_prefix_of(key) and list.has_live_exception() and not @is_sealed(key) {
+      not key.less(paths.prefix(line.folder))
+        and (list.folder != line.folder or list.has_no_exception_after(line.number))
+    }
+  }
+}
+
 spec fn Tree.has_exception_within(self, prefix: [u8]) -> Bool {
   any key, list in @lists {
     prefix.is_prefix_of(key) and list.has_live_exception() and not @is_sealed(key)
@@ -489,10 +512,32 @@ spec fn Tree.has_exception_within(self, prefix: [u8]) -> Bool {
 fn Tree.exception_within(self, prefix: [u8]) -> Line? {
   from self
   claim (result is not none) == @has_exception_within(prefix)
-  claim if result is some(line) { @is_exception_within(line, prefix) }
+  claim if result is some(line) {
+    @is_exception_within(line, prefix) and @is_first_within(line, prefix)
+  }
 
   var later = @with_exceptions.iter().at_least(prefix)
   while later.next() is some(nearest) {
+    decreases later.entries().size
+    invariant later.is_valid() and not later.is_reversed()
+    invariant every entry in later.entries() {
+      @with_exceptions.has(entry.key) and not entry.key.less(prefix)
+    }
+
+    // Each list that has been passed over is sealed.
+    invariant every key, list in @lists {
+      if prefix.is_prefix_of(key) and list.has_live_exception() and not @is_sealed(key) {
+        any entry in later.entries() { entry.key == key }
+      }
+    }
+
+    prove every entry in later.entries() { not entry.key.less(nearest.key) }
+    prove every key, list in @lists {
+      if prefix.is_prefix_of(key) and list.has_live_exception() and not @is_sealed(key) {
+        not key.less(nearest.key)
+      }
+    }
+
     prove every key, _ in @lists {
       if prefix.is_prefix_of(key) and not key.less(nearest.key) { prefix.is_prefix_of(nearest.key) }
     } by {
@@ -507,6 +552,13 @@ fn Tree.exception_within(self, prefix: [u8]) -> Line? {
     // A sealed folder may have any number of lists in it. They all sort before its name and a `0`,
     // which is the byte after a slash.
     if @outermost_sealed(nearest.key) is some(folder) {
+      prove every key, _ in @lists {
+        if not key.less(nearest.key) and key.less(folder + ['0']) { @is_sealed(key) }
+      } by {
+        keys_inside_sort_together(folder, nearest.key, key)
+        a_seal_covers_the_folders_inside(self, folder + ['/'], key)
+      }
+
       later = later.at_least(concat([folder, "0"]))
     }
   }

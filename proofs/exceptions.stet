@@ -38,7 +38,7 @@ pub proof fn an_exception_never_undoes_what_is_deeper(
 }
 
 // As in git, where every folder above a path is included, the strongest line that names the path
-// gives the verdict.
+// gives the verdict, unless a final line matches.
 pub proof fn the_strongest_to_name_a_path_decides(
   tree: Tree,
   path: [u8],
@@ -55,9 +55,9 @@ pub proof fn the_strongest_to_name_a_path_decides(
     }
   }
 
-  require syntax.is_path(path)
+  require syntax.is_path(path), not tree.has_final(path, :known(kind))
 
-  // By `decide`'s claims, this says that each folder above the path is included.
+  // By `decide`'s claims, this holds if each folder above the path is included.
   require every end in 0..path.size {
     if path[end] == '/' { tree.is_all_undone(path[..end], :known(:folder)) }
   }

@@ -42,8 +42,10 @@ pub proof fn skipping_loses_nothing(tree: Tree, folder: [u8], path: [u8], kind: 
     not (outlook.is_safe_to_skip and decision.is_included)
   }
 
+  a_seal_covers_the_paths_inside(tree, folder, path, kind)
   if tree.look_below(folder) returns outlook
       and outlook.is_safe_to_skip
+      and not outlook.is_sealed
       and outlook.line is some(closing)
       and tree.decide(path, kind) returns decision {
     tree.lists[paths.prefix(closing.folder)].holds_inside(folder, path, kind)
@@ -63,6 +65,7 @@ proof fn a_closed_folder_excludes(
 ) {
   require paths.is_inside(path, folder), tree.is_closed_by(closing, folder)
   require tree.is_strongest_to_undo(cited, path, :known(kind))
+  require not tree.has_final(path, :known(kind))
   claim not tree.is_all_undone(path, :known(kind))
 
   prefix = paths.prefix(folder)
@@ -89,6 +92,7 @@ proof fn a_closed_folder_excludes(
   } else {
     // The list is inside the closed folder, so a line such as `*` follows all of its exceptions.
     prove prefix.is_prefix_of(paths.prefix(list.folder))
+    a_seal_covers_the_paths_inside(tree, list.folder, path, kind)
     prove not list.has_live_exception()
 
     // Such a line matches every path in the list's own folder, and is stronger than the cited one.
@@ -119,8 +123,10 @@ pub proof fn lists_stay_in_their_folders(
   other_lists_decide(before, after, folder, path, :known(kind))
   other_lists_decide(after, before, folder, path, :known(kind))
   if before.decide(path, kind) returns first and after.decide(path, kind) returns second {
-    prove first.is_included == second.is_included
-    if first.line is some(one) and second.line is some(other) {
+    prove first.is_final == second.is_final and first.is_included == second.is_included
+    if first.is_final and first.line is some(one) and second.line is some(other) {
+      one_final_line_is_chosen(before, after, one, other, path, :known(kind))
+    } else if first.line is some(one) and second.line is some(other) {
       list = before.lists[paths.prefix(one.folder)]
       prove identical(after.lists.get(paths.prefix(one.folder)), some(list))
       prove every rule in list.rules {
@@ -165,6 +171,7 @@ proof fn other_lists_decide(before: Tree, after: Tree, folder: [u8], path: [u8],
 
   claim if after.is_all_undone(path, subject) { before.is_all_undone(path, subject) }
   claim if before.has_exclusion(path, subject) { after.has_exclusion(path, subject) }
+  claim if before.has_final(path, subject) { after.has_final(path, subject) }
 }
 
 // Nor does it change whether another folder is skipped, unless one of the two is inside the other.
@@ -179,6 +186,18 @@ pub proof fn lists_leave_other_folders_alone(before: Tree, after: Tree, folder: 
   prefix = paths.prefix(other)
   other_lists_decide(before, after, folder, prefix, :any_entry)
   other_lists_decide(after, before, folder, prefix, :any_entry)
+  prove every key, _ in before.lists {
+    if prefix.is_prefix_of(key) and after.is_sealed(key) { before.is_sealed(key) }
+  } by {
+    other_lists_decide(after, before, folder, key, :any_entry)
+  }
+
+  prove every key, _ in after.lists {
+    if prefix.is_prefix_of(key) and before.is_sealed(key) { after.is_sealed(key) }
+  } by {
+    other_lists_decide(before, after, folder, key, :any_entry)
+  }
+
   prove before.has_exception_within(prefix) == after.has_exception_within(prefix)
 }
 
@@ -204,6 +223,7 @@ pub proof fn only_an_exception_holds_a_folder_open(tree: Tree, folder: [u8]) {
     entry_depths(tree, folder)
     closing_list = tree.lists[paths.prefix(exclusion.folder)]
     closing_list.holds_for_folder(folder)
+    prove not decision.is_final
     prove outlook.line is not none
     if outlook.line is some(line) and not tree.is_exception_within(line, paths.prefix(folder)) {
       list = tree.lists[paths.prefix(line.folder)]
@@ -228,7 +248,7 @@ proof fn an_opening_reaches_inside(
 
   require tree.has_rule(closing_list, closing),
     tree.stands(closing_list, closing, folder, :known(:folder))
-  require syntax.is_path(folder)
+  require syntax.is_path(folder), not tree.is_sealed(prefix)
   require tree.has_rule(list, opening),
     list.is_cited(opening, line),
     tree.opens(list, opening, prefix)

@@ -314,7 +314,8 @@ pub fn IgnoreList.live_exception(self) -> Line? {
   from self
   claim (result is not none) == @has_live_exception()
   claim if result is some(line) {
-    any each in @rules { @is_cited(each, line) and @is_live_exception(each) }
+    @has_no_exception_after(line.number)
+      and any each in @rules { @is_cited(each, line) and @is_live_exception(each) }
   }
 
   prove every each in @rules { each.settles([]) == (@depth(each, "", :any_entry) > 0) } by {
@@ -323,6 +324,10 @@ pub fn IgnoreList.live_exception(self) -> Line? {
 
   last = try @last_match("", :any_entry, least: 0)
   if last.is_exception { last.line } else { none }
+}
+
+pub spec fn IgnoreList.has_no_exception_after(self, number: Int) -> Bool {
+  every each in @rules { each.number <= number or not each.is_exception }
 }
 
 pub spec fn IgnoreList.has_live_exception(self) -> Bool {

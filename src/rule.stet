@@ -54,6 +54,9 @@ pub fn Rule.parse(text: [u8], number: Size) -> Rule? fails Mistake {
 
 // Returns the pattern in what follows `final:`.
 fn final_body(rest: [u8]) -> [u8] fails Mistake {
+  claim syntax.read_final(rest) == if succeeds { syntax.read_pattern(result) } else { none }
+
+  proof blanks_change_nothing(rest, rest.skip(0, blanks))
   body = rest.trim_start_chars(blanks)
   if body.is_empty() { fail :empty_final }
   if body.starts_with("!") { fail :final_exception }
@@ -202,6 +205,14 @@ proof fn Rule.covers_if_deep(self, names: [[u8]]) {
   line_names_as_read(@pattern, @target, @text, names, true)
   @pattern.covers_what_it_spans(names)
   if names.size > 0 { @covers_if_deep(names[..names.size - 1]) }
+}
+
+// An exclusion that closes a folder closes each folder inside it.
+pub proof fn Rule.closes_folders_inside(self, folder: [[u8]], inner: [[u8]]) {
+  require not @is_exception, folder.is_prefix_of(inner)
+  claim if @settles(folder) { @settles(inner) }
+
+  @pattern.carries_over(folder, inner)
 }
 
 // No path inside a folder does better than its unknown entry, which has `names`. An exclusion is at

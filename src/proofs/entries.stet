@@ -29,6 +29,26 @@ pub proof fn IgnoreList.entry_depth(self, candidate: Rule, folder: [u8]) {
   }
 }
 
+// This is `Rule.closes_folders_inside`, for the prefixes of two folders.
+pub proof fn IgnoreList.closes_folders_inside(self, candidate: Rule, prefix: [u8], inner: [u8]) {
+  require not candidate.is_exception, @depth_on(candidate, prefix, :any_entry) > 0
+  require prefix.size == 0 or prefix.last() == '/', prefix.is_prefix_of(inner)
+  claim @depth_on(candidate, inner, :any_entry) > 0
+
+  start = paths.prefix(@folder).size
+  (near, far) = (prefix[start..], inner[start..])
+  if near.size > 0 {
+    parts_join(near[..near.size - 1], '/', [])
+    parts_join(near[..near.size - 1], '/', far[near.size..])
+    prove near == near[..near.size - 1] + ['/'] + []
+    prove far == near[..near.size - 1] + ['/'] + far[near.size..]
+  }
+
+  candidate.has_depth_if_it_settles(near.parts('/'))
+  candidate.has_depth_if_it_settles(far.parts('/'))
+  candidate.closes_folders_inside(paths.names_in(near), paths.names_in(far))
+}
+
 // This is `Rule.bounds_paths_inside`, for each rule and with depths from the top of the tree.
 pub spec fn IgnoreList.is_sound(self, folder: [u8], path: [u8], kind: Kind) -> Bool {
   prefix = paths.prefix(folder)

@@ -32,6 +32,14 @@ spec fn pattern_applies(found: Pattern, target: Target, names: [[u8]], kind: Kin
   names.size > 0 and found.covers(if is_named { names } else { names[..names.size - 1] })
 }
 
+proof fn blanks_change_nothing(rest: [u8], count: Int) {
+  require 0 <= count <= rest.size, every i in 0..count { rest[i] == ' ' or rest[i] == '\t' }
+  claim syntax.read_final(rest) == syntax.read_final(rest[count..])
+  decreases count
+
+  if count > 0 { blanks_change_nothing(rest[1..], count - 1) }
+}
+
 proof fn stars_are_readable_parts(parts: [[u8]]) {
   claim every part in parts {
     if syntax.is_any_depth(part) { syntax.read_pieces(part) is not none }

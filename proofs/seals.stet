@@ -1,0 +1,69 @@
+// What final lines and sealed folders guarantee.
+
+part of pathskip
+
+// Every folder inside a sealed one is sealed too.
+pub proof fn a_seal_covers_the_folders_inside(tree: Tree, prefix: [u8], inner: [u8]) {
+  require prefix.size == 0 or prefix.last() == '/', prefix.is_prefix_of(inner)
+  claim if tree.is_sealed(prefix) { tree.is_sealed(inner) }
+
+  prove every _, list in tree.lists {
+    every rule in list.rules {
+      if is_final_on(list, rule, prefix, :any_entry) { is_final_on(list, rule, inner, :any_entry) }
+    }
+  } by {
+    list.closes_folders_inside(rule, prefix, inner)
+  }
+}
+
+// A final line matches each path in a sealed folder.
+proof fn a_seal_covers_the_paths_inside(tree: Tree, folder: [u8], path: [u8], kind: Kind) {
+  require paths.is_inside(path, folder)
+  claim if tree.is_sealed(paths.prefix(folder)) { tree.has_final(path, :known(kind)) }
+
+  prove every _, list in tree.lists {
+    every rule in list.rules {
+      if is_final_on(list, rule, paths.prefix(folder), :any_entry) {
+        is_final_on(list, rule, path, :known(kind))
+      }
+    }
+  } by {
+    list.holds_inside(folder, path, kind)
+  }
+}
+
+// Only the keys inside a folder sort between its prefix and its name with a `0` after it.
+proof fn keys_inside_sort_together(folder: [u8], first: [u8], key: [u8]) {
+  require (folder + ['/']).is_prefix_of(first), not key.less(first), key.less(folder + ['0'])
+  claim (folder + ['/']).is_prefix_of(key)
+  decreases folder.size
+
+  less_past(key, first, 0)
+  less_past(key, folder + ['0'], 0)
+  if folder.size > 0 {
+    less_past(key, first, 1)
+    less_past(key, folder + ['0'], 1)
+    keys_inside_sort_together(folder[1..], first[1..], key[1..])
+  }
+}
+
+// Two trees choose the same final line, if each has the list that the other cites.
+proof fn one_final_line_is_chosen(
+  before: Tree,
+  after: Tree,
+  one: Line,
+  other: Line,
+  path: [u8],
+  subject: Subject,
+) {
+  require before.is_chosen_final(one, path, subject), after.is_chosen_final(other, path, subject)
+  require before.shares_list(after, paths.prefix(one.folder))
+  require before.shares_list(after, paths.prefix(other.folder))
+  claim one == other
+
+  prove one.folder == other.folder and one.number == other.number
+}
+
+spec fn Tree.shares_list(self, other: Tree, prefix: [u8]) -> Bool {
+  identical(@lists.get(prefix), other.lists.get(prefix))
+}
