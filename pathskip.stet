@@ -3,7 +3,7 @@
 // A path is given from the top of the tree, with one slash between its names, as in `src/main.c`.
 // The top itself is the empty path.
 
-part proofs/exceptions, proofs/seals, proofs/tally, proofs/tree
+part proofs/exceptions, proofs/sealed_lists, proofs/seals, proofs/tally, proofs/tree
 
 // A panic would end the daemon, and anyone who shares a folder can write a list or name a file.
 must only panic explicitly

@@ -2,6 +2,35 @@
 
 part of pathskip
 
+// No exception, in any list, brings back a path that a final line matches.
+pub proof fn nothing_undoes_a_final_line(
+  tree: Tree,
+  path: [u8],
+  kind: Kind,
+  list: IgnoreList,
+  rule: Rule,
+) {
+  require tree.has_rule(list, rule), rule.text.starts_with("final:"), list.hits(rule, path, kind)
+  claim if tree.decide(path, kind) returns decision {
+    not decision.is_included and decision.is_final
+  }
+
+  hits_have_depth(tree, path, kind)
+}
+
+// A folder is called sealed just if a final line closes it.
+pub proof fn a_final_line_seals_what_it_closes(tree: Tree, folder: [u8]) {
+  claim if tree.look_below(folder) returns outlook {
+    outlook.is_sealed == any _, list in tree.lists {
+      any rule in list.rules {
+        rule.text.starts_with("final:") and list.settles(rule, folder)
+      }
+    }
+  }
+
+  entry_depths(tree, folder)
+}
+
 // Every folder inside a sealed one is sealed too.
 pub proof fn a_seal_covers_the_folders_inside(tree: Tree, prefix: [u8], inner: [u8]) {
   require prefix.size == 0 or prefix.last() == '/', prefix.is_prefix_of(inner)
@@ -62,8 +91,4 @@ proof fn one_final_line_is_chosen(
   claim one == other
 
   prove one.folder == other.folder and one.number == other.number
-}
-
-spec fn Tree.shares_list(self, other: Tree, prefix: [u8]) -> Bool {
-  identical(@lists.get(prefix), other.lists.get(prefix))
 }

@@ -107,7 +107,7 @@ proof fn a_closed_folder_excludes(
   }
 }
 
-// Whatever happens to a folder's list, a path outside that folder gets the same verdict and line.
+// Whatever happens to the lists in a folder, a path outside it gets the same verdict and line.
 pub proof fn lists_stay_in_their_folders(
   before: Tree,
   after: Tree,
@@ -115,7 +115,7 @@ pub proof fn lists_stay_in_their_folders(
   path: [u8],
   kind: Kind,
 ) {
-  require after.differs_only_at(folder, before), not paths.is_inside(path, folder)
+  require after.differs_only_within(folder, before), not paths.is_inside(path, folder)
   claim if before.decide(path, kind) returns first and after.decide(path, kind) returns second {
     first == second
   }
@@ -144,9 +144,20 @@ pub proof fn lists_stay_in_their_folders(
   }
 }
 
-// What's said of a subject carries over to a tree that only differs in a list that isn't above it.
+// Says that two trees only differ in the lists of a folder and of those inside it.
+spec fn Tree.differs_only_within(self, folder: [u8], other: Tree) -> Bool {
+  every prefix: List<u8> {
+    paths.prefix(folder).is_prefix_of(prefix) or @shares_list(other, prefix)
+  }
+}
+
+spec fn Tree.shares_list(self, other: Tree, prefix: [u8]) -> Bool {
+  identical(@lists.get(prefix), other.lists.get(prefix))
+}
+
+// What's said of a subject carries over to a tree that only differs in lists that aren't above it.
 proof fn other_lists_decide(before: Tree, after: Tree, folder: [u8], path: [u8], subject: Subject) {
-  require after.differs_only_at(folder, before)
+  require after.differs_only_within(folder, before)
   require not paths.prefix(folder).is_prefix_of(path)
     or (subject is :known(_) and paths.prefix(folder) == path)
   claim every prefix, list in before.lists {
