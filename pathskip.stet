@@ -211,12 +211,6 @@ fn Tree.final_line(self, path: [u8], subject: Subject) -> Line? {
 
     if not paths.is_prefix_end(path, at) or not @with_finals.has(path[..at]) { continue }
     list = @lists.get(path[..at]) else panic("each prefix in with_finals has a list")
-    prove every key, other in @lists {
-      every rule in other.rules {
-        if key.size == at and is_final_on(other, rule, path, subject) { identical(other, list) }
-      }
-    }
-
     prove every rule in list.rules {
       list.depth_on(rule, path, subject) == list.depth(rule, path[at..], subject)
     }
@@ -531,6 +525,7 @@ fn Tree.exception_within(self, prefix: [u8]) -> Line? {
       }
     }
 
+    // So any that counts is this one, or sorts after it.
     prove every entry in later.entries() { not entry.key.less(nearest.key) }
     prove every key, list in @lists {
       if prefix.is_prefix_of(key) and list.has_live_exception() and not @is_sealed(key) {
@@ -552,13 +547,7 @@ fn Tree.exception_within(self, prefix: [u8]) -> Line? {
     // A sealed folder may have any number of lists in it. They all sort before its name and a `0`,
     // which is the byte after a slash.
     if @outermost_sealed(nearest.key) is some(folder) {
-      prove every key, _ in @lists {
-        if not key.less(nearest.key) and key.less(folder + ['0']) { @is_sealed(key) }
-      } by {
-        keys_inside_sort_together(folder, nearest.key, key)
-        a_seal_covers_the_folders_inside(self, folder + ['/'], key)
-      }
-
+      proof passed_keys_are_sealed(self, folder, nearest.key)
       later = later.at_least(concat([folder, "0"]))
     }
   }
@@ -566,7 +555,8 @@ fn Tree.exception_within(self, prefix: [u8]) -> Line? {
   none
 }
 
-// Returns the shallowest sealed folder that a prefix names, which is never the top of the tree.
+// Returns the shallowest sealed folder on a prefix's path, apart from the top of the tree. Those
+// inside it are sealed too, so a binary search finds it.
 fn Tree.outermost_sealed(self, prefix: [u8]) -> [u8]? {
   from prefix
   claim if result is some(folder) {

@@ -64,11 +64,9 @@ pub proof fn sealed_lists_change_no_outlook(
         and first.line is some(one)
         and second.line is some(other) {
       prove first.is_sealed and second.is_sealed
-      prove one.folder.size <= list.folder.size and other.folder.size <= list.folder.size
       one_final_line_is_chosen(before, after, one, other, prefix, :any_entry)
     }
   } else {
-    prove before.is_sealed(paths.prefix(folder)) and after.is_sealed(paths.prefix(folder))
     other_folders_get_the_same_outlook(before, after, folder, asked)
   }
 }
@@ -204,7 +202,6 @@ proof fn one_opening_is_strongest(
   }
 
   prove one.folder == other.folder and one.number == other.number
-  prove before.shares_list(after, paths.prefix(one.folder))
   a_number_has_one_line(before.lists[paths.prefix(one.folder)], one, other)
 }
 

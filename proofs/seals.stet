@@ -61,19 +61,23 @@ proof fn a_seal_covers_the_paths_inside(tree: Tree, folder: [u8], path: [u8], ki
   }
 }
 
+proof fn passed_keys_are_sealed(tree: Tree, folder: [u8], first: [u8]) {
+  require tree.is_sealed(folder + ['/']), (folder + ['/']).is_prefix_of(first)
+  claim every key, _ in tree.lists {
+    if not key.less(first) and key.less(folder + ['0']) { tree.is_sealed(key) }
+  } by {
+    keys_inside_sort_together(folder, first, key)
+    a_seal_covers_the_folders_inside(tree, folder + ['/'], key)
+  }
+}
+
 // Only the keys inside a folder sort between its prefix and its name with a `0` after it.
 proof fn keys_inside_sort_together(folder: [u8], first: [u8], key: [u8]) {
   require (folder + ['/']).is_prefix_of(first), not key.less(first), key.less(folder + ['0'])
   claim (folder + ['/']).is_prefix_of(key)
   decreases folder.size
 
-  less_past(key, first, 0)
-  less_past(key, folder + ['0'], 0)
-  if folder.size > 0 {
-    less_past(key, first, 1)
-    less_past(key, folder + ['0'], 1)
-    keys_inside_sort_together(folder[1..], first[1..], key[1..])
-  }
+  if folder.size > 0 { keys_inside_sort_together(folder[1..], first[1..], key[1..]) }
 }
 
 // Two trees choose the same final line, if each has the list that the other cites.

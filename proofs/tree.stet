@@ -131,12 +131,16 @@ pub proof fn lists_stay_in_their_folders(
       prove identical(after.lists.get(paths.prefix(one.folder)), some(list))
       prove every rule in list.rules {
         if list.is_cited(rule, one) { yields_to(list, rule, other) }
+      } by {
+        cases first.is_included
       }
 
       later = after.lists[paths.prefix(other.folder)]
       prove identical(before.lists.get(paths.prefix(other.folder)), some(later))
       prove every rule in later.rules {
         if later.is_cited(rule, other) { yields_to(later, rule, one) }
+      } by {
+        cases second.is_included
       }
 
       prove one.folder == other.folder and one.number == other.number

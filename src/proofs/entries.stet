@@ -40,10 +40,9 @@ pub proof fn IgnoreList.closes_folders_inside(self, candidate: Rule, prefix: [u8
   if near.size > 0 {
     parts_join(near[..near.size - 1], '/', [])
     parts_join(near[..near.size - 1], '/', far[near.size..])
-    prove near == near[..near.size - 1] + ['/'] + []
-    prove far == near[..near.size - 1] + ['/'] + far[near.size..]
   }
 
+  // Having a depth on a folder's entry is the same as closing the folder.
   candidate.has_depth_if_it_settles(near.parts('/'))
   candidate.has_depth_if_it_settles(far.parts('/'))
   candidate.closes_folders_inside(paths.names_in(near), paths.names_in(far))
