@@ -23,14 +23,14 @@ says that a deeper list overrides and that the last matching line wins, read rul
 8. A folder is called safe to skip if a line excludes all that's in it, and no stronger exception
    matches the folder or could name something inside it.
 9. A list is taken whole or refused whole, and a refusal leaves the lists as they were.
-10. No exception, in any list, brings back a path that a final line matches. Such a verdict is called
-    final, and cites the last matching final line of the shallowest list that has one.
+10. No exception, in any list, brings back a path that a final line matches. Such a verdict is
+    called final, and cites the last matching final line of the shallowest list that has one.
 11. A path that no final line matches gets the verdict and line that it would without those lines.
 12. A folder is called sealed just if a final line closes it. It's then safe to skip, and cites the
     last such line of the shallowest list that has one.
 13. An exception in the list of a sealed folder holds no folder open, for as long as the seal lasts.
-14. Once a list above a folder has sealed it, the lists in that folder and inside it change no answer
-    about any path or folder, and `syncwalk` opens nothing in it.
+14. Once a list above a folder has sealed it, the lists in that folder and inside it change no
+    answer about any path or folder, and `syncwalk` opens nothing in it.
 
 ## Other rules
 - A list is refused, with the number of its first bad line, for an unclosed `[`, a backward range,
@@ -55,8 +55,8 @@ says that a deeper list overrides and that the last matching line wins, read rul
 - A folder that has to be walked may cite an exception that only names it or a folder above it, but
   only if that exception is deep enough to undo each line that closes the folder.
 - A list doesn't affect its own folder, so the top of the tree is always included.
-- `syncwalk` treats a symbolic link as a file. Outside the folders of rule 14, it stops with status 1
-  at a list that's refused or isn't a regular file, or at anything that it can't read. It does follow
-  a link to a list, and stops if that leads nowhere.
+- `syncwalk` treats a symbolic link as a file. Outside the folders of rule 14, it stops with status
+  1 at a list that's refused or isn't a regular file, or at anything that it can't read. It does
+  follow a link to a list, and stops if that leads nowhere.
 - `syncwalk` prints an ASCII control character in a name or a line in octal, as in `\012`. Its
   report is for people, and looks the same for a name that has those four characters.

@@ -52,14 +52,15 @@ int main(void) {
 |-|-|
 | `Tree_set_list(tree, folder, text)` | Sets or replaces a folder's list. Lists may come in any order. |
 | `Tree_remove_list(tree, folder)` | Forgets a folder's list. |
-| `Tree_decide(tree, path, kind)` | Gives `is_included`, and the deciding line if one matched. |
-| `Tree_look_below(tree, folder)` | Gives `is_safe_to_skip`, and the line that closes the folder or holds it open. |
+| `Tree_decide(tree, path, kind)` | Gives `is_included`, `is_final`, and the deciding line if one matched. |
+| `Tree_look_below(tree, folder)` | Gives `is_safe_to_skip`, `is_sealed`, and the line that closes the folder or holds it open. |
 | `explain(refusal)` | Puts a refusal in words. Free them with `pathskip_drop_Text`. |
 
 - A path starts at the top of the tree, as in `src/main.c`, and the top is `""`. It's refused if it
   has a leading, trailing or doubled slash, a `.` or `..`, or a zero byte. It needn't be UTF-8.
 - Prune by `look_below` alone, since an excluded folder may hold included files. It only knows the
-  lists that you've set, so set a folder's own list before you ask.
+  lists that you've set, so set a folder's own list before you rely on its answer. But if it calls
+  the folder sealed without that list, you needn't open the folder at all.
 - An excluded folder is safe to skip unless an exception that's stronger than its exclusion could
   name something inside it. After `obj/`, `!docs/` holds `docs/obj` open, and `!/docs/` doesn't.
 - `look_below` errs toward walking. After `build/`, `!build/a.txt` and `*.txt`, it still has you
@@ -84,12 +85,13 @@ int main(void) {
 | `cache/*` | What's directly in `cache`, but not `cache` itself. |
 | `cache/**` | What's in `cache` at every depth, but not `cache` itself. |
 | `!keep.log` | The same as without the `!`, but it's an exception, and not an exclusion. |
+| `final: *.key` | The same as without the `final:`, but no exception can undo it. |
 | `# note` | Nothing. A backslash makes the next character plain, as in `\#`, `\!` or `\*`. |
 
 A line *names* a file or folder when its pattern fits that very path, and *matches* that and all
-that's inside it. Its *depth* on a path is that of the deepest thing it names, among the path and the
-folders above it. One line is *stronger* than another if it's in a deeper list, or later in the same
-one. Of the lines that match a path:
+that's inside it. Its *depth* on a path is that of the deepest thing it names, among the path and
+the folders above it. One line is *stronger* than another if it's in a deeper list, or later in the
+same one. Of the lines that match a path, if none is final:
 
 - An exception *undoes* an exclusion if it's stronger, and its depth is at least as great. So an
   exception for a folder undoes exclusions of that folder and of those above it, but not of things
@@ -109,42 +111,87 @@ Take the lines `build/`, `*.o` and `!/build/docs/`:
 To bring back everything in a folder, write `!/build/docs/**`. As in git, `*`, `!*/` and `!*.c` keep
 only folders and C files.
 
+## Say "never"
+
+A line that begins with exactly `final:` is a *final* exclusion. Spaces and tabs after the colon are
+dropped, and the rest is a pattern. If that's empty, or begins with `!` or `#`, the list is refused.
+Write `final: \!a` for the name `!a`, and `\final:a` for an ordinary exclusion of the name
+`final:a`.
+
+A path that a final line matches is excluded, whatever exceptions there are in any list, and its
+verdict has `is_final`. If several match, the last one in the shallowest list is cited. Any other
+path is decided as if those lines weren't there.
+
+A folder is *sealed* if a final line closes it, as `cache/`, `cache/*` and `cache/**` close `cache`,
+and as `*` closes its own list's folder. Every folder inside it is then sealed too. A sealed folder
+is always safe to skip, and cites a final line that's chosen in the same way. The exceptions in its
+list hold no folder open, not even one above it. That list can still be set, refused and removed,
+and it counts again once the seal is gone.
+
+Take the lines `final: node_modules/`, `.env*` and `!.env.example`:
+
+| Path | Answer | Why |
+|-|-|-|
+| `.env.example` | Included by line 3 | It undoes line 2. |
+| `.env` | Excluded by line 2 | That isn't final, so an exception could bring it back. |
+| `node_modules/p/.env.example` | Excluded by line 1 | That's final, so line 3 can't undo it. |
+| `app/node_modules` | Sealed by line 1 | It's safe to skip, and `syncwalk` doesn't even open its list. |
+
+Whoever can write a list can take its final lines out. So to guard a shared folder, put them in a
+list above it.
+
 ## Limits
 
+- **Git and older builds of this library take a final line for a file's name.** They read
+  `final: *.key` without a word, and exclude no key. If they read the list too, add a plain `*.key`.
+  This build does the same with a line that's nearly final, such as `Final: *.key` or `final *.key`.
 - **Unlike in git, an exception can bring something back from an excluded folder.** So one for any
-  depth, such as `!*.md` or `!*/`, keeps the walker in every folder that a weaker line excluded. Put
-  the lines for folders that should never be walked after the exceptions.
+  depth, such as `!*.md` or `!*/`, keeps the walker in every folder that a weaker line excluded. Use
+  final lines for folders that should never be walked.
 - **A list counts only once the caller has given it.** After `build/`, `syncwalk` skips `build`, and
   so misses a `!keep` in `build/a/.syncignore`, until a line such as `!*.md` makes it walk there.
-- **Limiting a list's size is the caller's job.** Neither the library nor `syncwalk` does. A list can
-  take about 130 times its size in memory, and a hostile one can make each question take seconds.
+- **Limiting a list's size is the caller's job.** Neither the library nor `syncwalk` does. A list
+  can take about 130 times its size in memory, and a hostile one can make each question take
+  seconds.
 - **`syncwalk` stops at any list that it can't use,** even in an excluded folder, since that list
-  might have an exception. So a `lost+found` that it may not enter ends the whole walk.
+  might have an exception. So a `lost+found` that it may not enter ends the whole walk, unless a
+  list above has sealed it, as `final: /lost+found/` does.
+- **Sealed lists that you've set still take time.** To pass over their exceptions, `look_below` on a
+  folder above them asks a few more questions for each outermost sealed folder that holds any. It's
+  about 1 µs for each with ordinary lists, however many lists the folder holds.
 - **Some lines are accepted and miss their files,** as in git: `\./a`, `a[/]b`, a line that begins
   with a second byte order mark, as when two lists are joined, and lines that end in CR alone.
 
 ## What's proved
 
 src/syntax.stet says what each path and line means, in definitions that share nothing with the code.
-"Names", "matches" and "bad" below mean what it says. These hold for all lists and paths, byte for byte:
+"Names", "matches" and "bad" below mean what it says. These hold for all lists and paths, byte for
+byte:
 
 - A call is refused just if its path is bad, or its list has a bad line. The refusal gives the
   number of the first such line, and nothing changes.
 - A list that's accepted keeps just the lines that aren't blank or comments, with their true numbers
   and text. It makes no difference whether the last line has its LF.
-- Each path gets the verdict and the line that the rule of undoing gives. The cited line matches the
-  path, and nothing is excluded without a line.
+- No exception brings back a path that a final line matches. Just those verdicts are called final,
+  and they cite the last such line in the shallowest list.
+- Each other path gets the verdict and the line that the rule of undoing gives, in which a line that
+  doesn't match has no part. The cited line matches the path, and nothing is excluded without a
+  line.
 - An exception never undoes the exclusion of something deeper than what it names. If an exclusion
   names a path or a folder above it, the path stays excluded unless a stronger exception names that
   same thing, or something deeper on the way to the path, or the path itself.
-- Where every folder above a path is included, and any line names the path, the strongest such line
-  gives the verdict. Another line may be the one that's cited.
+- Where no final line matches a path, every folder above it is included, and any line names it, the
+  strongest such line gives the verdict. Another line may be the one that's cited.
 - No path inside a folder that's called safe to skip would be included, while the lists stay the
   same.
+- A folder is called sealed just if a final line closes it. It's then safe to skip, and cites the
+  last such line in the shallowest list. Every folder inside it is sealed too.
+- Once a list above a folder has sealed it, the lists in that folder and inside it change no part of
+  any answer from `decide` or `look_below`.
 - An excluded folder is called safe to skip unless an exception is cited that's stronger than the
   folder's exclusion, and is of one of two kinds:
-  - It's in the folder's own list or a deeper one, and no later line such as `*` closes that list's
-    whole folder.
+  - It's in the folder's own list or a deeper one, that list's folder isn't sealed, and no later
+    line such as `*` closes the whole of it.
   - It fits the folder's path as far as its first `**`, and either has a `**` or goes on past the
     folder.
 - Any folder is called safe to skip if a line closes it, as `cache/` and `cache/*` close `cache`,
@@ -164,12 +211,15 @@ src/syntax.stet says what each path and line means, in definitions that share no
   has all of the syntax but the byte order mark, bytes that aren't UTF-8, and classes other than
   `digit`.
 - That a line which spells out a path matches it, whatever is escaped, by tests/spelling.tests.
+- That taking out the final lines and the sealed lists changes no answer for a path that no final
+  line matches, or a folder that isn't sealed, on random lists in tests/model.tests.
 - Which mistake a refusal names, by the same model. The words of `explain` have a few examples.
-- The C interface, threads and the walker, by test/hosts.sh. A `kind` from C is checked on each
-  call.
+- The C interface, threads and the walker, by test/hosts.sh. That includes the walker's leaving a
+  sealed folder unopened. A `kind` from C is checked on each call.
 - Speed, by hosts/c/bench.c, which sets no limit on it. With 200 lines at the top of a tree and
   100,000 lists below it, a question takes about 5 µs, and the tree about 180 MB. Hostile lists of
   2 MB take about 0.1 s each to set and to ask about a short path. The time grows with a path's size
   times the size of the lists above it. Where an exception matches, `decide` may go through those
   lists twice, and `look_below` three times. Measured by hand, such a list took up to 12 s for one
-  path of 4 KB, or 31 s with an exception.
+  path of 4 KB, or 31 s with an exception. Final lines take one more pass. With 2 MB of them at the
+  top, and a sealed list 4 KB down, `look_below` took 43 s for the top itself.

@@ -101,7 +101,7 @@ static void try_many_undone_lines(void) {
   lap("2 MB of lines that undo each other", 4);
 }
 
-// Each of the 100,000 lists has an exception, and they stay in the tree when their folders are sealed.
+// Each of the 100,000 lists has an exception, and stays in the tree when its folder is sealed.
 static void try_sealed_lists(void) {
   set_list("", "home/\nfinal: user*/\n");
   lap_start = clock();

@@ -130,7 +130,7 @@ static void visit(pathskip_Tree *tree, const char *path) {
 }
 
 static void walk(pathskip_Tree *tree, const char *folder) {
-  // Nothing in a sealed folder is opened. In any other, the folder's own list may change the answer.
+  // Nothing in a sealed folder is opened. Any other's own list may change the answer.
   pathskip_Outlook outlook = look_below(tree, folder);
   if (!outlook.is_sealed && load_list(tree, folder)) outlook = look_below(tree, folder);
   if (outlook.is_safe_to_skip) {
