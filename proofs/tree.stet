@@ -140,7 +140,16 @@ pub proof fn lists_stay_in_their_folders(
       prove every rule in later.rules {
         if later.is_cited(rule, other) { yields_to(later, rule, one) }
       } by {
-        cases second.is_included
+        // Whichever way `after` came to cite its line, the same holds of that line in `before`.
+        if not second.is_included {
+          prove after.stands(later, rule, path, :known(kind))
+          prove before.stands(later, rule, path, :known(kind))
+        } else if after.has_exclusion(path, :known(kind)) {
+          prove after.undoes_any(later, rule, path, :known(kind))
+          prove before.undoes_any(later, rule, path, :known(kind))
+        } else {
+          prove later.hits(rule, path, kind)
+        }
       }
 
       prove one.folder == other.folder and one.number == other.number
