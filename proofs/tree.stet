@@ -131,8 +131,6 @@ pub proof fn lists_stay_in_their_folders(
       prove identical(after.lists.get(paths.prefix(one.folder)), some(list))
       prove every rule in list.rules {
         if list.is_cited(rule, one) { yields_to(list, rule, other) }
-      } by {
-        cases first.is_included
       }
 
       later = after.lists[paths.prefix(other.folder)]
