@@ -1,11 +1,15 @@
 # Notes
 
 ## Open questions
-None.
+- Should a list file keep the walker in an excluded folder? After `build/`, a list in `build` has a
+  list file that's included, so `build` can't be both safe to skip (rule 7, as it was) and lose
+  nothing (rule 1). The ticket on copying lists doesn't speak of skipping. For now the folder is
+  walked, since a needless walk only costs time. `final: build/` still has it skipped.
 
 ## Rules that must always hold
-README.md says what "names", "depth", "stronger", "undoes", "final" and "sealed" mean. Where SPEC.md
-says that a deeper list overrides and that the last matching line wins, read rules 3 to 6 and 10.
+README.md says what "names", "depth", "stronger", "undoes", "final", "sealed" and "list file" mean.
+Where SPEC.md says that a deeper list overrides and that the last matching line wins, read rules 3
+to 6, 10 and 15. Rules 3 to 6 are about the paths that aren't list files.
 
 1. Skipping a folder that's called safe to skip never loses a path that would be included.
 2. A list never affects paths outside its own folder.
@@ -19,9 +23,9 @@ says that a deeper list overrides and that the last matching line wins, read rul
    included one cites the strongest exception that undoes an exclusion, or else the strongest that
    matches, if any does.
 7. An excluded folder is called safe to skip, unless an exception that's stronger than its exclusion
-   could name something inside it.
-8. A folder is called safe to skip if a line excludes all that's in it, and no stronger exception
-   matches the folder or could name something inside it.
+   could name something inside it, or an included list file is inside it.
+8. A folder is called safe to skip if a line excludes all that's in it, no stronger exception
+   matches the folder or could name something inside it, and no included list file is inside it.
 9. A list is taken whole or refused whole, and a refusal leaves the lists as they were.
 10. No exception, in any list, brings back a path that a final line matches. Such a verdict is
     called final, and cites the last matching final line of the shallowest list that has one.
@@ -31,6 +35,9 @@ says that a deeper list overrides and that the last matching line wins, read rul
 13. An exception in the list of a sealed folder holds no folder open, for as long as the seal lasts.
 14. Once a list above a folder has sealed it, the lists in that folder and inside it change no
     answer about any path or folder, and `syncwalk` opens nothing in it.
+15. A list file is included, and cites no line, unless a final line matches it.
+16. The name of the lists changes no verdict or line for any other path. A tree that has no name has
+    no list files.
 
 ## Other rules
 - A list is refused, with the number of its first bad line, for an unclosed `[`, a backward range,
@@ -54,9 +61,13 @@ says that a deeper list overrides and that the last matching line wins, read rul
   `cache/**` and `!cache/keep/`.
 - A folder that has to be walked may cite an exception that only names it or a folder above it, but
   only if that exception is deep enough to undo each line that closes the folder.
+- A folder that's only walked for a list file cites no line. One that would be walked anyway cites
+  what it would with no name.
 - A list doesn't affect its own folder, so the top of the tree is always included.
 - `syncwalk` treats a symbolic link as a file. Outside the folders of rule 14, it stops with status
   1 at a list that's refused or isn't a regular file, or at anything that it can't read. It does
   follow a link to a list, and stops if that leads nowhere.
+- `syncwalk` takes a first argument of `--copy-lists` for the option, so a folder of that name is
+  given as `./--copy-lists`.
 - `syncwalk` prints an ASCII control character in a name or a line in octal, as in `\012`. Its
   report is for people, and looks the same for a name that has those four characters.
