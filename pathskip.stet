@@ -24,6 +24,8 @@ pub type Tree {
   with_exceptions: SortedMap<List<u8>, ()>,
   // The prefixes of the lists that have a final line, so that the others are only searched once.
   with_finals: Set<List<u8>>,
+  // The name of the list files, or nothing if the tree hasn't been given one.
+  list_name: List<u8>,
 }
   claim every prefix, list in @lists { prefix == paths.prefix(list.folder) }
   claim @with_exceptions.is_valid()
@@ -38,8 +40,10 @@ pub type Tree {
 
 pub data Decision {
   is_included: Bool,
-  line: Line?,             // The line that decided. If none matches, the path is included.
-  is_final: Bool = false,  // A final line excludes the path, so no exception can bring it back.
+  // The line that decided. If none matches, or the path is an included list file, there's none.
+  line: Line?,
+  // A final line excludes the path, so no exception can bring it back.
+  is_final: Bool = false,
 }
 
 pub data Outlook {
@@ -54,7 +58,7 @@ pub data Outlook {
 export fn Tree.new() -> Tree {
   claim result.lists.is_empty()
 
-  Tree { lists: Map(), with_exceptions: SortedMap.new(), with_finals: Set() }
+  Tree { lists: Map(), with_exceptions: SortedMap.new(), with_finals: Set(), list_name: [] }
 }
 
 // Gives a folder a list, in place of any that it had. `text` is the contents of an ignore file.
@@ -117,6 +121,15 @@ export fn Tree.remove_list(edit self, folder: [u8]) fails Refusal {
   @lists.swap_remove(prefix)
   @with_finals.swap_remove(prefix)
   _ = @with_exceptions.remove(prefix)
+}
+
+// Gives the name of the list files, such as `.syncignore`, in place of any that the tree had. While
+// a folder has a list, the file of that name in it is included, unless a final line matches it. The
+// empty name turns this off. If the call is refused, nothing changes.
+export fn Tree.set_list_name(edit self, name: [u8]) fails Refusal {
+  if name.has('/') { fail :bad_path }
+  check_path(name)
+  @list_name = name
 }
 
 spec fn Tree.differs_only_at(self, folder: [u8], other: Tree) -> Bool {
@@ -183,6 +196,8 @@ export fn Tree.decide(self, path: [u8], kind: Kind) -> Decision fails Refusal {
     return Decision { is_included: false, line, is_final: true }
   }
 
+  if @is_list_file(path, kind) { return Decision { is_included: true, line: none } }
+
   var tally = Tally {}
   if @standing_exclusion(path, :known(kind), edit tally) is some(line) {
     return Decision { is_included: false, line }
@@ -194,6 +209,13 @@ export fn Tree.decide(self, path: [u8], kind: Kind) -> Decision fails Refusal {
   strongest = @strongest_match(path, :known(kind), tally.shallowest_exclusion)
   proof the_match_undoes(self, tally, strongest, path, :known(kind))
   Decision { is_included: true, line: strongest?.line }
+}
+
+fn Tree.is_list_file(self, path: [u8], kind: Kind) -> Bool {
+  kind is :file
+    and not @list_name.is_empty()
+    and path.strip_suffix(@list_name) is some(prefix)
+    and @lists.has(prefix)
 }
 
 // Returns the last final line that matches, in the shallowest list that has one.

@@ -398,3 +398,72 @@ test "a list in a sealed folder is still set, refused and removed" {
   tree.remove_list("")
   expect tree.verdict("a/b/y") == "out by a/b:1:y" and tree.verdict(each("a/b/x", "a/c/z")) == "in"
 }
+
+// The name may be given before the lists or after them.
+fn named_tree_of(lists: [(Str, Str)]) -> Tree {
+  var tree = Tree.new()
+  is_named_first = each(false, true)
+  if is_named_first { tree.set_list_name(".syncignore") }
+  for (folder, text) in lists { tree.set_list(folder, text) }
+  if not is_named_first { tree.set_list_name(".syncignore") }
+  tree
+}
+
+test "a list file is included, for as long as the tree has its name" {
+  var tree = tree_of([("", ".*")])
+  expect tree.verdict(".syncignore") == "out by :1:.*"
+
+  tree.set_list_name(".syncignore")
+  expect tree.verdict(".syncignore") == "in"
+  expect tree.verdict(each(".env", ".SyncIgnore", ".a.syncignore", ".syncignore~"))
+    == "out by :1:.*"
+
+  tree.set_list_name("")
+  expect tree.verdict(".syncignore") == "out by :1:.*"
+}
+
+test "a file of that name is only a list file while its folder has a list" {
+  var tree = named_tree_of([("", ".*"), ("p", "secret.txt")])
+  expect tree.verdict("p/.syncignore") == "in"
+  expect tree.verdict("p/secret.txt") == "out by p:1:secret.txt"
+  expect tree.verdict(each("q/.syncignore", "p/q/.syncignore")) == "out by :1:.*"
+
+  expect tree.set_list("q", "[") fails :bad_line(_)
+  expect tree.verdict("q/.syncignore") == "out by :1:.*"
+
+  tree.set_list("q", "")
+  expect tree.verdict("q/.syncignore") == "in"
+
+  tree.remove_list("q")
+  expect tree.verdict("q/.syncignore") == "out by :1:.*"
+}
+
+test "a list file cites no exception, and a folder of that name is like any other" {
+  var tree = named_tree_of([("", ".syncignore\n!/.syncignore")])
+  expect tree.verdict(".syncignore") == "in"
+  expect tree.verdict(".syncignore", :folder) == "in by :2:!/.syncignore"
+
+  tree.set_list("", ".syncignore")
+  expect tree.verdict(".syncignore") == "in"
+  expect tree.verdict(".syncignore", :folder) == "out by :1:.syncignore"
+  expect tree.verdict(".syncignore/a") == "out by :1:.syncignore"
+}
+
+test "a final line still excludes a list file, whose list still counts" {
+  tree = named_tree_of([("", "final: /p/.syncignore\n.*"), ("p", "a")])
+  expect tree.verdict("p/.syncignore") == "out for good by :1:final: /p/.syncignore"
+  expect tree.verdict(".syncignore") == "in"
+  expect tree.verdict("p/a") == "out by p:1:a"
+}
+
+test "the name isn't a pattern, another replaces it, and a bad one changes nothing" {
+  var tree = named_tree_of([("", ".*\n*.txt")])
+  tree.set_list_name("*.txt")
+  if each(false, true) {
+    expect tree.set_list_name(each("a/b", ".", "..", "/", "a/", "a\u{0}")) fails :bad_path
+  }
+
+  expect tree.verdict("*.txt") == "in"
+  expect tree.verdict("a.txt") == "out by :2:*.txt"
+  expect tree.verdict(".syncignore") == "out by :1:.*"
+}
