@@ -26,6 +26,8 @@ pub type Tree {
   with_finals: Set<List<u8>>,
   // The name of the list files, or nothing if the tree hasn't been given one.
   list_name: List<u8>,
+  // The prefixes of all the lists, sorted. It's empty while there's no name, and so costs nothing.
+  with_list_files: SortedMap<List<u8>, ()>,
 }
   claim every prefix, list in @lists { prefix == paths.prefix(list.folder) }
   claim @with_exceptions.is_valid()
@@ -49,7 +51,7 @@ pub data Decision {
 pub data Outlook {
   is_safe_to_skip: Bool,
   // The line that excludes all of the folder's contents, or an exception that may include some. If
-  // there's neither, the folder has to be walked.
+  // there's neither, or a list file in it is included despite that line, it's walked with no line.
   line: Line?,
   // A final line closes the folder, so no list in it can have anything included.
   is_sealed: Bool = false,
@@ -58,7 +60,13 @@ pub data Outlook {
 export fn Tree.new() -> Tree {
   claim result.lists.is_empty()
 
-  Tree { lists: Map(), with_exceptions: SortedMap.new(), with_finals: Set(), list_name: [] }
+  Tree {
+    lists: Map(),
+    with_exceptions: SortedMap.new(),
+    with_finals: Set(),
+    list_name: [],
+    with_list_files: SortedMap.new(),
+  }
 }
 
 // Gives a folder a list, in place of any that it had. `text` is the contents of an ignore file.
@@ -97,6 +105,7 @@ export fn Tree.set_list(edit self, folder: [u8], text: [u8]) fails Refusal {
   }
 
   if list.has_final() { @with_finals.add(prefix) } else { @with_finals.swap_remove(prefix) }
+  if not @list_name.is_empty() { add_key(edit @with_list_files, prefix) }
   @lists[prefix] = list
 }
 
@@ -121,6 +130,7 @@ export fn Tree.remove_list(edit self, folder: [u8]) fails Refusal {
   @lists.swap_remove(prefix)
   @with_finals.swap_remove(prefix)
   _ = @with_exceptions.remove(prefix)
+  _ = @with_list_files.remove(prefix)
 }
 
 // Gives the name of the list files, such as `.syncignore`, in place of any that the tree had. While
@@ -130,6 +140,9 @@ export fn Tree.set_list_name(edit self, name: [u8]) fails Refusal {
   if name.has('/') { fail :bad_path }
   check_path(name)
   @list_name = name
+  @with_list_files = SortedMap.new()
+  if name.is_empty() { return }
+  for prefix, _ in @lists { add_key(edit @with_list_files, prefix) }
 }
 
 spec fn Tree.differs_only_at(self, folder: [u8], other: Tree) -> Bool {
@@ -446,19 +459,28 @@ export fn Tree.look_below(self, folder: [u8]) -> Outlook fails Refusal {
   // that's deeper than the folder undoes them all.
   strongest = @strongest_match(prefix, :any_entry, least: 0)
     else return Outlook { is_safe_to_skip: false, line: none }
-  if not strongest.is_exception or strongest.depth > paths.depth_of(prefix) {
-    return Outlook { is_safe_to_skip: not strongest.is_exception, line: strongest.line }
+  if not strongest.is_exception { return @outlook_if_closed(prefix, strongest.line) }
+  if strongest.depth > paths.depth_of(prefix) {
+    return Outlook { is_safe_to_skip: false, line: strongest.line }
   }
 
   var tally = Tally {}
   if @standing_exclusion(prefix, :any_entry, edit tally) is some(line) {
-    return Outlook { is_safe_to_skip: true, line }
+    return @outlook_if_closed(prefix, line)
   }
 
   // An exception that's too shallow for one of the exclusions isn't what holds the folder open.
   opening = @strongest_match(prefix, :any_entry, tally.deepest_exclusion)
   proof the_match_opens(self, tally, opening, prefix)
   Outlook { is_safe_to_skip: false, line: opening?.line }
+}
+
+// An ordinary line that closes a folder excludes all that's in it but the list files.
+fn Tree.outlook_if_closed(self, prefix: [u8], closing: Line) -> Outlook {
+  from closing
+
+  if @includes_list_within(prefix) { return Outlook { is_safe_to_skip: false, line: none } }
+  Outlook { is_safe_to_skip: true, line: closing }
 }
 
 spec fn Tree.is_sealed(self, prefix: [u8]) -> Bool { @has_final(prefix, :any_entry) }
@@ -575,6 +597,25 @@ fn Tree.exception_within(self, prefix: [u8]) -> Line? {
   }
 
   none
+}
+
+// Returns whether a folder, or any folder inside it, has a list file that's included.
+fn Tree.includes_list_within(self, prefix: [u8]) -> Bool {
+  if @list_name.is_empty() { return false }
+
+  var later = @with_list_files.iter().at_least(prefix)
+  while later.next() is some(nearest) {
+    if not nearest.key.starts_with(prefix) { return false }
+    if @final_line(concat([nearest.key, @list_name]), :known(:file)) is none { return true }
+
+    // As above, the lists in a sealed folder are all passed over at once.
+    if @final_line(nearest.key, :any_entry) is not none
+        and @outermost_sealed(nearest.key) is some(folder) {
+      later = later.at_least(concat([folder, "0"]))
+    }
+  }
+
+  false
 }
 
 // Returns the shallowest sealed folder on a prefix's path, apart from the top of the tree. Those

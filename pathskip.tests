@@ -467,3 +467,60 @@ test "the name isn't a pattern, another replaces it, and a bad one changes nothi
   expect tree.verdict("a.txt") == "out by :2:*.txt"
   expect tree.verdict(".syncignore") == "out by :1:.*"
 }
+
+test "a list file keeps the folders above it open, and cites no line for them" {
+  tree = named_tree_of([("", "build/"), ("build/x/y", "")])
+  expect tree.verdict("build/x/y/.syncignore") == "in"
+  expect tree.advice(each("build", "build/x", "build/x/y")) == "walk"
+  expect tree.advice(each("build/w", "build/x/y/z", "build/x/yy", "a/build")) == "skip by :1:build/"
+}
+
+test "so it does where its own list excludes everything, or a stronger exception is too shallow" {
+  expect named_tree_of([("", "*")]).advice("") == "walk"
+  expect named_tree_of([("a", "!x\n*")]).advice("a") == "walk"
+  expect named_tree_of([("", "obj/\n!/docs/"), ("docs/obj", "")]).advice("docs/obj") == "walk"
+}
+
+test "an exception that holds such a folder open is still cited" {
+  expect named_tree_of([("", "a/\n!*.md"), ("a", "")]).advice("a") == "walk by :2:!*.md"
+  expect named_tree_of([("", "a/"), ("a", ""), ("a/b", "!x")]).advice("a") == "walk by a/b:1:!x"
+}
+
+test "a folder can be skipped again once its list or the name has gone" {
+  var tree = named_tree_of([("", "a/"), ("a/b", "x")])
+  expect tree.set_list_name(".") fails :bad_path
+  expect tree.set_list("a/c", "[") fails :bad_line(_)
+  expect tree.advice("a") == "walk"
+
+  if each(false, true) { tree.remove_list("a/b") } else { tree.set_list_name("") }
+  expect tree.advice("a") == "skip by :1:a/"
+}
+
+test "a list file that a final line matches holds nothing open" {
+  line = each("final: .syncignore", "final: /a/b/.*", "final: b/", "final: /a/b/*")
+  var tree = named_tree_of([("", "a/\n{line}"), ("a/b", "")])
+  expect tree.advice("a") == "skip by :1:a/"
+
+  tree.set_list("", "a/")
+  expect tree.advice("a") == "walk"
+  expect named_tree_of([("", "a/"), ("a", "final: /.syncignore")]).advice("a") == "skip by :1:a/"
+  expect named_tree_of([("", "final: a/"), ("a", "")]).advice("a") == "skip sealed by :1:final: a/"
+}
+
+test "whether a final line matches a list file goes by the name, and by its being a file" {
+  var tree = named_tree_of([("", "a/\nfinal: .syncignore\nfinal: other/"), ("a", "")])
+  expect tree.advice("a") == "skip by :1:a/"
+
+  tree.set_list_name("other")
+  expect tree.advice("a") == "walk"
+}
+
+test "a list file beside or below those that are excluded still holds the folders above it open" {
+  beside = each("a/b", "a/m-", "a/m.x", "a/m0", "a/m0/x", "a/mm", "a/n/x", "a/z")
+  var tree = named_tree_of([("", "a/\nfinal: m/\nfinal: /a/n/.syncignore")])
+  for folder in ["a/m", "a/m/m", "a/m/x/y", "a/m/é", "a/n", "a/n/m"] { tree.set_list(folder, "") }
+  expect tree.advice("a") == "skip by :1:a/"
+
+  tree.set_list(beside, "")
+  expect tree.advice("a") == "walk"
+}
