@@ -11,7 +11,7 @@ data Cited { folder: Text, number: Int, text: Text }
 
 data Entry { text: Text, meaning: ModelLine? }
 
-type Model { lists: Map<Text, List<Entry>> = Map() }
+type Model { lists: Map<Text, List<Entry>> = Map(), list_name: Text = "" }
 
 // Returns the first bad line, and then changes nothing.
 fn Model.set_list(edit self, folder: Str, lines: [Text]) -> BadLine? {
@@ -77,9 +77,25 @@ fn Model.final_line(self, path: Str, kind: Kind) -> Cited? {
 // just if it matches a file of that name in it.
 fn Model.seal(self, folder: Str) -> Cited? { @final_line("{folder}/zz".trim_prefix("/"), :file) }
 
+fn Model.list_files(self) -> List<Text> {
+  if @list_name == "" { return [] }
+  @lists.keys().map(folder => "{folder}/{@list_name}".trim_prefix("/"))
+}
+
+fn Model.is_list_file(self, path: Str, kind: Kind) -> Bool {
+  kind is :file and @list_files().has(path)
+}
+
+fn Model.has_included_list_file(self, folder: Str) -> Bool {
+  @list_files().any(path => {
+    (folder == "" or path.starts_with("{folder}/")) and @final_line(path, :file) is none
+  })
+}
+
 // Tries every pair of matching lines.
 fn Model.deciding_line(self, path: Str, kind: Kind) -> Cited? {
   if @final_line(path, kind) is some(line) { return line }
+  if @is_list_file(path, kind) { return none }
 
   found = @matches(path, kind)
   for at, each in reverse found {
@@ -136,11 +152,17 @@ fn sometimes_final(edit rng: Rng, line: Str) -> Text {
   pick(edit rng, ["final:", "final: ", "final:\t "], 1) + line
 }
 
-// Sets, replaces and removes lists at random, in both. Some of the lists are refused.
+// Sets, replaces and removes lists at random, in both. Some of the lists are refused. In half of
+// the worlds, the name of the lists changes at random too.
 fn random_world(seed: Int) -> (Tree, Model) {
   var rng = random.new(seed), tree = Tree.new(), model = Model {}
-  (is_crowded, has_finals) = (each(false, true), each(false, true))
+  (is_crowded, has_finals, has_names) = (each(false, true), each(false, true), each(false, true))
   for _ in 0..8 {
+    if has_names and rng.below(3) == 0 {
+      model.list_name = pick(edit rng, few_names + [""], 1)
+      tree.set_list_name(model.list_name)
+    }
+
     depth = rng.below(3)
     folder = pick(edit rng, few_names, depth)
     if rng.below(5) == 0 {
@@ -187,12 +209,28 @@ fn without_finals(entries: [Entry]) -> Text {
 test "a path that no final line matches is decided as it would be without them" (seed: u32) {
   (tree, model) = random_world(seed)
   var without = Tree.new()
+  without.set_list_name(model.list_name)
   for folder, entries in model.lists { without.set_list(folder, without_finals(entries)) }
 
   for path in paths_down_to(4) {
     for kind in Kind.all {
       if model.final_line(path, kind) is not none { continue }
       expect tree.decide(path, kind) == without.decide(path, kind)
+    }
+  }
+}
+
+test "the name changes no verdict or line but those of the list files" (seed: u32) {
+  (tree, model) = random_world(seed)
+  var unnamed = Tree.new()
+  for folder, entries in model.lists {
+    unnamed.set_list(folder, entries.map(entry => entry.text).join("\n"))
+  }
+
+  for path in paths_down_to(4) {
+    for kind in Kind.all {
+      if model.is_list_file(path, kind) and model.final_line(path, kind) is none { continue }
+      expect tree.decide(path, kind) == unnamed.decide(path, kind)
     }
   }
 }
@@ -208,7 +246,8 @@ test "a path that an exclusion names only comes back by an exception that names 
   for path in paths_down_to(4) {
     for kind in Kind.all {
       if model.lines_that_name(path, kind).last() is some(strongest)
-          and not strongest.is_exception {
+          and not strongest.is_exception
+          and not model.is_list_file(path, kind) {
         expect not tree.decide(path, kind).is_included
       }
     }
@@ -227,6 +266,7 @@ test "below included folders, the strongest line to name a path decides, unless 
 
     // As in git, a path that no line names is then included.
     for kind in Kind.all {
+      if model.is_list_file(path, kind) { continue }
       in_git = model.lines_that_name(path, kind).last()?.is_exception else true
       expect tree.decide(path, kind).is_included
         == (in_git and model.final_line(path, kind) is none)
@@ -267,8 +307,16 @@ test "a folder that isn't sealed gets the answer that it would with no sealed li
     if model.seal(folder) is none { without.set_list(folder, without_finals(entries)) }
   }
 
+  // `without` has no name either, so a list file that's included is all that may set them apart.
   for folder in paths_down_to(4) + [""] {
-    if model.seal(folder) is none { expect tree.look_below(folder) == without.look_below(folder) }
+    if model.seal(folder) is not none { continue }
+
+    (outlook, plain) = (tree.look_below(folder), without.look_below(folder))
+    if plain.is_safe_to_skip and model.has_included_list_file(folder) {
+      expect not outlook.is_safe_to_skip and not outlook.is_sealed and outlook.line is none
+    } else {
+      expect outlook == plain
+    }
   }
 }
 
@@ -288,7 +336,7 @@ test "the lists in a folder that's sealed from above change no answer" (seed: u3
   }
 }
 
-test "an excluded folder is only kept open by an exception" (seed: u32) {
+test "an excluded folder is only kept open by an exception or a list file" (seed: u32) {
   (tree, model) = random_world(seed)
   for folder in paths_down_to(3) {
     outlook = tree.look_below(folder)
@@ -296,7 +344,8 @@ test "an excluded folder is only kept open by an exception" (seed: u32) {
       expect model.lists[line.folder.utf8_lossy()][line.number - 1].text.bytes == line.text
       expect outlook.is_safe_to_skip != line.text.starts_with("!")
     } else {
-      expect tree.decide(folder, :folder).is_included and not outlook.is_safe_to_skip
+      expect not outlook.is_safe_to_skip
+      expect tree.decide(folder, :folder).is_included or model.has_included_list_file(folder)
     }
   }
 }
@@ -319,6 +368,7 @@ test "an excluded folder is only kept open by a stronger exception that could na
     exclusion = model.deciding_line(folder, :folder) else continue
     outlook = tree.look_below(folder)
     if exclusion.text.starts_with("!") or outlook.is_safe_to_skip { continue }
+    if outlook.line is none and model.has_included_list_file(folder) { continue }
 
     expect copy_of(outlook.line) is some(cited)
       and model.could_open(cited, folder)
