@@ -61,6 +61,63 @@ include src/a.c  (.syncignore:3: !*.c)
 exclude src/id_rsa  (.syncignore:1: *)
 END
 
+# With --copy-lists, the lists are included, though other hidden files aren't.
+mkdir -p hidden/p
+touch hidden/.env hidden/p/secret.txt
+echo '.*' > hidden/.syncignore
+echo 'secret.txt' > hidden/p/.syncignore
+./syncwalk --copy-lists hidden > report
+diff - report <<'END'
+exclude .env  (.syncignore:1: .*)
+include .syncignore
+include p
+include p/.syncignore
+exclude p/secret.txt  (p/.syncignore:1: secret.txt)
+END
+
+./syncwalk hidden > report
+diff - report <<'END'
+exclude .env  (.syncignore:1: .*)
+exclude .syncignore  (.syncignore:1: .*)
+include p
+exclude p/.syncignore  (.syncignore:1: .*)
+exclude p/secret.txt  (p/.syncignore:1: secret.txt)
+END
+
+# A closed folder is walked for its list, unless a final line matches that. A list further down in a
+# skipped folder is never found, and the one in a sealed folder, which is broken, is never opened.
+mkdir -p closed/all closed/build/obj closed/cache/deep closed/private closed/sealed
+touch closed/all/a closed/build/.syncignore closed/cache/deep/.syncignore
+printf '%s\n' 'build/' 'cache/' 'private/' 'final: sealed/' > closed/.syncignore
+echo '*' > closed/all/.syncignore
+echo 'final: /.syncignore' > closed/private/.syncignore
+echo '[' > closed/sealed/.syncignore
+./syncwalk --copy-lists closed > report
+diff - report <<'END'
+include .syncignore
+include all
+include all/.syncignore
+exclude all/a  (all/.syncignore:1: *)
+exclude build  (.syncignore:1: build/)
+include build/.syncignore
+exclude build/obj  (.syncignore:1: build/)
+skip    build/obj  (.syncignore:1: build/)
+exclude cache  (.syncignore:2: cache/)
+skip    cache  (.syncignore:2: cache/)
+exclude private  (.syncignore:3: private/)
+skip    private  (.syncignore:3: private/)
+exclude sealed  (.syncignore:4: final: sealed/)
+skip    sealed  (.syncignore:4: final: sealed/)
+END
+
+# The option goes before the one folder.
+for arguments in '' --copy-lists 'hidden --copy-lists' '--copy-lists hidden hidden' '-x hidden'; do
+  status=0
+  ./syncwalk $arguments > report 2>&1 || status=$?
+  test "$status" = 2
+  echo 'syncwalk: usage: syncwalk [--copy-lists] FOLDER' | diff - report
+done
+
 # Expects a walk of a folder to end with status 1, and to print just the given message.
 expect_stop() {
   status=0

@@ -1,5 +1,6 @@
 // Walks a folder as a sync daemon would, reading each .syncignore on the way, and prints what it
-// would copy. Symbolic links count as files, and aren't followed into folders.
+// would copy. Symbolic links count as files, and aren't followed into folders. With
+// --copy-lists, the lists themselves are included unless a final line matches them.
 #define _GNU_SOURCE
 #include <dirent.h>
 #include <err.h>
@@ -155,11 +156,17 @@ static void walk(pathskip_Tree *tree, const char *folder) {
 }
 
 int main(int argc, char **argv) {
-  if (argc != 2) errx(2, "usage: syncwalk FOLDER");
-  if (chdir(argv[1]) != 0) stop(argv[1], strerror(errno));
+  bool copies_lists = argc > 1 && strcmp(argv[1], "--copy-lists") == 0;
+  if (argc != (copies_lists ? 3 : 2)) errx(2, "usage: syncwalk [--copy-lists] FOLDER");
+  const char *top = argv[argc - 1];
+  if (chdir(top) != 0) stop(top, strerror(errno));
 
   pathskip_Tree tree;
   pathskip_Tree_new(&tree);
+  if (copies_lists) {
+    pathskip_NothingOrRefusal set = pathskip_Tree_set_list_name(&tree, bytes(LIST_NAME));
+    if (set.kind == pathskip_NothingOrRefusal_failed) refuse(LIST_NAME, &set.failed);
+  }
   walk(&tree, "");
   pathskip_drop_Tree(&tree);
 

@@ -85,12 +85,32 @@ static void answers_say_what_is_final(pathskip_Tree *tree) {
   assert(set.failed.bad_line.mistake == pathskip_Mistake_final_exception);
 }
 
+static void the_tree_keeps_its_own_copy_of_the_name(pathskip_Tree *tree) {
+  char name[] = ".syncignore";
+  set_list(tree, "", "*");
+  assert(pathskip_Tree_set_list_name(tree, bytes(name)).kind == pathskip_NothingOrRefusal_ok);
+  pathskip_Bytes with_terminator = {.data = (const uint8_t *)"a", .size = 2};
+  pathskip_NothingOrRefusal set = pathskip_Tree_set_list_name(tree, with_terminator);
+  assert(set.kind == pathskip_NothingOrRefusal_failed);
+  assert(set.failed.kind == pathskip_Refusal_bad_path);
+  memset(name, 'x', sizeof name);
+
+  pathskip_Decision decision = decide(tree, ".syncignore");
+  assert(decision.is_included && !decision.line.is_some && !decision.is_final);
+  assert(!can_skip(tree, ""));
+
+  pathskip_Bytes nothing = {.data = NULL, .size = 0};
+  assert(pathskip_Tree_set_list_name(tree, nothing).kind == pathskip_NothingOrRefusal_ok);
+  assert(!decide(tree, ".syncignore").is_included && can_skip(tree, ""));
+}
+
 static void *ask_many_times(void *tree) {
   for (int i = 0; i < 20000; i++) {
     char path[40];
     snprintf(path, sizeof path, "build/docs/%d.%s", i, i % 2 ? "pdf" : "aux");
     assert(decide(tree, path).is_included == i % 2);
     assert(can_skip(tree, "build/obj") && !can_skip(tree, "build"));
+    assert(decide(tree, "build/lib/.syncignore").is_included && !can_skip(tree, "build/lib"));
   }
   return NULL;
 }
@@ -99,6 +119,9 @@ static void threads_can_ask_at_once(pathskip_Tree *tree) {
   set_list(tree, "", "build/");
   set_list(tree, "build/docs", "!*.pdf");
   set_list(tree, "build/a", "final: *\n!*.pdf");
+  set_list(tree, "build/lib", "");
+  assert(pathskip_Tree_set_list_name(tree, bytes(".syncignore")).kind ==
+         pathskip_NothingOrRefusal_ok);
   pthread_t threads[4];
   for (int i = 0; i < 4; i++) assert(pthread_create(&threads[i], NULL, ask_many_times, tree) == 0);
   for (int i = 0; i < 4; i++) assert(pthread_join(threads[i], NULL) == 0);
@@ -117,6 +140,7 @@ int main(void) {
   run(bad_input_is_refused);
   run(a_removed_list_stops_counting);
   run(answers_say_what_is_final);
+  run(the_tree_keeps_its_own_copy_of_the_name);
   run(threads_can_ask_at_once);
   return 0;
 }
