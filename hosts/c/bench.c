@@ -116,6 +116,33 @@ static void try_sealed_lists(void) {
   assert(!can_skip("home"));
 }
 
+// The lists lose their exceptions, so that only their list files can hold a folder open.
+static void try_list_files(void) {
+  char path[40];
+  for (int i = 0; i < LISTS; i++) {
+    sprintf(path, "home/user%d/project%d", i % 100, i);
+    set_list(path, "/out/\n");
+  }
+  set_list("", "home/\n");
+  assert(can_skip("home"));
+
+  lap_start = clock();
+  pathskip_NothingOrRefusal set = pathskip_Tree_set_list_name(&tree, bytes(".syncignore"));
+  assert(set.kind == pathskip_NothingOrRefusal_ok);
+  lap("set_list_name", 1);
+
+  for (int i = 0; i < LISTS; i++) assert(!can_skip("home"));
+  lap("above 100,000 included list files", LISTS);
+
+  set_list("", "home/\nfinal: user*/\n");
+  for (int i = 0; i < 100; i++) assert(can_skip("home"));
+  lap("above 100 sealed folders of them", 100);
+
+  set_list("", "home/\nfinal: .syncignore\n");
+  assert(can_skip("home"));
+  lap("above 100,000 excluded list files", 1);
+}
+
 int main(void) {
   char path[2 * DEPTH + 20];
   pathskip_Tree_new(&tree);
@@ -155,6 +182,7 @@ int main(void) {
   try_huge_lists();
   try_many_undone_lines();
   try_sealed_lists();
+  try_list_files();
 
   pathskip_drop_Tree(&tree);
   return 0;
