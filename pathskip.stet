@@ -3,7 +3,12 @@
 // A path is given from the top of the tree, with one slash between its names, as in `src/main.c`.
 // The top itself is the empty path.
 
-part proofs/exceptions, proofs/sealed_lists, proofs/seals, proofs/tally, proofs/tree
+part proofs/exceptions
+part proofs/list_files
+part proofs/sealed_lists
+part proofs/seals
+part proofs/tally
+part proofs/tree
 
 // A panic would end the daemon, and anyone who shares a folder can write a list or name a file.
 must only panic explicitly
@@ -40,6 +45,13 @@ pub type Tree {
     @with_finals.has(prefix) == (@lists.get(prefix) is some(list) and list.has_final())
   }
 
+  claim @list_name.size == 0 or (syntax.is_name(@list_name) and not @list_name.has('/'))
+  claim @with_list_files.is_valid()
+  claim @with_list_files.size == if @list_name.size == 0 { 0 } else { @lists.size }
+  claim every prefix: List<u8> {
+    @with_list_files.has(prefix) == (@list_name.size > 0 and @lists.has(prefix))
+  }
+
 pub data Decision {
   is_included: Bool,
   // The line that decided. If none matches, or the path is an included list file, there's none.
@@ -58,7 +70,7 @@ pub data Outlook {
 }
 
 export fn Tree.new() -> Tree {
-  claim result.lists.is_empty()
+  claim result.lists.is_empty() and result.list_name.is_empty()
 
   Tree {
     lists: Map(),
@@ -137,16 +149,35 @@ export fn Tree.remove_list(edit self, folder: [u8]) fails Refusal {
 // a folder has a list, the file of that name in it is included, unless a final line matches it. The
 // empty name turns this off. If the call is refused, nothing changes.
 export fn Tree.set_list_name(edit self, name: [u8]) fails Refusal {
+  claim never panics
+  claim terminates
+  claim succeeds == (name.size == 0 or (syntax.is_name(name) and not name.has('/')))
+  claim if fails refusal { refusal is :bad_path and identical(self, old self) }
+  claim if succeeds { @list_name == name and identical(@lists, old @lists) }
+
   if name.has('/') { fail :bad_path }
   check_path(name)
   @list_name = name
-  @with_list_files = SortedMap.new()
-  if name.is_empty() { return }
-  for prefix, _ in @lists { add_key(edit @with_list_files, prefix) }
+  @with_list_files = if name.is_empty() { SortedMap.new() } else { sorted_prefixes(@lists) }
+}
+
+fn sorted_prefixes(lists: Map<List<u8>, IgnoreList>) -> SortedMap<List<u8>, ()> {
+  claim result.is_valid() and result.size == lists.size
+  claim every prefix: List<u8> { result.has(prefix) == lists.has(prefix) }
+
+  var prefixes = SortedMap<List<u8>, ()>.new()
+  for prefix, _ in lists {
+    invariant prefixes.is_valid() and prefixes.size == lists.size - _rest.size()
+    invariant every key: List<u8> { prefixes.has(key) == (lists.has(key) and not _rest.has(key)) }
+
+    add_key(edit prefixes, prefix)
+  }
+
+  prefixes
 }
 
 spec fn Tree.differs_only_at(self, folder: [u8], other: Tree) -> Bool {
-  every prefix: List<u8> {
+  @list_name == other.list_name and every prefix: List<u8> {
     prefix == paths.prefix(folder) or identical(@lists.get(prefix), other.lists.get(prefix))
   }
 }
@@ -178,8 +209,13 @@ export fn Tree.decide(self, path: [u8], kind: Kind) -> Decision fails Refusal {
       and @is_chosen_final(line, path, :known(kind))
   }
 
-  // Any other is excluded just if some exclusion isn't undone, and the strongest of those is cited.
-  claim if succeeds and not result.is_final {
+  // Any other list file is included, with no line.
+  claim if succeeds and not result.is_final and @has_list_file(path, kind) {
+    result.is_included and result.line is none
+  }
+
+  // Any other path is excluded just if an exclusion isn't undone, and the strongest such is cited.
+  claim if succeeds and not result.is_final and not @has_list_file(path, kind) {
     if result.is_included {
       @is_all_undone(path, :known(kind))
     } else {
@@ -189,7 +225,7 @@ export fn Tree.decide(self, path: [u8], kind: Kind) -> Decision fails Refusal {
 
   // An included path cites the strongest exception that undoes an exclusion. If there's nothing to
   // undo, it cites the strongest line that matches.
-  claim if succeeds and result.is_included {
+  claim if succeeds and result.is_included and not @has_list_file(path, kind) {
     if @has_exclusion(path, :known(kind)) {
       result.line is some(line) and @is_strongest_to_undo(line, path, :known(kind))
     } else {
@@ -225,10 +261,17 @@ export fn Tree.decide(self, path: [u8], kind: Kind) -> Decision fails Refusal {
 }
 
 fn Tree.is_list_file(self, path: [u8], kind: Kind) -> Bool {
+  claim result == @has_list_file(path, kind)
+
   kind is :file
     and not @list_name.is_empty()
     and path.strip_suffix(@list_name) is some(prefix)
     and @lists.has(prefix)
+}
+
+// A list file has the tree's name for them, and is directly in a folder that has a list.
+spec fn Tree.has_list_file(self, path: [u8], kind: Kind) -> Bool {
+  kind is :file and @list_name.size > 0 and any prefix, _ in @lists { path == prefix + @list_name }
 }
 
 // Returns the last final line that matches, in the shallowest list that has one.
@@ -432,17 +475,19 @@ export fn Tree.look_below(self, folder: [u8]) -> Outlook fails Refusal {
   }
 
   claim if succeeds and result.is_safe_to_skip and not result.is_sealed {
-    result.line is some(line) and @is_closed_by(line, folder)
+    result.line is some(line)
+      and @is_closed_by(line, folder)
+      and not @has_list_file_within(paths.prefix(folder))
   }
 
-  // A folder is only walked for a reason: an exception holds it open, or nothing excludes it all.
+  // A folder is only walked for a reason: an exception holds it open, nothing excludes it all, or
+  // a list file in it is included though a line closes it.
   claim if succeeds and not result.is_safe_to_skip {
     if result.line is some(line) {
       @is_held_open_by(line, folder)
     } else {
-      not @has_exception_within(paths.prefix(folder)) and every _, list in @lists {
-        every rule in list.rules { not list.settles(rule, folder) }
-      }
+      not @has_exception_within(paths.prefix(folder))
+        and (@is_unsettled(folder) or @is_held_open_by_a_list_file(folder))
     }
   }
 
@@ -488,6 +533,24 @@ spec fn Tree.is_sealed(self, prefix: [u8]) -> Bool { @has_final(prefix, :any_ent
 spec fn Tree.is_closed_by(self, line: Line, folder: [u8]) -> Bool {
   @is_strongest_standing(line, paths.prefix(folder), :any_entry)
     and not @has_exception_within(paths.prefix(folder))
+}
+
+spec fn Tree.is_unsettled(self, folder: [u8]) -> Bool {
+  every _, list in @lists {
+    every rule in list.rules { not list.settles(rule, folder) }
+  }
+}
+
+spec fn Tree.is_held_open_by_a_list_file(self, folder: [u8]) -> Bool {
+  prefix = paths.prefix(folder)
+  @has_list_file_within(prefix) and not @is_all_undone(prefix, :any_entry)
+}
+
+// Says that a folder, or one inside it, has a list file that no final line matches.
+spec fn Tree.has_list_file_within(self, prefix: [u8]) -> Bool {
+  @list_name.size > 0 and any key, _ in @lists {
+    prefix.is_prefix_of(key) and not @has_final(key + @list_name, :known(:file))
+  }
 }
 
 spec fn Tree.is_held_open_by(self, line: Line, folder: [u8]) -> Bool {
@@ -601,16 +664,43 @@ fn Tree.exception_within(self, prefix: [u8]) -> Line? {
 
 // Returns whether a folder, or any folder inside it, has a list file that's included.
 fn Tree.includes_list_within(self, prefix: [u8]) -> Bool {
+  claim result == @has_list_file_within(prefix)
+
   if @list_name.is_empty() { return false }
 
   var later = @with_list_files.iter().at_least(prefix)
   while later.next() is some(nearest) {
+    decreases later.entries().size
+    invariant later.is_valid() and not later.is_reversed()
+    invariant every entry in later.entries() {
+      @with_list_files.has(entry.key) and not entry.key.less(prefix)
+    }
+
+    // A final line matches each list file that has been passed over.
+    invariant every key, _ in @lists {
+      if prefix.is_prefix_of(key) and not @has_final(key + @list_name, :known(:file)) {
+        any entry in later.entries() { entry.key == key }
+      }
+    }
+
+    // So any that's included is this one, or sorts after it.
+    prove every entry in later.entries() { not entry.key.less(nearest.key) }
+    prove every key, _ in @lists {
+      if prefix.is_prefix_of(key) and not @has_final(key + @list_name, :known(:file)) {
+        not key.less(nearest.key) and prefix.is_prefix_of(nearest.key)
+      }
+    } by {
+      prefixed_keys_are_adjacent(prefix, nearest.key, key)
+    }
+
     if not nearest.key.starts_with(prefix) { return false }
     if @final_line(concat([nearest.key, @list_name]), :known(:file)) is none { return true }
 
     // As above, the lists in a sealed folder are all passed over at once.
     if @final_line(nearest.key, :any_entry) is not none
         and @outermost_sealed(nearest.key) is some(folder) {
+      proof passed_keys_are_sealed(self, folder, nearest.key)
+      proof sealed_list_files_are_final(self)
       later = later.at_least(concat([folder, "0"]))
     }
   }

@@ -4,7 +4,7 @@ part of pathskip
 
 // An exception never undoes the exclusion of something deeper than what it names. Say that an
 // exclusion names a path, or the folder above it at some depth. The path is then excluded, unless
-// a stronger exception names that same thing or a deeper one.
+// it's a list file, or a stronger exception names that same thing or a deeper one.
 pub proof fn an_exception_never_undoes_what_is_deeper(
   tree: Tree,
   path: [u8],
@@ -14,7 +14,7 @@ pub proof fn an_exception_never_undoes_what_is_deeper(
   depth: Int,
 ) {
   require tree.has_rule(list, exclusion), not exclusion.is_exception
-  require list.names_at(exclusion, path, kind, depth)
+  require list.names_at(exclusion, path, kind, depth), not tree.has_list_file(path, kind)
   require every _, other in tree.lists {
     every rule in other.rules {
       if rule.is_exception and is_stronger(other, rule, list, exclusion) {
@@ -38,7 +38,7 @@ pub proof fn an_exception_never_undoes_what_is_deeper(
 }
 
 // As in git, where every folder above a path is included, the strongest line that names the path
-// gives the verdict, unless a final line matches.
+// gives the verdict, unless a final line matches or it's a list file.
 pub proof fn the_strongest_to_name_a_path_decides(
   tree: Tree,
   path: [u8],
@@ -56,6 +56,7 @@ pub proof fn the_strongest_to_name_a_path_decides(
   }
 
   require syntax.is_path(path), not tree.has_final(path, :known(kind))
+  require not tree.has_list_file(path, kind)
 
   // By `decide`'s claims, this holds if each folder above the path is included.
   require every end in 0..path.size {
@@ -112,11 +113,12 @@ proof fn undone_above_is_undone(
   }
 }
 
-// A folder is safe to skip if a line closes it, and no stronger exception so much as fits its path.
-// That's so whether or not the folder itself is excluded.
+// A folder is safe to skip if a line closes it, no stronger exception so much as fits its path, and
+// no list file in it is included. That's so whether or not the folder itself is excluded.
 pub proof fn a_closed_folder_is_skipped(tree: Tree, folder: [u8], list: IgnoreList, closing: Rule) {
   require tree.has_rule(list, closing), not closing.is_exception, list.settles(closing, folder)
   require not tree.has_exception_within(paths.prefix(folder))
+  require not tree.has_list_file_within(paths.prefix(folder))
   require every _, other in tree.lists {
     every rule in other.rules {
       if rule.is_exception and other.settles(rule, folder) {

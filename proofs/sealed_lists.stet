@@ -108,13 +108,19 @@ proof fn other_folders_get_the_same_outlook(before: Tree, after: Tree, folder: [
   open_lists_are_shared(after, before, folder)
   other_lists_decide(before, after, folder, prefix, :any_entry)
   other_lists_decide(after, before, folder, prefix, :any_entry)
+  list_files_stay_within(before, after, folder, prefix)
+  list_files_stay_within(after, before, folder, prefix)
   entry_depths(before, asked)
   entry_depths(after, asked)
   prove before.has_exception_within(prefix) == after.has_exception_within(prefix)
   if before.look_below(asked) returns first and after.look_below(asked) returns second {
     prove first.is_sealed == second.is_sealed
     prove first.is_safe_to_skip == second.is_safe_to_skip
-    prove (first.line is none) == (second.line is none)
+    prove (first.line is none) == (second.line is none) by {
+      prove before.is_unsettled(asked) == after.is_unsettled(asked)
+      prove before.is_held_open_by_a_list_file(asked) == after.is_held_open_by_a_list_file(asked)
+    }
+
     if first.line is some(one) and second.line is some(other) {
       if first.is_sealed {
         one_final_line_is_chosen(before, after, one, other, prefix, :any_entry)

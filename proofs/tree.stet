@@ -49,6 +49,7 @@ pub proof fn skipping_loses_nothing(tree: Tree, folder: [u8], path: [u8], kind: 
       and outlook.line is some(closing)
       and tree.decide(path, kind) returns decision {
     tree.lists[paths.prefix(closing.folder)].holds_inside(folder, path, kind)
+    if tree.has_list_file(path, kind) { a_list_file_is_within(tree, folder, path, kind) }
     if decision.is_included and decision.line is some(cited) {
       a_closed_folder_excludes(tree, closing, folder, path, kind, cited)
     }
@@ -120,6 +121,8 @@ pub proof fn lists_stay_in_their_folders(
     first == second
   }
 
+  other_list_files_stay(before, after, folder, path, kind)
+  other_list_files_stay(after, before, folder, path, kind)
   other_lists_decide(before, after, folder, path, :known(kind))
   other_lists_decide(after, before, folder, path, :known(kind))
   if before.decide(path, kind) returns first and after.decide(path, kind) returns second {
@@ -157,7 +160,7 @@ pub proof fn lists_stay_in_their_folders(
 
 // Says that two trees only differ in the lists of a folder and of those inside it.
 spec fn Tree.differs_only_within(self, folder: [u8], other: Tree) -> Bool {
-  every prefix: List<u8> {
+  @list_name == other.list_name and every prefix: List<u8> {
     paths.prefix(folder).is_prefix_of(prefix) or @shares_list(other, prefix)
   }
 }
@@ -221,15 +224,19 @@ pub proof fn lists_leave_other_folders_alone(before: Tree, after: Tree, folder: 
   }
 
   prove before.has_exception_within(prefix) == after.has_exception_within(prefix)
+  list_files_stay_within(before, after, folder, prefix)
+  list_files_stay_within(after, before, folder, prefix)
 }
 
 // An excluded folder is safe to skip, unless the line that's cited is an exception that's stronger
-// than the folder's exclusion, and could name something inside it.
-pub proof fn only_an_exception_holds_a_folder_open(tree: Tree, folder: [u8]) {
+// than the folder's exclusion, and could name something inside it, or else no line is cited and
+// a list file inside it is included.
+pub proof fn only_an_exception_or_a_list_file_holds_a_folder_open(tree: Tree, folder: [u8]) {
   claim if tree.decide(folder, :folder) returns decision
       and tree.look_below(folder) returns outlook {
     decision.is_included
       or outlook.is_safe_to_skip
+      or (outlook.line is none and tree.has_list_file_within(paths.prefix(folder)))
       or (outlook.line is some(line)
         and decision.line is some(exclusion)
         and (line.folder.size, line.number) > (exclusion.folder.size, exclusion.number)
@@ -246,7 +253,7 @@ pub proof fn only_an_exception_holds_a_folder_open(tree: Tree, folder: [u8]) {
     closing_list = tree.lists[paths.prefix(exclusion.folder)]
     closing_list.holds_for_folder(folder)
     prove not decision.is_final
-    prove outlook.line is not none
+    prove outlook.line is not none or tree.has_list_file_within(paths.prefix(folder))
     if outlook.line is some(line) and not tree.is_exception_within(line, paths.prefix(folder)) {
       list = tree.lists[paths.prefix(line.folder)]
       if closing_list.rules.first_where(rule => rule.number == exclusion.number) is some(closing)
