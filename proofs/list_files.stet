@@ -85,7 +85,6 @@ proof fn list_files_stay_within(before: Tree, after: Tree, folder: [u8], prefix:
       after.lists.has(key) and not after.has_final(key + name, :known(:file))
     }
   } by {
-    a_name_adds_no_folder(folder, key, name)
     if changed.is_prefix_of(key) {
       a_seal_covers_the_paths_inside(before, folder, key + name, :file)
     } else {

@@ -121,8 +121,10 @@ pub proof fn lists_stay_in_their_folders(
     first == second
   }
 
+  // The path is a list file in both trees, or in neither.
   other_list_files_stay(before, after, folder, path, kind)
   other_list_files_stay(after, before, folder, path, kind)
+
   other_lists_decide(before, after, folder, path, :known(kind))
   other_lists_decide(after, before, folder, path, :known(kind))
   if before.decide(path, kind) returns first and after.decide(path, kind) returns second {
