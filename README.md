@@ -17,6 +17,8 @@ given, and prints lines like these:
     include build/docs/guide.pdf  (.syncignore:4: !/build/docs/*.pdf)
     skip    build/obj  (.syncignore:2: build/)
 
+With `--copy-lists` before the folder, it [includes the lists themselves](#copy-the-lists-too).
+
 ## Call it
 
 ```c
@@ -52,7 +54,8 @@ int main(void) {
 |-|-|
 | `Tree_set_list(tree, folder, text)` | Sets or replaces a folder's list. Lists may come in any order. |
 | `Tree_remove_list(tree, folder)` | Forgets a folder's list. |
-| `Tree_decide(tree, path, kind)` | Gives `is_included`, `is_final`, and the deciding line if one matched. |
+| `Tree_set_list_name(tree, name)` | Gives the name of the list files, so that they're included. |
+| `Tree_decide(tree, path, kind)` | Gives `is_included`, `is_final`, and the deciding line if there is one. |
 | `Tree_look_below(tree, folder)` | Gives `is_safe_to_skip`, `is_sealed`, and the line that closes the folder or holds it open. |
 | `explain(refusal)` | Puts a refusal in words. Free them with `pathskip_drop_Text`. |
 
@@ -63,12 +66,13 @@ int main(void) {
   the folder sealed without that list, you needn't open the folder at all.
 - An excluded folder is safe to skip unless an exception that's stronger than its exclusion could
   name something inside it. After `obj/`, `!docs/` holds `docs/obj` open, and `!/docs/` doesn't.
+  An included list file inside a folder holds it open too.
 - `look_below` errs toward walking. After `build/`, `!build/a.txt` and `*.txt`, it still has you
   walk `build`, though the last line cancels the exception. So it does for `!build/a[/]b`, which no
   name fits.
 - A cited line has a folder, a number and a text. They point into the tree, have no zero byte at
   the end, and last until the tree is changed or dropped.
-- Any number of threads may ask at once, but none while a list is being set or removed.
+- Any number of threads may ask at once, but none while a list or the name is being changed.
 - Running out of memory, or a `kind` that's neither file nor folder, aborts the process unless the
   call is in `pathskip_TRY` (pathskip_rt.h). Even then, don't use a tree again if a call ran out of
   memory while changing it.
@@ -91,7 +95,7 @@ int main(void) {
 A line *names* a file or folder when its pattern fits that very path, and *matches* that and all
 that's inside it. Its *depth* on a path is that of the deepest thing it names, among the path and
 the folders above it. One line is *stronger* than another if it's in a deeper list, or later in the
-same one. Of the lines that match a path, if none is final:
+same one. Of the lines that match a path, if none is final and the path isn't a list file:
 
 - An exception *undoes* an exclusion if it's stronger, and its depth is at least as great. So an
   exception for a folder undoes exclusions of that folder and of those above it, but not of things
@@ -140,6 +144,40 @@ Take the lines `final: node_modules/`, `.env*` and `!.env.example`:
 Whoever can write a list can take its final lines out. So to guard a shared folder, put them in a
 list above it.
 
+## Copy the lists too
+
+`.*` excludes each `.syncignore` along with the other hidden files. The other machine then has no
+lists, and sends back what they keep out. To have them copied, tell the tree their name, before or
+after you set any lists:
+
+```c
+pathskip_NothingOrRefusal named = pathskip_Tree_set_list_name(&tree, bytes(".syncignore"));
+if (named.kind == pathskip_NothingOrRefusal_failed) return 1;
+```
+
+It's a plain name and not a pattern, and case matters. Another name replaces it, and the empty name
+turns this off, which is how a new tree starts. A name that has a slash or a zero byte, or is `.` or
+`..`, is refused as a bad path, and nothing changes.
+
+While a folder has a list, even an empty one, the file of that name directly in it is a *list file*.
+It's included and cites no line, whatever ordinary exclusions and exceptions match it. Only a final
+line excludes it. Every other path is decided as it would be with no name, including a folder of
+that name, and such a file in a folder that has no list.
+
+`syncwalk --copy-lists FOLDER` gives the name `.syncignore`. With the list `.*` at the top, and the
+list `secret.txt` in `p`, it prints:
+
+    exclude .env  (.syncignore:1: .*)
+    include .syncignore
+    include p
+    include p/.syncignore
+    exclude p/secret.txt  (p/.syncignore:1: secret.txt)
+
+A folder is never safe to skip while a list file in it, at any depth, is included. So after
+`build/`, a list in `build` has that folder walked. If nothing else holds it open, `look_below`
+cites no line. To keep a list from being copied, write a line such as `final: /p/.syncignore`. To
+have a folder skipped whatever lists it has, write `final: build/`.
+
 ## Limits
 
 - **Git and older builds of this library take a final line for a file's name.** They read
@@ -150,6 +188,8 @@ list above it.
   final lines for folders that should never be walked.
 - **A list counts only once the caller has given it.** After `build/`, `syncwalk` skips `build`, and
   so misses a `!keep` in `build/a/.syncignore`, until a line such as `!*.md` makes it walk there.
+  Nor does `--copy-lists` find that list. But a list in `build` itself then makes it walk `build`,
+  so the one in `build/a` is read, copied and obeyed.
 - **Limiting a list's size is the caller's job.** Neither the library nor `syncwalk` does. A list
   can take about 130 times its size in memory, and a hostile one can make each question take
   seconds.
@@ -159,6 +199,10 @@ list above it.
 - **Sealed lists that you've set still take time.** To pass over their exceptions, `look_below` on a
   folder above them asks a few more questions for each outermost sealed folder that holds any. It's
   about 1 µs for each with ordinary lists, however many lists the folder holds.
+- **So do list files that final lines exclude.** Before it calls a folder safe to skip, `look_below`
+  tries each list file inside, passing over sealed folders as above. It's about 1 µs for each with
+  ordinary lists. While there's a name, the tree also keeps a sorted copy of its lists' folders,
+  which `set_list_name` makes afresh.
 - **Some lines are accepted and miss their files,** as in git: `\./a`, `a[/]b`, a line that begins
   with a second byte order mark, as when two lists are joined, and lines that end in CR alone.
 
@@ -168,41 +212,43 @@ src/syntax.stet says what each path and line means, in definitions that share no
 "Names", "matches" and "bad" below mean what it says. These hold for all lists and paths, byte for
 byte:
 
-- A call is refused just if its path is bad, or its list has a bad line. The refusal gives the
-  number of the first such line, and nothing changes.
+- A call is refused just if its path or name is bad, or its list has a bad line. The refusal gives
+  the number of the first such line, and nothing changes.
 - A list that's accepted keeps just the lines that aren't blank or comments, with their true numbers
   and text. It makes no difference whether the last line has its LF.
 - No exception brings back a path that a final line matches. Just those verdicts are called final,
   and they cite the last such line in the shallowest list.
+- A list file that no final line matches is included, and cites no line. The name changes no verdict
+  or line for any other path. A new tree has no name, and only `set_list_name` changes it.
 - Each other path gets the verdict and the line that the rule of undoing gives, in which a line that
   doesn't match has no part. The cited line matches the path, and nothing is excluded without a
   line.
 - An exception never undoes the exclusion of something deeper than what it names. If an exclusion
-  names a path or a folder above it, the path stays excluded unless a stronger exception names that
-  same thing, or something deeper on the way to the path, or the path itself.
-- Where no final line matches a path, every folder above it is included, and any line names it, the
-  strongest such line gives the verdict. Another line may be the one that's cited.
-- No path inside a folder that's called safe to skip would be included, while the lists stay the
-  same.
+  names a path or a folder above it, the path stays excluded unless it's a list file, or a stronger
+  exception names that same thing, or something deeper on the way to the path, or the path itself.
+- Where a path isn't a list file, no final line matches it, every folder above it is included, and
+  any line names it, the strongest such line gives the verdict. Another may be the one that's cited.
+- No path inside a folder that's called safe to skip would be included, not even a list file, while
+  the lists and their name stay the same.
 - A folder is called sealed just if a final line closes it. It's then safe to skip, and cites the
   last such line in the shallowest list. Every folder inside it is sealed too.
 - Once a list above a folder has sealed it, the lists in that folder and inside it change no part of
   any answer from `decide` or `look_below`.
-- An excluded folder is called safe to skip unless an exception is cited that's stronger than the
-  folder's exclusion, and is of one of two kinds:
+- An excluded folder is called safe to skip unless a list file inside it is included, or an
+  exception is cited that's stronger than the folder's exclusion, and is of one of two kinds:
   - It's in the folder's own list or a deeper one, that list's folder isn't sealed, and no later
     line such as `*` closes the whole of it.
   - It fits the folder's path as far as its first `**`, and either has a `**` or goes on past the
     folder.
 - Any folder is called safe to skip if a line closes it, as `cache/` and `cache/*` close `cache`,
-  there's no exception of the first kind, and no stronger exception matches the folder or is of the
-  second kind.
+  no list file inside it is included, there's no exception of the first kind, and no stronger
+  exception matches the folder or is of the second kind.
 - Setting or removing a list changes neither the verdict nor the line for a path outside its folder,
   nor whether a folder that's neither above it nor inside it is safe to skip.
 - A line that's a name of ASCII letters, digits, `.`, `_` and `-`, such as `.env`, matches just the
   paths that have that name somewhere below its list's folder.
-- `set_list`, `remove_list`, `decide`, `look_below` and `explain` always end, and never panic, short
-  of running out of memory. The proof doesn't say how soon.
+- `set_list`, `remove_list`, `set_list_name`, `decide`, `look_below` and `explain` always end, and
+  never panic, short of running out of memory. The proof doesn't say how soon.
 
 ## What's only tested
 
@@ -212,14 +258,19 @@ byte:
   `digit`.
 - That a line which spells out a path matches it, whatever is escaped, by tests/spelling.tests.
 - That taking out the final lines and the sealed lists changes no answer for a path that no final
-  line matches, or a folder that isn't sealed, on random lists in tests/model.tests.
+  line matches, or with no name, for a folder that isn't sealed. That's on random lists, in
+  tests/model.tests.
+- That the name only changes `look_below`'s answer where skipping would lose a list file, by the
+  same tests.
 - Which mistake a refusal names, by the same model. The words of `explain` have a few examples.
 - The C interface, threads and the walker, by test/hosts.sh. That includes the walker's leaving a
-  sealed folder unopened. A `kind` from C is checked on each call.
+  sealed folder unopened, and `--copy-lists`. A `kind` from C is checked on each call.
 - Speed, by hosts/c/bench.c, which sets no limit on it. With 200 lines at the top of a tree and
   100,000 lists below it, a question takes about 5 µs, and the tree about 180 MB. Hostile lists of
   2 MB take about 0.1 s each to set and to ask about a short path. The time grows with a path's size
   times the size of the lists above it. Where an exception matches, `decide` may go through those
   lists twice, and `look_below` three times. Measured by hand, such a list took up to 12 s for one
   path of 4 KB, or 31 s with an exception. Final lines take one more pass. With 2 MB of them at the
-  top, and a sealed list 4 KB down, `look_below` took 43 s for the top itself.
+  top, and a sealed list 4 KB down, `look_below` took 43 s for the top itself. Where
+  final lines exclude the list files in a folder, it took 1.3 s for 1,000 of them under 2 MB of such
+  lines, and 13 s for 2,000 nested lists that each have one.
