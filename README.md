@@ -208,47 +208,60 @@ have a folder skipped whatever lists it has, write `final: build/`.
 
 ## What's proved
 
-src/syntax.stet says what each path and line means, in definitions that share nothing with the code.
-"Names", "matches" and "bad" below mean what it says. These hold for all lists and paths, byte for
-byte:
+These hold for all lists and paths, byte for byte. "Names", "matches", "closes" and "bad" mean what
+src/syntax.stet says, in definitions that share nothing with the code.
 
-- A call is refused just if its path or name is bad, or its list has a bad line. The refusal gives
-  the number of the first such line, and nothing changes.
+They're about the lists that you've set. Finding and reading lists is the caller's job, and in
+`syncwalk` it's only tested. So a folder that's safe to skip may hold an unread list with an
+exception. And `--copy-lists` can have more lists read, and so more files included: see
+[Limits](#limits).
+
+Calls:
+
+- A call is refused just if its path or name is bad, or its list has a bad line. Nothing then
+  changes. For a list, the refusal gives the number of the first bad line.
 - A list that's accepted keeps just the lines that aren't blank or comments, with their true numbers
   and text. It makes no difference whether the last line has its LF.
-- No exception brings back a path that a final line matches. Just those verdicts are called final,
-  and they cite the last such line in the shallowest list.
-- A list file that no final line matches is included, and cites no line. The name changes no verdict
-  or line for any other path. A new tree has no name, and only `set_list_name` changes it.
-- Each other path gets the verdict and the line that the rule of undoing gives, in which a line that
-  doesn't match has no part. The cited line matches the path, and nothing is excluded without a
-  line.
-- An exception never undoes the exclusion of something deeper than what it names. If an exclusion
-  names a path or a folder above it, the path stays excluded unless it's a list file, or a stronger
-  exception names that same thing, or something deeper on the way to the path, or the path itself.
-- Where a path isn't a list file, no final line matches it, every folder above it is included, and
-  any line names it, the strongest such line gives the verdict. Another may be the one that's cited.
-- No path inside a folder that's called safe to skip would be included, not even a list file, while
-  the lists and their name stay the same.
-- A folder is called sealed just if a final line closes it. It's then safe to skip, and cites the
-  last such line in the shallowest list. Every folder inside it is sealed too.
-- Once a list above a folder has sealed it, the lists in that folder and inside it change no part of
-  any answer from `decide` or `look_below`.
-- An excluded folder is called safe to skip unless a list file inside it is included, or an
-  exception is cited that's stronger than the folder's exclusion, and is of one of two kinds:
-  - It's in the folder's own list or a deeper one, that list's folder isn't sealed, and no later
-    line such as `*` closes the whole of it.
-  - It fits the folder's path as far as its first `**`, and either has a `**` or goes on past the
-    folder.
-- Any folder is called safe to skip if a line closes it, as `cache/` and `cache/*` close `cache`,
-  no list file inside it is included, there's no exception of the first kind, and no stronger
-  exception matches the folder or is of the second kind.
-- Setting or removing a list changes neither the verdict nor the line for a path outside its folder,
-  nor whether a folder that's neither above it nor inside it is safe to skip.
-- A line that's a name of ASCII letters, digits, `.`, `_` and `-`, such as `.env`, matches just the
-  paths that have that name somewhere below its list's folder.
+- A new tree has no name for its lists, and only `set_list_name` changes that name.
 - `set_list`, `remove_list`, `set_list_name`, `decide`, `look_below` and `explain` always end, and
   never panic, short of running out of memory. The proof doesn't say how soon.
+
+Verdicts:
+
+- No exception brings back a path that a final line matches. Just those verdicts are called final,
+  and they cite the last such line in the shallowest list that has one.
+- A list file that no final line matches is included, and cites no line. The name of the lists
+  changes no verdict or line for any other path.
+- If a path isn't a list file and no final line matches it:
+  - It gets the verdict and the line that [the rule of undoing](#write-a-list) gives.
+  - An exception never undoes the exclusion of something deeper than what it names. So `!/docs/`
+    doesn't bring back `docs/a.o` after `*.o`.
+  - If every folder above it is included, the strongest line that names it, if any does, gives the
+    verdict. Another line may be the one that's cited.
+- A line that's cited matches the path, and nothing is excluded without a line.
+- Setting or removing a list changes no verdict or line for a path outside its folder.
+- A line that's a name of ASCII letters, digits, `.`, `_` and `-`, such as `.env`, matches just the
+  paths that have that name somewhere below its list's folder.
+
+Skipping:
+
+- No path inside a folder that's called safe to skip would be included, not even a list file, until
+  you set or remove a list, or change their name.
+- A folder is called sealed just if a final line closes it. It's then safe to skip, and cites the
+  last such line in the shallowest list that has one. Every folder inside it is sealed too.
+- Once a list above a folder has sealed it, the lists in that folder and inside it change no part of
+  any answer from `decide` or `look_below`.
+- An excluded folder is called safe to skip unless one of these holds it open:
+  - A list file inside it that's included.
+  - An exception in its own list or a deeper one. That doesn't count if the list's folder is sealed,
+    or a later line in the list, such as `*`, closes that folder.
+  - An exception in a list above it that's stronger than its exclusion, and could name something
+    inside it. That's taken to be so if it fits the folder's path and goes on past it, or fits as
+    far as a `**`. A line for any depth, such as `!*.md`, always could.
+- The same goes for any folder that a line closes, as `cache/*` closes `cache`, except that a
+  stronger exception that matches the folder may hold it open too.
+- Setting or removing a list can only change whether its own folder, one above it or one inside it
+  is safe to skip.
 
 ## What's only tested
 
