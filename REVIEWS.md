@@ -1,5 +1,67 @@
 # Reviews
 
+## 2027-01-07, a second look, at 7f6527d
+Three bugs were found, each with README.md's release build. None is in the rules for matching.
+
+### Bugs, worst first
+1. **Threads that ask at once crash, if they use `pathskip_TRY` with the tree's heap.**
+   - Input: with one `pathskip_Heap heap = {0}`, make a tree and set the top list `*.key`, each in
+     `pathskip_TRY(&heap, …)`. Then have two threads each run this 100,000 times:
+     `pathskip_TRY(&heap, answer = pathskip_Tree_decide(&tree, bytes("x/y/a.key"), pathskip_Kind_file))`.
+   - Right answer: excluded by line 1, or else the status `pathskip_HEAP_BUSY`, which pathskip_rt.h
+     gives for a heap that a running call has. README.md says that any number of threads may ask at
+     once, and offers `pathskip_TRY` in its next point. Neither says that a heap can't be shared.
+   - What happened: all 100 runs died, 99 by SIGSEGV and one with "double free or corruption". One
+     thread is fine, and so are four that ask with `NULL` or with a heap each.
+2. **`syncwalk` follows a folder that's swapped for a link, and includes what's behind it.**
+   - Input: a folder `s` has the list `final: /private/`, the file `private/id_rsa`, and an empty
+     folder `p`. During the walk, `p` is replaced by a link to `private`. This holds the walker at
+     the right moment:
+
+         (cd s; sleep 1; rmdir p; ln -s private p) &
+         strace -o /dev/null -P p/.syncignore -e inject=newfstatat:delay_enter=2s out/syncwalk s
+
+   - Right answer: nothing is included under `p`, or the walk stops with status 1. NOTES.md says
+     that a link is treated as a file, and rule 14 that nothing is opened in a sealed folder.
+   - What happened: it printed `include p/id_rsa`, and ended with status 0. Without strace, a loop
+     of plain renames got that in 4 of 1,000 walks. A link to a folder outside the tree works too,
+     so anyone who shares a folder can have files included that aren't theirs.
+3. **The ninth list aborts the process where the system refuses `getrandom`,** as a kernel before
+   Linux 3.17 or a daemon's seccomp filter would. The refusal was simulated.
+   - Input: a folder `e` holds `p1` to `p9`, each with the list `*.o`. Run
+     `strace -o /dev/null -e inject=getrandom:error=ENOSYS out/syncwalk e`.
+   - Right answer: 18 lines and status 0. README.md calls it proved that `set_list` never panics,
+     short of running out of memory, and doesn't say that it needs anything of the system.
+   - What happened: it printed `pathskip: Entropy`, and died by SIGABRT. Eight lists are fine. In
+     `pathskip_TRY`, the ninth `set_list` gives `pathskip_PANICKED`, with ENOSYS or EPERM.
+
+### What else was tried
+These are things that the review below doesn't list. None showed a bug.
+- Each allocation of the five calls on a tree, and of `explain`, failing in turn in
+  `pathskip_TRY(NULL, …)`, and each bad `kind`. The tree still answered after a question stopped.
+- 134,000 files in 3,000 trees with nested lists of several lines, against `git ls-files`. They
+  only differed where an exception brought a file back from an excluded folder.
+- 9 million paths, with broken UTF-8 and with arguments next to unreadable pages, on four threads
+  with small stacks. The answers were the same from `stet build`, a release, a static link, a shared
+  object, and with pathskip_rt.c. Helgrind and memcheck found nothing in shorter runs.
+- 10 million lists set and nearly all removed, with no leak or slowing. A list of over 4 GB. Lists
+  in 19 shapes, none of which took more than README.md's 130 times its size.
+- I/O errors at the walker's reads and writes, a closed output, and a report written over a list.
+
+### For the owner to decide
+1. **Should README.md say that a question can lose the tree?** It only warns of running out of
+   memory while changing one. But if `decide` runs out of memory or gets a bad `kind` in
+   `pathskip_TRY` with the tree's heap, the tree is freed, as pathskip_rt.h says. A plain `decide`
+   then read freed memory, and included `a.key` despite `*.key`.
+2. **Should the walker notice a list that's being saved?** While `final: *.key` was saved about once
+   a millisecond, `a.key` was included with status 0 in 83 of 400 walks if the list was rewritten in
+   place, and in 72 if the old one was first moved away. Renaming a new one over it was always safe.
+3. **Should a list above the walked folder count?** README.md says to guard a shared folder with
+   final lines in a list above it. With `final: *.key` in `top`, `syncwalk top` excludes
+   `shared/a.key`, but `syncwalk top/shared` includes it without a word.
+4. **Should the walker forget the lists of folders that it has left?** 20,000 projects that each
+   have an ordinary list of 200 patterns, or 2 KB, took it 1.8 GB.
+
 ## 2027-01-07, at 98a94e0
 No bug was found.
 
