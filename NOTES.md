@@ -1,11 +1,5 @@
 # Notes
 
-## Open questions
-- Should a list file keep the walker in an excluded folder? After `build/`, a list in `build` has a
-  list file that's included, so `build` can't be both safe to skip (rule 7, as it was) and lose
-  nothing (rule 1). The ticket on copying lists doesn't speak of skipping. For now the folder is
-  walked, since a needless walk only costs time. `final: build/` still has it skipped.
-
 ## Rules that must always hold
 README.md says what "names", "depth", "stronger", "undoes", "final", "sealed" and "list file" mean.
 Where SPEC.md says that a deeper list overrides and that the last matching line wins, read rules 3
