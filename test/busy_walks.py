@@ -1,0 +1,144 @@
+#!/usr/bin/env python3
+"""Walks folders that change during the walk. It runs in the package's folder.
+
+The walker is held just before one of its system calls while the change is made. Each of its calls
+gets a turn, so the tests don't depend on luck, or on which calls it makes.
+"""
+import ctypes
+import itertools
+import os
+import resource
+import shutil
+import signal
+import subprocess
+import tempfile
+from dataclasses import dataclass
+from pathlib import Path
+
+PTRACE_TRACEME, PTRACE_DETACH, PTRACE_SYSCALL = 0, 17, 24
+libc = ctypes.CDLL(None, use_errno=True)
+
+
+def ptrace(request, process):
+    if libc.ptrace(request, process, None, None) != 0:
+        raise OSError(ctypes.get_errno(), "ptrace")
+
+
+@dataclass
+class Walk:
+    status: int
+    lines: list
+    error: str
+    was_held: bool
+
+
+def walk(moment=None, change=None, open_files=1024):
+    """Walks `tree`, and calls `change` once the walker has made `moment` system calls."""
+
+    def prepare():
+        resource.setrlimit(resource.RLIMIT_NOFILE, (open_files, open_files))
+        signal.alarm(60)
+        if change:
+            ptrace(PTRACE_TRACEME, 0)
+
+    with open("report", "w") as report, open("errors", "w") as errors:
+        walker = subprocess.Popen(
+            ["./syncwalk", "tree"], stdout=report, stderr=errors, env={}, preexec_fn=prepare
+        )
+
+    was_held = change is not None and hold(walker, moment)
+    if was_held:
+        change()
+        ptrace(PTRACE_DETACH, walker.pid)
+    status = walker.wait()
+    return Walk(status, Path("report").read_text().splitlines(), Path("errors").read_text(), was_held)
+
+
+def hold(walker, moment):
+    """Returns False if the walker ends first. It stops as it starts, and at both ends of a call."""
+    for stop in range(2 * moment + 2):
+        if stop > 0:
+            ptrace(PTRACE_SYSCALL, walker.pid)
+        _, status = os.waitpid(walker.pid, 0)
+        if not os.WIFSTOPPED(status):
+            walker.returncode = os.waitstatus_to_exitcode(status)
+            return False
+    return True
+
+
+def make(files):
+    """Makes the files afresh, from their paths and contents. A path that ends in / is a folder."""
+    for folder in "tree", "outside":
+        shutil.rmtree(folder, ignore_errors=True)
+        os.mkdir(folder)
+    for path, text in files.items():
+        os.makedirs(os.path.dirname(path), exist_ok=True)
+        if not path.endswith("/"):
+            Path(path).write_text(text)
+
+
+def walks(files, change, open_files=1024):
+    """Gives a walk for each moment at which the change can come."""
+    for moment in itertools.count():
+        make(files)
+        result = walk(moment, change, open_files)
+        if not result.was_held:
+            assert moment > 0, result
+            return
+        yield result
+
+
+def replace_by_link(path, target):
+    os.rename(path, "outside/moved")
+    os.symlink(os.path.abspath(target), path)
+
+
+def test_a_folder_that_becomes_a_link_is_not_entered():
+    files = {
+        "tree/.syncignore": "final: /private/",
+        "tree/p/": "",
+        "tree/private/id_rsa": "",
+        "outside/keys/id_rsa": "",
+    }
+    for target in "tree/private", "outside/keys":
+        for result in walks(files, lambda: replace_by_link("tree/p", target)):
+            assert not any("id_rsa" in line for line in result.lines), result
+            assert result.status == 0 or (
+                result.status == 1 and result.error.startswith("syncwalk: p: ")
+            ), result
+
+
+def test_nor_is_a_link_that_replaces_a_folder_above():
+    files = {"tree/.syncignore": "final: /private/", "tree/p/q/a": "", "tree/private/q/id_rsa": ""}
+    for result in walks(files, lambda: replace_by_link("tree/p", "tree/private")):
+        assert not any("id_rsa" in line for line in result.lines), result
+
+
+def test_there_may_be_more_nested_folders_than_open_files():
+    make({})
+    paths = ["/".join("d" * depth) for depth in range(1, 2001)]
+    subprocess.run(["mkdir", "-p", paths[-1]], cwd="tree", check=True)
+    result = walk(open_files=1024)
+    assert (result.status, result.error) == (0, "")
+    assert result.lines == [f"include {path}" for path in paths]
+    subprocess.run(["rm", "-r", "tree"], check=True)
+
+
+def main():
+    work = tempfile.mkdtemp()
+    try:
+        subprocess.run(["stet", "build", "pathskip.stet", "--lib", "c", "-o", work], check=True)
+        subprocess.run(
+            ["cc", "-O2", "-iquote", work, "hosts/c/syncwalk.c", f"{work}/libpathskip.a"]
+            + ["-pthread", "-o", f"{work}/syncwalk"],
+            check=True,
+        )
+        os.chdir(work)
+        for name, test in globals().items():
+            if name.startswith("test_"):
+                test()
+    finally:
+        subprocess.run(["rm", "-rf", work], check=True)  # Python's own can't go 2,000 deep.
+
+
+main()
