@@ -12,6 +12,7 @@ import shutil
 import signal
 import subprocess
 import tempfile
+import time
 from dataclasses import dataclass
 from pathlib import Path
 
@@ -112,6 +113,75 @@ def test_nor_is_a_link_that_replaces_a_folder_above():
     files = {"tree/.syncignore": "final: /private/", "tree/p/q/a": "", "tree/private/q/id_rsa": ""}
     for result in walks(files, lambda: replace_by_link("tree/p", "tree/private")):
         assert not any("id_rsa" in line for line in result.lines), result
+
+
+def folder_with_a_list(path, secret, other):
+    """Has files before and after its subfolder. Its own list is all that excludes the secret."""
+    names = [f"{side}.{kind}" for side in "az" for kind in (secret, other)]
+    return {f"{path}/.syncignore": f"/*.{secret}"} | {f"{path}/{name}": "" for name in names}
+
+
+FOLDERS = ["p", "p/q", "p/q/r"]
+NESTED = {"tree/.syncignore": "final: /private/", "tree/z": ""}
+for each in FOLDERS:
+    NESTED |= folder_with_a_list(f"tree/{each}", secret="key", other="txt")
+
+# With 5, the walker has only two besides its standard streams, and can't keep its way back open.
+LIMITS = [1024, 5]
+
+
+def report_of(files, change=lambda: None):
+    make(files)
+    change()
+    result = walk()
+    assert result.status == 0, result
+    return result.lines
+
+
+def test_a_replaced_folder_is_reported_as_it_was_or_as_it_is_or_is_named():
+    # The others have the same names in them, and lists that say the opposite.
+    files = dict(NESTED)
+    for each in "tree/private", "outside/other":
+        files |= folder_with_a_list(each, secret="txt", other="key") | {f"{each}/q/r/id_rsa": ""}
+
+    def by_folder(path):
+        os.rename(path, "outside/moved")
+        os.rename("outside/other", path)
+
+    def by_file(path):
+        os.rename(path, "outside/moved")
+        Path(path).touch()
+
+    def by_link_inside(path):
+        replace_by_link(path, "tree/private")
+
+    def by_link_outside(path):
+        replace_by_link(path, "outside/other")
+
+    before = report_of(files)
+    replacements = [by_folder, by_file, by_link_inside, by_link_outside]
+    for folder, replace, open_files in itertools.product(FOLDERS, replacements, LIMITS):
+        change = lambda: replace(f"tree/{folder}")
+        after = report_of(files, change)
+        for result in walks(files, change, open_files):
+            case = folder, replace.__name__, open_files, result
+            if result.status == 0:
+                assert result.lines in (before, after), case
+            else:
+                assert result.status == 1 and result.error.startswith(f"syncwalk: {folder}: "), case
+                assert result.lines == before[: len(result.lines)], case
+
+
+def test_a_folder_that_is_made_again_is_not_taken_for_the_old_one():
+    def remake():
+        time.sleep(0.02)  # A file system's clock moves in ticks.
+        shutil.rmtree("tree/p")
+        os.makedirs("tree/p/z/id_rsa")  # The new `p` may get the old one's inode number.
+        Path("tree/p/.syncignore").write_text("final: *")
+
+    for open_files in LIMITS:
+        for result in walks({"tree/p/q/r/": "", "tree/p/z": ""}, remake, open_files):
+            assert not any("id_rsa" in line for line in result.lines), result
 
 
 def test_there_may_be_more_nested_folders_than_open_files():
