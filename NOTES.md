@@ -32,6 +32,8 @@ to 6, 10 and 15. Rules 3 to 6 are about the paths that aren't list files.
 15. A list file is included, and cites no line, unless a final line matches it.
 16. The name of the lists changes no verdict or line for any other path. A tree that has no name has
     no list files.
+17. Below the folder that it's given, `syncwalk` never enters a folder through a link, whenever that
+    link appears. A folder's list and its entries come from the same folder.
 
 ## Other rules
 - A list is refused, with the number of its first bad line, for an unclosed `[`, a backward range,
@@ -61,6 +63,10 @@ to 6, 10 and 15. Rules 3 to 6 are about the paths that aren't list files.
 - `syncwalk` treats a symbolic link as a file. Outside the folders of rule 14, it stops with status
   1 at a list that's refused or isn't a regular file, or at anything that it can't read. It does
   follow a link to a list, and stops if that leads nowhere.
+- If a folder is moved or replaced once `syncwalk` has opened it, the walk goes on in the folder that
+  it found, under its old path. If it's replaced before that, the walk stops with status 1 and names
+  it. So it may where folders are nested more deeply than files may be open.
+- `syncwalk` stops with status 1 at a path of 4,096 bytes or more, counting that of a list it seeks.
 - `syncwalk` takes a first argument of `--copy-lists` for the option, so a folder of that name is
   given as `./--copy-lists`.
 - `syncwalk` prints an ASCII control character in a name or a line in octal, as in `\012`. Its

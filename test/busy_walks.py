@@ -52,7 +52,8 @@ def walk(moment=None, change=None, open_files=1024):
         change()
         ptrace(PTRACE_DETACH, walker.pid)
     status = walker.wait()
-    return Walk(status, Path("report").read_text().splitlines(), Path("errors").read_text(), was_held)
+    lines = Path("report").read_text().splitlines()
+    return Walk(status, lines, Path("errors").read_text(), was_held)
 
 
 def hold(walker, moment):
@@ -192,6 +193,31 @@ def test_there_may_be_more_nested_folders_than_open_files():
     assert (result.status, result.error) == (0, "")
     assert result.lines == [f"include {path}" for path in paths]
     subprocess.run(["rm", "-r", "tree"], check=True)
+
+
+def test_each_folder_is_found_again_on_the_way_back_up():
+    make({})
+    paths = ["/".join("d" * depth) for depth in range(1, 41)]
+    os.makedirs(f"tree/{paths[-1]}")
+    for path in paths:
+        os.mkdir(f"tree/{path}/e")
+    expected = [f"include {path}" for path in paths] + [f"include {path}/e" for path in paths[::-1]]
+    for open_files in 5, 6, 16, 1024:
+        assert walk(open_files=open_files) == Walk(0, expected, "", was_held=False), open_files
+
+
+def test_a_path_that_is_too_long_to_open_stops_the_walk():
+    folder = "/".join(["d" * 254] * 16)
+    for size in 4095, 4096:
+        make({})
+        path = f"{folder}/".ljust(size, "f")
+        subprocess.run(["mkdir", "-p", folder], cwd="tree", check=True)
+        subprocess.run(["touch", os.path.basename(path)], cwd=f"tree/{folder}", check=True)
+        result = walk()
+        if size < 4096:
+            assert (result.status, result.lines[-1]) == (0, f"include {path}")
+        else:
+            assert (result.status, result.error) == (1, f"syncwalk: {path}: File name too long\n")
 
 
 def main():

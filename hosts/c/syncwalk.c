@@ -6,6 +6,7 @@
 #include <err.h>
 #include <errno.h>
 #include <fcntl.h>
+#include <limits.h>
 #include <stdio.h>
 #include <stdlib.h>
 #include <string.h>
@@ -40,10 +41,11 @@ static _Noreturn void stop(const char *path, const char *why) {
   exit(1);
 }
 
-// The caller frees the result.
+// The caller frees the result. A path that's too long for the system to open couldn't be copied.
 static char *join(const char *folder, const char *name) {
   char *path;
   if (asprintf(&path, "%s%s%s", folder, *folder ? "/" : "", name) < 0) stop(name, strerror(errno));
+  if (strlen(path) >= PATH_MAX) stop(path, strerror(ENAMETOOLONG));
   return path;
 }
 
@@ -70,13 +72,91 @@ static void report(const char *verdict, const char *path, pathskip_LineOrNone ci
   putchar('\n');
 }
 
+// A folder that's being walked. Any name on its path could become a link at any moment, so the path
+// is never given to the system. What's in the folder is reached by one name from its descriptor.
+typedef struct Folder {
+  struct Folder *parent;  // NULL for the top, which is the current folder.
+  const char *path, *name;
+  int descriptor;
+
+  // These tell it from a folder that has taken its place.
+  dev_t device;
+  ino_t inode;
+  bool was_closed;
+  struct statx_timestamp birth;  // This is only known if it was closed.
+} Folder;
+
+enum { NOT_OPEN = -1 };
+
+// A new folder may get the inode number of one that was deleted, unless that's still open. This
+// gives 0 where the system doesn't say when a folder was made.
+static struct statx_timestamp birth_of(int descriptor) {
+  struct statx status;
+  bool is_known = statx(descriptor, "", AT_EMPTY_PATH, STATX_BTIME, &status) == 0 &&
+                  (status.stx_mask & STATX_BTIME);
+  return is_known ? status.stx_btime : (struct statx_timestamp){0};
+}
+
+// Folders may be nested more deeply than files may be open. So if that's why a call has just failed,
+// this closes the shallowest open folder above the given one, and returns true.
+static bool make_room(Folder *folder) {
+  if (errno != EMFILE) return false;
+  Folder *shallowest = folder;
+  while (shallowest->parent && shallowest->parent->descriptor >= 0) shallowest = shallowest->parent;
+  if (shallowest == folder) return false;
+
+  shallowest->was_closed = true;
+  shallowest->birth = birth_of(shallowest->descriptor);
+  close(shallowest->descriptor);
+  shallowest->descriptor = NOT_OPEN;
+  return true;
+}
+
+static int open_in(Folder *folder, const char *name, int flags) {
+  int descriptor;
+  do descriptor = openat(folder->descriptor, name, flags);
+  while (descriptor < 0 && make_room(folder));
+  return descriptor;
+}
+
+static bool is_replaced(const Folder *folder, const struct stat *opened) {
+  // Opening a folder for the first time may mount another device on it.
+  if (opened->st_dev != folder->device) return folder->was_closed;
+  if (opened->st_ino != folder->inode) return true;
+  if (!folder->was_closed) return false;
+
+  struct statx_timestamp birth = birth_of(folder->descriptor);
+  return birth.tv_sec != folder->birth.tv_sec || birth.tv_nsec != folder->birth.tv_nsec;
+}
+
+// Opens the very folder that was found, unless it's open already.
+static void enter(Folder *folder) {
+  if (folder->descriptor != NOT_OPEN) return;
+  enter(folder->parent);
+
+  // O_PATH needs no right to list the folder, whose own list may yet have it skipped.
+  folder->descriptor = open_in(folder->parent, folder->name, O_PATH | O_DIRECTORY | O_NOFOLLOW);
+  struct stat opened;
+  if (folder->descriptor < 0 || fstat(folder->descriptor, &opened) != 0) {
+    stop(folder->path, strerror(errno));
+  }
+  if (is_replaced(folder, &opened)) stop(folder->path, "replaced during the walk");
+  folder->device = opened.st_dev;
+  folder->inode = opened.st_ino;
+}
+
+static bool find(Folder *folder, const char *name, struct stat *status) {
+  enter(folder);
+  return fstatat(folder->descriptor, name, status, AT_SYMLINK_NOFOLLOW) == 0;
+}
+
 // Returns NULL if there's no list. Reading a pipe or a device might never end, so those are refused.
-static FILE *open_list(const char *path) {
+static FILE *open_list(Folder *folder, const char *path) {
   // `open` can't tell this from a link to a list that has gone.
   struct stat status;
-  if (lstat(path, &status) != 0 && errno == ENOENT) return NULL;
+  if (!find(folder, LIST_NAME, &status) && errno == ENOENT) return NULL;
 
-  int descriptor = open(path, O_RDONLY | O_NONBLOCK);
+  int descriptor = open_in(folder, LIST_NAME, O_RDONLY | O_NONBLOCK);
   if (descriptor < 0 || fstat(descriptor, &status) != 0) stop(path, strerror(errno));
   if (!S_ISREG(status.st_mode)) stop(path, "not a regular file");
 
@@ -86,9 +166,9 @@ static FILE *open_list(const char *path) {
 }
 
 // Gives the tree a folder's list, and returns whether there is one.
-static bool load_list(pathskip_Tree *tree, const char *folder) {
-  char *path = join(folder, LIST_NAME);
-  FILE *file = open_list(path);
+static bool load_list(pathskip_Tree *tree, Folder *folder) {
+  char *path = join(folder->path, LIST_NAME);
+  FILE *file = open_list(folder, path);
   bool has_list = file != NULL;
   if (has_list) {
     uint8_t *text = NULL;
@@ -99,8 +179,8 @@ static bool load_list(pathskip_Tree *tree, const char *folder) {
       if (ferror(file)) stop(path, strerror(errno));
     }
 
-    pathskip_NothingOrRefusal set =
-        pathskip_Tree_set_list(tree, bytes(folder), (pathskip_Bytes){.data = text, .size = size});
+    pathskip_Bytes list = {.data = text, .size = size};
+    pathskip_NothingOrRefusal set = pathskip_Tree_set_list(tree, bytes(folder->path), list);
     free(text);  // The tree has its own copy.
     fclose(file);
     if (set.kind == pathskip_NothingOrRefusal_failed) refuse(path, &set.failed);
@@ -115,11 +195,11 @@ static pathskip_Outlook look_below(const pathskip_Tree *tree, const char *folder
   return outlook.ok;
 }
 
-static void walk(pathskip_Tree *tree, const char *folder);
+static void walk(pathskip_Tree *tree, Folder *folder);
 
-static void visit(pathskip_Tree *tree, const char *path) {
+static void visit(pathskip_Tree *tree, Folder *parent, const char *name, const char *path) {
   struct stat status;
-  if (lstat(path, &status) != 0) stop(path, strerror(errno));
+  if (!find(parent, name, &status)) stop(path, strerror(errno));
   pathskip_Kind kind = S_ISDIR(status.st_mode) ? pathskip_Kind_folder : pathskip_Kind_file;
 
   pathskip_DecisionOrRefusal decision = pathskip_Tree_decide(tree, bytes(path), kind);
@@ -127,27 +207,40 @@ static void visit(pathskip_Tree *tree, const char *path) {
   report(decision.ok.is_included ? "include" : "exclude", path, decision.ok.line);
 
   // An excluded folder may still hold included files, so only look_below can prune it.
-  if (kind == pathskip_Kind_folder) walk(tree, path);
+  if (kind == pathskip_Kind_folder) {
+    Folder folder = {.parent = parent, .path = path, .name = name, .descriptor = NOT_OPEN,
+                     .device = status.st_dev, .inode = status.st_ino};
+    walk(tree, &folder);
+    if (folder.descriptor != NOT_OPEN) close(folder.descriptor);
+  }
 }
 
-static void walk(pathskip_Tree *tree, const char *folder) {
+// Returns the number of entries. The caller frees them.
+static int list_entries(Folder *folder, struct dirent ***entries) {
+  enter(folder);
+  int count;
+  do count = scandirat(folder->descriptor, ".", entries, NULL, alphasort);
+  while (count < 0 && make_room(folder));
+  if (count < 0) stop(*folder->path ? folder->path : ".", strerror(errno));
+  return count;
+}
+
+static void walk(pathskip_Tree *tree, Folder *folder) {
   // Nothing in a sealed folder is opened. Any other's own list may change the answer.
-  pathskip_Outlook outlook = look_below(tree, folder);
-  if (!outlook.is_sealed && load_list(tree, folder)) outlook = look_below(tree, folder);
+  pathskip_Outlook outlook = look_below(tree, folder->path);
+  if (!outlook.is_sealed && load_list(tree, folder)) outlook = look_below(tree, folder->path);
   if (outlook.is_safe_to_skip) {
-    report("skip", folder, outlook.line);
+    report("skip", folder->path, outlook.line);
     return;
   }
 
   struct dirent **entries;
-  const char *on_disk = *folder ? folder : ".";
-  int count = scandir(on_disk, &entries, NULL, alphasort);
-  if (count < 0) stop(on_disk, strerror(errno));
+  int count = list_entries(folder, &entries);
   for (int i = 0; i < count; i++) {
     const char *name = entries[i]->d_name;
     if (strcmp(name, ".") != 0 && strcmp(name, "..") != 0) {
-      char *path = join(folder, name);
-      visit(tree, path);
+      char *path = join(folder->path, name);
+      visit(tree, folder, name, path);
       free(path);
     }
     free(entries[i]);
@@ -167,7 +260,7 @@ int main(int argc, char **argv) {
     pathskip_NothingOrRefusal set = pathskip_Tree_set_list_name(&tree, bytes(LIST_NAME));
     if (set.kind == pathskip_NothingOrRefusal_failed) refuse(LIST_NAME, &set.failed);
   }
-  walk(&tree, "");
+  walk(&tree, &(Folder){.path = "", .descriptor = AT_FDCWD});
   pathskip_drop_Tree(&tree);
 
   if (fflush(stdout) != 0 || ferror(stdout)) errx(1, "can't write the report");
