@@ -185,6 +185,20 @@ def test_a_folder_that_is_made_again_is_not_taken_for_the_old_one():
             assert not any("id_rsa" in line for line in result.lines), result
 
 
+def test_the_walk_goes_on_past_a_file_that_is_deleted():
+    files = {"tree/.syncignore": "*.tmp", "tree/a.tmp": "", "tree/b.txt": ""}
+    for result in walks(files, lambda: os.remove("tree/a.tmp")):
+        lines = [line for line in result.lines if line != "exclude a.tmp  (.syncignore:1: *.tmp)"]
+        assert (result.status, lines) == (0, ["include .syncignore", "include b.txt"]), result
+
+
+def test_and_past_a_folder_that_is_removed():
+    files = {"tree/.syncignore": "*.tmp", "tree/a/": "", "tree/b.txt": ""}
+    for result in walks(files, lambda: os.rmdir("tree/a")):
+        lines = [line for line in result.lines if line != "include a"]
+        assert (result.status, lines) == (0, ["include .syncignore", "include b.txt"]), result
+
+
 def test_there_may_be_more_nested_folders_than_open_files():
     make({})
     paths = ["/".join("d" * depth) for depth in range(1, 2001)]
