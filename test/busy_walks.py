@@ -199,6 +199,34 @@ def test_and_past_a_folder_that_is_removed():
         assert (result.status, lines) == (0, ["include .syncignore", "include b.txt"]), result
 
 
+def test_whatever_goes_the_rest_is_reported():
+    def delete(path):
+        shutil.rmtree(path) if os.path.isdir(path) else os.remove(path)
+
+    def move_away(path):
+        os.rename(path, "outside/moved")
+
+    before = report_of(NESTED)
+    paths = FOLDERS + ["p/q/z.key"]
+    for path, remove, open_files in itertools.product(paths, [delete, move_away], LIMITS):
+        gone = [line for line in before if f"{line.split()[1]}/".startswith(f"{path}/")]
+        errors = []
+        for result in walks(NESTED, lambda: remove(f"tree/{path}"), open_files):
+            case = path, remove.__name__, open_files, result
+            if result.status == 0:
+                # What has gone is reported up to some point, and nothing else is affected.
+                left_out = gone[len(gone) - len(before) + len(result.lines) :]
+                assert result.lines == [line for line in before if line not in left_out], case
+            else:
+                assert result.status == 1 and result.lines == before[: len(result.lines)], case
+                errors.append(result.error)
+
+        # Only a list that goes between being found and being opened stops the walk.
+        lost = [each for each in FOLDERS if remove is delete and f"{each}/".startswith(f"{path}/")]
+        expected = {f"syncwalk: {each}/.syncignore: No such file or directory\n" for each in lost}
+        assert set(errors) == expected, (path, remove.__name__, open_files, errors)
+
+
 def test_there_may_be_more_nested_folders_than_open_files():
     make({})
     paths = ["/".join("d" * depth) for depth in range(1, 2001)]
