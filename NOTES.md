@@ -63,6 +63,8 @@ to 6, 10 and 15. Rules 3 to 6 are about the paths that aren't list files.
 - `syncwalk` treats a symbolic link as a file. Outside the folders of rule 14, it stops with status
   1 at a list that's refused or isn't a regular file, or at anything that it can't read. It does
   follow a link to a list, and stops if that leads nowhere.
+- An entry that has gone by the time `syncwalk` looks at it is left out, and a folder that goes after
+  its own line counts as empty. A list that was found and then can't be read still stops the walk.
 - If a folder is moved or replaced once `syncwalk` has opened it, the walk goes on in the folder that
   it found, under its old path. If it's replaced before that, the walk stops with status 1 and names
   it. So it may where folders are nested more deeply than files may be open.

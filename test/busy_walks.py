@@ -13,6 +13,7 @@ import signal
 import subprocess
 import tempfile
 import time
+from concurrent.futures import ProcessPoolExecutor
 from dataclasses import dataclass
 from pathlib import Path
 
@@ -34,7 +35,10 @@ class Walk:
 
 
 def walk(moment=None, change=None, open_files=1024):
-    """Walks `tree`, and calls `change` once the walker has made `moment` system calls."""
+    """Walks `tree`, and calls `change` once the walker has made `moment` system calls.
+
+    If that returns a function, it's called after the walker's next system call.
+    """
 
     def prepare():
         resource.setrlimit(resource.RLIMIT_NOFILE, (open_files, open_files))
@@ -44,26 +48,34 @@ def walk(moment=None, change=None, open_files=1024):
 
     with open("report", "w") as report, open("errors", "w") as errors:
         walker = subprocess.Popen(
-            ["./syncwalk", "tree"], stdout=report, stderr=errors, env={}, preexec_fn=prepare
+            ["../syncwalk", "tree"], stdout=report, stderr=errors, env={}, preexec_fn=prepare
         )
 
-    was_held = change is not None and hold(walker, moment)
+    # The walker stops as it starts, and then at both ends of each call.
+    was_held = change is not None and has_stopped(walker) and advance(walker, 2 * moment + 1)
     if was_held:
-        change()
-        ptrace(PTRACE_DETACH, walker.pid)
+        undo = change()
+        if undo and advance(walker, 2):
+            undo()
+        if walker.returncode is None:
+            ptrace(PTRACE_DETACH, walker.pid)
     status = walker.wait()
     lines = Path("report").read_text().splitlines()
     return Walk(status, lines, Path("errors").read_text(), was_held)
 
 
-def hold(walker, moment):
-    """Returns False if the walker ends first. It stops as it starts, and at both ends of a call."""
-    for stop in range(2 * moment + 2):
-        if stop > 0:
-            ptrace(PTRACE_SYSCALL, walker.pid)
-        _, status = os.waitpid(walker.pid, 0)
-        if not os.WIFSTOPPED(status):
-            walker.returncode = os.waitstatus_to_exitcode(status)
+def has_stopped(walker):
+    """Waits for the walker to stop, and returns False if it ends instead."""
+    _, status = os.waitpid(walker.pid, 0)
+    if not os.WIFSTOPPED(status):
+        walker.returncode = os.waitstatus_to_exitcode(status)
+    return os.WIFSTOPPED(status)
+
+
+def advance(walker, stops):
+    for _ in range(stops):
+        ptrace(PTRACE_SYSCALL, walker.pid)
+        if not has_stopped(walker):
             return False
     return True
 
@@ -227,6 +239,15 @@ def test_whatever_goes_the_rest_is_reported():
         assert set(errors) == expected, (path, remove.__name__, open_files, errors)
 
 
+def test_a_folder_that_goes_and_comes_back_is_not_walked_without_its_list():
+    def move_away_and_back():
+        os.rename("tree/p", "outside/moved")
+        return lambda: os.rename("outside/moved", "tree/p")
+
+    for result in walks({"tree/p/.syncignore": "*.key", "tree/p/a.key": ""}, move_away_and_back):
+        assert result.status == 0 and "include p/a.key" not in result.lines, result
+
+
 def test_there_may_be_more_nested_folders_than_open_files():
     make({})
     paths = ["/".join("d" * depth) for depth in range(1, 2001)]
@@ -262,21 +283,26 @@ def test_a_path_that_is_too_long_to_open_stops_the_walk():
             assert (result.status, result.error) == (1, f"syncwalk: {path}: File name too long\n")
 
 
+def run(test, work):
+    os.chdir(tempfile.mkdtemp(dir=work))
+    globals()[test]()
+
+
 def main():
     work = tempfile.mkdtemp()
     try:
         subprocess.run(["stet", "build", "pathskip.stet", "--lib", "c", "-o", work], check=True)
         subprocess.run(
             ["cc", "-O2", "-iquote", work, "hosts/c/syncwalk.c", f"{work}/libpathskip.a"]
-            + ["-pthread", "-o", f"{work}/syncwalk"],
+            + ["-static", "-pthread", "-o", f"{work}/syncwalk"],  # It then starts in fewer calls.
             check=True,
         )
-        os.chdir(work)
-        for name, test in globals().items():
-            if name.startswith("test_"):
-                test()
+        tests = [name for name in globals() if name.startswith("test_")]
+        with ProcessPoolExecutor() as pool:
+            list(pool.map(run, tests, itertools.repeat(work)))
     finally:
         subprocess.run(["rm", "-rf", work], check=True)  # Python's own can't go 2,000 deep.
 
 
-main()
+if __name__ == "__main__":
+    main()

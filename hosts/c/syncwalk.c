@@ -86,7 +86,9 @@ typedef struct Folder {
   struct statx_timestamp birth;  // This is only known if it was closed.
 } Folder;
 
-enum { NOT_OPEN = -1 };
+// What a folder has in place of a descriptor. One that has gone stays gone, since if it came back
+// its entries would be judged without its list.
+enum { NOT_OPEN = -1, GONE = -2 };
 
 // A new folder may get the inode number of one that was deleted, unless that's still open. This
 // gives 0 where the system doesn't say when a folder was made.
@@ -129,32 +131,38 @@ static bool is_replaced(const Folder *folder, const struct stat *opened) {
   return birth.tv_sec != folder->birth.tv_sec || birth.tv_nsec != folder->birth.tv_nsec;
 }
 
-// Opens the very folder that was found, unless it's open already.
-static void enter(Folder *folder) {
-  if (folder->descriptor != NOT_OPEN) return;
-  enter(folder->parent);
+// Opens the very folder that was found, unless it's open already. Returns false if it has gone.
+static bool enter(Folder *folder) {
+  if (folder->descriptor != NOT_OPEN) return folder->descriptor != GONE;
+  folder->descriptor = GONE;
+  if (!enter(folder->parent)) return false;
 
   // O_PATH needs no right to list the folder, whose own list may yet have it skipped.
-  folder->descriptor = open_in(folder->parent, folder->name, O_PATH | O_DIRECTORY | O_NOFOLLOW);
+  int descriptor = open_in(folder->parent, folder->name, O_PATH | O_DIRECTORY | O_NOFOLLOW);
+  if (descriptor < 0 && errno == ENOENT) return false;
+
   struct stat opened;
-  if (folder->descriptor < 0 || fstat(folder->descriptor, &opened) != 0) {
-    stop(folder->path, strerror(errno));
-  }
+  if (descriptor < 0 || fstat(descriptor, &opened) != 0) stop(folder->path, strerror(errno));
+  folder->descriptor = descriptor;
   if (is_replaced(folder, &opened)) stop(folder->path, "replaced during the walk");
   folder->device = opened.st_dev;
   folder->inode = opened.st_ino;
+  return true;
 }
 
-static bool find(Folder *folder, const char *name, struct stat *status) {
-  enter(folder);
-  return fstatat(folder->descriptor, name, status, AT_SYMLINK_NOFOLLOW) == 0;
+// Returns false if the folder has no such entry. `path` is the entry's, for a message.
+static bool find(Folder *folder, const char *name, const char *path, struct stat *status) {
+  if (!enter(folder)) return false;
+  if (fstatat(folder->descriptor, name, status, AT_SYMLINK_NOFOLLOW) == 0) return true;
+  if (errno != ENOENT) stop(path, strerror(errno));
+  return false;
 }
 
 // Returns NULL if there's no list. Reading a pipe or a device might never end, so those are refused.
 static FILE *open_list(Folder *folder, const char *path) {
   // `open` can't tell this from a link to a list that has gone.
   struct stat status;
-  if (!find(folder, LIST_NAME, &status) && errno == ENOENT) return NULL;
+  if (!find(folder, LIST_NAME, path, &status)) return NULL;
 
   int descriptor = open_in(folder, LIST_NAME, O_RDONLY | O_NONBLOCK);
   if (descriptor < 0 || fstat(descriptor, &status) != 0) stop(path, strerror(errno));
@@ -199,7 +207,7 @@ static void walk(pathskip_Tree *tree, Folder *folder);
 
 static void visit(pathskip_Tree *tree, Folder *parent, const char *name, const char *path) {
   struct stat status;
-  if (!find(parent, name, &status)) stop(path, strerror(errno));
+  if (!find(parent, name, path, &status)) return;  // It has gone since the folder was listed.
   pathskip_Kind kind = S_ISDIR(status.st_mode) ? pathskip_Kind_folder : pathskip_Kind_file;
 
   pathskip_DecisionOrRefusal decision = pathskip_Tree_decide(tree, bytes(path), kind);
@@ -211,16 +219,19 @@ static void visit(pathskip_Tree *tree, Folder *parent, const char *name, const c
     Folder folder = {.parent = parent, .path = path, .name = name, .descriptor = NOT_OPEN,
                      .device = status.st_dev, .inode = status.st_ino};
     walk(tree, &folder);
-    if (folder.descriptor != NOT_OPEN) close(folder.descriptor);
+    if (folder.descriptor >= 0) close(folder.descriptor);
   }
 }
 
-// Returns the number of entries. The caller frees them.
+// Returns the number of entries, which is 0 for a folder that has gone. The caller frees them.
 static int list_entries(Folder *folder, struct dirent ***entries) {
-  enter(folder);
+  *entries = NULL;
+  if (!enter(folder)) return 0;
+
   int count;
   do count = scandirat(folder->descriptor, ".", entries, NULL, alphasort);
   while (count < 0 && make_room(folder));
+  if (count < 0 && errno == ENOENT) return 0;
   if (count < 0) stop(*folder->path ? folder->path : ".", strerror(errno));
   return count;
 }
