@@ -7,13 +7,14 @@ work=$(mktemp -d)
 trap 'rm -rf "$work"' EXIT
 
 stet build pathskip.stet --lib c -o "$work/c"
-for program in test_api bench syncwalk; do
+for program in test_api test_guarded bench syncwalk; do
   cc -O2 -Wall -Wextra -Werror -iquote "$work/c" "hosts/c/$program.c" "$work/c/libpathskip.a" \
     -pthread -o "$work/$program"
 done
 
 cd "$work"
 ./test_api
+./test_guarded
 ./bench
 
 mkdir -p tree/build/docs tree/build/obj tree/cache tree/src
