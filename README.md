@@ -72,10 +72,39 @@ int main(void) {
   name fits.
 - A cited line has a folder, a number and a text. They point into the tree, have no zero byte at
   the end, and last until the tree is changed or dropped.
-- Any number of threads may ask at once, but none while a list or the name is being changed.
-- Running out of memory, or a `kind` that's neither file nor folder, aborts the process unless the
-  call is in `pathskip_TRY` (pathskip_rt.h). Even then, don't use a tree again if a call ran out of
-  memory while changing it.
+- Any number of threads may ask at once, but none while a list or the name is being changed. In a
+  guarded call, that takes [one more rule](#ask-in-a-guarded-call).
+- Running out of memory, or a `kind` that's neither file nor folder, stops the call. That aborts the
+  process unless the call is *guarded*, by `pathskip_TRY` (pathskip_rt.h). Even then, don't use a
+  tree again if a call ran out of memory while changing it.
+
+## Ask in a guarded call
+
+**Always ask with `NULL` for the heap,** whatever heap the tree was made with. The tree's own heap
+is only for the calls that make, change or drop it.
+
+```c
+static pathskip_TryStatus guarded_decide(const pathskip_Tree *tree, pathskip_Bytes path,
+                                         pathskip_Kind kind, pathskip_DecisionOrRefusal *answer) {
+  return pathskip_TRY(NULL, *answer = pathskip_Tree_decide(tree, path, kind));
+}
+
+static pathskip_TryStatus guarded_look_below(const pathskip_Tree *tree, pathskip_Bytes folder,
+                                             pathskip_OutlookOrRefusal *answer) {
+  return pathskip_TRY(NULL, *answer = pathskip_Tree_look_below(tree, folder));
+}
+```
+
+Any number of threads may call these at once. There's an answer just if the status is
+`pathskip_RETURNED`. A question that stops leaves the tree as it was, though one that ran out of
+memory leaks what it had allocated.
+
+If you ask with the tree's heap instead:
+
+- Threads that ask at once corrupt memory, and usually crash the process. Don't count on
+  `pathskip_HEAP_BUSY`, since that test isn't safe between threads.
+- Even in one thread, a question that stops frees the whole tree. Later calls with that heap give
+  `pathskip_HEAP_LOST`. Any other call reads freed memory, and may include an excluded file.
 
 ## Write a list
 

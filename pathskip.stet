@@ -183,6 +183,7 @@ spec fn Tree.differs_only_at(self, folder: [u8], other: Tree) -> Bool {
 }
 
 // Says whether a path is included, and which line decided that.
+// In pathskip_TRY, ask with NULL for the heap, and never with the tree's.
 export fn Tree.decide(self, path: [u8], kind: Kind) -> Decision fails Refusal {
   from self
   claim never panics
@@ -460,6 +461,7 @@ spec fn yields_to(list: IgnoreList, rule: Rule, line: Line) -> Bool {
 // Says whether everything below a folder is sure to be excluded, so that it needn't be walked.
 // This goes by the lists that the tree has, so set the folder's own list first, unless the folder
 // is sealed without it.
+// In pathskip_TRY, ask with NULL for the heap, and never with the tree's.
 export fn Tree.look_below(self, folder: [u8]) -> Outlook fails Refusal {
   from self
   claim never panics

@@ -7,6 +7,9 @@ work=$(mktemp -d)
 trap 'rm -rf "$work"' EXIT
 
 stet build pathskip.stet --lib c -o "$work/c"
+# The guarded questions that are tested are README.md's own.
+sed -n '/^## Ask in a guarded call$/,/^```$/p' README.md | sed '1,/^```c$/d; $d' \
+  > "$work/c/readme_guarded.h"
 for program in test_api test_guarded bench syncwalk; do
   cc -O2 -Wall -Wextra -Werror -iquote "$work/c" "hosts/c/$program.c" "$work/c/libpathskip.a" \
     -pthread -o "$work/$program"

@@ -6,21 +6,12 @@
 #include <string.h>
 
 #include "pathskip.h"
+#include "readme_guarded.h"  // test/hosts.sh takes this from README.md.
 
 enum { THREADS = 4, BAD_KIND = 2 };
 
 static pathskip_Heap heap;
 static pathskip_Tree tree;
-
-static pathskip_TryStatus guarded_decide(const pathskip_Tree *tree, pathskip_Bytes path,
-                                         pathskip_Kind kind, pathskip_DecisionOrRefusal *answer) {
-  return pathskip_TRY(&heap, *answer = pathskip_Tree_decide(tree, path, kind));
-}
-
-static pathskip_TryStatus guarded_look_below(const pathskip_Tree *tree, pathskip_Bytes folder,
-                                             pathskip_OutlookOrRefusal *answer) {
-  return pathskip_TRY(&heap, *answer = pathskip_Tree_look_below(tree, folder));
-}
 
 // A thread runs out of memory after this many allocations, or never if it's negative.
 static _Thread_local int allocations_left = -1;
