@@ -10,10 +10,15 @@ stet build pathskip.stet --lib c -o "$work/c"
 # The guarded questions that are tested are README.md's own.
 sed -n '/^## Ask in a guarded call$/,/^```$/p' README.md | sed '1,/^```c$/d; $d' \
   > "$work/c/readme_guarded.h"
-for program in test_api test_guarded bench syncwalk; do
-  cc -O2 -Wall -Wextra -Werror -iquote "$work/c" "hosts/c/$program.c" "$work/c/libpathskip.a" \
-    -pthread -o "$work/$program"
-done
+build() {
+  program=$1
+  shift
+  cc -O2 -Wall -Wextra -Werror -iquote "$work/c" "$@" "$work/c/libpathskip.a" -pthread \
+    -o "$work/$program"
+}
+
+for program in test_api test_guarded bench syncwalk; do build $program "hosts/c/$program.c"; done
+build sandboxed_syncwalk hosts/c/syncwalk.c test/sandbox.c
 
 cd "$work"
 ./test_api
@@ -113,6 +118,15 @@ skip    private  (.syncignore:3: private/)
 exclude sealed  (.syncignore:4: final: sealed/)
 skip    sealed  (.syncignore:4: final: sealed/)
 END
+
+# The walker needs no random bytes, however many lists there are.
+for number in $(seq 9); do
+  mkdir -p nine/p$number
+  echo '*.o' > nine/p$number/.syncignore
+  printf 'include %s\n' p$number p$number/.syncignore
+done > expected
+./sandboxed_syncwalk nine > report
+diff expected report
 
 # The option goes before the one folder.
 for arguments in '' --copy-lists 'hidden --copy-lists' '--copy-lists hidden hidden' '-x hidden'; do
