@@ -17,8 +17,11 @@ build() {
     -o "$work/$program"
 }
 
-for program in test_api test_guarded bench syncwalk; do build $program "hosts/c/$program.c"; done
+for program in test_api test_guarded syncwalk; do build $program "hosts/c/$program.c"; done
 build sandboxed_syncwalk hosts/c/syncwalk.c test/sandbox.c
+
+# The benchmark has the largest inputs, so it also shows that the library needs nothing but memory.
+build bench hosts/c/bench.c -DONLY_MEMORY test/sandbox.c
 
 cd "$work"
 ./test_api

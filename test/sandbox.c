@@ -1,5 +1,5 @@
 // A program that's linked with this is refused random bytes, as an old kernel or a daemon's sandbox
-// may refuse them.
+// may refuse them. With ONLY_MEMORY, it's refused all but memory, and what it takes to print times.
 #include <err.h>
 #include <errno.h>
 #include <linux/filter.h>
@@ -15,8 +15,20 @@
 __attribute__((constructor)) static void enter_sandbox(void) {
   struct sock_filter rules[] = {
       BPF_STMT(BPF_LD | BPF_W | BPF_ABS, offsetof(struct seccomp_data, nr)),
+#ifdef ONLY_MEMORY
+      IF_CALL_IS(brk), ALLOW,
+      IF_CALL_IS(mmap), ALLOW,
+      IF_CALL_IS(mremap), ALLOW,
+      IF_CALL_IS(munmap), ALLOW,
+      IF_CALL_IS(clock_gettime), ALLOW,
+      IF_CALL_IS(write), ALLOW,
+      IF_CALL_IS(writev), ALLOW,
+      IF_CALL_IS(exit_group), ALLOW,
+      REFUSE,
+#else
       IF_CALL_IS(getrandom), REFUSE,
       ALLOW,
+#endif
   };
   struct sock_fprog filter = {.len = sizeof rules / sizeof *rules, .filter = rules};
   if (prctl(PR_SET_NO_NEW_PRIVS, 1, 0, 0, 0) != 0 ||
