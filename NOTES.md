@@ -36,6 +36,8 @@ to 6, 10 and 15. Rules 3 to 6 are about the paths that aren't list files.
     link appears. A folder's list and its entries come from the same folder.
 18. Any number of threads may ask at once, and a question that stops does the tree no harm, so long
     as each guarded question has `NULL` for its heap.
+19. The library needs nothing from the system but memory. So it can't use std's Map or Set, which
+    need random bytes.
 
 ## Other rules
 - A list is refused, with the number of its first bad line, for an unclosed `[`, a backward range,

@@ -2,7 +2,7 @@
 
 A library for C programs that walk a tree under nested ignore lists. It says whether a path is
 included, cites the line that decided, and says when a whole folder is safe to skip. It's written in
-Stet, and never touches the disk.
+Stet, never touches the disk, and needs nothing from the system but memory.
 
 ## Build it
 

@@ -14,6 +14,7 @@ part proofs/tree
 must only panic explicitly
 
 import sorted { SortedMap }
+import ./src/byte_map { ByteMap }
 import ./src/ignore_list { IgnoreList, Line, Match, Tally }
 import ./src/mistake { Refusal }
 import ./src/paths { Kind, Subject }
@@ -22,32 +23,36 @@ import ./src/syntax
 
 // The ignore lists of one tree of folders.
 pub type Tree {
-  // Each is kept under its folder's prefix.
-  lists: Map<List<u8>, IgnoreList>,
+  // Each list is kept under its folder's prefix.
+  by_prefix: ByteMap<IgnoreList>,
+  // The same lists, as the claims see them. It's never built.
+  lists: ProofOnly<SpecMap<List<u8>, IgnoreList>>,
   // The prefixes of the lists that have a live exception. They're sorted, so that those inside any
   // one folder are next to each other.
   with_exceptions: SortedMap<List<u8>, ()>,
   // The prefixes of the lists that have a final line, so that the others are only searched once.
-  with_finals: Set<List<u8>>,
+  with_finals: ByteMap<()>,
   // The name of the list files, or nothing if the tree hasn't been given one.
   list_name: List<u8>,
   // The prefixes of all the lists, sorted. It's empty while there's no name, and so costs nothing.
   with_list_files: SortedMap<List<u8>, ()>,
 }
+  claim identical(@lists, @by_prefix.contents)
   claim every prefix, list in @lists { prefix == paths.prefix(list.folder) }
   claim @with_exceptions.is_valid()
-  claim @with_exceptions.size == @lists.values().count(list => list.has_live_exception())
+  claim @with_exceptions.size
+    == @lists.entry_list().count(entry => entry.value.has_live_exception())
   claim every prefix: List<u8> {
     @with_exceptions.has(prefix) == (@lists.get(prefix) is some(list) and list.has_live_exception())
   }
 
   claim every prefix: List<u8> {
-    @with_finals.has(prefix) == (@lists.get(prefix) is some(list) and list.has_final())
+    @with_finals.contents.has(prefix) == (@lists.get(prefix) is some(list) and list.has_final())
   }
 
   claim @list_name.size == 0 or (syntax.is_name(@list_name) and not @list_name.has('/'))
   claim @with_list_files.is_valid()
-  claim @with_list_files.size == if @list_name.size == 0 { 0 } else { @lists.size }
+  claim @with_list_files.size == if @list_name.size == 0 { 0 } else { @lists.size() }
   claim every prefix: List<u8> {
     @with_list_files.has(prefix) == (@list_name.size > 0 and @lists.has(prefix))
   }
@@ -73,9 +78,10 @@ export fn Tree.new() -> Tree {
   claim result.lists.is_empty() and result.list_name.is_empty()
 
   Tree {
-    lists: Map(),
+    by_prefix: ByteMap.new(),
+    lists: proof_only(SpecMap<List<u8>, IgnoreList>()),
     with_exceptions: SortedMap.new(),
-    with_finals: Set(),
+    with_finals: ByteMap.new(),
     list_name: [],
     with_list_files: SortedMap.new(),
   }
@@ -116,9 +122,10 @@ export fn Tree.set_list(edit self, folder: [u8], text: [u8]) fails Refusal {
     add_key(edit @with_exceptions, prefix)
   }
 
-  if list.has_final() { @with_finals.add(prefix) } else { @with_finals.swap_remove(prefix) }
+  if list.has_final() { @with_finals.put(prefix, ()) } else { @with_finals.remove(prefix) }
   if not @list_name.is_empty() { add_key(edit @with_list_files, prefix) }
-  @lists[prefix] = list
+  @by_prefix.put(prefix, list)
+  @lists = @by_prefix.contents
 }
 
 // A SortedMap panics when it's full. The prover only rules that out from a function's `require`.
@@ -139,8 +146,9 @@ export fn Tree.remove_list(edit self, folder: [u8]) fails Refusal {
 
   check_path(folder)
   prefix = paths.prefix_of(folder)
-  @lists.swap_remove(prefix)
-  @with_finals.swap_remove(prefix)
+  @by_prefix.remove(prefix)
+  @lists = @by_prefix.contents
+  @with_finals.remove(prefix)
   _ = @with_exceptions.remove(prefix)
   _ = @with_list_files.remove(prefix)
 }
@@ -158,17 +166,18 @@ export fn Tree.set_list_name(edit self, name: [u8]) fails Refusal {
   if name.has('/') { fail :bad_path }
   check_path(name)
   @list_name = name
-  @with_list_files = if name.is_empty() { SortedMap.new() } else { sorted_prefixes(@lists) }
+  @with_list_files = if name.is_empty() { SortedMap.new() } else { sorted_prefixes(@by_prefix) }
 }
 
-fn sorted_prefixes(lists: Map<List<u8>, IgnoreList>) -> SortedMap<List<u8>, ()> {
+fn sorted_prefixes(lists: ByteMap<IgnoreList>) -> SortedMap<List<u8>, ()> {
   claim result.is_valid() and result.size == lists.size
-  claim every prefix: List<u8> { result.has(prefix) == lists.has(prefix) }
+  claim every prefix: List<u8> { result.has(prefix) == lists.contents.has(prefix) }
 
   var prefixes = SortedMap<List<u8>, ()>.new()
-  for prefix, _ in lists {
-    invariant prefixes.is_valid() and prefixes.size == lists.size - _rest.size()
-    invariant every key: List<u8> { prefixes.has(key) == (lists.has(key) and not _rest.has(key)) }
+  keys = lists.keys()
+  for at, prefix in keys {
+    invariant prefixes.is_valid() and prefixes.size == at
+    invariant every key: List<u8> { prefixes.has(key) == keys[..at].has(key) }
 
     add_key(edit prefixes, prefix)
   }
@@ -267,7 +276,7 @@ fn Tree.is_list_file(self, path: [u8], kind: Kind) -> Bool {
   kind is :file
     and not @list_name.is_empty()
     and path.strip_suffix(@list_name) is some(prefix)
-    and @lists.has(prefix)
+    and @by_prefix.has(prefix)
 }
 
 // A list file has the tree's name for them, and is directly in a folder that has a list.
@@ -281,7 +290,7 @@ fn Tree.final_line(self, path: [u8], subject: Subject) -> Line? {
   claim (result is not none) == @has_final(path, subject)
   claim if result is some(line) { @is_chosen_final(line, path, subject) }
 
-  if @with_finals.is_empty() { return none }
+  if @with_finals.size == 0 { return none }
   for at in 0..paths.prefix_limit(path, subject) {
     // No shallower list has such a line.
     invariant every prefix, list in @lists {
@@ -289,7 +298,7 @@ fn Tree.final_line(self, path: [u8], subject: Subject) -> Line? {
     }
 
     if not paths.is_prefix_end(path, at) or not @with_finals.has(path[..at]) { continue }
-    list = @lists.get(path[..at]) else panic("each prefix in with_finals has a list")
+    list = @by_prefix.get(path[..at]) else panic("each prefix in with_finals has a list")
     prove every rule in list.rules {
       list.depth_on(rule, path, subject) == list.depth(rule, path[at..], subject)
     }
@@ -346,7 +355,7 @@ fn Tree.standing_exclusion(self, path: [u8], subject: Subject, edit tally: Tally
     }
 
     if not paths.is_prefix_end(path, at) { continue }
-    list = @lists.get(path[..at]) else continue
+    list = @by_prefix.get(path[..at]) else continue
     proof stands_in_its_list(self, list, tally, path, subject)
     spec before = tally
     if list.last_standing(path[at..], subject, edit tally) is some(rule) { return list.cite(rule) }
@@ -369,7 +378,7 @@ fn Tree.strongest_match(self, path: [u8], subject: Subject, least: Int) -> Match
     }
 
     if not paths.is_prefix_end(path, at) { continue }
-    list = @lists.get(path[..at]) else continue
+    list = @by_prefix.get(path[..at]) else continue
     if list.last_match(path[at..], subject, least) is some(found) { return found }
   }
 
@@ -650,7 +659,8 @@ fn Tree.exception_within(self, prefix: [u8]) -> Line? {
 
     if not nearest.key.starts_with(prefix) { return none }
     if @final_line(nearest.key, :any_entry) is none {
-      return @lists[nearest.key].live_exception() else panic("each list in with_exceptions has one")
+      return @by_prefix.get(nearest.key)?.live_exception()
+        else panic("each list in with_exceptions has one")
     }
 
     // A sealed folder may have any number of lists in it. They all sort before its name and a `0`,
