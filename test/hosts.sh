@@ -131,6 +131,30 @@ done > expected
 ./sandboxed_syncwalk nine > report
 diff expected report
 
+# A long list of plain paths, as a program writes when people untick files, doesn't slow the walk.
+mkdir -p album/photos
+seq -f 'album/photos/IMG_%05g.jpg' 60000 | xargs touch
+seq -f '/photos/IMG_%05g.jpg' 1 2 60000 > album/.syncignore
+timeout 10 ./syncwalk album > report
+test "$(wc -l < report)" = 60002
+grep -E '^.{8}photos/IMG_(00001|00002|59999)' report > some
+diff - some <<'END'
+exclude photos/IMG_00001.jpg  (.syncignore:1: /photos/IMG_00001.jpg)
+include photos/IMG_00002.jpg
+exclude photos/IMG_59999.jpg  (.syncignore:30000: /photos/IMG_59999.jpg)
+END
+
+printf '%s\n' 'final: /photos/IMG_00005.jpg' '!IMG_0000?.jpg' 'IMG_00003.jpg' >> album/.syncignore
+timeout 10 ./syncwalk album > report
+grep -E '^.{8}photos/IMG_000(01|02|03|05|11)' report > some
+diff - some <<'END'
+include photos/IMG_00001.jpg  (.syncignore:30002: !IMG_0000?.jpg)
+include photos/IMG_00002.jpg  (.syncignore:30002: !IMG_0000?.jpg)
+exclude photos/IMG_00003.jpg  (.syncignore:30003: IMG_00003.jpg)
+exclude photos/IMG_00005.jpg  (.syncignore:30001: final: /photos/IMG_00005.jpg)
+exclude photos/IMG_00011.jpg  (.syncignore:6: /photos/IMG_00011.jpg)
+END
+
 # The option goes before the one folder.
 for arguments in '' --copy-lists 'hidden --copy-lists' '--copy-lists hidden hidden' '-x hidden'; do
   status=0
