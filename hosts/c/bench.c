@@ -1,6 +1,7 @@
 // Times the library on large made-up inputs, and checks its answers as it goes.
 #undef NDEBUG
 #include <assert.h>
+#include <err.h>
 #include <stdio.h>
 #include <stdlib.h>
 #include <string.h>
@@ -9,6 +10,7 @@
 #include "pathskip.h"
 
 enum { PATHS = 1000000, LISTS = 100000, DEPTH = 2000, HUGE_LIST = 2000000 };
+enum { PLAIN_LINES = 20000 };
 
 static pathskip_Tree tree;
 static clock_t lap_start;
@@ -101,6 +103,65 @@ static void try_many_undone_lines(void) {
   lap("2 MB of lines that undo each other", 4);
 }
 
+// A line that spells out a path or a name should cost nothing to a question about another. Here it
+// may cost 1 ns on average, which is too little to try it, and far more than is needed.
+static void try_plain_list(const char *start, const char *mark, const char *line,
+                           const char *path) {
+  char *text = malloc(strlen(start) + 100 * PLAIN_LINES), *end = text;
+  assert(text);
+  end = stpcpy(end, start);
+  for (int i = 0; i < PLAIN_LINES; i++) {
+    end = stpcpy(end, mark);
+    end += sprintf(end, line, 2 * i);
+    end = stpcpy(end, "\n");
+  }
+  strcpy(end, "final: *.key\n");
+  set_list("", text);
+  free(text);
+
+  bool is_exception = *mark == '!';
+  clock_t limit = clock() + CLOCKS_PER_SEC * (4e-9 * PLAIN_LINES * PLAIN_LINES);
+  for (int i = 0; i < 2 * PLAIN_LINES; i++) {
+    char folder[100], file[110];
+    sprintf(folder, path, i);
+    sprintf(file, "%s/a", folder);
+    bool is_named = i % 2 == 0;
+    assert(is_included(file) == (is_named == is_exception));
+    bool is_skipped = can_skip(folder);
+    assert(is_exception ? !(is_named && is_skipped) : is_skipped == is_named);
+    if (i % 1000 == 0 && clock() > limit) errx(1, "lines like %s%s are slow", mark, line);
+  }
+}
+
+static void try_plain_lists(void) {
+  static const struct { const char *line, *path; } shapes[] = {
+      {"/photos/IMG_%05d.jpg", "photos/IMG_%05d.jpg"},
+      {"IMG_%05d.jpg", "photos/IMG_%05d.jpg"},
+      {"**/IMG_%05d.jpg", "photos/IMG_%05d.jpg"},
+      {"/album_%05d_x/cover", "album_%05d_x/cover"},
+      {"photos/trip_%05d_x/raw/", "photos/trip_%05d_x/raw"},
+      {"/photos/trip_%05d_x/**", "photos/trip_%05d_x"},
+      {"/photos/\\[%05d\\]\\ a", "photos/[%05d] a"},
+      {"/\u5199\u771f/\xff%05d\u00e9", "\u5199\u771f/\xff%05d\u00e9"},
+  };
+  enum { COUNT = sizeof shapes / sizeof *shapes };
+  lap_start = clock();
+  for (int i = 0; i < COUNT; i++) {
+    try_plain_list("", "", shapes[i].line, shapes[i].path);
+    try_plain_list("", "final: ", shapes[i].line, shapes[i].path);
+    try_plain_list("/*\n", "!", shapes[i].line, shapes[i].path);
+  }
+
+  // Each of these exceptions could name something in any folder.
+  char *start = malloc(100 * PLAIN_LINES), *end = start;
+  assert(start);
+  end = stpcpy(end, "/*\n");
+  for (int i = 0; i < PLAIN_LINES; i++) end += sprintf(end, "!IMG_%05d.png\n", i);
+  try_plain_list(start, "!", shapes[0].line, shapes[0].path);
+  free(start);
+  lap("under 20,000 plain lines", (3 * COUNT + 1) * 4 * PLAIN_LINES);
+}
+
 // Each of the 100,000 lists has an exception, and stays in the tree when its folder is sealed.
 static void try_sealed_lists(void) {
   set_list("", "home/\nfinal: user*/\n");
@@ -183,6 +244,7 @@ int main(void) {
   try_many_undone_lines();
   try_sealed_lists();
   try_list_files();
+  try_plain_lists();
 
   pathskip_drop_Tree(&tree);
   return 0;
