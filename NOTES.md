@@ -63,6 +63,8 @@ to 6, 10 and 15. Rules 3 to 6 are about the paths that aren't list files.
   only if that exception is deep enough to undo each line that closes the folder.
 - A folder that's only walked for a list file cites no line. One that would be walked anyway cites
   what it would with no name.
+- A long list of plain paths or names doesn't slow a question, whether they're exclusions,
+  exceptions or final lines. README.md's limits say what counts as such a list.
 - A list doesn't affect its own folder, so the top of the tree is always included.
 - `syncwalk` treats a symbolic link as a file. Outside the folders of rule 14, it stops with status
   1 at a list that's refused or isn't a regular file, or at anything that it can't read. It does

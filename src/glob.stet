@@ -5,6 +5,7 @@
 
 part proofs/matcher, proofs/reader
 
+import ./keys { Key }
 import ./marks { Marks }
 import ./mistake { Mistake }
 import ./syntax { Member, Piece, after_char, first_char }
@@ -72,6 +73,32 @@ spec fn has_ends_of(tokens: [Token], present: Marks) -> Bool {
     (tokens.first() != :literal(byte) or marks.include(present, marks.first(byte)))
       and (tokens.last() != :literal(byte) or marks.include(present, marks.last(byte)))
   }
+}
+
+// Returns the key of the one name that matches, or none if there's a wildcard.
+pub fn Glob.key(self) -> Key? {
+  var key = keys.empty_name
+  for token in @tokens {
+    :literal(code) = token else return none
+    key = keys.add(key, u64(code))
+  }
+
+  key
+}
+
+pub fn key_of(name: [u8]) -> Key {
+  claim result == keys.of_name(name)
+
+  var key = keys.empty_name, at: Size = 0
+  while at < name.size {
+    decreases name.size - at
+    invariant at <= name.size and keys.with_chars(key, name[at..]) == keys.of_name(name)
+
+    (code, size) = decode(name, at)
+    (key, at) = (keys.add(key, u64(code)), at + size)
+  }
+
+  key
 }
 
 // Splits a pattern at its slashes, escaped or not, apart from those in a set such as `[^/]`.

@@ -2,6 +2,7 @@
 
 part proofs/depths, proofs/entries
 
+import ./index { Index }
 import ./marks
 import ./mistake { BadLine, Refusal }
 import ./paths { Kind, Subject }
@@ -12,7 +13,9 @@ pub type IgnoreList {
   pub readonly folder: List<u8>,
   pub readonly rules: List<Rule>,
   folder_depth: Size,
+  index: Index,
 }
+  claim @index.is_of(@rules)
   claim @folder_depth == paths.names_in(paths.prefix(@folder)).size
   claim every j in 0..@rules.size {
     every i in 0..j { @rules[i].number < @rules[j].number }
@@ -119,11 +122,11 @@ pub fn IgnoreList.parse(folder: [u8], text: [u8]) -> IgnoreList fails Refusal {
 
   var rules = List<Rule>()
   lines = lines_of(text)
-  for index, line in lines {
+  for at, line in lines {
     // Each line so far has been kept, unless it's blank or a comment.
-    invariant are_lines_of(rules, lines[..index])
+    invariant are_lines_of(rules, lines[..at])
 
-    number = index + 1
+    number = at + 1
     parsed = Rule.parse(line, number) catch reason {
       fail :bad_line(BadLine { number, mistake: reason })
     }
@@ -131,7 +134,8 @@ pub fn IgnoreList.parse(folder: [u8], text: [u8]) -> IgnoreList fails Refusal {
     if parsed is some(found) { rules.push(found) }
   }
 
-  IgnoreList { folder, rules, folder_depth: paths.depth_of(paths.prefix_of(folder)) }
+  folder_depth = paths.depth_of(paths.prefix_of(folder))
+  IgnoreList { folder, folder_depth, index: Index.of(rules), rules }
 }
 
 fn lines_of(text: [u8]) -> List<[u8]> {
@@ -174,17 +178,36 @@ pub fn IgnoreList.last_match(self, path: [u8], subject: Subject, least: Int) -> 
     }
   }
 
-  names = path.split('/').list()
+  names = names_of(path)
   present = marks.of_names(names)
-  for each in reverse @rules {
-    below = each.depth(names, present, subject)
-    depth = @folder_depth + below
-    if below > 0 and depth >= least {
-      return Match { line: @cite(each), is_exception: each.is_exception, depth }
+  var search = @index.search(names, subject), end = @rules.size
+  while end > 0 {
+    decreases end
+
+    (start, stop) = index.last_span(edit search, end, wants_openings: true)
+    for each in reverse @rules[start..stop] {
+      below = each.depth(names, present, subject)
+      depth = @folder_depth + below
+      if below > 0 and depth >= least {
+        return Match { line: @cite(each), is_exception: each.is_exception, depth }
+      }
     }
+
+    end = start
   }
 
   none
+}
+
+// Making room first saves growing the list, which would be a tenth of a short question's time.
+fn names_of(path: [u8]) -> List<[u8]> {
+  claim result == path.parts('/')
+
+  var names = List<[u8]>()
+  names.reserve(16)
+  for name in path.split('/') { names.push(name) }
+
+  names
 }
 
 pub fn IgnoreList.has_final(self) -> Bool {
@@ -208,10 +231,18 @@ pub fn IgnoreList.last_final(self, path: [u8], subject: Subject) -> Line? {
     }
   }
 
-  names = path.split('/').list()
+  names = names_of(path)
   present = marks.of_names(names)
-  for each in reverse @rules {
-    if each.is_final and each.depth(names, present, subject) > 0 { return @cite(each) }
+  var search = @index.search(names, subject), end = @rules.size
+  while end > 0 {
+    decreases end
+
+    (start, stop) = index.last_span(edit search, end, wants_openings: false)
+    for each in reverse @rules[start..stop] {
+      if each.is_final and each.depth(names, present, subject) > 0 { return @cite(each) }
+    }
+
+    end = start
   }
 
   none
@@ -240,17 +271,28 @@ pub fn IgnoreList.last_standing(
 
   claim if result is none { @is_added(0, path, subject, before, tally) }
 
-  names = path.split('/').list()
+  names = names_of(path)
   present = marks.of_names(names)
-  for at, each in reverse @rules {
-    invariant @is_added(at, path, subject, before, tally)
+  var search = @index.search(names, subject), end = @rules.size
+  while end > 0 {
+    decreases end
+    invariant @is_added(end, path, subject, before, tally)
 
-    below = each.depth(names, present, subject)
-    if below == 0 { continue }
+    // Once an exception is as deep as any can be, more of them add nothing.
+    wants_openings = tally.deepest_exception < @folder_depth + names.size
+    (start, stop) = index.last_span(edit search, end, wants_openings)
+    for at, each in reverse @rules[start..stop] {
+      invariant @is_added(start + at, path, subject, before, tally)
 
-    depth = @folder_depth + below
-    if not each.is_exception and depth > tally.deepest_exception { return each }
-    tally.add(each.is_exception, depth)
+      below = each.depth(names, present, subject)
+      if below == 0 { continue }
+
+      depth = @folder_depth + below
+      if not each.is_exception and depth > tally.deepest_exception { return each }
+      tally.add(each.is_exception, depth)
+    }
+
+    end = start
   }
 
   none

@@ -6,6 +6,7 @@
 part proofs/longer_paths, proofs/parts, proofs/shortcuts, proofs/spans
 
 import ./glob { Glob }
+import ./keys { Key }
 import ./marks { Marks }
 import ./mistake { Mistake }
 import ./syntax
@@ -104,6 +105,20 @@ pub spec fn Pattern.is_read_from(self, parts: [[u8]]) -> Bool {
 }
 
 fn needs_of(run: List<Glob>) -> Marks { marks.union(run, each => each.needs) }
+
+// Returns the keys of the paths that the pattern begins by spelling out: the top's, and one for
+// each name before the first wildcard.
+pub fn Pattern.leading_keys(self) -> List<Key> {
+  var found: List<Key> = [keys.top]
+  for each in @head {
+    found.push(keys.add(found[found.size - 1], each.key() else break))
+  }
+
+  found
+}
+
+// Returns the key of a plain name that the pattern ends in, after a `**`.
+pub fn Pattern.last_key(self) -> Key? { @runs.last()?.last()?.key() }
 
 // Returns whether a part is `**`. As in git, more stars mean the same.
 pub fn is_any_depth(part: [u8]) -> Bool {

@@ -3,6 +3,7 @@
 part proofs/lines
 
 import ./glob
+import ./keys { Key }
 import ./marks { Marks }
 import ./mistake { Mistake }
 import ./paths { Kind, Subject }
@@ -127,6 +128,22 @@ fn Rule.may_name_inside(self, folder: [[u8]]) -> Bool {
 
   proof line_settles_as_read(@pattern, @target, @text, folder)
   @pattern.may_span_longer(folder, extra: if @target is :contents { 0 } else { 1 })
+}
+
+// Returns the keys to file the rule under, so that a search finds it wherever it has a depth.
+pub fn Rule.filing_keys(self) -> List<Key> {
+  leading = @pattern.leading_keys()
+  last = leading.size - 1
+  if last == 0 and @pattern.last_key() is some(name) {
+    return if @is_exception { [name, keys.anywhere] } else { [name] }
+  }
+
+  if @is_exception { leading[..last].map(keys.through) + [leading[last]] } else { [leading[last]] }
+}
+
+pub spec fn Rule.is_sought(self, key: Key, names: [[u8]], subject: Subject) -> Bool {
+  keys.is_on(key, names)
+    or (@is_exception and subject is :any_entry and keys.is_opening(key, names))
 }
 
 // An exception names a folder's unknown entry if it could name anything inside the folder, and an

@@ -376,6 +376,45 @@ test "an excluded folder is only kept open by a stronger exception that could na
   }
 }
 
+// Adds enough lines that match nothing for the list to be indexed.
+fn made_long(lines: [Text]) -> Text {
+  (lines + List.filled_by(300, number => "/{number}")).join("\n")
+}
+
+fn expect_same_answers(tree: Tree, other: Tree) {
+  for path in paths_down_to(4) + [""] {
+    expect other.look_below(path) == tree.look_below(path)
+    for kind in Kind.all { expect other.decide(path, kind) == tree.decide(path, kind) }
+  }
+}
+
+test "making the lists long changes no answer" (seed: u32) {
+  set_time_limit(120s)
+  (tree, model) = random_world(seed)
+  var long = copy tree
+  for folder, entries in model.lists {
+    long.set_list(folder, made_long(entries.map(entry => entry.text)))
+  }
+
+  expect_same_answers(tree, long)
+}
+
+test "nor does it for a list of plain lines that overlap" (seed: u32) {
+  var rng = random.new(seed), tree = Tree.new(), long = Tree.new()
+  lines = List.filled_by(rng.below(30), _ => {
+    start = pick(edit rng, ["", "", "/", "**/"], 1)
+    count = 1 + rng.below(3)
+    path = pick(edit rng, few_names + [`\a\é`], count)
+    line = start + path + pick(edit rng, ["", "", "/", "/*", "/**"], 1)
+    if rng.below(2) == 0 { "!{line}" } else { sometimes_final(edit rng, line) }
+  })
+
+  folder = each("", "a")
+  tree.set_list(folder, lines.join("\n"))
+  long.set_list(folder, made_long(lines))
+  expect_same_answers(tree, long)
+}
+
 fn words_up_to(size: Int, letters: [Str]) -> List<Text> {
   if size == 0 { return [] }
   (words_up_to(size - 1, letters) + [""]).flat_map(word => letters.map(letter => word + letter))
