@@ -40,8 +40,7 @@ pub type Tree {
   claim identical(@lists, @by_prefix.contents)
   claim every prefix, list in @lists { prefix == paths.prefix(list.folder) }
   claim @with_exceptions.is_valid()
-  claim @with_exceptions.size
-    == @lists.entry_list().count(entry => entry.value.has_live_exception())
+  claim @with_exceptions.size == count_with_exceptions(@lists)
   claim every prefix: List<u8> {
     @with_exceptions.has(prefix) == (@lists.get(prefix) is some(list) and list.has_live_exception())
   }
@@ -124,6 +123,7 @@ export fn Tree.set_list(edit self, folder: [u8], text: [u8]) fails Refusal {
 
   if list.has_final() { @with_finals.put(prefix, ()) } else { @with_finals.remove(prefix) }
   if not @list_name.is_empty() { add_key(edit @with_list_files, prefix) }
+  proof one_list_changes_the_count(@lists, prefix, list)
   @by_prefix.put(prefix, list)
   @lists = @by_prefix.contents
 }
@@ -146,6 +146,7 @@ export fn Tree.remove_list(edit self, folder: [u8]) fails Refusal {
 
   check_path(folder)
   prefix = paths.prefix_of(folder)
+  proof a_removal_changes_the_count(@lists, prefix)
   @by_prefix.remove(prefix)
   @lists = @by_prefix.contents
   @with_finals.remove(prefix)
@@ -515,7 +516,12 @@ export fn Tree.look_below(self, folder: [u8]) -> Outlook fails Refusal {
   // that's deeper than the folder undoes them all.
   strongest = @strongest_match(prefix, :any_entry, least: 0)
     else return Outlook { is_safe_to_skip: false, line: none }
-  if not strongest.is_exception { return @outlook_if_closed(prefix, strongest.line) }
+  if not strongest.is_exception {
+    prove @is_strongest_standing(strongest.line, prefix, :any_entry)
+    prove not @is_all_undone(prefix, :any_entry)
+    return @outlook_if_closed(prefix, strongest.line)
+  }
+
   if strongest.depth > paths.depth_of(prefix) {
     return Outlook { is_safe_to_skip: false, line: strongest.line }
   }

@@ -118,6 +118,8 @@ proof fn other_folders_get_the_same_outlook(before: Tree, after: Tree, folder: [
     prove first.is_safe_to_skip == second.is_safe_to_skip
     prove (first.line is none) == (second.line is none) by {
       prove before.is_unsettled(asked) == after.is_unsettled(asked)
+      if first.line is some(one) { an_opening_is_the_only_reason(before, one, asked) }
+      if second.line is some(other) { an_opening_is_the_only_reason(after, other, asked) }
       prove before.is_held_open_by_a_list_file(asked) == after.is_held_open_by_a_list_file(asked)
     }
 
@@ -133,6 +135,16 @@ proof fn other_folders_get_the_same_outlook(before: Tree, after: Tree, folder: [
       }
     }
   }
+}
+
+// A folder that an exception holds open has neither of the reasons for being walked with no line.
+proof fn an_opening_is_the_only_reason(tree: Tree, line: Line, folder: [u8]) {
+  claim if tree.is_held_open_by(line, folder)
+      and not tree.has_exception_within(paths.prefix(folder)) {
+    not tree.is_unsettled(folder) and not tree.is_held_open_by_a_list_file(folder)
+  }
+
+  entry_depths(tree, folder)
 }
 
 proof fn one_exclusion_is_strongest(
@@ -163,6 +175,12 @@ proof fn one_exclusion_is_strongest(
   prove every rule in second.rules {
     if second.is_cited(rule, other) and after.stands(second, rule, prefix, :any_entry) {
       yields_to(second, rule, one)
+    }
+  } by {
+    prove any _, each in after.lists { identical(each, second) }
+    prove any _, each in before.lists { identical(each, second) }
+    if after.stands(second, rule, prefix, :any_entry) {
+      prove before.stands(second, rule, prefix, :any_entry)
     }
   }
 

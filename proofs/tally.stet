@@ -96,6 +96,11 @@ proof fn stands_in_its_list(
   claim every rule in list.rules {
     tree.stands(list, rule, path, subject) == list.stands(rule, path[own.size..], subject, tally)
   }
+
+  prove any _, each in tree.lists { identical(each, list) }
+  prove every rule in list.rules {
+    list.depth_on(rule, path, subject) == list.depth(rule, path[own.size..], subject)
+  }
 }
 
 // If every exclusion is undone, the strongest line that's as deep as one of them undoes it.

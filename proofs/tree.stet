@@ -9,6 +9,29 @@ proof fn prefixed_keys_are_adjacent(prefix: [u8], between: [u8], key: [u8]) {
   claim if not between.less(prefix) and not key.less(between) { prefix.is_prefix_of(between) }
 }
 
+spec fn count_with_exceptions(lists: SpecMap<List<u8>, IgnoreList>) -> Int {
+  lists.entry_list().count(entry => entry.value.has_live_exception())
+}
+
+proof fn a_removal_changes_the_count(lists: SpecMap<List<u8>, IgnoreList>, prefix: List<u8>) {
+  claim count_with_exceptions(lists.without(prefix))
+    == count_with_exceptions(lists)
+      - if lists.get(prefix) is some(list) and list.has_live_exception() { 1 } else { 0 }
+}
+
+proof fn one_list_changes_the_count(
+  lists: SpecMap<List<u8>, IgnoreList>,
+  prefix: List<u8>,
+  added: IgnoreList,
+) {
+  claim count_with_exceptions(lists.without(prefix).with_entry(prefix, added))
+    == count_with_exceptions(lists)
+      - (if lists.get(prefix) is some(list) and list.has_live_exception() { 1 } else { 0 })
+      + (if added.has_live_exception() { 1 } else { 0 })
+
+  a_removal_changes_the_count(lists, prefix)
+}
+
 proof fn hits_have_depth(tree: Tree, path: [u8], kind: Kind) {
   claim every _, list in tree.lists {
     every rule in list.rules {
@@ -87,7 +110,15 @@ proof fn a_closed_folder_excludes(
           }
         }
       } by {
-        other.holds_inside(folder, path, kind)
+        if undoes(other, exception, closing_list, rule, path, :known(kind)) {
+          prove any _, each in tree.lists { identical(each, closing_list) }
+          prove tree.undoes_any(other, exception, path, :known(kind))
+          prove yields_to(other, exception, cited)
+          prove paths.prefix(list.folder) == paths.prefix(cited.folder)
+          prove paths.prefix(other.folder).size <= prefix.size
+          prove paths.prefix(other.folder).is_prefix_of(path) and prefix.is_prefix_of(path)
+          other.holds_inside(folder, path, kind)
+        }
       }
     }
   } else {

@@ -77,8 +77,16 @@ spec fn has_ends_of(tokens: [Token], present: Marks) -> Bool {
 
 // Returns the key of the one name that matches, or none if there's a wildcard.
 pub fn Glob.key(self) -> Key? {
+  claim every name: [u8] {
+    if result is some(key) and @describes(name) { key == keys.of_name(name) }
+  } by {
+    plain_tokens_spell_one_key(@tokens, keys.empty_name, name)
+  }
+
   var key = keys.empty_name
-  for token in @tokens {
+  for at, token in @tokens {
+    invariant with_tokens(key, @tokens[at..]) == with_tokens(keys.empty_name, @tokens)
+
     :literal(code) = token else return none
     key = keys.add(key, u64(code))
   }

@@ -180,9 +180,11 @@ pub fn IgnoreList.last_match(self, path: [u8], subject: Subject, least: Int) -> 
 
   names = names_of(path)
   present = marks.of_names(names)
-  var search = @index.search(names, subject), end = @rules.size
+  var search = @index.search(@rules, names, subject), end = @rules.size
   while end > 0 {
     decreases end
+    invariant end <= @rules.size and index.misses_none(search, @rules, end, names, subject)
+    invariant every at in end..@rules.size { @depth(@rules[at], path, subject) < max(least, 1) }
 
     (start, stop) = index.last_span(edit search, end, wants_openings: true)
     for each in reverse @rules[start..stop] {
@@ -233,9 +235,13 @@ pub fn IgnoreList.last_final(self, path: [u8], subject: Subject) -> Line? {
 
   names = names_of(path)
   present = marks.of_names(names)
-  var search = @index.search(names, subject), end = @rules.size
+  var search = @index.search(@rules, names, subject), end = @rules.size
   while end > 0 {
     decreases end
+    invariant end <= @rules.size and index.misses_none(search, @rules, end, names, subject)
+    invariant every at in end..@rules.size {
+      not @rules[at].is_final or @depth(@rules[at], path, subject) == 0
+    }
 
     (start, stop) = index.last_span(edit search, end, wants_openings: false)
     for each in reverse @rules[start..stop] {
@@ -273,16 +279,19 @@ pub fn IgnoreList.last_standing(
 
   names = names_of(path)
   present = marks.of_names(names)
-  var search = @index.search(names, subject), end = @rules.size
+  var search = @index.search(@rules, names, subject), end = @rules.size
   while end > 0 {
     decreases end
+    invariant end <= @rules.size and index.misses_none(search, @rules, end, names, subject)
     invariant @is_added(end, path, subject, before, tally)
+    invariant every at in end..@rules.size { not @stands(@rules[at], path, subject, before) }
 
     // Once an exception is as deep as any can be, more of them add nothing.
     wants_openings = tally.deepest_exception < @folder_depth + names.size
     (start, stop) = index.last_span(edit search, end, wants_openings)
     for at, each in reverse @rules[start..stop] {
       invariant @is_added(start + at, path, subject, before, tally)
+      invariant every i in start + at..@rules.size { not @stands(@rules[i], path, subject, before) }
 
       below = each.depth(names, present, subject)
       if below == 0 { continue }

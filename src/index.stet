@@ -54,39 +54,111 @@ spec fn finds(entries: [Entry], position: Int, filed: Rule) -> Bool {
   }
 }
 
-// The rules that could have a depth on one path. Each slice has the entries of one key.
+// The rules that could have a depth on one path. Each run has the entries of one key.
 pub type Search { on_path: List<[Entry]>, openings: List<[Entry]> }
+  claim are_in_order(@on_path) and are_in_order(@openings)
+
+spec fn are_in_order(runs: [[Entry]]) -> Bool {
+  every run in runs { is_in_order(run) }
+}
+
+spec fn is_in_order(run: [Entry]) -> Bool {
+  every j in 0..run.size {
+    every i in 0..j { run[i].1 <= run[j].1 }
+  }
+}
+
+spec fn has_position(runs: [[Entry]], position: Int) -> Bool {
+  any run in runs {
+    any entry in run { entry.1 == position }
+  }
+}
+
+// Says that a search has the rule at a position tried.
+pub spec fn offers(search: Search?, position: Int, wants_openings: Bool) -> Bool {
+  opaque
+
+  found = search else return true
+  has_position(found.on_path, position)
+    or (wants_openings and has_position(found.openings, position))
+}
+
+// Says that a search misses no rule before `end` that has a depth on a path. Only an exception, on
+// a folder's unknown entry, may be among the openings alone.
+pub spec fn misses_none(
+  search: Search?,
+  rules: [Rule],
+  end: Int,
+  names: [[u8]],
+  subject: Subject,
+) -> Bool {
+  every at, each in rules {
+    if at < end and each.depth_on(names, subject) > 0 {
+      offers(search, at, wants_openings: true)
+        and (offers(search, at, wants_openings: false)
+          or (each.is_exception and subject is :any_entry))
+    }
+  }
+}
 
 // Returns none if every rule has to be tried.
-pub inline fn Index.search(self, names: [[u8]], subject: Subject) -> Search? {
+pub inline fn Index.search(self, rules: [Rule], names: [[u8]], subject: Subject) -> Search? {
   from self
+  proved require @is_of(rules)
+  claim misses_none(result, rules, rules.size, names, subject)
 
   if @entries.is_empty() { none } else { @look_up(names, subject) }
 }
 
 fn Index.look_up(self, names: [[u8]], subject: Subject) -> Search {
   from self
+  claim every entry in @entries {
+    if keys.is_on(entry.0, names) { has_position(result.on_path, entry.1) }
+  }
+
+  claim every entry in @entries {
+    if subject is :any_entry and keys.is_opening(entry.0, names) {
+      has_position(result.openings, entry.1)
+    }
+  }
 
   var on_path = List<[Entry]>(), openings = List<[Entry]>()
   var folder = keys.top, path = keys.top
-  @add_filed(keys.top, edit on_path)
-  for name in names {
+  @add_run(keys.top, edit on_path)
+  for at, name in names {
+    invariant folder == keys.of_path(names, at - 1) and path == keys.of_path(names, at)
+    invariant are_in_order(on_path) and @are_all_in(on_path, keys.top)
+    invariant every i in 0..at {
+      @are_all_in(on_path, keys.of_name(names[i]))
+        and @are_all_in(on_path, keys.of_path(names, i + 1))
+    }
+
     key = glob.key_of(name)
     (folder, path) = (path, keys.add(path, key))
-    @add_filed(key, edit on_path)
-    @add_filed(path, edit on_path)
+    @add_run(key, edit on_path)
+    @add_run(path, edit on_path)
   }
 
   if subject is :any_entry {
-    @add_filed(keys.anywhere, edit openings)
-    @add_filed(keys.through(folder), edit openings)
+    @add_run(keys.anywhere, edit openings)
+    @add_run(keys.through(folder), edit openings)
+    prove @are_all_in(openings, keys.anywhere) and @are_all_in(openings, keys.through(folder))
   }
 
   Search { on_path, openings }
 }
 
-fn Index.add_filed(self, key: Key, edit runs: List<[Entry]>) {
+spec fn Index.are_all_in(self, runs: [[Entry]], key: Key) -> Bool {
+  every entry in @entries { entry.0 != key or has_position(runs, entry.1) }
+}
+
+// Adds the entries of a key, if it has any.
+fn Index.add_run(self, key: Key, edit runs: List<[Entry]>) {
   from self
+  claim if are_in_order(old runs) { are_in_order(runs) }
+  claim every other: Key {
+    if other == key or @are_all_in(old runs, other) { @are_all_in(runs, other) }
+  }
 
   start = @entries.partition_point(entry => entry.0 < key)
   if start == @entries.size or @entries[start].0 != key { return }
@@ -98,23 +170,54 @@ fn Index.add_filed(self, key: Key, edit runs: List<[Entry]>) {
 // there's no search. Without `wants_openings`, it may pass over the exceptions that could only name
 // something inside a folder.
 pub inline fn last_span(edit search: Search?, end: Size, wants_openings: Bool) -> (Size, Size) {
+  require end > 0
+  claim result.0 <= result.1 <= end and result.0 < end
+  claim every at in result.1..end { not offers(old search, at, wants_openings) }
+  claim every at in 0..end {
+    offers(search, at, true) == offers(old search, at, true)
+      and offers(search, at, false) == offers(old search, at, false)
+  }
+
   edit found = search else return (0, end)
   after = found.after_last(end, wants_openings)
   (max(after - 1, 0), after)
 }
 
 fn Search.after_last(edit self, end: Size, wants_openings: Bool) -> Size {
+  claim result <= end
+  claim every at in result..end { not offers(old self, at, wants_openings) }
+  claim every at in 0..end {
+    offers(self, at, true) == offers(old self, at, true)
+      and offers(self, at, false) == offers(old self, at, false)
+  }
+
   after = after_last(edit @on_path, end)
   if wants_openings { max(after, after_last(edit @openings, end)) } else { after }
 }
 
 // Drops the entries from `end` on. Returns one more than the last position that's left, or else 0.
-inline fn after_last(edit runs: [[Entry]], end: Size) -> Size {
+fn after_last(edit runs: [[Entry]], end: Size) -> Size {
+  proved require are_in_order(runs)
+  claim are_in_order(runs) and result <= end
+  claim every at in 0..end { has_position(runs, at) == has_position(old runs, at) }
+  claim every at in result..end { not has_position(runs, at) }
+
   var after: Size = 0
   for edit run in runs {
-    while run.last() is some((_, position)) and position >= end { run = run[..run.size - 1] }
+    run = before(run, end)
     if run.last() is some((_, position)) { after = max(after, position + 1) }
   }
 
   after
+}
+
+fn before(run: [Entry], end: Size) -> [Entry] {
+  proved require is_in_order(run)
+  claim result.size <= run.size and result == run[..result.size]
+  claim every at, entry in run { (entry.1 < end) == (at < result.size) }
+
+  var size = run.size
+  while size > 0 and run[size - 1].1 >= end { size -= 1 }
+
+  run[..size]
 }

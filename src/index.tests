@@ -6,8 +6,11 @@ fn numbered(start: Str, count: Size) -> List<Text> { List.filled_by(count, at =>
 
 // Lists the positions that are tried, in order.
 fn tried(lines: [Text], path: [u8], subject: Subject, wants_openings: Bool = true) -> List<Int> {
-  index = Index.of(rules_of(lines))
-  var search = index.search(path.split('/').list(), subject), end = lines.size, found = List<Int>()
+  rules = rules_of(lines)
+  index = Index.of(rules)
+  var search = index.search(rules, path.split('/').list(), subject)
+  var end = lines.size
+  var found = List<Int>()
   while end > 0 {
     (start, stop) = last_span(edit search, end, wants_openings)
     for at in reverse start..stop { found.push(at) }

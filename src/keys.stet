@@ -41,6 +41,12 @@ pub spec fn of_path(names: [[u8]], count: Int) -> Key {
   }
 }
 
+// Says that these are the keys of the top, of the first name, of the first two, and so on, as far
+// as both go.
+pub spec fn lead_to(leading: [Key], names: [[u8]]) -> Bool {
+  every count in 0..min(leading.size, names.size + 1) { leading[count] == of_path(names, count) }
+}
+
 // Says that a key is that of a path, a folder above it, or one of its names.
 pub spec fn is_on(key: Key, names: [[u8]]) -> Bool {
   key == top

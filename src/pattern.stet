@@ -109,16 +109,37 @@ fn needs_of(run: List<Glob>) -> Marks { marks.union(run, each => each.needs) }
 // Returns the keys of the paths that the pattern begins by spelling out: the top's, and one for
 // each name before the first wildcard.
 pub fn Pattern.leading_keys(self) -> List<Key> {
+  claim 1 <= result.size <= @head.size + 1 and result[0] == keys.top
+  claim every names: [[u8]] {
+    if @reaches(names) { keys.lead_to(result, names) }
+  }
+
   var found: List<Key> = [keys.top]
-  for each in @head {
-    found.push(keys.add(found[found.size - 1], each.key() else break))
+  for at, each in @head {
+    invariant found.size == at + 1 and found[0] == keys.top
+    invariant every names: [[u8]] {
+      if @reaches(names) { keys.lead_to(found, names) }
+    }
+
+    key = each.key() else break
+    found.push(keys.add(found[at], key))
   }
 
   found
 }
 
 // Returns the key of a plain name that the pattern ends in, after a `**`.
-pub fn Pattern.last_key(self) -> Key? { @runs.last()?.last()?.key() }
+pub fn Pattern.last_key(self) -> Key? {
+  claim every names: [[u8]] {
+    if result is some(key) and @covers(names) {
+      any name in names { keys.of_name(name) == key }
+    }
+  } by {
+    last_run_fits_somewhere(@runs, names, @head.size)
+  }
+
+  @runs.last()?.last()?.key()
+}
 
 // Returns whether a part is `**`. As in git, more stars mean the same.
 pub fn is_any_depth(part: [u8]) -> Bool {

@@ -132,6 +132,16 @@ fn Rule.may_name_inside(self, folder: [[u8]]) -> Bool {
 
 // Returns the keys to file the rule under, so that a search finds it wherever it has a depth.
 pub fn Rule.filing_keys(self) -> List<Key> {
+  claim every names: [[u8]] {
+    every subject: Subject {
+      if @depth_on(names, subject) > 0 {
+        any key in result { @is_sought(key, names, subject) }
+      }
+    }
+  } by {
+    @reaches_if_deep(names, subject)
+  }
+
   leading = @pattern.leading_keys()
   last = leading.size - 1
   if last == 0 and @pattern.last_key() is some(name) {
@@ -222,6 +232,24 @@ proof fn Rule.covers_if_deep(self, names: [[u8]]) {
   line_names_as_read(@pattern, @target, @text, names, true)
   @pattern.covers_what_it_spans(names)
   if names.size > 0 { @covers_if_deep(names[..names.size - 1]) }
+}
+
+// A rule only has a depth where its pattern covers the path, or as an exception that reaches into
+// the folder.
+proof fn Rule.reaches_if_deep(self, names: [[u8]], subject: Subject) {
+  claim if @depth_on(names, subject) > 0 {
+    (@pattern.covers(names) and @pattern.reaches(names))
+      or (@is_exception and subject is :any_entry and @pattern.reaches(names[..names.size - 1]))
+  }
+
+  if names.size > 0 {
+    folder = names[..names.size - 1]
+    line_depth_as_read(@pattern, @target, @text, names, subject is :known(:folder))
+    line_settles_as_read(@pattern, @target, @text, folder)
+    @covers_if_deep(names)
+    @covers_if_deep(folder)
+    @pattern.carries_over(folder, names)
+  }
 }
 
 // An exclusion that closes a folder closes each folder inside it.

@@ -1,5 +1,4 @@
-// Neither shortcut in `Glob.matches` loses a match: the marks, or going back only to the latest
-// star.
+// No shortcut loses a match: the marks, going back only to the latest star, or a plain name's key.
 
 part of glob
 
@@ -48,5 +47,26 @@ proof fn last_literal_ends_name(tokens: [Token], name: [u8]) {
       last_literal_ends_name(tokens, after_char(name))
       last_literal_ends_name(tokens[1..], after_char(name))
     }
+  }
+}
+
+// Gives none if one of the tokens is a wildcard.
+spec fn with_tokens(key: Key, tokens: [Token]) -> Key? {
+  decreases tokens.size
+
+  if tokens.size == 0 { return key }
+  :literal(code) = tokens[0] else return none
+  with_tokens(keys.add(key, u64(code)), tokens[1..])
+}
+
+proof fn plain_tokens_spell_one_key(tokens: [Token], start: Key, name: [u8]) {
+  claim if with_tokens(start, tokens) is some(key) and spells(tokens, name) {
+    key == keys.with_chars(start, name)
+  }
+
+  decreases tokens.size
+
+  if tokens.first() is some(:literal(code)) and name.size > 0 {
+    plain_tokens_spell_one_key(tokens[1..], keys.add(start, u64(code)), after_char(name))
   }
 }

@@ -49,3 +49,16 @@ proof fn marks_lose_no_match(pattern: Pattern, names: [[u8]], present: Marks) {
     fitting_runs_have_marks(pattern.runs, names, pattern.head.size, present)
   }
 }
+
+proof fn last_run_fits_somewhere(runs: [List<Glob>], names: [[u8]], at: Int) {
+  claim if runs_fit(runs, names, at) and runs.last() is some(run) and run.last() is some(last) {
+    any name in names { last.describes(name) }
+  }
+
+  decreases (runs.size, max(0, names.size + 1 - at))
+
+  if runs.size > 0 and at <= names.size {
+    last_run_fits_somewhere(runs[1..], names, at + runs[0].size)
+    last_run_fits_somewhere(runs, names, at + 1)
+  }
+}
