@@ -107,7 +107,21 @@ pub inline fn Index.search(self, rules: [Rule], names: [[u8]], subject: Subject)
   proved require @is_of(rules)
   claim misses_none(result, rules, rules.size, names, subject)
 
-  if @entries.is_empty() { none } else { @look_up(names, subject) }
+  if @entries.is_empty() { return none }
+  found = @look_up(names, subject)
+  if found.is_too_wide(rules.size) { none } else { found }
+}
+
+// Each step of a search looks at every run. A hostile list can give a deep path thousands of runs,
+// and it's then quicker to try every rule.
+fn Search.is_too_wide(self, rule_count: Size) -> Bool {
+  var steps_left = 16 * rule_count / max(@on_path.size, 1)
+  for run in @on_path + @openings {
+    if run.size > steps_left { return true }
+    steps_left -= run.size
+  }
+
+  false
 }
 
 fn Index.look_up(self, names: [[u8]], subject: Subject) -> Search {

@@ -35,3 +35,9 @@ test "every line is tried if the list is short, or has many wildcards" {
   lines = each(numbered("/a/", 100), numbered("/a/", 400) + numbered("*.", 400))
   expect tried(lines, "b", :known(:file)).size == lines.size
 }
+
+test "so it is if a deep path has too many of the list's keys" {
+  lines = numbered("/x/", 400) + List.filled(400, "a")
+  expect tried(lines, "a/".repeat(2) + "b", :known(:file)).size == 400
+  expect tried(lines, "a/".repeat(100) + "b", :known(:file)).size == 800
+}
