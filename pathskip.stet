@@ -629,6 +629,7 @@ spec fn Tree.has_exception_within(self, prefix: [u8]) -> Bool {
 // sealed folders don't count.
 fn Tree.exception_within(self, prefix: [u8]) -> Line? {
   from self
+  claim terminates
   claim (result is not none) == @has_exception_within(prefix)
   claim if result is some(line) {
     @is_exception_within(line, prefix) and @is_first_within(line, prefix)
@@ -682,6 +683,7 @@ fn Tree.exception_within(self, prefix: [u8]) -> Line? {
 
 // Returns whether a folder, or any folder inside it, has a list file that's included.
 fn Tree.includes_list_within(self, prefix: [u8]) -> Bool {
+  claim terminates
   claim result == @has_list_file_within(prefix)
 
   if @list_name.is_empty() { return false }
