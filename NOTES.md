@@ -63,17 +63,15 @@ to 6, 10 and 15. Rules 3 to 6 are about the paths that aren't list files.
   only if that exception is deep enough to undo each line that closes the folder.
 - A folder that's only walked for a list file cites no line. One that would be walked anyway cites
   what it would with no name.
-- A long list of plain paths or names doesn't slow a question, whether they're exclusions,
-  exceptions or final lines. README.md's limits say what counts as such a list.
 - A list doesn't affect its own folder, so the top of the tree is always included.
 - `syncwalk` treats a symbolic link as a file. Outside the folders of rule 14, it stops with status
   1 at a list that's refused or isn't a regular file, or at anything that it can't read. It does
   follow a link to a list, and stops if that leads nowhere.
-- An entry that has gone by the time `syncwalk` looks at it is left out, and a folder that goes after
-  its own line counts as empty. A list that was found and then can't be read still stops the walk.
-- If a folder is moved or replaced once `syncwalk` has opened it, the walk goes on in the folder that
-  it found, under its old path. If it's replaced before that, the walk stops with status 1 and names
-  it. So it may where folders are nested more deeply than files may be open.
+- A folder that goes after `syncwalk` has printed its line counts as empty. A list that was found
+  and then can't be read still stops the walk, even if its whole folder has just been deleted.
+- If a folder is moved or replaced once `syncwalk` has opened it, the walk goes on in the one that
+  it found, under its old path. If it's replaced just before that, the walk stops and names it. It
+  may also stop where folders are nested more deeply than files may be open.
 - `syncwalk` stops with status 1 at a path of 4,096 bytes or more, counting that of a list it seeks.
 - `syncwalk` takes a first argument of `--copy-lists` for the option, so a folder of that name is
   given as `./--copy-lists`.

@@ -19,6 +19,11 @@ given, and prints lines like these:
 
 With `--copy-lists` before the folder, it [includes the lists themselves](#copy-the-lists-too).
 
+It's for Linux, and the folder may change as it's walked. An entry that has gone is left out. Below
+the folder that it's given, it never enters a folder through a link. If a folder is replaced, it
+either goes on with the one that it found, or stops with status 1 and names it. A walker of your own
+should do as it does, and reach each entry from its folder's descriptor, and not by its path.
+
 ## Call it
 
 ```c
@@ -220,8 +225,12 @@ have a folder skipped whatever lists it has, write `final: build/`.
   Nor does `--copy-lists` find that list. But a list in `build` itself then makes it walk `build`,
   so the one in `build/a` is read, copied and obeyed.
 - **Limiting a list's size is the caller's job.** Neither the library nor `syncwalk` does. A list
-  can take about 130 times its size in memory, and a hostile one can make each question take
+  can take about 140 times its size in memory, and a hostile one can make each question take
   seconds.
+- **Only plain lines stay fast in any number.** A line is plain if it spells out a path or a name,
+  as `/photos/a.jpg`, `!a.jpg` and `final: cache/**` do. A question tries every line like `*.jpg`,
+  and every one like `/photos/*.jpg` if it's about `photos`. It tries all of a list if that has up
+  to 250 lines, or if about a third of them are like `*.jpg`.
 - **`syncwalk` stops at any list that it can't use,** even in an excluded folder, since that list
   might have an exception. So a `lost+found` that it may not enter ends the whole walk, unless a
   list above has sealed it, as `final: /lost+found/` does.
@@ -306,13 +315,19 @@ Skipping:
   same tests.
 - Which mistake a refusal names, by the same model. The words of `explain` have a few examples.
 - The C interface, threads and the walker, by test/hosts.sh. That includes the walker's leaving a
-  sealed folder unopened, and `--copy-lists`. A `kind` from C is checked on each call.
-- Speed, by hosts/c/bench.c, which sets no limit on it. With 200 lines at the top of a tree and
-  100,000 lists below it, a question takes about 5 µs, and the tree about 180 MB. Hostile lists of
-  2 MB take about 0.1 s each to set and to ask about a short path. The time grows with a path's size
-  times the size of the lists above it. Where an exception matches, `decide` may go through those
-  lists twice, and `look_below` three times. Measured by hand, such a list took up to 12 s for one
-  path of 4 KB, or 31 s with an exception. Final lines take one more pass. With 2 MB of them at the
-  top, and a sealed list 4 KB down, `look_below` took 43 s for the top itself. Where
-  final lines exclude the list files in a folder, it took 1.3 s for 1,000 of them under 2 MB of such
-  lines, and 13 s for 2,000 nested lists that each have one.
+  sealed folder unopened, `--copy-lists`, and this page's example of guarded questions. A `kind`
+  from C is checked on each call.
+- Walks of a folder that changes, by test/busy_walks.py. It replaces, moves or deletes a folder, or
+  a file, before each of the walker's system calls in turn.
+- That the library needs nothing from the system but memory, which `never panics` takes for granted.
+  test/hosts.sh runs the benchmark with all else refused, apart from its clock and its output.
+- Speed, by hosts/c/bench.c, which only sets a limit for long lists of plain lines. Under 20,000 of
+  those, a question takes about 3 µs, and a walk of 60,000 files under 30,000 takes about 0.3 s.
+  With 200 lines at the top of a tree and 100,000 lists below it, a question takes about 5 µs, and
+  the tree about 190 MB. Hostile lists of 2 MB take about 0.1 s each to set and to ask about a short
+  path. The time grows with a path's size times the size of the lists above it. Where an exception
+  matches, `decide` may go through those lists twice, and `look_below` three times. Measured by
+  hand, such a list took up to 12 s for one path of 4 KB, or 31 s with an exception. Final lines
+  take one more pass. With 2 MB of them at the top, and a sealed list 4 KB down, `look_below` took
+  43 s for the top itself. Where final lines exclude the list files in a folder, it took 1.3 s for
+  1,000 of them under 2 MB of such lines, and 13 s for 2,000 nested lists that each have one.

@@ -99,8 +99,8 @@ static struct statx_timestamp birth_of(int descriptor) {
   return is_known ? status.stx_btime : (struct statx_timestamp){0};
 }
 
-// Folders may be nested more deeply than files may be open. So if that's why a call has just failed,
-// this closes the shallowest open folder above the given one, and returns true.
+// Folders may be nested more deeply than files may be open. So if that's why a call has just
+// failed, this closes the shallowest open folder above the given one, and returns true.
 static bool make_room(Folder *folder) {
   if (errno != EMFILE) return false;
   Folder *shallowest = folder;
