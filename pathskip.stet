@@ -674,7 +674,9 @@ fn Tree.exception_within(self, prefix: [u8]) -> Line? {
     // which is the byte after a slash.
     if @outermost_sealed(nearest.key) is some(folder) {
       proof passed_keys_are_sealed(self, folder, nearest.key)
+      spec left = later.entries().size
       later = later.at_least(concat([folder, "0"]))
+      prove later.entries().size <= left
     }
   }
 
@@ -721,7 +723,9 @@ fn Tree.includes_list_within(self, prefix: [u8]) -> Bool {
         and @outermost_sealed(nearest.key) is some(folder) {
       proof passed_keys_are_sealed(self, folder, nearest.key)
       proof sealed_list_files_are_final(self)
+      spec left = later.entries().size
       later = later.at_least(concat([folder, "0"]))
+      prove later.entries().size <= left
     }
   }
 
