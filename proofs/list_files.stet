@@ -40,17 +40,6 @@ pub proof fn the_name_changes_no_other_verdict(named: Tree, unnamed: Tree, path:
 proof fn a_list_file_is_within(tree: Tree, folder: [u8], path: [u8], kind: Kind) {
   require paths.is_inside(path, folder), tree.has_list_file(path, kind)
   claim tree.has_final(path, :known(kind)) or tree.has_list_file_within(paths.prefix(folder))
-
-  prove every key, _ in tree.lists {
-    if path == key + tree.list_name { paths.prefix(folder).is_prefix_of(key) }
-  } by {
-    a_name_adds_no_folder(folder, key, tree.list_name)
-  }
-}
-
-proof fn a_name_adds_no_folder(folder: [u8], key: [u8], name: [u8]) {
-  require not name.has('/')
-  claim paths.prefix(folder).is_prefix_of(key + name) == paths.prefix(folder).is_prefix_of(key)
 }
 
 proof fn sealed_list_files_are_final(tree: Tree) {

@@ -178,13 +178,8 @@ proof fn one_exclusion_is_strongest(
     }
   } by {
     prove any _, each in after.lists { identical(each, second) }
-    prove any _, each in before.lists { identical(each, second) }
-    if after.stands(second, rule, prefix, :any_entry) {
-      prove before.stands(second, rule, prefix, :any_entry)
-    }
   }
 
-  prove one.folder == other.folder and one.number == other.number
   a_number_has_one_line(first, one, other)
 }
 

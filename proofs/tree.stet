@@ -28,8 +28,6 @@ proof fn one_list_changes_the_count(
     == count_with_exceptions(lists)
       - (if lists.get(prefix) is some(list) and list.has_live_exception() { 1 } else { 0 })
       + (if added.has_live_exception() { 1 } else { 0 })
-
-  a_removal_changes_the_count(lists, prefix)
 }
 
 proof fn hits_have_depth(tree: Tree, path: [u8], kind: Kind) {
@@ -111,11 +109,8 @@ proof fn a_closed_folder_excludes(
         }
       } by {
         if undoes(other, exception, closing_list, rule, path, :known(kind)) {
-          prove any _, each in tree.lists { identical(each, closing_list) }
           prove tree.undoes_any(other, exception, path, :known(kind))
           prove yields_to(other, exception, cited)
-          prove paths.prefix(list.folder) == paths.prefix(cited.folder)
-          prove paths.prefix(other.folder).size <= prefix.size
           prove paths.prefix(other.folder).is_prefix_of(path) and prefix.is_prefix_of(path)
           other.holds_inside(folder, path, kind)
         }

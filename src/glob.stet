@@ -100,6 +100,8 @@ pub fn key_of(name: [u8]) -> Key {
   var key = keys.empty_name, at: Size = 0
   while at < name.size {
     decreases name.size - at
+
+    // Adding the rest of the name gives the whole name's key.
     invariant at <= name.size and keys.with_chars(key, name[at..]) == keys.of_name(name)
 
     (code, size) = decode(name, at)

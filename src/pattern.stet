@@ -116,11 +116,6 @@ pub fn Pattern.leading_keys(self) -> List<Key> {
 
   var found: List<Key> = [keys.top]
   for at, each in @head {
-    invariant found.size == at + 1 and found[0] == keys.top
-    invariant every names: [[u8]] {
-      if @reaches(names) { keys.lead_to(found, names) }
-    }
-
     key = each.key() else break
     found.push(keys.add(found[at], key))
   }

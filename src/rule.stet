@@ -247,8 +247,6 @@ proof fn Rule.reaches_if_deep(self, names: [[u8]], subject: Subject) {
     line_depth_as_read(@pattern, @target, @text, names, subject is :known(:folder))
     line_settles_as_read(@pattern, @target, @text, folder)
     @covers_if_deep(names)
-    @covers_if_deep(folder)
-    @pattern.carries_over(folder, names)
   }
 }
 
