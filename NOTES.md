@@ -1,49 +1,45 @@
 # Notes
 
 ## Rules that must always hold
-README.md says what "names", "depth", "stronger", "undoes", "final", "sealed" and "list file" mean.
-Where SPEC.md says that a deeper list overrides and that the last matching line wins, read rules 3
-to 6, 10 and 15. Rules 3 to 6 are about the paths that aren't list files.
+README.md says what "names", "matches", "depth", "stronger", "final", "closes", "sealed" and "list
+file" mean. Where SPEC.md says that a deeper list overrides and that the last matching line wins,
+read rules 3 to 7.
 
 1. Skipping a folder that's called safe to skip never loses a path that would be included.
 2. A list never affects paths outside its own folder.
-3. A path is excluded just if an exclusion matches it and no exception undoes that. An exception
-   undoes an exclusion that isn't final if it's stronger, and its depth on the path is at least as
-   great.
-4. An exception never undoes the exclusion of something deeper than what it names.
-5. Where no final line matches a path, every folder above it is included, and any line names it, the
-   strongest such line gives the verdict, as in git.
-6. Where no final line matches, an excluded path cites the strongest exclusion that isn't undone. An
+3. No exception, in any list, brings back a path that a final line matches. Such a verdict is called
+   final, and cites the last matching final line of the shallowest list that has one.
+4. A list file is included, and cites no line, unless a final line matches it.
+5. Any other path is excluded just if an exclusion matches it and no exception undoes that. An
+   exception undoes an exclusion if it's stronger, and its depth on the path is at least as great.
+   So it never undoes the exclusion of something deeper than what it names.
+6. Where rule 5 decides, an excluded path cites the strongest exclusion that isn't undone. An
    included one cites the strongest exception that undoes an exclusion, or else the strongest that
    matches, if any does.
-7. An excluded folder is called safe to skip, unless an exception that's stronger than its exclusion
-   could name something inside it, or an included list file is inside it.
-8. A folder is called safe to skip if a line excludes all that's in it, no stronger exception
-   matches the folder or could name something inside it, and no included list file is inside it.
-9. A list is taken whole or refused whole, and a refusal leaves the lists as they were.
-10. No exception, in any list, brings back a path that a final line matches. Such a verdict is
-    called final, and cites the last matching final line of the shallowest list that has one.
-11. A path that no final line matches gets the verdict and line that it would without those lines.
-12. A folder is called sealed just if a final line closes it. It's then safe to skip, and cites the
-    last such line of the shallowest list that has one.
-13. An exception in the list of a sealed folder holds no folder open, for as long as the seal lasts.
-14. Once a list above a folder has sealed it, the lists in that folder and inside it change no
-    answer about any path or folder, and `syncwalk` opens nothing in it.
-15. A list file is included, and cites no line, unless a final line matches it.
-16. The name of the lists changes no verdict or line for any other path. A tree that has no name has
-    no list files.
-17. Below the folder that it's given, `syncwalk` never enters a folder through a link, whenever that
+7. Where rule 5 decides, every folder above the path is included, and any line names the path, the
+   strongest such line gives the verdict, as in git.
+8. A folder is called safe to skip if a line closes it, no included list file is inside it, and no
+   stronger exception matches it or could name something inside it. If that line is the one that
+   excludes the folder, only an exception that could name something inside it counts.
+9. A folder is called sealed just if a final line closes it. It's then safe to skip, and cites the
+   last such line of the shallowest list that has one.
+10. While a folder is sealed, the exceptions in its list hold no folder open. If a list above has
+    sealed it, the lists in it and inside it change no answer at all, and `syncwalk` opens nothing
+    in it.
+11. A list is taken whole or refused whole, and a refusal leaves the lists as they were.
+12. Below the folder that it's given, `syncwalk` never enters a folder through a link, whenever that
     link appears. A folder's list and its entries come from the same folder.
-18. Any number of threads may ask at once, and a question that stops does the tree no harm, so long
+13. Any number of threads may ask at once, and a question that stops does the tree no harm, so long
     as each guarded question has `NULL` for its heap.
-19. The library needs nothing from the system but memory. So it can't use std's Map or Set, which
+14. The library needs nothing from the system but memory. So it can't use std's Map or Set, which
     need random bytes.
 
 ## Other rules
-- A list is refused, with the number of its first bad line, for an unclosed `[`, a backward range,
-  an unknown class, a backslash at the end of a line or before its final slash, a name that's
-  empty, `.` or `..`, or a zero byte. Skipping such a line could copy a secret or drop a file
-  without a word.
+Lists:
+
+- A list is refused for an unclosed `[`, a backward range, an unknown class, a backslash at the end
+  of a line or before its final slash, a name that's empty, `.` or `..`, or a zero byte. Skipping
+  such a line could copy a secret or drop a file without a word.
 - All that follows `final:` and its blanks is the pattern, so `final: final:a` names `final:a`, and
   `!final:a` is an exception for that name.
 - A list may begin with a UTF-8 byte order mark, and its lines may end in CR LF. A CR at the very
@@ -57,23 +53,29 @@ to 6, 10 and 15. Rules 3 to 6 are about the paths that aren't list files.
   ends with one is refused. `**\/a` means `**/a`, though git's leaves out an `a` at the top.
 - `**` within a name means `*`. A name of three or more stars means `**`.
 - `a/**/` names the folders in `a` at every depth, and `a/*/` only those directly in it.
+
+Answers:
+
+- A list doesn't affect its own folder, so the top of the tree is always included.
 - An included folder is safe to skip if all that's in it stays excluded, as `cache/keep` is after
   `cache/**` and `!cache/keep/`.
 - A folder that has to be walked may cite an exception that only names it or a folder above it, but
   only if that exception is deep enough to undo each line that closes the folder.
-- A folder that's only walked for a list file cites no line. One that would be walked anyway cites
-  what it would with no name.
-- A list doesn't affect its own folder, so the top of the tree is always included.
-- `syncwalk` treats a symbolic link as a file. Outside the folders of rule 14, it stops with status
-  1 at a list that's refused or isn't a regular file, or at anything that it can't read. It does
-  follow a link to a list, and stops if that leads nowhere.
-- A folder that goes after `syncwalk` has printed its line counts as empty. A list that was found
-  and then can't be read still stops the walk, even if its whole folder has just been deleted.
-- If a folder is moved or replaced once `syncwalk` has opened it, the walk goes on in the one that
-  it found, under its old path. If it's replaced just before that, the walk stops and names it. It
-  may also stop where folders are nested more deeply than files may be open.
-- `syncwalk` stops with status 1 at a path of 4,096 bytes or more, counting that of a list it seeks.
-- `syncwalk` takes a first argument of `--copy-lists` for the option, so a folder of that name is
-  given as `./--copy-lists`.
-- `syncwalk` prints an ASCII control character in a name or a line in octal, as in `\012`. Its
-  report is for people, and looks the same for a name that has those four characters.
+
+`syncwalk`:
+
+- It treats a symbolic link as a file. It does follow a link to a list, and stops if that leads
+  nowhere.
+- Outside the folders that rule 10 leaves unopened, it stops with status 1 at a list that's refused
+  or isn't a regular file, or at anything that it can't read. So it does if it can't write its
+  report.
+- A folder that goes after its line has been printed counts as empty. A list that was found and then
+  can't be read still stops the walk, even if its whole folder has just been deleted.
+- If a folder is moved or replaced once it has been opened, the walk goes on in the one that was
+  found, under its old path. If it's replaced just before that, the walk stops and names it. It may
+  also stop where folders are nested more deeply than files may be open.
+- It stops with status 1 at a path of 4,096 bytes or more, counting that of a list it seeks.
+- It takes a first argument of `--copy-lists` for the option, so a folder of that name is given as
+  `./--copy-lists`.
+- It prints an ASCII control character in a name or a line in octal, as in `\012`. Its report is for
+  people, and looks the same for a name that has those four characters.
