@@ -524,3 +524,28 @@ test "a list file beside or below those that are excluded still holds the folder
   tree.set_list(beside, "")
   expect tree.advice("a") == "walk"
 }
+
+test "an exception that a later line cancels for its one file still has the folder walked" {
+  tree = tree_of([("", "build/\n!build/a.txt\n*.txt")])
+  expect tree.verdict("build/a.txt") == "out by :3:*.txt"
+  expect tree.advice("build") == "walk by :2:!build/a.txt"
+}
+
+test "a second byte order mark, a CR inside a line and an escaped dot are taken as they are" {
+  tree = tree_of([("", "\u{feff}a\n\u{feff}b\nc\rd\n" + `\./d` + "\n")])
+  expect tree.verdict("a") == "out by :1:a"
+  expect tree.verdict(each("b", "c", "d")) == "in"
+}
+
+test "a name has to be in the same case, and have its accents spelled the same way" {
+  tree = tree_of([("", "caf\u{e9}\nfinal: *.key")])
+  expect tree.verdict("caf\u{e9}") == "out by :1:caf\u{e9}"
+  expect tree.verdict("a.key") == "out for good by :2:final: *.key"
+  expect tree.verdict(each("a.KEY", "cafe\u{301}")) == "in"
+}
+
+test "two stars before an escaped slash match at the top as well as below it" {
+  tree = tree_of([("", `**\/a`)])
+  expect tree.verdict(each("a", "x/a")) == `out by :1:**\/a`
+  expect tree.verdict("x", :folder) == "in"
+}
