@@ -9,6 +9,8 @@ part proofs/sealed_lists
 part proofs/seals
 part proofs/tally
 part proofs/tree
+part src/tree/outlook_terms
+part src/tree/verdict_terms
 
 // A panic would end the daemon, and anyone who shares a folder can write a list or name a file.
 must only panic explicitly
@@ -280,11 +282,6 @@ fn Tree.is_list_file(self, path: [u8], kind: Kind) -> Bool {
     and @by_prefix.has(prefix)
 }
 
-// A list file has the tree's name for them, and is directly in a folder that has a list.
-spec fn Tree.has_list_file(self, path: [u8], kind: Kind) -> Bool {
-  kind is :file and @list_name.size > 0 and any prefix, _ in @lists { path == prefix + @list_name }
-}
-
 // Returns the last final line that matches, in the shallowest list that has one.
 fn Tree.final_line(self, path: [u8], subject: Subject) -> Line? {
   from self
@@ -308,34 +305,6 @@ fn Tree.final_line(self, path: [u8], subject: Subject) -> Line? {
   }
 
   none
-}
-
-spec fn is_final_on(list: IgnoreList, rule: Rule, path: [u8], subject: Subject) -> Bool {
-  rule.is_final and list.depth_on(rule, path, subject) > 0
-}
-
-spec fn Tree.has_final(self, path: [u8], subject: Subject) -> Bool {
-  any _, list in @lists {
-    any rule in list.rules { is_final_on(list, rule, path, subject) }
-  }
-}
-
-// Says that a line is final and matches, and that any other is in a deeper list, or earlier in the
-// same one.
-spec fn Tree.is_chosen_final(self, line: Line, path: [u8], subject: Subject) -> Bool {
-  cited = @lists.get(paths.prefix(line.folder)) else return false
-  is_matching = any rule in cited.rules {
-    cited.is_cited(rule, line) and is_final_on(cited, rule, path, subject)
-  }
-
-  is_matching and every _, list in @lists {
-    every rule in list.rules {
-      if is_final_on(list, rule, path, subject) {
-        list.folder.size > line.folder.size
-          or (list.folder == line.folder and rule.number <= line.number)
-      }
-    }
-  }
 }
 
 // Returns the strongest exclusion that isn't undone. If there's none, every line is in the tally.
@@ -384,88 +353,6 @@ fn Tree.strongest_match(self, path: [u8], subject: Subject, least: Int) -> Match
   }
 
   none
-}
-
-// An exception undoes an exclusion that matches if it's stronger, and its depth is at least as
-// great.
-spec fn undoes(
-  list: IgnoreList,
-  exception: Rule,
-  other: IgnoreList,
-  exclusion: Rule,
-  path: [u8],
-  subject: Subject,
-) -> Bool {
-  exception.is_exception
-    and excludes(other, exclusion, path, subject)
-    and is_stronger(list, exception, other, exclusion)
-    and list.depth_on(exception, path, subject) >= other.depth_on(exclusion, path, subject)
-}
-
-// Of two lines that match a path, the stronger is in a deeper list, or later in the same one.
-spec fn is_stronger(list: IgnoreList, rule: Rule, other: IgnoreList, weaker: Rule) -> Bool {
-  list.folder.size > other.folder.size
-    or (list.folder == other.folder and rule.number > weaker.number)
-}
-
-spec fn excludes(list: IgnoreList, rule: Rule, path: [u8], subject: Subject) -> Bool {
-  not rule.is_exception and list.depth_on(rule, path, subject) > 0
-}
-
-// Says that a rule is an exclusion that matches, and that no exception undoes it.
-spec fn Tree.stands(self, list: IgnoreList, rule: Rule, path: [u8], subject: Subject) -> Bool {
-  excludes(list, rule, path, subject) and every _, other in @lists {
-    every exception in other.rules { not undoes(other, exception, list, rule, path, subject) }
-  }
-}
-
-spec fn Tree.undoes_any(self, list: IgnoreList, rule: Rule, path: [u8], subject: Subject) -> Bool {
-  any _, other in @lists {
-    any exclusion in other.rules { undoes(list, rule, other, exclusion, path, subject) }
-  }
-}
-
-spec fn Tree.has_exclusion(self, path: [u8], subject: Subject) -> Bool {
-  any _, list in @lists {
-    any rule in list.rules { excludes(list, rule, path, subject) }
-  }
-}
-
-spec fn Tree.is_all_undone(self, path: [u8], subject: Subject) -> Bool {
-  every _, list in @lists {
-    every rule in list.rules { not @stands(list, rule, path, subject) }
-  }
-}
-
-spec fn Tree.is_strongest_standing(self, line: Line, path: [u8], subject: Subject) -> Bool {
-  cited = @lists.get(paths.prefix(line.folder)) else return false
-  is_standing = any rule in cited.rules {
-    cited.is_cited(rule, line) and @stands(cited, rule, path, subject)
-  }
-
-  is_standing and every _, list in @lists {
-    every rule in list.rules {
-      if @stands(list, rule, path, subject) { yields_to(list, rule, line) }
-    }
-  }
-}
-
-spec fn Tree.is_strongest_to_undo(self, line: Line, path: [u8], subject: Subject) -> Bool {
-  cited = @lists.get(paths.prefix(line.folder)) else return false
-  is_undoing = any rule in cited.rules {
-    cited.is_cited(rule, line) and @undoes_any(cited, rule, path, subject)
-  }
-
-  is_undoing and every _, list in @lists {
-    every rule in list.rules {
-      if @undoes_any(list, rule, path, subject) { yields_to(list, rule, line) }
-    }
-  }
-}
-
-// Says whether a rule is the cited one, or is weaker.
-spec fn yields_to(list: IgnoreList, rule: Rule, line: Line) -> Bool {
-  list.folder.size < line.folder.size or (list.folder == line.folder and rule.number <= line.number)
 }
 
 // Says whether everything below a folder is sure to be excluded, so that it needn't be walked.
@@ -543,86 +430,6 @@ fn Tree.outlook_if_closed(self, prefix: [u8], closing: Line) -> Outlook {
 
   if @includes_list_within(prefix) { return Outlook { is_safe_to_skip: false, line: none } }
   Outlook { is_safe_to_skip: true, line: closing }
-}
-
-spec fn Tree.is_sealed(self, prefix: [u8]) -> Bool { @has_final(prefix, :any_entry) }
-
-spec fn Tree.is_closed_by(self, line: Line, folder: [u8]) -> Bool {
-  @is_strongest_standing(line, paths.prefix(folder), :any_entry)
-    and not @has_exception_within(paths.prefix(folder))
-}
-
-spec fn Tree.is_unsettled(self, folder: [u8]) -> Bool {
-  every _, list in @lists {
-    every rule in list.rules { not list.settles(rule, folder) }
-  }
-}
-
-spec fn Tree.is_held_open_by_a_list_file(self, folder: [u8]) -> Bool {
-  prefix = paths.prefix(folder)
-  @has_list_file_within(prefix) and not @is_all_undone(prefix, :any_entry)
-}
-
-// Says that a folder, or one inside it, has a list file that no final line matches.
-spec fn Tree.has_list_file_within(self, prefix: [u8]) -> Bool {
-  @list_name.size > 0 and any key, _ in @lists {
-    prefix.is_prefix_of(key) and not @has_final(key + @list_name, :known(:file))
-  }
-}
-
-spec fn Tree.is_held_open_by(self, line: Line, folder: [u8]) -> Bool {
-  prefix = paths.prefix(folder)
-  if @has_exception_within(prefix) {
-    @is_exception_within(line, prefix) and @is_first_within(line, prefix)
-  } else {
-    @is_all_undone(prefix, :any_entry) and @is_strongest_opening(line, prefix)
-  }
-}
-
-// Says that a line is the strongest of the exceptions that are as deep as every closing line.
-spec fn Tree.is_strongest_opening(self, line: Line, prefix: [u8]) -> Bool {
-  cited = @lists.get(paths.prefix(line.folder)) else return false
-  is_opening = any rule in cited.rules {
-    cited.is_cited(rule, line) and @opens(cited, rule, prefix)
-  }
-
-  is_opening and every _, list in @lists {
-    every rule in list.rules {
-      if @opens(list, rule, prefix) { yields_to(list, rule, line) }
-    }
-  }
-}
-
-spec fn Tree.opens(self, list: IgnoreList, rule: Rule, prefix: [u8]) -> Bool {
-  depth = list.depth_on(rule, prefix, :any_entry)
-  rule.is_exception and depth > 0 and every _, other in @lists {
-    every closing in other.rules {
-      closing.is_exception or other.depth_on(closing, prefix, :any_entry) <= depth
-    }
-  }
-}
-
-spec fn Tree.is_exception_within(self, line: Line, prefix: [u8]) -> Bool {
-  list = @lists.get(paths.prefix(line.folder)) else return false
-  prefix.is_prefix_of(paths.prefix(list.folder))
-    and not @is_sealed(paths.prefix(list.folder))
-    and any rule in list.rules { list.is_cited(rule, line) and list.is_live_exception(rule) }
-}
-
-// Says that any other such exception is in a list that sorts later, or is earlier in the same one.
-spec fn Tree.is_first_within(self, line: Line, prefix: [u8]) -> Bool {
-  every key, list in @lists {
-    if prefix.is_prefix_of(key) and list.has_live_exception() and not @is_sealed(key) {
-      not key.less(paths.prefix(line.folder))
-        and (list.folder != line.folder or list.has_no_exception_after(line.number))
-    }
-  }
-}
-
-spec fn Tree.has_exception_within(self, prefix: [u8]) -> Bool {
-  any key, list in @lists {
-    prefix.is_prefix_of(key) and list.has_live_exception() and not @is_sealed(key)
-  }
 }
 
 // Returns a live exception from the list of a folder, or of any folder inside it. The lists of
