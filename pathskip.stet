@@ -2,6 +2,9 @@
 //
 // A path is given from the top of the tree, with one slash between its names, as in `src/main.c`.
 // The top itself is the empty path.
+//
+// This file is the interface. The searches behind it, and the terms that its claims use, are in
+// src/tree/. The promises that compare several calls are in proofs/.
 
 part proofs/exceptions
 part proofs/list_files
@@ -9,6 +12,9 @@ part proofs/sealed_lists
 part proofs/seals
 part proofs/tally
 part proofs/tree
+part src/tree/changes
+part src/tree/lists_above
+part src/tree/lists_within
 part src/tree/outlook_terms
 part src/tree/verdict_terms
 
@@ -130,14 +136,6 @@ export fn Tree.set_list(edit self, folder: [u8], text: [u8]) fails Refusal {
   @lists = @by_prefix.contents
 }
 
-// A SortedMap panics when it's full. The prover only rules that out from a function's `require`.
-fn add_key(edit keys: SortedMap<List<u8>, ()>, key: [u8]) {
-  require keys.size < 1 << 48
-  claim never panics
-
-  _ = keys.put(key, ())
-}
-
 // Forgets a folder's list, if it has one. The lists of its subfolders stay.
 export fn Tree.remove_list(edit self, folder: [u8]) fails Refusal {
   claim never panics
@@ -170,28 +168,6 @@ export fn Tree.set_list_name(edit self, name: [u8]) fails Refusal {
   check_path(name)
   @list_name = name
   @with_list_files = if name.is_empty() { SortedMap.new() } else { sorted_prefixes(@by_prefix) }
-}
-
-fn sorted_prefixes(lists: ByteMap<IgnoreList>) -> SortedMap<List<u8>, ()> {
-  claim result.is_valid() and result.size == lists.size
-  claim every prefix: List<u8> { result.has(prefix) == lists.contents.has(prefix) }
-
-  var prefixes = SortedMap<List<u8>, ()>.new()
-  keys = lists.keys()
-  for at, prefix in keys {
-    invariant prefixes.is_valid() and prefixes.size == at
-    invariant every key: List<u8> { prefixes.has(key) == keys[..at].has(key) }
-
-    add_key(edit prefixes, prefix)
-  }
-
-  prefixes
-}
-
-spec fn Tree.differs_only_at(self, folder: [u8], other: Tree) -> Bool {
-  @list_name == other.list_name and every prefix: List<u8> {
-    prefix == paths.prefix(folder) or identical(@lists.get(prefix), other.lists.get(prefix))
-  }
 }
 
 // Says whether a path is included, and which line decided that.
@@ -273,88 +249,6 @@ export fn Tree.decide(self, path: [u8], kind: Kind) -> Decision fails Refusal {
   Decision { is_included: true, line: strongest?.line }
 }
 
-fn Tree.is_list_file(self, path: [u8], kind: Kind) -> Bool {
-  claim result == @has_list_file(path, kind)
-
-  kind is :file
-    and not @list_name.is_empty()
-    and path.strip_suffix(@list_name) is some(prefix)
-    and @by_prefix.has(prefix)
-}
-
-// Returns the last final line that matches, in the shallowest list that has one.
-fn Tree.final_line(self, path: [u8], subject: Subject) -> Line? {
-  from self
-  claim (result is not none) == @has_final(path, subject)
-  claim if result is some(line) { @is_chosen_final(line, path, subject) }
-
-  if @with_finals.size == 0 { return none }
-  for at in 0..paths.prefix_limit(path, subject) {
-    // No shallower list has such a line.
-    invariant every prefix, list in @lists {
-      prefix.size >= at or every rule in list.rules { not is_final_on(list, rule, path, subject) }
-    }
-
-    if not paths.is_prefix_end(path, at) or not @with_finals.has(path[..at]) { continue }
-    list = @by_prefix.get(path[..at]) else panic("each prefix in with_finals has a list")
-    prove every rule in list.rules {
-      list.depth_on(rule, path, subject) == list.depth(rule, path[at..], subject)
-    }
-
-    if list.last_final(path[at..], subject) is some(line) { return line }
-  }
-
-  none
-}
-
-// Returns the strongest exclusion that isn't undone. If there's none, every line is in the tally.
-fn Tree.standing_exclusion(self, path: [u8], subject: Subject, edit tally: Tally) -> Line? {
-  from self
-  require tally == Tally {}
-  claim if result is some(line) {
-    @is_strongest_standing(line, path, subject)
-  } else {
-    @is_all_undone(path, subject) and @is_tally(tally, 0, path, subject)
-  }
-
-  for at in reverse 0..paths.prefix_limit(path, subject) {
-    // The deeper lists are in the tally, and each of their exclusions is undone.
-    invariant @is_tally(tally, at, path, subject)
-    invariant every prefix, list in @lists {
-      prefix.size < at or every rule in list.rules { not @stands(list, rule, path, subject) }
-    }
-
-    if not paths.is_prefix_end(path, at) { continue }
-    list = @by_prefix.get(path[..at]) else continue
-    proof stands_in_its_list(self, list, tally, path, subject)
-    spec before = tally
-    if list.last_standing(path[at..], subject, edit tally) is some(rule) { return list.cite(rule) }
-    proof the_tally_takes_in_a_list(self, list, before, tally, path, subject)
-  }
-
-  none
-}
-
-// Returns the strongest line that matches a path, of those whose depth on it is at least `least`.
-fn Tree.strongest_match(self, path: [u8], subject: Subject, least: Int) -> Match? {
-  from self
-  claim @is_strongest_match(result, path, subject, least)
-
-  for at in reverse 0..paths.prefix_limit(path, subject) {
-    // No deeper list has such a line.
-    invariant every prefix, list in @lists {
-      prefix.size < at
-        or every rule in list.rules { list.depth_on(rule, path, subject) < max(least, 1) }
-    }
-
-    if not paths.is_prefix_end(path, at) { continue }
-    list = @by_prefix.get(path[..at]) else continue
-    if list.last_match(path[at..], subject, least) is some(found) { return found }
-  }
-
-  none
-}
-
 // Says whether everything below a folder is sure to be excluded, so that it needn't be walked.
 // This goes by the lists that the tree has, so set the folder's own list first, unless the folder
 // is sealed without it.
@@ -422,138 +316,6 @@ export fn Tree.look_below(self, folder: [u8]) -> Outlook fails Refusal {
   opening = @strongest_match(prefix, :any_entry, tally.deepest_exclusion)
   proof the_match_opens(self, tally, opening, prefix)
   Outlook { is_safe_to_skip: false, line: opening?.line }
-}
-
-// An ordinary line that closes a folder excludes all that's in it but the list files.
-fn Tree.outlook_if_closed(self, prefix: [u8], closing: Line) -> Outlook {
-  from closing
-
-  if @includes_list_within(prefix) { return Outlook { is_safe_to_skip: false, line: none } }
-  Outlook { is_safe_to_skip: true, line: closing }
-}
-
-// Returns a live exception from the list of a folder, or of any folder inside it. The lists of
-// sealed folders don't count.
-fn Tree.exception_within(self, prefix: [u8]) -> Line? {
-  from self
-  claim terminates
-  claim (result is not none) == @has_exception_within(prefix)
-  claim if result is some(line) {
-    @is_exception_within(line, prefix) and @is_first_within(line, prefix)
-  }
-
-  var later = @with_exceptions.iter().at_least(prefix)
-  while later.next() is some(nearest) {
-    decreases later.entries().size
-    invariant later.is_valid() and not later.is_reversed()
-    invariant every entry in later.entries() {
-      @with_exceptions.has(entry.key) and not entry.key.less(prefix)
-    }
-
-    // Each list that has been passed over is sealed.
-    invariant every key, list in @lists {
-      if prefix.is_prefix_of(key) and list.has_live_exception() and not @is_sealed(key) {
-        any entry in later.entries() { entry.key == key }
-      }
-    }
-
-    // So any that counts is this one, or sorts after it.
-    prove every entry in later.entries() { not entry.key.less(nearest.key) }
-    prove every key, list in @lists {
-      if prefix.is_prefix_of(key) and list.has_live_exception() and not @is_sealed(key) {
-        not key.less(nearest.key)
-      }
-    }
-
-    prove every key, _ in @lists {
-      if prefix.is_prefix_of(key) and not key.less(nearest.key) { prefix.is_prefix_of(nearest.key) }
-    } by {
-      prefixed_keys_are_adjacent(prefix, nearest.key, key)
-    }
-
-    if not nearest.key.starts_with(prefix) { return none }
-    if @final_line(nearest.key, :any_entry) is none {
-      return @by_prefix.get(nearest.key)?.live_exception()
-        else panic("each list in with_exceptions has one")
-    }
-
-    // A sealed folder may have any number of lists in it. They all sort before its name and a `0`,
-    // which is the byte after a slash.
-    if @outermost_sealed(nearest.key) is some(folder) {
-      proof passed_keys_are_sealed(self, folder, nearest.key)
-      spec left = later.entries().size
-      later = later.at_least(concat([folder, "0"]))
-      prove later.entries().size <= left
-    }
-  }
-
-  none
-}
-
-// Returns whether a folder, or any folder inside it, has a list file that's included.
-fn Tree.includes_list_within(self, prefix: [u8]) -> Bool {
-  claim terminates
-  claim result == @has_list_file_within(prefix)
-
-  if @list_name.is_empty() { return false }
-
-  var later = @with_list_files.iter().at_least(prefix)
-  while later.next() is some(nearest) {
-    decreases later.entries().size
-    invariant later.is_valid() and not later.is_reversed()
-    invariant every entry in later.entries() {
-      @with_list_files.has(entry.key) and not entry.key.less(prefix)
-    }
-
-    // A final line matches each list file that has been passed over.
-    invariant every key, _ in @lists {
-      if prefix.is_prefix_of(key) and not @has_final(key + @list_name, :known(:file)) {
-        any entry in later.entries() { entry.key == key }
-      }
-    }
-
-    // So any that's included is this one, or sorts after it.
-    prove every entry in later.entries() { not entry.key.less(nearest.key) }
-    prove every key, _ in @lists {
-      if prefix.is_prefix_of(key) and not @has_final(key + @list_name, :known(:file)) {
-        not key.less(nearest.key) and prefix.is_prefix_of(nearest.key)
-      }
-    } by {
-      prefixed_keys_are_adjacent(prefix, nearest.key, key)
-    }
-
-    if not nearest.key.starts_with(prefix) { return false }
-    if @final_line(concat([nearest.key, @list_name]), :known(:file)) is none { return true }
-
-    // As above, the lists in a sealed folder are all passed over at once.
-    if @final_line(nearest.key, :any_entry) is not none
-        and @outermost_sealed(nearest.key) is some(folder) {
-      proof passed_keys_are_sealed(self, folder, nearest.key)
-      proof sealed_list_files_are_final(self)
-      spec left = later.entries().size
-      later = later.at_least(concat([folder, "0"]))
-      prove later.entries().size <= left
-    }
-  }
-
-  false
-}
-
-// Returns the shallowest sealed folder on a prefix's path, apart from the top of the tree. Those
-// inside it are sealed too, so a binary search finds it.
-fn Tree.outermost_sealed(self, prefix: [u8]) -> [u8]? {
-  from prefix
-  claim if result is some(folder) {
-    @is_sealed(folder + ['/']) and (folder + ['/']).is_prefix_of(prefix)
-  }
-
-  var slashes = List<Size>()
-  for at, byte in prefix {
-    if byte == '/' { slashes.push(at) }
-  }
-
-  first = slashes.partition_point(at => @final_line(prefix[..at + 1], :any_entry) is none)
-  prefix[..try slashes.get(first)]
 }
 
 // Returns a sentence about a refusal, for a log.
