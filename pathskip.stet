@@ -33,8 +33,6 @@ import ./src/syntax
 pub type Tree {
   // Each list is kept under its folder's prefix.
   by_prefix: ByteMap<IgnoreList>,
-  // The same lists, as the claims see them. It's never built.
-  lists: ProofOnly<SpecMap<List<u8>, IgnoreList>>,
   // The prefixes of the lists that have a live exception. They're sorted, so that those inside any
   // one folder are next to each other.
   with_exceptions: SortedMap<List<u8>, ()>,
@@ -45,24 +43,27 @@ pub type Tree {
   // The prefixes of all the lists, sorted. It's empty while there's no name, and so costs nothing.
   with_list_files: SortedMap<List<u8>, ()>,
 }
-  claim identical(@lists, @by_prefix.contents)
-  claim every prefix, list in @lists { prefix == paths.prefix(list.folder) }
+  claim every prefix, list in @lists() { prefix == paths.prefix(list.folder) }
   claim @with_exceptions.is_valid()
-  claim @with_exceptions.size == count_with_exceptions(@lists)
+  claim @with_exceptions.size == count_with_exceptions(@lists())
   claim every prefix: List<u8> {
-    @with_exceptions.has(prefix) == (@lists.get(prefix) is some(list) and list.has_live_exception())
+    @with_exceptions.has(prefix)
+      == (@lists().get(prefix) is some(list) and list.has_live_exception())
   }
 
   claim every prefix: List<u8> {
-    @with_finals.contents.has(prefix) == (@lists.get(prefix) is some(list) and list.has_final())
+    @with_finals.contents.has(prefix) == (@lists().get(prefix) is some(list) and list.has_final())
   }
 
   claim @list_name.size == 0 or (syntax.is_name(@list_name) and not @list_name.has('/'))
   claim @with_list_files.is_valid()
-  claim @with_list_files.size == if @list_name.size == 0 { 0 } else { @lists.size() }
+  claim @with_list_files.size == if @list_name.size == 0 { 0 } else { @lists().size() }
   claim every prefix: List<u8> {
-    @with_list_files.has(prefix) == (@list_name.size > 0 and @lists.has(prefix))
+    @with_list_files.has(prefix) == (@list_name.size > 0 and @lists().has(prefix))
   }
+
+// The claims read the lists as a plain map, which they can loop over.
+spec fn Tree.lists(self) -> SpecMap<List<u8>, IgnoreList> { @by_prefix.contents }
 
 pub data Decision {
   is_included: Bool,
@@ -82,11 +83,10 @@ pub data Outlook {
 }
 
 export fn Tree.new() -> Tree {
-  claim result.lists.is_empty() and result.list_name.is_empty()
+  claim result.lists().is_empty() and result.list_name.is_empty()
 
   Tree {
     by_prefix: ByteMap.new(),
-    lists: proof_only(SpecMap<List<u8>, IgnoreList>()),
     with_exceptions: SortedMap.new(),
     with_finals: ByteMap.new(),
     list_name: [],
@@ -113,7 +113,7 @@ export fn Tree.set_list(edit self, folder: [u8], text: [u8]) fails Refusal {
   // The list is taken whole, or not at all.
   claim if fails { identical(self, old self) }
   claim if succeeds {
-    @lists.get(paths.prefix(folder)) is some(list)
+    @lists().get(paths.prefix(folder)) is some(list)
       and list.folder == folder
       and ignore_list.are_lines_of(list.rules, syntax.lines_of(text))
   }
@@ -131,9 +131,8 @@ export fn Tree.set_list(edit self, folder: [u8], text: [u8]) fails Refusal {
 
   if list.has_final() { @with_finals.put(prefix, ()) } else { @with_finals.remove(prefix) }
   if not @list_name.is_empty() { add_key(edit @with_list_files, prefix) }
-  proof one_list_changes_the_count(@lists, prefix, list)
+  proof one_list_changes_the_count(@by_prefix.contents, prefix, list)
   @by_prefix.put(prefix, list)
-  @lists = @by_prefix.contents
 }
 
 // Forgets a folder's list, if it has one. The lists of its subfolders stay.
@@ -141,14 +140,13 @@ export fn Tree.remove_list(edit self, folder: [u8]) fails Refusal {
   claim never panics
   claim terminates
   claim succeeds == syntax.is_path(folder)
-  claim if fails { identical(self, old self) } else { not @lists.has(paths.prefix(folder)) }
+  claim if fails { identical(self, old self) } else { not @lists().has(paths.prefix(folder)) }
   claim @differs_only_at(folder, old self)
 
   check_path(folder)
   prefix = paths.prefix_of(folder)
-  proof a_removal_changes_the_count(@lists, prefix)
+  proof a_removal_changes_the_count(@by_prefix.contents, prefix)
   @by_prefix.remove(prefix)
-  @lists = @by_prefix.contents
   @with_finals.remove(prefix)
   _ = @with_exceptions.remove(prefix)
   _ = @with_list_files.remove(prefix)
@@ -162,7 +160,9 @@ export fn Tree.set_list_name(edit self, name: [u8]) fails Refusal {
   claim terminates
   claim succeeds == (name.size == 0 or (syntax.is_name(name) and not name.has('/')))
   claim if fails refusal { refusal is :bad_path and identical(self, old self) }
-  claim if succeeds { @list_name == name and identical(@lists, old @lists) }
+  claim if succeeds {
+    @list_name == name and identical(@lists(), (old self).lists())
+  }
 
   if name.has('/') { fail :bad_path }
   check_path(name)
@@ -183,11 +183,7 @@ export fn Tree.decide(self, path: [u8], kind: Kind) -> Decision fails Refusal {
 
   // The cited line is in a list above the path, matches it, and gives the verdict.
   claim if succeeds and result.line is some(line) {
-    @lists.get(paths.prefix(line.folder)) is some(list) and any rule in list.rules {
-      list.is_cited(rule, line)
-        and list.hits(rule, path, kind)
-        and result.is_included == rule.is_exception
-    }
+    @gives_verdict(line, result.is_included, path, kind)
   }
 
   // A path that a final line matches is excluded, and only such a verdict is called final.
@@ -218,13 +214,7 @@ export fn Tree.decide(self, path: [u8], kind: Kind) -> Decision fails Refusal {
     if @has_exclusion(path, :known(kind)) {
       result.line is some(line) and @is_strongest_to_undo(line, path, :known(kind))
     } else {
-      every _, list in @lists {
-        every rule in list.rules {
-          if list.hits(rule, path, kind) {
-            result.line is some(line) and yields_to(list, rule, line)
-          }
-        }
-      }
+      @is_strongest_to_match(result.line, path, kind)
     }
   }
 

@@ -15,7 +15,7 @@ pub proof fn an_exception_never_undoes_what_is_deeper(
 ) {
   require tree.has_rule(list, exclusion), not exclusion.is_exception
   require list.names_at(exclusion, path, kind, depth), not tree.has_list_file(path, kind)
-  require every _, other in tree.lists {
+  require every _, other in tree.lists() {
     every rule in other.rules {
       if rule.is_exception and is_stronger(other, rule, list, exclusion) {
         every deeper in depth..path.parts('/').size + 1 {
@@ -28,7 +28,7 @@ pub proof fn an_exception_never_undoes_what_is_deeper(
   claim if tree.decide(path, kind) returns decision { not decision.is_included }
 
   list.depth_is_deepest_named(exclusion, path, kind, depth)
-  prove every _, other in tree.lists {
+  prove every _, other in tree.lists() {
     every rule in other.rules { not undoes(other, rule, list, exclusion, path, :known(kind)) }
   } by {
     other.depth_is_deepest_named(rule, path, kind, depth)
@@ -49,7 +49,7 @@ pub proof fn the_strongest_to_name_a_path_decides(
   spec depth = path.parts('/').size
 
   require tree.has_rule(list, strongest), list.names_at(strongest, path, kind, depth)
-  require every _, other in tree.lists {
+  require every _, other in tree.lists() {
     every rule in other.rules {
       if other.names_at(rule, path, kind, depth) { not is_stronger(other, rule, list, strongest) }
     }
@@ -69,7 +69,7 @@ pub proof fn the_strongest_to_name_a_path_decides(
 
   list.depth_is_deepest_named(strongest, path, kind, depth)
   if strongest.is_exception {
-    prove every _, other in tree.lists {
+    prove every _, other in tree.lists() {
       every rule in other.rules { not tree.stands(other, rule, path, :known(kind)) }
     } by {
       other.depth_is_deepest_named(rule, path, kind, depth)
@@ -102,7 +102,7 @@ proof fn undone_above_is_undone(
   require not tree.stands(list, exclusion, path[..end], :known(:folder))
   claim not tree.stands(list, exclusion, path, :known(kind))
 
-  prove every _, other in tree.lists {
+  prove every _, other in tree.lists() {
     every rule in other.rules {
       if undoes(other, rule, list, exclusion, path[..end], :known(:folder)) {
         undoes(other, rule, list, exclusion, path, :known(kind))
@@ -119,7 +119,7 @@ pub proof fn a_closed_folder_is_skipped(tree: Tree, folder: [u8], list: IgnoreLi
   require tree.has_rule(list, closing), not closing.is_exception, list.settles(closing, folder)
   require not tree.has_exception_within(paths.prefix(folder))
   require not tree.has_list_file_within(paths.prefix(folder))
-  require every _, other in tree.lists {
+  require every _, other in tree.lists() {
     every rule in other.rules {
       if rule.is_exception and other.settles(rule, folder) {
         not is_stronger(other, rule, list, closing)

@@ -4,9 +4,9 @@ part of pathskip
 
 // A list file is included, with no line, unless a final line matches it.
 pub proof fn only_a_final_line_excludes_a_list_file(tree: Tree, folder: [u8], path: [u8]) {
-  require tree.list_name.size > 0, tree.lists.has(paths.prefix(folder))
+  require tree.list_name.size > 0, tree.lists().has(paths.prefix(folder))
   require path == paths.prefix(folder) + tree.list_name
-  require every _, list in tree.lists {
+  require every _, list in tree.lists() {
     every rule in list.rules {
       not (rule.text.starts_with("final:") and list.hits(rule, path, :file))
     }
@@ -21,7 +21,7 @@ pub proof fn only_a_final_line_excludes_a_list_file(tree: Tree, folder: [u8], pa
 
 // Every other path gets the verdict and the line that it would if the tree had no name.
 pub proof fn the_name_changes_no_other_verdict(named: Tree, unnamed: Tree, path: [u8], kind: Kind) {
-  require identical(named.lists, unnamed.lists), unnamed.list_name.size == 0
+  require identical(named.lists(), unnamed.lists()), unnamed.list_name.size == 0
   require not named.has_list_file(path, kind) or named.has_final(path, :known(kind))
   claim if named.decide(path, kind) returns first and unnamed.decide(path, kind) returns second {
     first == second
@@ -30,8 +30,16 @@ pub proof fn the_name_changes_no_other_verdict(named: Tree, unnamed: Tree, path:
   if named.decide(path, kind) returns first and unnamed.decide(path, kind) returns second {
     prove first.is_final == second.is_final and first.is_included == second.is_included
     if first.line is some(one) and second.line is some(other) {
-      prove one.folder == other.folder and one.number == other.number
-      a_number_has_one_line(named.lists[paths.prefix(one.folder)], one, other)
+      if first.is_final {
+        one_final_line_is_chosen(named, unnamed, one, other, path, :known(kind))
+      } else {
+        prove named.is_deciding(one, first.is_included, path, kind)
+        prove unnamed.is_deciding(other, first.is_included, path, kind)
+        prove named.is_deciding(other, first.is_included, path, kind)
+        one_line_yields(named, named, path, path, kind, first.is_included, one, other)
+        one_line_yields(named, named, path, path, kind, first.is_included, other, one)
+        a_number_has_one_line(named.lists()[paths.prefix(one.folder)], one, other)
+      }
     }
   }
 }
@@ -44,7 +52,7 @@ proof fn a_list_file_is_within(tree: Tree, folder: [u8], path: [u8], kind: Kind)
 
 proof fn sealed_list_files_are_final(tree: Tree) {
   require tree.list_name.size > 0
-  claim every key, list in tree.lists {
+  claim every key, list in tree.lists() {
     if tree.is_sealed(key) { tree.has_final(key + tree.list_name, :known(:file)) }
   } by {
     a_seal_covers_the_paths_inside(tree, list.folder, key + tree.list_name, :file)
@@ -67,11 +75,11 @@ proof fn list_files_stay_within(before: Tree, after: Tree, folder: [u8], prefix:
   claim if before.has_list_file_within(prefix) { after.has_list_file_within(prefix) }
 
   name = before.list_name
-  prove every key, _ in before.lists {
+  prove every key, _ in before.lists() {
     if name.size > 0
         and prefix.is_prefix_of(key)
         and not before.has_final(key + name, :known(:file)) {
-      after.lists.has(key) and not after.has_final(key + name, :known(:file))
+      after.lists().has(key) and not after.has_final(key + name, :known(:file))
     }
   } by {
     if changed.is_prefix_of(key) {

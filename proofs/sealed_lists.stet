@@ -73,8 +73,8 @@ pub proof fn sealed_lists_change_no_outlook(
 
 // Says that each list that isn't sealed in one tree is in the other too, and isn't sealed there.
 spec fn Tree.has_open_lists_of(self, other: Tree) -> Bool {
-  every key, list in other.lists {
-    other.is_sealed(key) or (identical(@lists.get(key), some(list)) and not @is_sealed(key))
+  every key, list in other.lists() {
+    other.is_sealed(key) or (identical(@lists().get(key), some(list)) and not @is_sealed(key))
   }
 }
 
@@ -82,9 +82,9 @@ proof fn open_lists_are_shared(before: Tree, after: Tree, folder: [u8]) {
   require after.differs_only_within(folder, before), before.is_sealed(paths.prefix(folder))
   claim after.has_open_lists_of(before)
 
-  prove every key, list in before.lists {
+  prove every key, list in before.lists() {
     before.is_sealed(key)
-      or (identical(after.lists.get(key), some(list)) and not after.is_sealed(key))
+      or (identical(after.lists().get(key), some(list)) and not after.is_sealed(key))
   } by {
     if paths.prefix(folder).is_prefix_of(key) {
       a_seal_covers_the_folders_inside(before, paths.prefix(folder), key)
@@ -162,22 +162,22 @@ proof fn one_exclusion_is_strongest(
 
   other_lists_decide(before, after, folder, prefix, :any_entry)
   other_lists_decide(after, before, folder, prefix, :any_entry)
-  first = before.lists[paths.prefix(one.folder)]
-  prove identical(after.lists.get(paths.prefix(one.folder)), some(first))
+  first = before.lists()[paths.prefix(one.folder)]
+  prove identical(after.lists().get(paths.prefix(one.folder)), some(first))
   prove every rule in first.rules {
     if first.is_cited(rule, one) and before.stands(first, rule, prefix, :any_entry) {
       yields_to(first, rule, other)
     }
   }
 
-  second = after.lists[paths.prefix(other.folder)]
-  prove identical(before.lists.get(paths.prefix(other.folder)), some(second))
+  second = after.lists()[paths.prefix(other.folder)]
+  prove identical(before.lists().get(paths.prefix(other.folder)), some(second))
   prove every rule in second.rules {
     if second.is_cited(rule, other) and after.stands(second, rule, prefix, :any_entry) {
       yields_to(second, rule, one)
     }
   } by {
-    prove any _, each in after.lists { identical(each, second) }
+    prove any _, each in after.lists() { identical(each, second) }
   }
 
   a_number_has_one_line(first, one, other)
@@ -208,20 +208,20 @@ proof fn one_opening_is_strongest(
 
   other_lists_decide(before, after, folder, prefix, :any_entry)
   other_lists_decide(after, before, folder, prefix, :any_entry)
-  prove every _, list in before.lists {
+  prove every _, list in before.lists() {
     every rule in list.rules {
       if before.opens(list, rule, prefix) { after.opens(list, rule, prefix) }
     }
   }
 
-  prove every _, list in after.lists {
+  prove every _, list in after.lists() {
     every rule in list.rules {
       if after.opens(list, rule, prefix) { before.opens(list, rule, prefix) }
     }
   }
 
   prove one.folder == other.folder and one.number == other.number
-  a_number_has_one_line(before.lists[paths.prefix(one.folder)], one, other)
+  a_number_has_one_line(before.lists()[paths.prefix(one.folder)], one, other)
 }
 
 proof fn a_number_has_one_line(list: IgnoreList, one: Line, other: Line) {

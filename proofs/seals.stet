@@ -21,7 +21,7 @@ pub proof fn nothing_undoes_a_final_line(
 // A folder is called sealed just if a final line closes it.
 pub proof fn a_final_line_seals_what_it_closes(tree: Tree, folder: [u8]) {
   claim if tree.look_below(folder) returns outlook {
-    outlook.is_sealed == any _, list in tree.lists {
+    outlook.is_sealed == any _, list in tree.lists() {
       any rule in list.rules {
         rule.text.starts_with("final:") and list.settles(rule, folder)
       }
@@ -36,7 +36,7 @@ pub proof fn a_seal_covers_the_folders_inside(tree: Tree, prefix: [u8], inner: [
   require prefix.size == 0 or prefix.last() == '/', prefix.is_prefix_of(inner)
   claim if tree.is_sealed(prefix) { tree.is_sealed(inner) }
 
-  prove every _, list in tree.lists {
+  prove every _, list in tree.lists() {
     every rule in list.rules {
       if is_final_on(list, rule, prefix, :any_entry) { is_final_on(list, rule, inner, :any_entry) }
     }
@@ -50,7 +50,7 @@ proof fn a_seal_covers_the_paths_inside(tree: Tree, folder: [u8], path: [u8], ki
   require paths.is_inside(path, folder)
   claim if tree.is_sealed(paths.prefix(folder)) { tree.has_final(path, :known(kind)) }
 
-  prove every _, list in tree.lists {
+  prove every _, list in tree.lists() {
     every rule in list.rules {
       if is_final_on(list, rule, paths.prefix(folder), :any_entry) {
         is_final_on(list, rule, path, :known(kind))
@@ -63,7 +63,7 @@ proof fn a_seal_covers_the_paths_inside(tree: Tree, folder: [u8], path: [u8], ki
 
 proof fn passed_keys_are_sealed(tree: Tree, folder: [u8], first: [u8]) {
   require tree.is_sealed(folder + ['/']), (folder + ['/']).is_prefix_of(first)
-  claim every key, _ in tree.lists {
+  claim every key, _ in tree.lists() {
     if not key.less(first) and key.less(folder + ['0']) { tree.is_sealed(key) }
   } by {
     keys_inside_sort_together(folder, first, key)

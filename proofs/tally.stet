@@ -11,7 +11,7 @@ spec fn Tree.is_strongest_match(
 ) -> Bool {
   is_real = if strongest is some(found) {
     found.depth >= max(least, 1)
-      and @lists.get(paths.prefix(found.line.folder)) is some(list)
+      and @lists().get(paths.prefix(found.line.folder)) is some(list)
       and any rule in list.rules {
         list.is_cited(rule, found.line)
           and rule.is_exception == found.is_exception
@@ -21,7 +21,7 @@ spec fn Tree.is_strongest_match(
     true
   }
 
-  is_real and every _, list in @lists {
+  is_real and every _, list in @lists() {
     every rule in list.rules {
       if list.depth_on(rule, path, subject) >= max(least, 1) {
         strongest is some(found) and yields_to(list, rule, found.line)
@@ -35,7 +35,7 @@ spec fn Tree.is_tally(self, tally: Tally, start: Int, path: [u8], subject: Subje
   @has_depth(start, path, subject, is_exception: true, depth: tally.deepest_exception)
     and @has_depth(start, path, subject, is_exception: false, depth: tally.deepest_exclusion)
     and @has_depth(start, path, subject, is_exception: false, depth: tally.shallowest_exclusion)
-    and every prefix, list in @lists {
+    and every prefix, list in @lists() {
       prefix.size < start or every rule in list.rules {
         tally.bounds(rule.is_exception, list.depth_on(rule, path, subject))
       }
@@ -50,7 +50,7 @@ spec fn Tree.has_depth(
   is_exception: Bool,
   depth: Int,
 ) -> Bool {
-  depth == 0 or any prefix, list in @lists {
+  depth == 0 or any prefix, list in @lists() {
     prefix.size >= start and any rule in list.rules {
       rule.is_exception == is_exception and list.depth_on(rule, path, subject) == depth
     }
@@ -67,7 +67,7 @@ proof fn the_tally_takes_in_a_list(
 ) {
   spec own = paths.prefix(list.folder)
 
-  require identical(tree.lists.get(own), some(list))
+  require identical(tree.lists().get(own), some(list))
   require own.is_prefix_of(path), own.size < path.size or subject is :any_entry
   require tree.is_tally(before, own.size + 1, path, subject)
   require list.is_added(0, path[own.size..], subject, before, after)
@@ -89,7 +89,7 @@ proof fn stands_in_its_list(
 ) {
   spec own = paths.prefix(list.folder)
 
-  require identical(tree.lists.get(own), some(list))
+  require identical(tree.lists().get(own), some(list))
   require own.is_prefix_of(path), own.size < path.size or subject is :any_entry
   require tree.is_tally(tally, own.size + 1, path, subject)
 
@@ -97,7 +97,7 @@ proof fn stands_in_its_list(
     tree.stands(list, rule, path, subject) == list.stands(rule, path[own.size..], subject, tally)
   }
 
-  prove any _, each in tree.lists { identical(each, list) }
+  prove any _, each in tree.lists() { identical(each, list) }
   prove every rule in list.rules {
     list.depth_on(rule, path, subject) == list.depth(rule, path[own.size..], subject)
   }
@@ -114,7 +114,7 @@ proof fn the_match_undoes_those_as_deep(
   require tree.is_all_undone(path, subject), tree.is_strongest_match(found, path, subject, least)
   require tree.has_depth(0, path, subject, is_exception: false, depth: least)
 
-  spec cited = tree.lists[paths.prefix(found.line.folder)]
+  spec cited = tree.lists()[paths.prefix(found.line.folder)]
   claim found.is_exception
   claim every rule in cited.rules {
     if least > 0 and cited.is_cited(rule, found.line) {
@@ -155,7 +155,7 @@ proof fn the_match_opens(tree: Tree, tally: Tally, strongest: Match?, prefix: [u
   require tree.is_strongest_match(strongest, prefix, :any_entry, tally.deepest_exclusion)
   claim if strongest is some(found) { tree.is_strongest_opening(found.line, prefix) }
 
-  prove every _, list in tree.lists {
+  prove every _, list in tree.lists() {
     every rule in list.rules {
       tree.opens(list, rule, prefix)
         == (rule.is_exception

@@ -31,7 +31,7 @@ proof fn one_list_changes_the_count(
 }
 
 proof fn hits_have_depth(tree: Tree, path: [u8], kind: Kind) {
-  claim every _, list in tree.lists {
+  claim every _, list in tree.lists() {
     every rule in list.rules {
       list.hits(rule, path, kind) == (list.depth_on(rule, path, :known(kind)) > 0)
     }
@@ -46,7 +46,7 @@ proof fn hits_have_depth(tree: Tree, path: [u8], kind: Kind) {
 // names that entry.
 proof fn entry_depths(tree: Tree, folder: [u8]) {
   spec prefix = paths.prefix(folder)
-  claim every _, list in tree.lists {
+  claim every _, list in tree.lists() {
     every rule in list.rules {
       depth = list.depth_on(rule, prefix, :any_entry)
       list.settles(rule, folder) == (depth > 0) and depth <= prefix.parts('/').size
@@ -69,7 +69,7 @@ pub proof fn skipping_loses_nothing(tree: Tree, folder: [u8], path: [u8], kind: 
       and not outlook.is_sealed
       and outlook.line is some(closing)
       and tree.decide(path, kind) returns decision {
-    tree.lists[paths.prefix(closing.folder)].holds_inside(folder, path, kind)
+    tree.lists()[paths.prefix(closing.folder)].holds_inside(folder, path, kind)
     if tree.has_list_file(path, kind) { a_list_file_is_within(tree, folder, path, kind) }
     if decision.is_included and decision.line is some(cited) {
       a_closed_folder_excludes(tree, closing, folder, path, kind, cited)
@@ -91,17 +91,17 @@ proof fn a_closed_folder_excludes(
   claim not tree.is_all_undone(path, :known(kind))
 
   prefix = paths.prefix(folder)
-  list = tree.lists[paths.prefix(cited.folder)]
+  list = tree.lists()[paths.prefix(cited.folder)]
   if paths.prefix(list.folder).is_prefix_of(prefix) {
     // Whatever undoes the closing line on the path would undo it on the folder's entry too.
-    closing_list = tree.lists[paths.prefix(closing.folder)]
+    closing_list = tree.lists()[paths.prefix(closing.folder)]
     closing_list.holds_inside(folder, path, kind)
     prove every rule in closing_list.rules {
       if tree.stands(closing_list, rule, prefix, :any_entry) {
         tree.stands(closing_list, rule, path, :known(kind))
       }
     } by {
-      prove every _, other in tree.lists {
+      prove every _, other in tree.lists() {
         every exception in other.rules {
           if undoes(other, exception, closing_list, rule, path, :known(kind)) {
             undoes(other, exception, closing_list, rule, prefix, :any_entry)
@@ -158,30 +158,61 @@ pub proof fn lists_stay_in_their_folders(
     if first.is_final and first.line is some(one) and second.line is some(other) {
       one_final_line_is_chosen(before, after, one, other, path, :known(kind))
     } else if first.line is some(one) and second.line is some(other) {
-      list = before.lists[paths.prefix(one.folder)]
-      prove identical(after.lists.get(paths.prefix(one.folder)), some(list))
-      prove every rule in list.rules {
-        if list.is_cited(rule, one) { yields_to(list, rule, other) }
-      }
-
-      later = after.lists[paths.prefix(other.folder)]
-      prove identical(before.lists.get(paths.prefix(other.folder)), some(later))
-      prove every rule in later.rules {
-        if later.is_cited(rule, other) { yields_to(later, rule, one) }
-      } by {
-        // Whichever way `after` came to cite its line, the same holds of that line in `before`.
-        if not second.is_included {
-          prove after.stands(later, rule, path, :known(kind))
-          prove before.stands(later, rule, path, :known(kind))
-        } else if after.has_exclusion(path, :known(kind)) {
-          prove after.undoes_any(later, rule, path, :known(kind))
-          prove before.undoes_any(later, rule, path, :known(kind))
-        } else {
-          prove later.hits(rule, path, kind)
-        }
-      }
-
+      one_line_yields(before, after, folder, path, kind, first.is_included, one, other)
+      one_line_yields(after, before, folder, path, kind, first.is_included, other, one)
       prove one.folder == other.folder and one.number == other.number
+      a_number_has_one_line(before.lists()[paths.prefix(one.folder)], one, other)
+    }
+  }
+}
+
+// Says that a line is the one to cite for a path that no final line matches.
+spec fn Tree.is_deciding(self, line: Line, is_included: Bool, path: [u8], kind: Kind) -> Bool {
+  @gives_verdict(line, is_included, path, kind)
+    and if not is_included {
+      @is_strongest_standing(line, path, :known(kind))
+    } else if @has_exclusion(path, :known(kind)) {
+      @is_strongest_to_undo(line, path, :known(kind))
+    } else {
+      @is_strongest_to_match(line, path, kind)
+    }
+}
+
+// Whichever way `before` came to cite its line, the same holds of that line in `after`. So it's no
+// stronger than the one that `after` cites.
+proof fn one_line_yields(
+  before: Tree,
+  after: Tree,
+  folder: [u8],
+  path: [u8],
+  kind: Kind,
+  is_included: Bool,
+  one: Line,
+  other: Line,
+) {
+  require after.differs_only_within(folder, before), not paths.is_inside(path, folder)
+  require before.is_deciding(one, is_included, path, kind)
+  require after.is_deciding(other, is_included, path, kind)
+  claim before.shares_list(after, paths.prefix(one.folder))
+  claim one.folder.size < other.folder.size
+    or (one.folder == other.folder and one.number <= other.number)
+
+  other_lists_decide(before, after, folder, path, :known(kind))
+  other_lists_decide(after, before, folder, path, :known(kind))
+  list = before.lists()[paths.prefix(one.folder)]
+  prove identical(after.lists().get(paths.prefix(one.folder)), some(list))
+  prove any _, each in after.lists() { identical(each, list) }
+  prove every rule in list.rules {
+    if list.is_cited(rule, one) { yields_to(list, rule, other) }
+  } by {
+    if not is_included {
+      prove before.stands(list, rule, path, :known(kind))
+      prove after.stands(list, rule, path, :known(kind))
+    } else if before.has_exclusion(path, :known(kind)) {
+      prove before.undoes_any(list, rule, path, :known(kind))
+      prove after.undoes_any(list, rule, path, :known(kind))
+    } else {
+      prove list.hits(rule, path, kind)
     }
   }
 }
@@ -194,7 +225,7 @@ spec fn Tree.differs_only_within(self, folder: [u8], other: Tree) -> Bool {
 }
 
 spec fn Tree.shares_list(self, other: Tree, prefix: [u8]) -> Bool {
-  identical(@lists.get(prefix), other.lists.get(prefix))
+  identical(@lists().get(prefix), other.lists().get(prefix))
 }
 
 // What's said of a subject carries over to a tree that only differs in lists that aren't above it.
@@ -202,19 +233,19 @@ proof fn other_lists_decide(before: Tree, after: Tree, folder: [u8], path: [u8],
   require after.differs_only_within(folder, before)
   require not paths.prefix(folder).is_prefix_of(path)
     or (subject is :known(_) and paths.prefix(folder) == path)
-  claim every prefix, list in before.lists {
+  claim every prefix, list in before.lists() {
     every rule in list.rules {
-      if list.depth_on(rule, path, subject) > 0 { identical(after.lists.get(prefix), some(list)) }
+      if list.depth_on(rule, path, subject) > 0 { identical(after.lists().get(prefix), some(list)) }
     }
   }
 
-  claim every _, list in before.lists {
+  claim every _, list in before.lists() {
     every rule in list.rules {
       if before.stands(list, rule, path, subject) { after.stands(list, rule, path, subject) }
     }
   }
 
-  claim every _, list in before.lists {
+  claim every _, list in before.lists() {
     every rule in list.rules {
       if before.undoes_any(list, rule, path, subject) {
         after.undoes_any(list, rule, path, subject)
@@ -239,13 +270,13 @@ pub proof fn lists_leave_other_folders_alone(before: Tree, after: Tree, folder: 
   prefix = paths.prefix(other)
   other_lists_decide(before, after, folder, prefix, :any_entry)
   other_lists_decide(after, before, folder, prefix, :any_entry)
-  prove every key, _ in before.lists {
+  prove every key, _ in before.lists() {
     if prefix.is_prefix_of(key) and after.is_sealed(key) { before.is_sealed(key) }
   } by {
     other_lists_decide(after, before, folder, key, :any_entry)
   }
 
-  prove every key, _ in after.lists {
+  prove every key, _ in after.lists() {
     if prefix.is_prefix_of(key) and before.is_sealed(key) { after.is_sealed(key) }
   } by {
     other_lists_decide(before, after, folder, key, :any_entry)
@@ -278,12 +309,12 @@ pub proof fn only_an_exception_or_a_list_file_holds_a_folder_open(tree: Tree, fo
       and tree.look_below(folder) returns outlook
       and not outlook.is_safe_to_skip {
     entry_depths(tree, folder)
-    closing_list = tree.lists[paths.prefix(exclusion.folder)]
+    closing_list = tree.lists()[paths.prefix(exclusion.folder)]
     closing_list.holds_for_folder(folder)
     prove not decision.is_final
     prove outlook.line is not none or tree.has_list_file_within(paths.prefix(folder))
     if outlook.line is some(line) and not tree.is_exception_within(line, paths.prefix(folder)) {
-      list = tree.lists[paths.prefix(line.folder)]
+      list = tree.lists()[paths.prefix(line.folder)]
       if closing_list.rules.first_where(rule => rule.number == exclusion.number) is some(closing)
           and list.rules.first_where(rule => rule.number == line.number) is some(opening) {
         an_opening_reaches_inside(tree, folder, closing_list, closing, list, opening, line)
@@ -316,7 +347,7 @@ proof fn an_opening_reaches_inside(
 
   if folder.size > 0 { parts_join(folder[..folder.size - 1], '/', []) }
   prove folder.last() != '/'
-  prove every key, other in tree.lists {
+  prove every key, other in tree.lists() {
     if key.is_prefix_of(prefix) {
       other.folder == folder or paths.is_inside(folder, other.folder)
     }
@@ -327,7 +358,7 @@ proof fn an_opening_reaches_inside(
   prove not tree.stands(closing_list, closing, prefix, :any_entry)
 
   // What undoes the exclusion on the folder's entry, but not on the folder, names that entry.
-  prove every _, other in tree.lists {
+  prove every _, other in tree.lists() {
     every rule in other.rules {
       if undoes(other, rule, closing_list, closing, prefix, :any_entry) {
         tree.opens(other, rule, prefix)
@@ -363,13 +394,13 @@ proof fn an_opening_reaches_inside(
 }
 
 spec fn Tree.has_rule(self, list: IgnoreList, rule: Rule) -> Bool {
-  identical(@lists.get(paths.prefix(list.folder)), some(list))
+  identical(@lists().get(paths.prefix(list.folder)), some(list))
     and any each in list.rules { identical(each, rule) }
 }
 
 // Says that a line is an exception from a list above a folder, and could name something inside it.
 spec fn Tree.is_exception_into(self, line: Line, folder: [u8]) -> Bool {
-  list = @lists.get(paths.prefix(line.folder)) else return false
+  list = @lists().get(paths.prefix(line.folder)) else return false
   any rule in list.rules {
     list.is_cited(rule, line) and rule.is_exception and list.could_name_inside(rule, folder)
   }

@@ -4,7 +4,7 @@ part of pathskip
 
 spec fn Tree.differs_only_at(self, folder: [u8], other: Tree) -> Bool {
   @list_name == other.list_name and every prefix: List<u8> {
-    prefix == paths.prefix(folder) or identical(@lists.get(prefix), other.lists.get(prefix))
+    prefix == paths.prefix(folder) or identical(@lists().get(prefix), other.lists().get(prefix))
   }
 }
 

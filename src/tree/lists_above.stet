@@ -11,7 +11,7 @@ fn Tree.final_line(self, path: [u8], subject: Subject) -> Line? {
   if @with_finals.size == 0 { return none }
   for at in 0..paths.prefix_limit(path, subject) {
     // No shallower list has such a line.
-    invariant every prefix, list in @lists {
+    invariant every prefix, list in @lists() {
       prefix.size >= at or every rule in list.rules { not is_final_on(list, rule, path, subject) }
     }
 
@@ -49,7 +49,7 @@ fn Tree.standing_exclusion(self, path: [u8], subject: Subject, edit tally: Tally
   for at in reverse 0..paths.prefix_limit(path, subject) {
     // The deeper lists are in the tally, and each of their exclusions is undone.
     invariant @is_tally(tally, at, path, subject)
-    invariant every prefix, list in @lists {
+    invariant every prefix, list in @lists() {
       prefix.size < at or every rule in list.rules { not @stands(list, rule, path, subject) }
     }
 
@@ -71,7 +71,7 @@ fn Tree.strongest_match(self, path: [u8], subject: Subject, least: Int) -> Match
 
   for at in reverse 0..paths.prefix_limit(path, subject) {
     // No deeper list has such a line.
-    invariant every prefix, list in @lists {
+    invariant every prefix, list in @lists() {
       prefix.size < at
         or every rule in list.rules { list.depth_on(rule, path, subject) < max(least, 1) }
     }

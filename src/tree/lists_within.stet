@@ -29,7 +29,7 @@ fn Tree.exception_within(self, prefix: [u8]) -> Line? {
     }
 
     // Each list that has been passed over is sealed.
-    invariant every key, list in @lists {
+    invariant every key, list in @lists() {
       if prefix.is_prefix_of(key) and list.has_live_exception() and not @is_sealed(key) {
         any entry in later.entries() { entry.key == key }
       }
@@ -37,13 +37,13 @@ fn Tree.exception_within(self, prefix: [u8]) -> Line? {
 
     // So any that counts is this one, or sorts after it.
     prove every entry in later.entries() { not entry.key.less(nearest.key) }
-    prove every key, list in @lists {
+    prove every key, list in @lists() {
       if prefix.is_prefix_of(key) and list.has_live_exception() and not @is_sealed(key) {
         not key.less(nearest.key)
       }
     }
 
-    prove every key, _ in @lists {
+    prove every key, _ in @lists() {
       if prefix.is_prefix_of(key) and not key.less(nearest.key) { prefix.is_prefix_of(nearest.key) }
     } by {
       prefixed_keys_are_adjacent(prefix, nearest.key, key)
@@ -84,7 +84,7 @@ fn Tree.includes_list_within(self, prefix: [u8]) -> Bool {
     }
 
     // A final line matches each list file that has been passed over.
-    invariant every key, _ in @lists {
+    invariant every key, _ in @lists() {
       if prefix.is_prefix_of(key) and not @has_final(key + @list_name, :known(:file)) {
         any entry in later.entries() { entry.key == key }
       }
@@ -92,7 +92,7 @@ fn Tree.includes_list_within(self, prefix: [u8]) -> Bool {
 
     // So any that's included is this one, or sorts after it.
     prove every entry in later.entries() { not entry.key.less(nearest.key) }
-    prove every key, _ in @lists {
+    prove every key, _ in @lists() {
       if prefix.is_prefix_of(key) and not @has_final(key + @list_name, :known(:file)) {
         not key.less(nearest.key) and prefix.is_prefix_of(nearest.key)
       }

@@ -10,7 +10,7 @@ spec fn Tree.is_closed_by(self, line: Line, folder: [u8]) -> Bool {
 }
 
 spec fn Tree.is_unsettled(self, folder: [u8]) -> Bool {
-  every _, list in @lists {
+  every _, list in @lists() {
     every rule in list.rules { not list.settles(rule, folder) }
   }
 }
@@ -22,7 +22,7 @@ spec fn Tree.is_held_open_by_a_list_file(self, folder: [u8]) -> Bool {
 
 // Says that a folder, or one inside it, has a list file that no final line matches.
 spec fn Tree.has_list_file_within(self, prefix: [u8]) -> Bool {
-  @list_name.size > 0 and any key, _ in @lists {
+  @list_name.size > 0 and any key, _ in @lists() {
     prefix.is_prefix_of(key) and not @has_final(key + @list_name, :known(:file))
   }
 }
@@ -38,12 +38,12 @@ spec fn Tree.is_held_open_by(self, line: Line, folder: [u8]) -> Bool {
 
 // Says that a line is the strongest of the exceptions that are as deep as every closing line.
 spec fn Tree.is_strongest_opening(self, line: Line, prefix: [u8]) -> Bool {
-  cited = @lists.get(paths.prefix(line.folder)) else return false
+  cited = @lists().get(paths.prefix(line.folder)) else return false
   is_opening = any rule in cited.rules {
     cited.is_cited(rule, line) and @opens(cited, rule, prefix)
   }
 
-  is_opening and every _, list in @lists {
+  is_opening and every _, list in @lists() {
     every rule in list.rules {
       if @opens(list, rule, prefix) { yields_to(list, rule, line) }
     }
@@ -52,7 +52,7 @@ spec fn Tree.is_strongest_opening(self, line: Line, prefix: [u8]) -> Bool {
 
 spec fn Tree.opens(self, list: IgnoreList, rule: Rule, prefix: [u8]) -> Bool {
   depth = list.depth_on(rule, prefix, :any_entry)
-  rule.is_exception and depth > 0 and every _, other in @lists {
+  rule.is_exception and depth > 0 and every _, other in @lists() {
     every closing in other.rules {
       closing.is_exception or other.depth_on(closing, prefix, :any_entry) <= depth
     }
@@ -60,13 +60,13 @@ spec fn Tree.opens(self, list: IgnoreList, rule: Rule, prefix: [u8]) -> Bool {
 }
 
 spec fn Tree.has_exception_within(self, prefix: [u8]) -> Bool {
-  any key, list in @lists {
+  any key, list in @lists() {
     prefix.is_prefix_of(key) and list.has_live_exception() and not @is_sealed(key)
   }
 }
 
 spec fn Tree.is_exception_within(self, line: Line, prefix: [u8]) -> Bool {
-  list = @lists.get(paths.prefix(line.folder)) else return false
+  list = @lists().get(paths.prefix(line.folder)) else return false
   prefix.is_prefix_of(paths.prefix(list.folder))
     and not @is_sealed(paths.prefix(list.folder))
     and any rule in list.rules { list.is_cited(rule, line) and list.is_live_exception(rule) }
@@ -74,7 +74,7 @@ spec fn Tree.is_exception_within(self, line: Line, prefix: [u8]) -> Bool {
 
 // Says that any other such exception is in a list that sorts later, or is earlier in the same one.
 spec fn Tree.is_first_within(self, line: Line, prefix: [u8]) -> Bool {
-  every key, list in @lists {
+  every key, list in @lists() {
     if prefix.is_prefix_of(key) and list.has_live_exception() and not @is_sealed(key) {
       not key.less(paths.prefix(line.folder))
         and (list.folder != line.folder or list.has_no_exception_after(line.number))

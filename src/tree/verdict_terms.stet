@@ -2,12 +2,20 @@
 
 part of pathskip
 
+// Says that a line is in a list above a path, matches it, and is an exception just if the path is
+// included.
+spec fn Tree.gives_verdict(self, line: Line, is_included: Bool, path: [u8], kind: Kind) -> Bool {
+  @lists().get(paths.prefix(line.folder)) is some(list) and any rule in list.rules {
+    list.is_cited(rule, line) and list.hits(rule, path, kind) and is_included == rule.is_exception
+  }
+}
+
 spec fn is_final_on(list: IgnoreList, rule: Rule, path: [u8], subject: Subject) -> Bool {
   rule.is_final and list.depth_on(rule, path, subject) > 0
 }
 
 spec fn Tree.has_final(self, path: [u8], subject: Subject) -> Bool {
-  any _, list in @lists {
+  any _, list in @lists() {
     any rule in list.rules { is_final_on(list, rule, path, subject) }
   }
 }
@@ -15,12 +23,12 @@ spec fn Tree.has_final(self, path: [u8], subject: Subject) -> Bool {
 // Says that a line is final and matches, and that any other is in a deeper list, or earlier in the
 // same one.
 spec fn Tree.is_chosen_final(self, line: Line, path: [u8], subject: Subject) -> Bool {
-  cited = @lists.get(paths.prefix(line.folder)) else return false
+  cited = @lists().get(paths.prefix(line.folder)) else return false
   is_matching = any rule in cited.rules {
     cited.is_cited(rule, line) and is_final_on(cited, rule, path, subject)
   }
 
-  is_matching and every _, list in @lists {
+  is_matching and every _, list in @lists() {
     every rule in list.rules {
       if is_final_on(list, rule, path, subject) {
         list.folder.size > line.folder.size
@@ -32,7 +40,9 @@ spec fn Tree.is_chosen_final(self, line: Line, path: [u8], subject: Subject) -> 
 
 // A list file has the tree's name for them, and is directly in a folder that has a list.
 spec fn Tree.has_list_file(self, path: [u8], kind: Kind) -> Bool {
-  kind is :file and @list_name.size > 0 and any prefix, _ in @lists { path == prefix + @list_name }
+  kind is :file
+    and @list_name.size > 0
+    and any prefix, _ in @lists() { path == prefix + @list_name }
 }
 
 spec fn excludes(list: IgnoreList, rule: Rule, path: [u8], subject: Subject) -> Bool {
@@ -63,36 +73,36 @@ spec fn undoes(
 
 // Says that a rule is an exclusion that matches, and that no exception undoes it.
 spec fn Tree.stands(self, list: IgnoreList, rule: Rule, path: [u8], subject: Subject) -> Bool {
-  excludes(list, rule, path, subject) and every _, other in @lists {
+  excludes(list, rule, path, subject) and every _, other in @lists() {
     every exception in other.rules { not undoes(other, exception, list, rule, path, subject) }
   }
 }
 
 spec fn Tree.undoes_any(self, list: IgnoreList, rule: Rule, path: [u8], subject: Subject) -> Bool {
-  any _, other in @lists {
+  any _, other in @lists() {
     any exclusion in other.rules { undoes(list, rule, other, exclusion, path, subject) }
   }
 }
 
 spec fn Tree.has_exclusion(self, path: [u8], subject: Subject) -> Bool {
-  any _, list in @lists {
+  any _, list in @lists() {
     any rule in list.rules { excludes(list, rule, path, subject) }
   }
 }
 
 spec fn Tree.is_all_undone(self, path: [u8], subject: Subject) -> Bool {
-  every _, list in @lists {
+  every _, list in @lists() {
     every rule in list.rules { not @stands(list, rule, path, subject) }
   }
 }
 
 spec fn Tree.is_strongest_standing(self, line: Line, path: [u8], subject: Subject) -> Bool {
-  cited = @lists.get(paths.prefix(line.folder)) else return false
+  cited = @lists().get(paths.prefix(line.folder)) else return false
   is_standing = any rule in cited.rules {
     cited.is_cited(rule, line) and @stands(cited, rule, path, subject)
   }
 
-  is_standing and every _, list in @lists {
+  is_standing and every _, list in @lists() {
     every rule in list.rules {
       if @stands(list, rule, path, subject) { yields_to(list, rule, line) }
     }
@@ -100,14 +110,23 @@ spec fn Tree.is_strongest_standing(self, line: Line, path: [u8], subject: Subjec
 }
 
 spec fn Tree.is_strongest_to_undo(self, line: Line, path: [u8], subject: Subject) -> Bool {
-  cited = @lists.get(paths.prefix(line.folder)) else return false
+  cited = @lists().get(paths.prefix(line.folder)) else return false
   is_undoing = any rule in cited.rules {
     cited.is_cited(rule, line) and @undoes_any(cited, rule, path, subject)
   }
 
-  is_undoing and every _, list in @lists {
+  is_undoing and every _, list in @lists() {
     every rule in list.rules {
       if @undoes_any(list, rule, path, subject) { yields_to(list, rule, line) }
+    }
+  }
+}
+
+// Says that if any line matches, one is cited, and no line that matches is stronger.
+spec fn Tree.is_strongest_to_match(self, cited: Line?, path: [u8], kind: Kind) -> Bool {
+  every _, list in @lists() {
+    every rule in list.rules {
+      if list.hits(rule, path, kind) { cited is some(line) and yields_to(list, rule, line) }
     }
   }
 }
