@@ -40,8 +40,9 @@ pub type Tree {
   with_finals: ByteMap<()>,
   // The name of the list files, or nothing if the tree hasn't been given one.
   list_name: List<u8>,
-  // The prefixes of all the lists, sorted. It's empty while there's no name, and so costs nothing.
-  with_list_files: SortedMap<List<u8>, ()>,
+  // The sorted prefixes of all the lists, since each has a list file. While there's no name there
+  // are no list files, so it's empty, and costs nothing.
+  all_if_named: SortedMap<List<u8>, ()>,
 }
   claim every prefix, list in @lists() { prefix == paths.prefix(list.folder) }
   claim @with_exceptions.is_valid()
@@ -56,10 +57,10 @@ pub type Tree {
   }
 
   claim @list_name.size == 0 or (syntax.is_name(@list_name) and not @list_name.has('/'))
-  claim @with_list_files.is_valid()
-  claim @with_list_files.size == if @list_name.size == 0 { 0 } else { @lists().size() }
+  claim @all_if_named.is_valid()
+  claim @all_if_named.size == if @list_name.size == 0 { 0 } else { @lists().size() }
   claim every prefix: List<u8> {
-    @with_list_files.has(prefix) == (@list_name.size > 0 and @lists().has(prefix))
+    @all_if_named.has(prefix) == (@list_name.size > 0 and @lists().has(prefix))
   }
 
 // The claims read the lists as a plain map, which they can loop over.
@@ -90,7 +91,7 @@ export fn Tree.new() -> Tree {
     with_exceptions: SortedMap.new(),
     with_finals: ByteMap.new(),
     list_name: [],
-    with_list_files: SortedMap.new(),
+    all_if_named: SortedMap.new(),
   }
 }
 
@@ -130,7 +131,7 @@ export fn Tree.set_list(edit self, folder: [u8], text: [u8]) fails Refusal {
   }
 
   if list.has_final() { @with_finals.put(prefix, ()) } else { @with_finals.remove(prefix) }
-  if not @list_name.is_empty() { add_key(edit @with_list_files, prefix) }
+  if not @list_name.is_empty() { add_key(edit @all_if_named, prefix) }
   proof one_list_changes_the_count(@by_prefix.contents, prefix, list)
   @by_prefix.put(prefix, list)
 }
@@ -149,7 +150,7 @@ export fn Tree.remove_list(edit self, folder: [u8]) fails Refusal {
   @by_prefix.remove(prefix)
   @with_finals.remove(prefix)
   _ = @with_exceptions.remove(prefix)
-  _ = @with_list_files.remove(prefix)
+  _ = @all_if_named.remove(prefix)
 }
 
 // Gives the name of the list files, such as `.syncignore`, in place of any that the tree had. While
@@ -167,7 +168,7 @@ export fn Tree.set_list_name(edit self, name: [u8]) fails Refusal {
   if name.has('/') { fail :bad_path }
   check_path(name)
   @list_name = name
-  @with_list_files = if name.is_empty() { SortedMap.new() } else { sorted_prefixes(@by_prefix) }
+  @all_if_named = if name.is_empty() { SortedMap.new() } else { sorted_prefixes(@by_prefix) }
 }
 
 // Says whether a path is included, and which line decided that.
