@@ -1,5 +1,4 @@
-#!/usr/bin/env python3
-"""Walks folders that change during the walk. It runs in the package's folder.
+"""Walks folders that change during the walk.
 
 The walker is held just before one of its system calls while the change is made. Each of its calls
 gets a turn, so the tests don't depend on luck, or on which calls it makes.
@@ -7,15 +6,11 @@ gets a turn, so the tests don't depend on luck, or on which calls it makes.
 import ctypes
 import itertools
 import os
-import resource
 import shutil
-import signal
-import subprocess
-import tempfile
 import time
-from concurrent.futures import ProcessPoolExecutor
-from dataclasses import dataclass
 from pathlib import Path
+
+from harness import finish_walk, make, start_walk, walk
 
 PTRACE_TRACEME, PTRACE_DETACH, PTRACE_SYSCALL = 0, 17, 24
 libc = ctypes.CDLL(None, use_errno=True)
@@ -26,42 +21,23 @@ def ptrace(request, process):
         raise OSError(ctypes.get_errno(), "ptrace")
 
 
-@dataclass
-class Walk:
-    status: int
-    lines: list
-    error: str
-    was_held: bool
-
-
-def walk(moment=None, change=None, open_files=1024):
+def walk_with_change(moment, change, open_files):
     """Walks `tree`, and calls `change` once the walker has made `moment` system calls.
 
-    If that returns a function, it's called after the walker's next system call.
+    If that returns a function, it's called after the walker's next system call. Returns whether the
+    walker got as far as that moment, and the walk.
     """
-
-    def prepare():
-        resource.setrlimit(resource.RLIMIT_NOFILE, (open_files, open_files))
-        signal.alarm(60)
-        if change:
-            ptrace(PTRACE_TRACEME, 0)
-
-    with open("report", "w") as report, open("errors", "w") as errors:
-        walker = subprocess.Popen(
-            ["../syncwalk", "tree"], stdout=report, stderr=errors, env={}, preexec_fn=prepare
-        )
+    walker = start_walk(open_files=open_files, prepare=lambda: ptrace(PTRACE_TRACEME, 0))
 
     # The walker stops as it starts, and then at both ends of each call.
-    was_held = change is not None and has_stopped(walker) and advance(walker, 2 * moment + 1)
+    was_held = has_stopped(walker) and advance(walker, 2 * moment + 1)
     if was_held:
         undo = change()
         if undo and advance(walker, 2):
             undo()
         if walker.returncode is None:
             ptrace(PTRACE_DETACH, walker.pid)
-    status = walker.wait()
-    lines = Path("report").read_text().splitlines()
-    return Walk(status, lines, Path("errors").read_text(), was_held)
+    return was_held, finish_walk(walker)
 
 
 def has_stopped(walker):
@@ -80,23 +56,12 @@ def advance(walker, stops):
     return True
 
 
-def make(files):
-    """Makes the files afresh, from their paths and contents. A path that ends in / is a folder."""
-    for folder in "tree", "outside":
-        shutil.rmtree(folder, ignore_errors=True)
-        os.mkdir(folder)
-    for path, text in files.items():
-        os.makedirs(os.path.dirname(path), exist_ok=True)
-        if not path.endswith("/"):
-            Path(path).write_text(text)
-
-
 def walks(files, change, open_files=1024):
     """Gives a walk for each moment at which the change can come."""
     for moment in itertools.count():
         make(files)
-        result = walk(moment, change, open_files)
-        if not result.was_held:
+        was_held, result = walk_with_change(moment, change, open_files)
+        if not was_held:
             assert moment > 0, result
             return
         yield result
@@ -246,63 +211,3 @@ def test_a_folder_that_goes_and_comes_back_is_not_walked_without_its_list():
 
     for result in walks({"tree/p/.syncignore": "*.key", "tree/p/a.key": ""}, move_away_and_back):
         assert result.status == 0 and "include p/a.key" not in result.lines, result
-
-
-def test_there_may_be_more_nested_folders_than_open_files():
-    make({})
-    paths = ["/".join("d" * depth) for depth in range(1, 2001)]
-    subprocess.run(["mkdir", "-p", paths[-1]], cwd="tree", check=True)
-    result = walk(open_files=1024)
-    assert (result.status, result.error) == (0, "")
-    assert result.lines == [f"include {path}" for path in paths]
-    subprocess.run(["rm", "-r", "tree"], check=True)
-
-
-def test_each_folder_is_found_again_on_the_way_back_up():
-    make({})
-    paths = ["/".join("d" * depth) for depth in range(1, 41)]
-    os.makedirs(f"tree/{paths[-1]}")
-    for path in paths:
-        os.mkdir(f"tree/{path}/e")
-    expected = [f"include {path}" for path in paths] + [f"include {path}/e" for path in paths[::-1]]
-    for open_files in 5, 6, 16, 1024:
-        assert walk(open_files=open_files) == Walk(0, expected, "", was_held=False), open_files
-
-
-def test_a_path_that_is_too_long_to_open_stops_the_walk():
-    folder = "/".join(["d" * 254] * 16)
-    for size in 4095, 4096:
-        make({})
-        path = f"{folder}/".ljust(size, "f")
-        subprocess.run(["mkdir", "-p", folder], cwd="tree", check=True)
-        subprocess.run(["touch", os.path.basename(path)], cwd=f"tree/{folder}", check=True)
-        result = walk()
-        if size < 4096:
-            assert (result.status, result.lines[-1]) == (0, f"include {path}")
-        else:
-            assert (result.status, result.error) == (1, f"syncwalk: {path}: File name too long\n")
-
-
-def run(test, work):
-    os.chdir(tempfile.mkdtemp(dir=work))
-    globals()[test]()
-
-
-def main():
-    work = tempfile.mkdtemp()
-    try:
-        subprocess.run(["stet", "build", "pathskip.stet", "--lib", "c", "-o", work], check=True)
-        subprocess.run(
-            ["cc", "-O2", "-iquote", work, "hosts/c/syncwalk.c", f"{work}/libpathskip.a"]
-            + ["-static", "-pthread", "-o", f"{work}/syncwalk"],  # It then starts in fewer calls.
-            check=True,
-        )
-        tests = [name for name in globals() if name.startswith("test_")]
-        with ProcessPoolExecutor() as pool:
-            list(pool.map(run, tests, itertools.repeat(work)))
-    finally:
-        subprocess.run(["rm", "-rf", work], check=True)  # Python's own can't go 2,000 deep.
-
-
-if __name__ == "__main__":
-    main()

@@ -1,5 +1,5 @@
 #!/bin/sh
-# Builds the library for C, and runs the C tests, the benchmark and the walker.
+# Builds the library for C, and runs the walker.
 # It runs in the package's folder.
 set -eu
 
@@ -7,9 +7,6 @@ work=$(mktemp -d)
 trap 'rm -rf "$work"' EXIT
 
 stet build pathskip.stet --lib c -o "$work/c"
-# The guarded questions that are tested are README.md's own.
-sed -n '/^## Ask in a guarded call$/,/^```$/p' README.md | sed '1,/^```c$/d; $d' \
-  > "$work/c/readme_guarded.h"
 build() {
   program=$1
   shift
@@ -17,17 +14,10 @@ build() {
     -o "$work/$program"
 }
 
-for program in test_api test_guarded syncwalk; do build $program "hosts/c/$program.c"; done
+build syncwalk hosts/c/syncwalk.c
 build sandboxed_syncwalk hosts/c/syncwalk.c test/sandbox.c
 
-# The benchmark has the largest inputs, so it also shows that the library needs nothing but memory.
-build bench hosts/c/bench.c -DONLY_MEMORY test/sandbox.c
-
 cd "$work"
-./test_api
-./test_guarded
-./bench
-
 mkdir -p tree/build/docs tree/build/obj tree/cache tree/src
 touch tree/build/docs/guide.pdf tree/build/docs/guide.aux tree/build/obj/main.o
 touch tree/cache/index tree/cache/blob tree/src/build tree/src/a.log tree/src/keep.log

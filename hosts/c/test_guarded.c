@@ -6,7 +6,7 @@
 #include <string.h>
 
 #include "pathskip.h"
-#include "readme_guarded.h"  // test/hosts.sh takes this from README.md.
+#include "readme_guarded.h"  // test/hosts.py takes this from README.md.
 
 enum { THREADS = 4, BAD_KIND = 2 };
 
