@@ -17,6 +17,10 @@ def readme_block(heading, index=0):
     return re.findall(r"^```\w*\n(.*?)^```$", section, re.DOTALL | re.MULTILINE)[index]
 
 
+def lines(*each):
+    return "".join(f"{line}\n" for line in each)
+
+
 def make(files):
     """Makes `tree` and `outside` afresh, and then the files, from their paths and contents.
 
@@ -66,8 +70,8 @@ def walk(*arguments, **options):
     return finish_walk(start_walk(*arguments, **options))
 
 
-def expect_report(result, lines):
+def expect_report(result, expected_lines):
     """Expects a walk to have ended with status 0, and to have printed just these lines."""
-    expected = "".join(f"{line}\n" for line in lines)
+    expected = lines(*expected_lines)
     assert (result.status, result.error) == (0, ""), (result.status, result.error)
     assert result.report == expected, f"the report is\n{result.report}and not\n{expected}"

@@ -15,135 +15,10 @@ build() {
 }
 
 build syncwalk hosts/c/syncwalk.c
-build sandboxed_syncwalk hosts/c/syncwalk.c test/sandbox.c
 
 cd "$work"
-mkdir -p tree/build/docs tree/build/obj tree/cache tree/src
-touch tree/build/docs/guide.pdf tree/build/docs/guide.aux tree/build/obj/main.o
-touch tree/cache/index tree/cache/blob tree/src/build tree/src/a.log tree/src/keep.log
-ln -s .. tree/src/cache
-printf '%s\n' '*.log' 'build/' 'cache/' '!/build/docs/*.pdf' > tree/.syncignore
-echo '!index' > tree/cache/.syncignore
-# This one is longer than the walker's first buffer.
-{ seq -f '# comment %g' 999; echo '!keep.log'; } > tree/src/.syncignore
-
-./syncwalk tree > report
-diff - report <<'END'
-include .syncignore
-exclude build  (.syncignore:2: build/)
-exclude build/docs  (.syncignore:2: build/)
-exclude build/docs/guide.aux  (.syncignore:2: build/)
-include build/docs/guide.pdf  (.syncignore:4: !/build/docs/*.pdf)
-exclude build/obj  (.syncignore:2: build/)
-skip    build/obj  (.syncignore:2: build/)
-exclude cache  (.syncignore:3: cache/)
-exclude cache/.syncignore  (.syncignore:3: cache/)
-exclude cache/blob  (.syncignore:3: cache/)
-include cache/index  (cache/.syncignore:1: !index)
-include src
-include src/.syncignore
-exclude src/a.log  (.syncignore:1: *.log)
-include src/build
-include src/cache
-include src/keep.log  (src/.syncignore:1000: !keep.log)
-END
-
-# Git's way to keep only C files copies no key, and an exception for docs doesn't reopen its obj.
-mkdir -p sources/src sources/docs/obj
-touch sources/src/a.c sources/src/id_rsa sources/docs/obj/b.c
-printf '%s\n' '*' '!*/' '!*.c' 'obj/' '!/docs/' > sources/.syncignore
-./syncwalk sources > report
-diff - report <<'END'
-exclude .syncignore  (.syncignore:1: *)
-include docs  (.syncignore:5: !/docs/)
-exclude docs/obj  (.syncignore:4: obj/)
-skip    docs/obj  (.syncignore:4: obj/)
-include src  (.syncignore:2: !*/)
-include src/a.c  (.syncignore:3: !*.c)
-exclude src/id_rsa  (.syncignore:1: *)
-END
-
-# With --copy-lists, the lists are included, though other hidden files aren't.
-mkdir -p hidden/p
-touch hidden/.env hidden/p/secret.txt
-echo '.*' > hidden/.syncignore
-echo 'secret.txt' > hidden/p/.syncignore
-./syncwalk --copy-lists hidden > report
-diff - report <<'END'
-exclude .env  (.syncignore:1: .*)
-include .syncignore
-include p
-include p/.syncignore
-exclude p/secret.txt  (p/.syncignore:1: secret.txt)
-END
-
-./syncwalk hidden > report
-diff - report <<'END'
-exclude .env  (.syncignore:1: .*)
-exclude .syncignore  (.syncignore:1: .*)
-include p
-exclude p/.syncignore  (.syncignore:1: .*)
-exclude p/secret.txt  (p/.syncignore:1: secret.txt)
-END
-
-# A closed folder is walked for its list, unless a final line matches that. A list further down in a
-# skipped folder is never found, and the one in a sealed folder, which is broken, is never opened.
-mkdir -p closed/all closed/build/obj closed/cache/deep closed/private closed/sealed
-touch closed/all/a closed/build/.syncignore closed/cache/deep/.syncignore
-printf '%s\n' 'build/' 'cache/' 'private/' 'final: sealed/' > closed/.syncignore
-echo '*' > closed/all/.syncignore
-echo 'final: /.syncignore' > closed/private/.syncignore
-echo '[' > closed/sealed/.syncignore
-./syncwalk --copy-lists closed > report
-diff - report <<'END'
-include .syncignore
-include all
-include all/.syncignore
-exclude all/a  (all/.syncignore:1: *)
-exclude build  (.syncignore:1: build/)
-include build/.syncignore
-exclude build/obj  (.syncignore:1: build/)
-skip    build/obj  (.syncignore:1: build/)
-exclude cache  (.syncignore:2: cache/)
-skip    cache  (.syncignore:2: cache/)
-exclude private  (.syncignore:3: private/)
-skip    private  (.syncignore:3: private/)
-exclude sealed  (.syncignore:4: final: sealed/)
-skip    sealed  (.syncignore:4: final: sealed/)
-END
-
-# The walker needs no random bytes, however many lists there are.
-for number in $(seq 9); do
-  mkdir -p nine/p$number
-  echo '*.o' > nine/p$number/.syncignore
-  printf 'include %s\n' p$number p$number/.syncignore
-done > expected
-./sandboxed_syncwalk nine > report
-diff expected report
-
-# A long list of plain paths, as a program writes when people untick files, doesn't slow the walk.
-mkdir -p album/photos
-seq -f 'album/photos/IMG_%05g.jpg' 60000 | xargs touch
-seq -f '/photos/IMG_%05g.jpg' 1 2 60000 > album/.syncignore
-timeout 10 ./syncwalk album > report
-test "$(wc -l < report)" = 60002
-grep -E '^.{8}photos/IMG_(00001|00002|59999)' report > some
-diff - some <<'END'
-exclude photos/IMG_00001.jpg  (.syncignore:1: /photos/IMG_00001.jpg)
-include photos/IMG_00002.jpg
-exclude photos/IMG_59999.jpg  (.syncignore:30000: /photos/IMG_59999.jpg)
-END
-
-printf '%s\n' 'final: /photos/IMG_00005.jpg' '!IMG_0000?.jpg' 'IMG_00003.jpg' >> album/.syncignore
-timeout 10 ./syncwalk album > report
-grep -E '^.{8}photos/IMG_000(01|02|03|05|11)' report > some
-diff - some <<'END'
-include photos/IMG_00001.jpg  (.syncignore:30002: !IMG_0000?.jpg)
-include photos/IMG_00002.jpg  (.syncignore:30002: !IMG_0000?.jpg)
-exclude photos/IMG_00003.jpg  (.syncignore:30003: IMG_00003.jpg)
-exclude photos/IMG_00005.jpg  (.syncignore:30001: final: /photos/IMG_00005.jpg)
-exclude photos/IMG_00011.jpg  (.syncignore:6: /photos/IMG_00011.jpg)
-END
+mkdir hidden tree
+touch tree/a
 
 # The option goes before the one folder.
 for arguments in '' --copy-lists 'hidden --copy-lists' '--copy-lists hidden hidden' '-x hidden'; do
