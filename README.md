@@ -314,13 +314,13 @@ Skipping:
 - That the name only changes `look_below`'s answer where skipping would lose a list file, by the
   same tests.
 - Which mistake a refusal names, by the same model. The words of `explain` have a few examples.
-- The C interface, threads and the walker, by test/hosts.sh. That includes the walker's leaving a
+- The C interface, threads and the walker, by test/hosts.py. That includes the walker's leaving a
   sealed folder unopened, `--copy-lists`, and this page's example of guarded questions. A `kind`
   from C is checked on each call.
 - Walks of a folder that changes, by test/busy_walks.py. It replaces, moves or deletes a folder, or
   a file, before each of the walker's system calls in turn.
 - That the library needs nothing from the system but memory, which `never panics` takes for granted.
-  test/hosts.sh runs the benchmark with all else refused, apart from its clock and its output.
+  test/hosts.py runs the benchmark with all else refused, apart from its clock and its output.
 - Speed, by hosts/c/bench.c, which only sets a limit for long lists of plain lines. Under 20,000 of
   those, a question takes about 3 µs, and a walk of 60,000 files under 30,000 takes about 0.3 s.
   With 200 lines at the top of a tree and 100,000 lists below it, a question takes about 5 µs, and

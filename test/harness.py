@@ -75,3 +75,8 @@ def expect_report(result, expected_lines):
     expected = lines(*expected_lines)
     assert (result.status, result.error) == (0, ""), (result.status, result.error)
     assert result.report == expected, f"the report is\n{result.report}and not\n{expected}"
+
+
+def expect_stop(result, message, status=1):
+    """Expects a walk to have printed this message, and nothing else."""
+    assert result == Walk(status, "", f"syncwalk: {message}\n"), result

@@ -12,6 +12,7 @@ import traceback
 from concurrent.futures import ProcessPoolExecutor
 from pathlib import Path
 
+import bad_walks
 import busy_walks
 import programs
 import walks
@@ -52,7 +53,7 @@ def run(test, work):
 def main(words):
     tests = [
         test
-        for module in (programs, busy_walks, walks)
+        for module in (programs, busy_walks, walks, bad_walks)
         for name, test in vars(module).items()
         if name.startswith("test_") and (not words or any(word in name for word in words))
     ]
