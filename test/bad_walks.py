@@ -27,6 +27,12 @@ def test_a_missing_folder_stops_the_walk():
     expect_stop(walk(["missing"]), "missing: No such file or directory")
 
 
+def test_a_full_output_stops_the_walk():
+    make({"tree/.syncignore": lines("*"), "tree/a": ""})
+    result = walk(prepare=lambda: os.dup2(os.open("/dev/full", os.O_WRONLY), 1))
+    expect_stop(result, "can't write the report")
+
+
 def make_folders_with_bad_lists(*top_list):
     make({
         "tree/.syncignore": lines(*top_list),

@@ -114,6 +114,54 @@ def test_copy_lists_walks_a_closed_folder_for_its_list_unless_a_final_line_match
     ])
 
 
+def test_copy_lists_finds_and_obeys_a_list_that_would_have_been_skipped():
+    make({
+        "tree/.syncignore": lines("build/"),
+        "tree/build/.syncignore": "",
+        "tree/build/a/.syncignore": lines("!keep"),
+        "tree/build/a/keep": "",
+    })
+    expect_report(walk(), [
+        "include .syncignore",
+        "exclude build  (.syncignore:1: build/)",
+        "skip    build  (.syncignore:1: build/)",
+    ])
+    expect_report(walk(["--copy-lists", "tree"]), [
+        "include .syncignore",
+        "exclude build  (.syncignore:1: build/)",
+        "include build/.syncignore",
+        "exclude build/a  (.syncignore:1: build/)",
+        "include build/a/.syncignore",
+        "include build/a/keep  (build/a/.syncignore:1: !keep)",
+    ])
+
+
+def test_copy_lists_includes_a_linked_list_though_its_target_is_excluded():
+    make({"tree/.gitignore": lines(".*")})
+    os.symlink(".gitignore", "tree/.syncignore")
+    expect_report(walk(["--copy-lists", "tree"]), [
+        "exclude .gitignore  (.syncignore:1: .*)",
+        "include .syncignore",
+    ])
+
+
+def test_the_walk_starts_at_the_given_folder_even_by_a_link_and_reads_no_list_above_it():
+    make({"tree/.syncignore": lines("final: *.key"), "tree/shared/a.key": ""})
+    os.symlink("tree", "--copy-lists")
+    expect_report(walk(["tree/shared"]), ["include a.key"])
+    for top in "tree", "./--copy-lists":
+        expect_report(walk([top]), [
+            "include .syncignore",
+            "include shared",
+            "exclude shared/a.key  (.syncignore:1: final: *.key)",
+        ])
+
+
+def test_a_top_folder_that_is_closed_is_skipped_whole():
+    make({"tree/.syncignore": lines("*"), "tree/a": ""})
+    expect_report(walk(), ["skip    .  (.syncignore:1: *)"])
+
+
 def test_the_walker_needs_no_random_bytes_however_many_lists_there_are():
     folders = [f"p{number}" for number in range(1, 10)]
     make({f"tree/{folder}/.syncignore": lines("*.o") for folder in folders})
