@@ -186,7 +186,7 @@ pub fn IgnoreList.last_match(self, path: [u8], subject: Subject, least: Int) -> 
     invariant end <= @rules.size and index.misses_none(search, @rules, end, names, subject)
     invariant every at in end..@rules.size { @depth(@rules[at], path, subject) < max(least, 1) }
 
-    (start, stop) = index.last_span(edit search, end, wants_openings: true)
+    (start, stop) = index.last_span(edit search, end, :with_inward)
     for each in reverse @rules[start..stop] {
       below = each.depth(names, present, subject)
       depth = @folder_depth + below
@@ -243,7 +243,7 @@ pub fn IgnoreList.last_final(self, path: [u8], subject: Subject) -> Line? {
       not @rules[at].is_final or @depth(@rules[at], path, subject) == 0
     }
 
-    (start, stop) = index.last_span(edit search, end, wants_openings: false)
+    (start, stop) = index.last_span(edit search, end, :without_inward)
     for each in reverse @rules[start..stop] {
       if each.is_final and each.depth(names, present, subject) > 0 { return @cite(each) }
     }
@@ -287,8 +287,13 @@ pub fn IgnoreList.last_standing(
     invariant every at in end..@rules.size { not @stands(@rules[at], path, subject, before) }
 
     // Once an exception is as deep as any can be, more of them add nothing.
-    wants_openings = tally.deepest_exception < @folder_depth + names.size
-    (start, stop) = index.last_span(edit search, end, wants_openings)
+    scope: index.Scope = if tally.deepest_exception < @folder_depth + names.size {
+      :with_inward
+    } else {
+      :without_inward
+    }
+
+    (start, stop) = index.last_span(edit search, end, scope)
     for at, each in reverse @rules[start..stop] {
       invariant @is_added(start + at, path, subject, before, tally)
       invariant every i in start + at..@rules.size { not @stands(@rules[i], path, subject, before) }

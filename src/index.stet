@@ -10,6 +10,10 @@ import ./rule { Rule }
 const cost_of_search = 250
 const cost_of_rule = 3
 
+// A step of a search only reads the end of each run, so it gets through roughly this many runs in
+// the time that it takes to try one rule. This only chooses between two ways to the same answer.
+const runs_per_rule = 16
+
 // Says that the rule at a position is filed under a key.
 type Entry = (Key, Size)
 
@@ -54,9 +58,13 @@ spec fn finds(entries: [Entry], position: Int, filed: Rule) -> Bool {
   }
 }
 
+// Which of its rules a search is asked for. An inward one is an exception that's found because it
+// could name something inside a folder, and not because it's on the path.
+pub type Scope = without_inward | with_inward
+
 // The rules that could have a depth on one path. Each run has the entries of one key.
-pub type Search { on_path: List<[Entry]>, openings: List<[Entry]> }
-  claim are_in_order(@on_path) and are_in_order(@openings)
+pub type Search { on_path: List<[Entry]>, inward: List<[Entry]> }
+  claim are_in_order(@on_path) and are_in_order(@inward)
 
 spec fn are_in_order(runs: [[Entry]]) -> Bool {
   every run in runs { is_in_order(run) }
@@ -75,16 +83,23 @@ spec fn has_position(runs: [[Entry]], position: Int) -> Bool {
 }
 
 // Says that a search has the rule at a position tried.
-pub spec fn offers(search: Search?, position: Int, wants_openings: Bool) -> Bool {
+pub spec fn offers(search: Search?, position: Int, scope: Scope) -> Bool {
   opaque
 
   found = search else return true
   has_position(found.on_path, position)
-    or (wants_openings and has_position(found.openings, position))
+    or (scope is :with_inward and has_position(found.inward, position))
+}
+
+pub spec fn offers_the_same(search: Search?, other: Search?, end: Int) -> Bool {
+  every at in 0..end {
+    offers(search, at, :with_inward) == offers(other, at, :with_inward)
+      and offers(search, at, :without_inward) == offers(other, at, :without_inward)
+  }
 }
 
 // Says that a search misses no rule before `end` that has a depth on a path. Only an exception, on
-// a folder's unknown entry, may be among the openings alone.
+// a folder's unknown entry, may be among the inward ones alone.
 pub spec fn misses_none(
   search: Search?,
   rules: [Rule],
@@ -94,9 +109,8 @@ pub spec fn misses_none(
 ) -> Bool {
   every at, each in rules {
     if at < end and each.depth_on(names, subject) > 0 {
-      offers(search, at, wants_openings: true)
-        and (offers(search, at, wants_openings: false)
-          or (each.is_exception and subject is :any_entry))
+      offers(search, at, :with_inward)
+        and (offers(search, at, :without_inward) or (each.is_exception and subject is :any_entry))
     }
   }
 }
@@ -115,8 +129,8 @@ pub inline fn Index.search(self, rules: [Rule], names: [[u8]], subject: Subject)
 // Each step of a search looks at every run. A hostile list can give a deep path thousands of runs,
 // and it's then quicker to try every rule.
 fn Search.is_too_wide(self, rule_count: Size) -> Bool {
-  var steps_left = 16 * rule_count / max(@on_path.size, 1)
-  for run in @on_path + @openings {
+  var steps_left = runs_per_rule * rule_count / max(@on_path.size, 1)
+  for run in @on_path + @inward {
     if run.size > steps_left { return true }
     steps_left -= run.size
   }
@@ -131,12 +145,12 @@ fn Index.look_up(self, names: [[u8]], subject: Subject) -> Search {
   }
 
   claim every entry in @entries {
-    if subject is :any_entry and keys.is_opening(entry.0, names) {
-      has_position(result.openings, entry.1)
+    if subject is :any_entry and keys.is_inward(entry.0, names) {
+      has_position(result.inward, entry.1)
     }
   }
 
-  var on_path = List<[Entry]>(), openings = List<[Entry]>()
+  var on_path = List<[Entry]>(), inward = List<[Entry]>()
   var folder = keys.top, path = keys.top
   @add_run(keys.top, edit on_path)
   for at, name in names {
@@ -154,12 +168,12 @@ fn Index.look_up(self, names: [[u8]], subject: Subject) -> Search {
   }
 
   if subject is :any_entry {
-    @add_run(keys.anywhere, edit openings)
-    @add_run(keys.through(folder), edit openings)
-    prove @are_all_in(openings, keys.anywhere) and @are_all_in(openings, keys.through(folder))
+    @add_run(keys.anywhere, edit inward)
+    @add_run(keys.through(folder), edit inward)
+    prove @are_all_in(inward, keys.anywhere) and @are_all_in(inward, keys.through(folder))
   }
 
-  Search { on_path, openings }
+  Search { on_path, inward }
 }
 
 spec fn Index.are_all_in(self, runs: [[Entry]], key: Key) -> Bool {
@@ -181,36 +195,30 @@ fn Index.add_run(self, key: Key, edit runs: List<[Entry]>) {
 }
 
 // Returns the start and the end of the last rules to try before `end`, which are all of them if
-// there's no search. Without `wants_openings`, it may pass over the exceptions that could only name
-// something inside a folder.
-pub inline fn last_span(edit search: Search?, end: Size, wants_openings: Bool) -> (Size, Size) {
+// there's no search.
+pub inline fn last_span(edit search: Search?, end: Size, scope: Scope) -> (Size, Size) {
   require end > 0
   claim result.0 <= result.1 <= end and result.0 < end
-  claim every at in result.1..end { not offers(old search, at, wants_openings) }
-  claim every at in 0..end {
-    offers(search, at, true) == offers(old search, at, true)
-      and offers(search, at, false) == offers(old search, at, false)
-  }
+  claim every at in result.1..end { not offers(old search, at, scope) }
+  claim offers_the_same(search, old search, end)
 
   edit found = search else return (0, end)
-  after = found.after_last(end, wants_openings)
+  after = found.after_last(end, scope)
   (max(after - 1, 0), after)
 }
 
-fn Search.after_last(edit self, end: Size, wants_openings: Bool) -> Size {
+// Returns one more than the last position before `end` that the search offers, or else 0.
+fn Search.after_last(edit self, end: Size, scope: Scope) -> Size {
   claim result <= end
-  claim every at in result..end { not offers(old self, at, wants_openings) }
-  claim every at in 0..end {
-    offers(self, at, true) == offers(old self, at, true)
-      and offers(self, at, false) == offers(old self, at, false)
-  }
+  claim every at in result..end { not offers(old self, at, scope) }
+  claim offers_the_same(self, old self, end)
 
-  after = after_last(edit @on_path, end)
-  if wants_openings { max(after, after_last(edit @openings, end)) } else { after }
+  after = trim_runs(edit @on_path, end)
+  if scope is :with_inward { max(after, trim_runs(edit @inward, end)) } else { after }
 }
 
 // Drops the entries from `end` on. Returns one more than the last position that's left, or else 0.
-fn after_last(edit runs: [[Entry]], end: Size) -> Size {
+fn trim_runs(edit runs: [[Entry]], end: Size) -> Size {
   proved require are_in_order(runs)
   claim are_in_order(runs) and result <= end
   claim every at in 0..end { has_position(runs, at) == has_position(old runs, at) }

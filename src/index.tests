@@ -5,14 +5,14 @@ fn rules_of(lines: [Text]) -> List<Rule> {
 fn numbered(start: Str, count: Size) -> List<Text> { List.filled_by(count, at => "{start}{at}") }
 
 // Lists the positions that are tried, in order.
-fn tried(lines: [Text], path: [u8], subject: Subject, wants_openings: Bool = true) -> List<Int> {
+fn tried(lines: [Text], path: [u8], subject: Subject, scope: Scope = :with_inward) -> List<Int> {
   rules = rules_of(lines)
   index = Index.of(rules)
   var search = index.search(rules, path.split('/').list(), subject)
   var end = lines.size
   var found = List<Int>()
   while end > 0 {
-    (start, stop) = last_span(edit search, end, wants_openings)
+    (start, stop) = last_span(edit search, end, scope)
     for at in reverse start..stop { found.push(at) }
     end = start
   }
@@ -28,7 +28,7 @@ test "a long list only has its wildcards tried, and the plain lines that are on 
 test "a folder also has the exceptions tried that could name something in it" {
   lines: List<Text> = ["!/a/b/c", "!/b/c", "!c", "/a/b/c", "c", "!/a"]
   expect tried(lines + numbered("/x/", 400), "a/", :any_entry) == [5, 2, 0]
-  expect tried(lines + numbered("/x/", 400), "a/", :any_entry, wants_openings: false) == [5]
+  expect tried(lines + numbered("/x/", 400), "a/", :any_entry, :without_inward) == [5]
 }
 
 test "every line is tried if the list is short, or has many wildcards" {

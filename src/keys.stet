@@ -54,6 +54,6 @@ pub spec fn is_on(key: Key, names: [[u8]]) -> Bool {
 }
 
 // Says that a key is one for the exceptions that could name something in the last name's folder.
-pub spec fn is_opening(key: Key, names: [[u8]]) -> Bool {
+pub spec fn is_inward(key: Key, names: [[u8]]) -> Bool {
   key == anywhere or key == through(of_path(names, names.size - 1))
 }

@@ -152,8 +152,7 @@ pub fn Rule.filing_keys(self) -> List<Key> {
 }
 
 pub spec fn Rule.is_sought(self, key: Key, names: [[u8]], subject: Subject) -> Bool {
-  keys.is_on(key, names)
-    or (@is_exception and subject is :any_entry and keys.is_opening(key, names))
+  keys.is_on(key, names) or (@is_exception and subject is :any_entry and keys.is_inward(key, names))
 }
 
 // An exception names a folder's unknown entry if it could name anything inside the folder, and an
