@@ -1,8 +1,8 @@
 // The rules of one folder's ignore list.
 
-part proofs/depths, proofs/entries
+part goals, proofs/depths, proofs/entries
 
-import ./index { Index }
+import ./index { Index, Scope }
 import ./marks
 import ./mistake { BadLine, Refusal }
 import ./paths { Kind, Subject }
@@ -178,38 +178,9 @@ pub fn IgnoreList.last_match(self, path: [u8], subject: Subject, least: Int) -> 
     }
   }
 
-  names = names_of(path)
-  present = marks.of_names(names)
-  var search = @index.search(@rules, names, subject), end = @rules.size
-  while end > 0 {
-    decreases end
-    invariant end <= @rules.size and index.misses_none(search, @rules, end, names, subject)
-    invariant every at in end..@rules.size { @depth(@rules[at], path, subject) < max(least, 1) }
-
-    (start, stop) = index.last_span(edit search, end, :with_inward)
-    for each in reverse @rules[start..stop] {
-      below = each.depth(names, present, subject)
-      depth = @folder_depth + below
-      if below > 0 and depth >= least {
-        return Match { line: @cite(each), is_exception: each.is_exception, depth }
-      }
-    }
-
-    end = start
-  }
-
-  none
-}
-
-// Making room first saves growing the list, which would be a tenth of a short question's time.
-fn names_of(path: [u8]) -> List<[u8]> {
-  claim result == path.parts('/')
-
-  var names = List<[u8]>()
-  names.reserve(16)
-  for name in path.split('/') { names.push(name) }
-
-  names
+  var unused = Tally {}
+  found = try @last_to_meet(:as_deep_as(least), path, subject, edit unused)
+  Match { line: @cite(found.rule), is_exception: found.rule.is_exception, depth: found.depth }
 }
 
 pub fn IgnoreList.has_final(self) -> Bool {
@@ -233,25 +204,8 @@ pub fn IgnoreList.last_final(self, path: [u8], subject: Subject) -> Line? {
     }
   }
 
-  names = names_of(path)
-  present = marks.of_names(names)
-  var search = @index.search(@rules, names, subject), end = @rules.size
-  while end > 0 {
-    decreases end
-    invariant end <= @rules.size and index.misses_none(search, @rules, end, names, subject)
-    invariant every at in end..@rules.size {
-      not @rules[at].is_final or @depth(@rules[at], path, subject) == 0
-    }
-
-    (start, stop) = index.last_span(edit search, end, :without_inward)
-    for each in reverse @rules[start..stop] {
-      if each.is_final and each.depth(names, present, subject) > 0 { return @cite(each) }
-    }
-
-    end = start
-  }
-
-  none
+  var unused = Tally {}
+  @cite((try @last_to_meet(:final, path, subject, edit unused)).rule)
 }
 
 // Returns the last exclusion that isn't undone, by a later rule or by an exception in the tally.
@@ -277,39 +231,7 @@ pub fn IgnoreList.last_standing(
 
   claim if result is none { @is_added(0, path, subject, before, tally) }
 
-  names = names_of(path)
-  present = marks.of_names(names)
-  var search = @index.search(@rules, names, subject), end = @rules.size
-  while end > 0 {
-    decreases end
-    invariant end <= @rules.size and index.misses_none(search, @rules, end, names, subject)
-    invariant @is_added(end, path, subject, before, tally)
-    invariant every at in end..@rules.size { not @stands(@rules[at], path, subject, before) }
-
-    // Once an exception is as deep as any can be, more of them add nothing.
-    scope: index.Scope = if tally.deepest_exception < @folder_depth + names.size {
-      :with_inward
-    } else {
-      :without_inward
-    }
-
-    (start, stop) = index.last_span(edit search, end, scope)
-    for at, each in reverse @rules[start..stop] {
-      invariant @is_added(start + at, path, subject, before, tally)
-      invariant every i in start + at..@rules.size { not @stands(@rules[i], path, subject, before) }
-
-      below = each.depth(names, present, subject)
-      if below == 0 { continue }
-
-      depth = @folder_depth + below
-      if not each.is_exception and depth > tally.deepest_exception { return each }
-      tally.add(each.is_exception, depth)
-    }
-
-    end = start
-  }
-
-  none
+  (try @last_to_meet(:standing, path, subject, edit tally)).rule
 }
 
 pub spec fn IgnoreList.stands(
