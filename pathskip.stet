@@ -220,7 +220,7 @@ export fn Tree.decide(self, path: [u8], kind: Kind) -> Decision fails Refusal {
   }
 
   check_path(path)
-  proof hits_have_depth(self, path, kind)
+  proof matching_lines_have_depth(self, path, kind)
   if @final_line(path, :known(kind)) is some(line) {
     return Decision { is_included: false, line, is_final: true }
   }

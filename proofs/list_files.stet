@@ -8,7 +8,7 @@ pub proof fn only_a_final_line_excludes_a_list_file(tree: Tree, folder: [u8], pa
   require path == paths.prefix(folder) + tree.list_name
   require every _, list in tree.lists() {
     every rule in list.rules {
-      not (rule.text.starts_with("final:") and list.hits(rule, path, :file))
+      not (rule.text.starts_with("final:") and list.matches(rule, path, :file))
     }
   }
 
@@ -16,7 +16,7 @@ pub proof fn only_a_final_line_excludes_a_list_file(tree: Tree, folder: [u8], pa
     decision.is_included and decision.line is none and not decision.is_final
   }
 
-  hits_have_depth(tree, path, :file)
+  matching_lines_have_depth(tree, path, :file)
 }
 
 // Every other path gets the verdict and the line that it would if the tree had no name.
@@ -55,7 +55,7 @@ proof fn sealed_list_files_are_final(tree: Tree) {
   claim every key, list in tree.lists() {
     if tree.is_sealed(key) { tree.has_final(key + tree.list_name, :known(:file)) }
   } by {
-    a_seal_covers_the_paths_inside(tree, list.folder, key + tree.list_name, :file)
+    paths_in_a_sealed_folder_are_final(tree, list.folder, key + tree.list_name, :file)
   }
 }
 
@@ -83,7 +83,7 @@ proof fn list_files_stay_within(before: Tree, after: Tree, folder: [u8], prefix:
     }
   } by {
     if changed.is_prefix_of(key) {
-      a_seal_covers_the_paths_inside(before, folder, key + name, :file)
+      paths_in_a_sealed_folder_are_final(before, folder, key + name, :file)
     } else {
       other_lists_decide(after, before, folder, key + name, :known(:file))
     }

@@ -87,7 +87,7 @@ proof fn open_lists_are_shared(before: Tree, after: Tree, folder: [u8]) {
       or (identical(after.lists().get(key), some(list)) and not after.is_sealed(key))
   } by {
     if paths.prefix(folder).is_prefix_of(key) {
-      a_seal_covers_the_folders_inside(before, paths.prefix(folder), key)
+      folders_in_a_sealed_one_are_sealed(before, paths.prefix(folder), key)
     } else {
       other_lists_decide(after, before, folder, key, :any_entry)
     }

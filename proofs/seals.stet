@@ -10,12 +10,12 @@ pub proof fn nothing_undoes_a_final_line(
   list: IgnoreList,
   rule: Rule,
 ) {
-  require tree.has_rule(list, rule), rule.text.starts_with("final:"), list.hits(rule, path, kind)
+  require tree.has_rule(list, rule), rule.text.starts_with("final:"), list.matches(rule, path, kind)
   claim if tree.decide(path, kind) returns decision {
     not decision.is_included and decision.is_final
   }
 
-  hits_have_depth(tree, path, kind)
+  matching_lines_have_depth(tree, path, kind)
 }
 
 // A folder is called sealed just if a final line closes it.
@@ -32,7 +32,7 @@ pub proof fn a_final_line_seals_what_it_closes(tree: Tree, folder: [u8]) {
 }
 
 // Every folder inside a sealed one is sealed too.
-pub proof fn a_seal_covers_the_folders_inside(tree: Tree, prefix: [u8], inner: [u8]) {
+pub proof fn folders_in_a_sealed_one_are_sealed(tree: Tree, prefix: [u8], inner: [u8]) {
   require prefix.size == 0 or prefix.last() == '/', prefix.is_prefix_of(inner)
   claim if tree.is_sealed(prefix) { tree.is_sealed(inner) }
 
@@ -46,7 +46,7 @@ pub proof fn a_seal_covers_the_folders_inside(tree: Tree, prefix: [u8], inner: [
 }
 
 // A final line matches each path in a sealed folder.
-proof fn a_seal_covers_the_paths_inside(tree: Tree, folder: [u8], path: [u8], kind: Kind) {
+proof fn paths_in_a_sealed_folder_are_final(tree: Tree, folder: [u8], path: [u8], kind: Kind) {
   require paths.is_inside(path, folder)
   claim if tree.is_sealed(paths.prefix(folder)) { tree.has_final(path, :known(kind)) }
 
@@ -67,7 +67,7 @@ proof fn passed_keys_are_sealed(tree: Tree, folder: [u8], first: [u8]) {
     if not key.less(first) and key.less(folder + ['0']) { tree.is_sealed(key) }
   } by {
     keys_inside_sort_together(folder, first, key)
-    a_seal_covers_the_folders_inside(tree, folder + ['/'], key)
+    folders_in_a_sealed_one_are_sealed(tree, folder + ['/'], key)
   }
 }
 

@@ -75,7 +75,7 @@ proof fn the_tally_takes_in_a_list(
   claim tree.is_tally(after, own.size, path, subject)
 
   prove every rule in list.rules {
-    list.depth_on(rule, path, subject) == list.depth(rule, path[own.size..], subject)
+    list.depth_on(rule, path, subject) == list.depth_on_subpath(rule, path[own.size..], subject)
   }
 }
 
@@ -99,7 +99,7 @@ proof fn stands_in_its_list(
 
   prove any _, each in tree.lists() { identical(each, list) }
   prove every rule in list.rules {
-    list.depth_on(rule, path, subject) == list.depth(rule, path[own.size..], subject)
+    list.depth_on(rule, path, subject) == list.depth_on_subpath(rule, path[own.size..], subject)
   }
 }
 

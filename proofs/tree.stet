@@ -30,14 +30,14 @@ proof fn one_list_changes_the_count(
       + (if added.has_live_exception() { 1 } else { 0 })
 }
 
-proof fn hits_have_depth(tree: Tree, path: [u8], kind: Kind) {
+proof fn matching_lines_have_depth(tree: Tree, path: [u8], kind: Kind) {
   claim every _, list in tree.lists() {
     every rule in list.rules {
-      list.hits(rule, path, kind) == (list.depth_on(rule, path, :known(kind)) > 0)
+      list.matches(rule, path, kind) == (list.depth_on(rule, path, :known(kind)) > 0)
     }
   } by {
     if paths.is_inside(path, list.folder) {
-      rule.has_depth_if_it_applies(path[paths.prefix(list.folder).size..].parts('/'), kind)
+      rule.has_depth_if_it_matches(path[paths.prefix(list.folder).size..].parts('/'), kind)
     }
   }
 }
@@ -63,7 +63,7 @@ pub proof fn skipping_loses_nothing(tree: Tree, folder: [u8], path: [u8], kind: 
     not (outlook.is_safe_to_skip and decision.is_included)
   }
 
-  a_seal_covers_the_paths_inside(tree, folder, path, kind)
+  paths_in_a_sealed_folder_are_final(tree, folder, path, kind)
   if tree.look_below(folder) returns outlook
       and outlook.is_safe_to_skip
       and not outlook.is_sealed
@@ -119,7 +119,7 @@ proof fn a_closed_folder_excludes(
   } else {
     // The list is inside the closed folder, so a line such as `*` follows all of its exceptions.
     prove prefix.is_prefix_of(paths.prefix(list.folder))
-    a_seal_covers_the_paths_inside(tree, list.folder, path, kind)
+    paths_in_a_sealed_folder_are_final(tree, list.folder, path, kind)
     prove not list.has_live_exception()
 
     // Such a line matches every path in the list's own folder, and is stronger than the cited one.
@@ -212,7 +212,7 @@ proof fn one_line_yields(
       prove before.undoes_any(list, rule, path, :known(kind))
       prove after.undoes_any(list, rule, path, :known(kind))
     } else {
-      prove list.hits(rule, path, kind)
+      prove list.matches(rule, path, kind)
     }
   }
 }

@@ -13,7 +13,7 @@ spec fn IgnoreList.meets(
   subject: Subject,
   tally: Tally,
 ) -> Bool {
-  depth = @depth(candidate, path, subject)
+  depth = @depth_on_subpath(candidate, path, subject)
   match goal {
     :as_deep_as(least) => depth >= max(least, 1)
     :final => candidate.is_final and depth > 0
@@ -58,7 +58,7 @@ inline fn IgnoreList.last_to_meet(
   spec before = old tally
   claim if result is some(found) {
     @meets(goal, found.rule, path, subject, before)
-      and found.depth == @depth(found.rule, path, subject)
+      and found.depth == @depth_on_subpath(found.rule, path, subject)
       and any each in @rules { identical(each, found.rule) }
   }
 

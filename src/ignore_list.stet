@@ -22,9 +22,9 @@ pub type IgnoreList {
   }
 
 // Says whether one of the list's rules matches a path, which is given from the top of the tree.
-pub spec fn IgnoreList.hits(self, candidate: Rule, path: [u8], kind: Kind) -> Bool {
+pub spec fn IgnoreList.matches(self, candidate: Rule, path: [u8], kind: Kind) -> Bool {
   paths.is_inside(path, @folder)
-    and candidate.applies(path[paths.prefix(@folder).size..].parts('/'), kind)
+    and candidate.matches(path[paths.prefix(@folder).size..].parts('/'), kind)
 }
 
 // Says whether one of the list's rules names what's at some depth on a path: the path itself, or a
@@ -57,14 +57,19 @@ pub spec fn IgnoreList.depth_on(self, candidate: Rule, path: [u8], subject: Subj
     paths.is_inside(path, @folder)
   }
 
-  if is_governed { @depth(candidate, path[own.size..], subject) } else { 0 }
+  if is_governed { @depth_on_subpath(candidate, path[own.size..], subject) } else { 0 }
 }
 
-// The same, for a path that's given from the list's folder.
-pub spec fn IgnoreList.depth(self, candidate: Rule, path: [u8], subject: Subject) -> Int {
+// The same depth from the top of the tree, for just the part of a path that's in the list's folder.
+pub spec fn IgnoreList.depth_on_subpath(
+  self,
+  candidate: Rule,
+  path: [u8],
+  subject: Subject,
+) -> Int {
   claim result >= 0
 
-  depth = candidate.depth_on(path.parts('/'), subject)
+  depth = candidate.relative_depth(path.parts('/'), subject)
   if depth == 0 { 0 } else { @folder_depth + depth }
 }
 
@@ -168,12 +173,12 @@ pub fn IgnoreList.last_match(self, path: [u8], subject: Subject, least: Int) -> 
     found.depth >= max(least, 1) and any each in @rules {
       @is_cited(each, found.line)
         and each.is_exception == found.is_exception
-        and @depth(each, path, subject) == found.depth
+        and @depth_on_subpath(each, path, subject) == found.depth
     }
   }
 
   claim every each in @rules {
-    if @depth(each, path, subject) >= max(least, 1) {
+    if @depth_on_subpath(each, path, subject) >= max(least, 1) {
       result is some(found) and each.number <= found.line.number
     }
   }
@@ -194,12 +199,12 @@ pub fn IgnoreList.last_final(self, path: [u8], subject: Subject) -> Line? {
   from self
   claim if result is some(line) {
     any each in @rules {
-      @is_cited(each, line) and each.is_final and @depth(each, path, subject) > 0
+      @is_cited(each, line) and each.is_final and @depth_on_subpath(each, path, subject) > 0
     }
   }
 
   claim every each in @rules {
-    if each.is_final and @depth(each, path, subject) > 0 {
+    if each.is_final and @depth_on_subpath(each, path, subject) > 0 {
       result is some(line) and each.number <= line.number
     }
   }
@@ -241,11 +246,11 @@ pub spec fn IgnoreList.stands(
   subject: Subject,
   tally: Tally,
 ) -> Bool {
-  depth = @depth(candidate, path, subject)
+  depth = @depth_on_subpath(candidate, path, subject)
   not candidate.is_exception and depth > tally.deepest_exception and every later in @rules {
     later.number <= candidate.number
       or not later.is_exception
-      or @depth(later, path, subject) < depth
+      or @depth_on_subpath(later, path, subject) < depth
   }
 }
 
@@ -268,7 +273,7 @@ pub spec fn IgnoreList.is_added(
     and (after.shallowest_exclusion == before.shallowest_exclusion
       or @has_depth(start, path, subject, is_exception: false, depth: after.shallowest_exclusion))
     and every i in start..@rules.size {
-      after.bounds(@rules[i].is_exception, @depth(@rules[i], path, subject))
+      after.bounds(@rules[i].is_exception, @depth_on_subpath(@rules[i], path, subject))
     }
 }
 
@@ -283,7 +288,7 @@ pub spec fn IgnoreList.has_depth(
   require 0 <= start
 
   any i in start..@rules.size {
-    @rules[i].is_exception == is_exception and @depth(@rules[i], path, subject) == depth
+    @rules[i].is_exception == is_exception and @depth_on_subpath(@rules[i], path, subject) == depth
   }
 }
 
@@ -296,7 +301,9 @@ pub fn IgnoreList.live_exception(self) -> Line? {
       and any each in @rules { @is_cited(each, line) and @is_live_exception(each) }
   }
 
-  prove every each in @rules { each.settles([]) == (@depth(each, "", :any_entry) > 0) } by {
+  prove every each in @rules {
+    each.settles([]) == (@depth_on_subpath(each, "", :any_entry) > 0)
+  } by {
     each.has_depth_if_it_settles("".parts('/'))
   }
 

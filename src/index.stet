@@ -49,7 +49,7 @@ pub spec fn Index.is_of(self, rules: [Rule]) -> Bool {
 spec fn finds(entries: [Entry], position: Int, filed: Rule) -> Bool {
   every names: [[u8]] {
     every subject: Subject {
-      if filed.depth_on(names, subject) > 0 {
+      if filed.relative_depth(names, subject) > 0 {
         any entry in entries {
           entry.1 == position and filed.is_sought(entry.0, names, subject)
         }
@@ -108,7 +108,7 @@ pub spec fn misses_none(
   subject: Subject,
 ) -> Bool {
   every at, each in rules {
-    if at < end and each.depth_on(names, subject) > 0 {
+    if at < end and each.relative_depth(names, subject) > 0 {
       offers(search, at, :with_inward)
         and (offers(search, at, :without_inward) or (each.is_exception and subject is :any_entry))
     }

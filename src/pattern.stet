@@ -23,7 +23,7 @@ pub type Pattern {
   }
 
 // What it means to match: the head fits at the start, and each run somewhere after the one before.
-pub spec fn Pattern.covers(self, names: [[u8]]) -> Bool {
+pub spec fn Pattern.matches(self, names: [[u8]]) -> Bool {
   run_fits(@head, names, 0) and runs_fit(@runs, names, @head.size)
 }
 
@@ -36,7 +36,7 @@ spec fn runs_fit(runs: [List<Glob>], names: [[u8]], at: Int) -> Bool {
     or runs_fit(runs, names, at + 1)
 }
 
-// What it means to fit a path exactly: as with `covers`, but no name is left over.
+// What it means to fit a path exactly: as with `matches`, but no name is left over.
 pub spec fn Pattern.spans(self, names: [[u8]]) -> Bool {
   run_fits(@head, names, 0) and runs_span(@runs, names, @head.size)
 }
@@ -126,7 +126,7 @@ pub fn Pattern.leading_keys(self) -> List<Key> {
 // Returns the key of a plain name that the pattern ends in, after a `**`.
 pub fn Pattern.last_key(self) -> Key? {
   claim every names: [[u8]] {
-    if result is some(key) and @covers(names) {
+    if result is some(key) and @matches(names) {
       any name in names { keys.of_name(name) == key }
     }
   } by {
@@ -143,19 +143,19 @@ pub fn is_any_depth(part: [u8]) -> Bool {
   part.size >= 2 and part.all(byte => byte == '*')
 }
 
-inline fn Pattern.matches(self, names: [[u8]], present: Marks) -> Bool {
-  claim if marks.include_all(present, names) { result == @covers(names) }
+inline fn Pattern.is_match(self, names: [[u8]], present: Marks) -> Bool {
+  claim if marks.include_all(present, names) { result == @matches(names) }
 
   proof marks_lose_no_match(self, names, present)
-  marks.include(present, @needs) and @fits(names)
+  marks.include(present, @needs) and @can_place_runs(names)
 }
 
 // Returns the number of names in the longest start of a path that the pattern fits.
 pub inline fn Pattern.longest_fit(self, names: [[u8]], present: Marks) -> Size? {
   claim if marks.include_all(present, names) { result == @longest_span(names) }
 
-  proof @covers_what_it_spans(names)
-  if not @matches(names, present) { return none }
+  proof @matches_if_it_spans_a_start(names)
+  if not @is_match(names, present) { return none }
 
   // The last run fits after the others, so the last place where it fits is after them too.
   proof @head_alone_spans_itself(names)
@@ -167,15 +167,15 @@ pub inline fn Pattern.longest_fit(self, names: [[u8]], present: Marks) -> Size? 
 
 // Taking the first place where each run fits leaves the most room for the rest, so there's no need
 // to backtrack.
-fn Pattern.fits(self, names: [[u8]]) -> Bool {
-  claim result == @covers(names)
+fn Pattern.can_place_runs(self, names: [[u8]]) -> Bool {
+  claim result == @matches(names)
 
   if not fits_at(@head, names, 0) { return false }
 
   var at = @head.size
   for index, run in @runs {
     // The path matches just if the runs that are left fit after those that have been placed.
-    invariant @covers(names) == runs_fit(@runs[index..], names, at)
+    invariant @matches(names) == runs_fit(@runs[index..], names, at)
 
     found = first_fit(run, names, at)
     proof first_fit_is_best(@runs[index..], names, at, found else (names.size + 1))

@@ -112,7 +112,7 @@ fn without_trailing_spaces(line: [u8]) -> [u8] {
 // their marks.
 pub fn Rule.depth(self, names: [[u8]], present: Marks, subject: Subject) -> Int {
   require not names.is_empty()
-  claim if marks.include_all(present, names) { result == @depth_on(names, subject) }
+  claim if marks.include_all(present, names) { result == @relative_depth(names, subject) }
 
   proof line_depth_as_read(@pattern, @target, @text, names, subject is :known(:folder))
   folder = names[..names.size - 1]
@@ -134,7 +134,7 @@ fn Rule.may_name_inside(self, folder: [[u8]]) -> Bool {
 pub fn Rule.filing_keys(self) -> List<Key> {
   claim every names: [[u8]] {
     every subject: Subject {
-      if @depth_on(names, subject) > 0 {
+      if @relative_depth(names, subject) > 0 {
         any key in result { @is_sought(key, names, subject) }
       }
     }
@@ -155,9 +155,10 @@ pub spec fn Rule.is_sought(self, key: Key, names: [[u8]], subject: Subject) -> B
   keys.is_on(key, names) or (@is_exception and subject is :any_entry and keys.is_inward(key, names))
 }
 
-// An exception names a folder's unknown entry if it could name anything inside the folder, and an
+// Gives the rule's depth on a path. Both go from the list's folder, and not from the top. An
+// exception names a folder's unknown entry if it could name anything inside the folder, and an
 // exclusion only does if it names every entry.
-pub spec fn Rule.depth_on(self, names: [[u8]], subject: Subject) -> Int {
+pub spec fn Rule.relative_depth(self, names: [[u8]], subject: Subject) -> Int {
   opaque
 
   claim 0 <= result <= names.size
@@ -175,10 +176,11 @@ spec fn pattern_depth(found: Pattern, target: Target, eligible: [[u8]]) -> Int {
   if target is :contents { end + 1 } else { end }
 }
 
-pub spec fn Rule.applies(self, names: [[u8]], kind: Kind) -> Bool {
+// Says whether the rule matches a path, whose names lead to it from the list's folder.
+pub spec fn Rule.matches(self, names: [[u8]], kind: Kind) -> Bool {
   opaque
 
-  claim result == pattern_applies(@pattern, @target, names, kind)
+  claim result == pattern_matches(@pattern, @target, names, kind)
 
   proof line_reads_true(@pattern, @target, @text, names, kind)
 
@@ -198,7 +200,7 @@ table can_match_itself(target: Target, subject: Subject) -> Bool {
 pub spec fn Rule.settles(self, names: [[u8]]) -> Bool {
   opaque
 
-  claim result == if @is_exception { @pattern.reaches(names) } else { @pattern.covers(names) }
+  claim result == if @is_exception { @pattern.reaches(names) } else { @pattern.matches(names) }
 
   proof line_settles_as_read(@pattern, @target, @text, names)
 
@@ -206,38 +208,38 @@ pub spec fn Rule.settles(self, names: [[u8]]) -> Bool {
 }
 
 // A rule has a depth on just the paths that it matches, and the folders that it settles.
-pub proof fn Rule.has_depth_if_it_applies(self, names: [[u8]], kind: Kind) {
-  claim @applies(names, kind) == (@depth_on(names, :known(kind)) > 0)
+pub proof fn Rule.has_depth_if_it_matches(self, names: [[u8]], kind: Kind) {
+  claim @matches(names, kind) == (@relative_depth(names, :known(kind)) > 0)
 
   if names.size > 0 {
     line_depth_as_read(@pattern, @target, @text, names, kind is :folder)
-    @covers_if_deep(names)
+    @matches_if_deep(names)
   }
 }
 
 pub proof fn Rule.has_depth_if_it_settles(self, names: [[u8]]) {
   require names.size > 0
-  claim @settles(names[..names.size - 1]) == (@depth_on(names, :any_entry) > 0)
+  claim @settles(names[..names.size - 1]) == (@relative_depth(names, :any_entry) > 0)
 
   folder = names[..names.size - 1]
   line_settles_as_read(@pattern, @target, @text, folder)
-  @covers_if_deep(folder)
+  @matches_if_deep(folder)
 }
 
-proof fn Rule.covers_if_deep(self, names: [[u8]]) {
-  claim @pattern.covers(names) == (pattern_depth(@pattern, @target, names) > 0)
+proof fn Rule.matches_if_deep(self, names: [[u8]]) {
+  claim @pattern.matches(names) == (pattern_depth(@pattern, @target, names) > 0)
   decreases names.size
 
   line_names_as_read(@pattern, @target, @text, names, true)
-  @pattern.covers_what_it_spans(names)
-  if names.size > 0 { @covers_if_deep(names[..names.size - 1]) }
+  @pattern.matches_if_it_spans_a_start(names)
+  if names.size > 0 { @matches_if_deep(names[..names.size - 1]) }
 }
 
-// A rule only has a depth where its pattern covers the path, or as an exception that reaches into
+// A rule only has a depth where its pattern matches the path, or as an exception that reaches into
 // the folder.
 proof fn Rule.reaches_if_deep(self, names: [[u8]], subject: Subject) {
-  claim if @depth_on(names, subject) > 0 {
-    (@pattern.covers(names) and @pattern.reaches(names))
+  claim if @relative_depth(names, subject) > 0 {
+    (@pattern.matches(names) and @pattern.reaches(names))
       or (@is_exception and subject is :any_entry and @pattern.reaches(names[..names.size - 1]))
   }
 
@@ -245,7 +247,7 @@ proof fn Rule.reaches_if_deep(self, names: [[u8]], subject: Subject) {
     folder = names[..names.size - 1]
     line_depth_as_read(@pattern, @target, @text, names, subject is :known(:folder))
     line_settles_as_read(@pattern, @target, @text, folder)
-    @covers_if_deep(names)
+    @matches_if_deep(names)
   }
 }
 
@@ -262,7 +264,8 @@ pub proof fn Rule.closes_folders_inside(self, folder: [[u8]], inner: [[u8]]) {
 pub proof fn Rule.bounds_paths_inside(self, names: [[u8]], inside: [[u8]], kind: Kind) {
   require 0 < names.size <= inside.size, names[..names.size - 1].is_prefix_of(inside)
 
-  spec (on_entry, on_path) = (@depth_on(names, :any_entry), @depth_on(inside, :known(kind)))
+  spec (on_entry, on_path) =
+    (@relative_depth(names, :any_entry), @relative_depth(inside, :known(kind)))
   claim if @is_exception {
     on_entry == names.size or on_path <= on_entry
   } else {
@@ -283,7 +286,8 @@ pub proof fn Rule.bounds_the_folder(self, names: [[u8]]) {
   require names.size > 1
 
   spec folder = names[..names.size - 1]
-  spec (on_entry, on_folder) = (@depth_on(names, :any_entry), @depth_on(folder, :known(:folder)))
+  spec (on_entry, on_folder) =
+    (@relative_depth(names, :any_entry), @relative_depth(folder, :known(:folder)))
   claim on_entry >= on_folder
   claim not @is_exception or syntax.line_could_name_inside(@text, folder) or on_entry == on_folder
 

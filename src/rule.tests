@@ -4,7 +4,7 @@ fn depth_of(line: [u8], entry: [u8], kind: Kind = :file) -> Int {
   rule.depth(names, marks.of_names(names), :known(kind))
 }
 
-fn hits(line: [u8], entry: [u8], kind: Kind = :file) -> Bool { depth_of(line, entry, kind) > 0 }
+fn matches(line: [u8], entry: [u8], kind: Kind = :file) -> Bool { depth_of(line, entry, kind) > 0 }
 
 test "comments and blank lines aren't rules" {
   expect Rule.parse(each("", "   ", "#", "# [not a set"), 1) is none
@@ -13,7 +13,10 @@ test "comments and blank lines aren't rules" {
 test "a leading ! makes an exception, unless it's escaped" {
   expect Rule.parse("!a", 1)?.is_exception == true
   expect Rule.parse(`\!a`, 1)?.is_exception == false
-  expect hits("!a", "a") and hits(`\!a`, "!a") and hits("!!a", "!a") and hits(`\#a`, "#a")
+  expect matches("!a", "a")
+    and matches(`\!a`, "!a")
+    and matches("!!a", "!a")
+    and matches(`\#a`, "#a")
 }
 
 test "a line is final only if it begins with exactly final:" {
@@ -21,16 +24,16 @@ test "a line is final only if it begins with exactly final:" {
 
   line = each(`\final:a`, " final:a", "Final:a", "final :a", "final", "!final:a")
   expect Rule.parse(line, 1)?.is_final == false
-  expect not hits(line, "a")
-  expect hits(each(`\final:a`, "!final:a", "final: final:a"), "final:a")
+  expect not matches(line, "a")
+  expect matches(each(`\final:a`, "!final:a", "final: final:a"), "final:a")
 }
 
 test "what follows final: and its blanks is read as an exclusion is" {
   mark = each("final:", "final: ", "final:\t \t")
-  expect hits(mark + "*.o  ", "x/a.o") and not hits(mark + "a\t", "a")
-  expect hits(mark + "/a", "a") and not hits(mark + "/a", "x/a")
-  expect hits(mark + "a/", "a", :folder) and not hits(mark + "a/", "a", :file)
-  expect hits(mark + `\ a`, " a") and hits(mark + `\!a`, "!a") and hits(mark + `\#a`, "#a")
+  expect matches(mark + "*.o  ", "x/a.o") and not matches(mark + "a\t", "a")
+  expect matches(mark + "/a", "a") and not matches(mark + "/a", "x/a")
+  expect matches(mark + "a/", "a", :folder) and not matches(mark + "a/", "a", :file)
+  expect matches(mark + `\ a`, " a") and matches(mark + `\!a`, "!a") and matches(mark + `\#a`, "#a")
 }
 
 test "a final line is refused unless the rest is an exclusion" {
@@ -43,67 +46,67 @@ test "a final line is refused unless the rest is an exclusion" {
 }
 
 test "trailing spaces are dropped, unless they're escaped" {
-  expect hits("a  ", "a") and not hits("a ", "a ")
-  expect hits(`a\  `, "a ") and hits(`a\\ `, `a\`)
-  expect hits(" a", " a") and not hits(" a", "a")
+  expect matches("a  ", "a") and not matches("a ", "a ")
+  expect matches(`a\  `, "a ") and matches(`a\\ `, `a\`)
+  expect matches(" a", " a") and not matches(" a", "a")
 }
 
 test "a name by itself matches at any depth" {
-  expect hits("*.o", each("a.o", "src/lib/a.o", "a.o/inside"))
+  expect matches("*.o", each("a.o", "src/lib/a.o", "a.o/inside"))
 }
 
 test "a slash at the start or in the middle ties a pattern to the list's folder" {
-  expect hits("/a", "a") and not hits("/a", "x/a")
-  expect hits("a/*.c", "a/b.c")
-  expect not hits("a/*.c", each("x/a/b.c", "a/x/b.c", "a"))
+  expect matches("/a", "a") and not matches("/a", "x/a")
+  expect matches("a/*.c", "a/b.c")
+  expect not matches("a/*.c", each("x/a/b.c", "a/x/b.c", "a"))
 }
 
 test "a slash at the end matches only folders, and what's in them" {
-  expect hits("build/", each("build", "src/build"), :folder)
-  expect not hits("build/", each("build", "src/build"), :file)
-  expect hits("build/", "src/build/deep/a.o", :file)
-  expect hits(each("a/*/", "a/**/"), "a/b", :folder)
-  expect not hits(each("a/*/", "a/**/"), "a/b", :file)
+  expect matches("build/", each("build", "src/build"), :folder)
+  expect not matches("build/", each("build", "src/build"), :file)
+  expect matches("build/", "src/build/deep/a.o", :file)
+  expect matches(each("a/*/", "a/**/"), "a/b", :folder)
+  expect not matches(each("a/*/", "a/**/"), "a/b", :file)
 }
 
 test "two stars match any number of folders" {
-  expect hits("a/**/b", each("a/b", "a/x/b", "a/x/y/b/c"))
-  expect not hits("a/**/b", each("b", "x/a/b", "a/xb"))
-  expect hits("**/a/b/**/a", each("a/a/b/a", "x/a/b/x/a"))
-  expect not hits("**/a/b/**/a", each("a/b", "a/x/b/a"))
+  expect matches("a/**/b", each("a/b", "a/x/b", "a/x/y/b/c"))
+  expect not matches("a/**/b", each("b", "x/a/b", "a/xb"))
+  expect matches("**/a/b/**/a", each("a/a/b/a", "x/a/b/x/a"))
+  expect not matches("**/a/b/**/a", each("a/b", "a/x/b/a"))
 }
 
 test "more than two stars mean the same as two" {
   stars = each("***", "****")
-  expect hits("a/{stars}/b", each("a/b", "a/x/y/b"))
-  expect hits("a/{stars}", "a/b") and not hits("a/{stars}", "a", :folder)
-  expect not hits(each("a/*/b", `a/*\*/b`, "a/**?/b"), "a/b")
+  expect matches("a/{stars}/b", each("a/b", "a/x/y/b"))
+  expect matches("a/{stars}", "a/b") and not matches("a/{stars}", "a", :folder)
+  expect not matches(each("a/*/b", `a/*\*/b`, "a/**?/b"), "a/b")
 }
 
 test "two stars within a name don't cross a slash" {
-  expect hits("/a**b", "axb") and not hits("/a**b", "a/b")
+  expect matches("/a**b", "axb") and not matches("/a**b", "a/b")
 }
 
 test "a slash in a set doesn't end the name, and never matches" {
-  expect hits("logs/[^/]*.log", "logs/a.log")
-  expect hits("a[x/]b", "axb") and not hits("a[x/]b", "a/b")
+  expect matches("logs/[^/]*.log", "logs/a.log")
+  expect matches("a[x/]b", "axb") and not matches("a[x/]b", "a/b")
 }
 
 test "a slash in a set still ties a pattern to the list's folder, as in git" {
-  expect hits("[^/]*.key", "a.key") and not hits("[^/]*.key", "x/a.key")
+  expect matches("[^/]*.key", "a.key") and not matches("[^/]*.key", "x/a.key")
 }
 
 test "an escaped slash is a slash" {
-  expect hits(`a\/b`, "a/b")
-  expect not hits(`a\/b`, each(`a\/b`, "ab", "a", "x/a/b"))
-  expect hits(`a\\/b`, `a\/b`) and not hits(`a\\/b`, "a/b")
+  expect matches(`a\/b`, "a/b")
+  expect not matches(`a\/b`, each(`a\/b`, "ab", "a", "x/a/b"))
+  expect matches(`a\\/b`, `a\/b`) and not matches(`a\\/b`, "a/b")
   expect Rule.parse(each(`\/a`, `a\//b`, `a\/../b`), 1) fails :bad_name
 }
 
 test "a final star matches a folder's contents, and not the folder" {
   line = each("a/*", "a/**", "a/**/*", "a/**/**", "**/a/*")
-  expect hits(line, each("a/b", "a/b/c"), each(Kind.all))
-  expect not hits(line, "a", :folder)
+  expect matches(line, each("a/b", "a/b/c"), each(Kind.all))
+  expect not matches(line, "a", :folder)
 }
 
 test "a line's depth is that of the deepest thing that it names" {
@@ -128,5 +131,5 @@ test "a line that could never match is refused" {
 }
 
 test "many double stars don't take exponential time" {
-  expect not hits("**/a/".repeat(50) + "b", "a/".repeat(500) + "a")
+  expect not matches("**/a/".repeat(50) + "b", "a/".repeat(500) + "a")
 }

@@ -73,7 +73,8 @@ pub proof fn IgnoreList.holds_inside(self, folder: [u8], path: [u8], kind: Kind)
 
   (names, inside) = (between.parts('/'), path[start..].parts('/'))
   prove every each in @rules {
-    (on_entry, on_path) = (each.depth_on(names, :any_entry), each.depth_on(inside, :known(kind)))
+    (on_entry, on_path) =
+      (each.relative_depth(names, :any_entry), each.relative_depth(inside, :known(kind)))
     if each.is_exception {
       on_entry == names.size or on_path <= on_entry
     } else {
@@ -103,7 +104,7 @@ pub proof fn IgnoreList.holds_for_folder(self, folder: [u8]) {
   (names, above) = (paths.prefix(folder)[start..].parts('/'), folder[start..].parts('/'))
   prove every each in @rules {
     (on_entry, on_folder) =
-      (each.depth_on(names, :any_entry), each.depth_on(above, :known(:folder)))
+      (each.relative_depth(names, :any_entry), each.relative_depth(above, :known(:folder)))
     on_entry >= on_folder
       and (not each.is_exception
         or syntax.line_could_name_inside(each.text, above)

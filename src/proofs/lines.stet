@@ -27,9 +27,9 @@ spec fn spelled_out(parts: [[u8]]) -> [[u8]] {
   if parts.last() is some(last) and syntax.is_any_depth(last) { parts + ["*".bytes] } else { parts }
 }
 
-spec fn pattern_applies(found: Pattern, target: Target, names: [[u8]], kind: Kind) -> Bool {
+spec fn pattern_matches(found: Pattern, target: Target, names: [[u8]], kind: Kind) -> Bool {
   is_named = target is :anything or (target is :folder and kind is :folder)
-  names.size > 0 and found.covers(if is_named { names } else { names[..names.size - 1] })
+  names.size > 0 and found.matches(if is_named { names } else { names[..names.size - 1] })
 }
 
 proof fn blanks_change_nothing(rest: [u8], count: Int) {
@@ -80,12 +80,12 @@ proof fn spelling_out_changes_nothing(parts: [[u8]], names: [[u8]]) {
   }
 }
 
-// A final `*` matches any one name after what the other parts cover.
+// A final `*` matches any one name after what the other parts match.
 proof fn a_final_star_needs_a_name(others: [[u8]], names: [[u8]]) {
   claim syntax.parts_match(others + ["*".bytes], names)
-    == (names.size > 0 and pattern.parts_cover(others, names[..names.size - 1]))
+    == (names.size > 0 and pattern.parts_match_loosely(others, names[..names.size - 1]))
   claim syntax.parts_fit(others + ["*".bytes], names)
-    == (names.size > 0 and pattern.parts_span(others, names[..names.size - 1]))
+    == (names.size > 0 and pattern.parts_fit_loosely(others, names[..names.size - 1]))
   decreases (others.size, names.size)
 
   if names.size > 0 {
@@ -98,17 +98,17 @@ proof fn a_final_star_needs_a_name(others: [[u8]], names: [[u8]]) {
   }
 }
 
-proof fn covering_is_matching(parts: [[u8]], names: [[u8]]) {
+proof fn loose_matching_is_matching(parts: [[u8]], names: [[u8]]) {
   require parts.size == 0 or not syntax.is_any_depth(parts[parts.size - 1])
-  claim pattern.parts_cover(parts, names) == syntax.parts_match(parts, names)
-  claim pattern.parts_span(parts, names) == syntax.parts_fit(parts, names)
+  claim pattern.parts_match_loosely(parts, names) == syntax.parts_match(parts, names)
+  claim pattern.parts_fit_loosely(parts, names) == syntax.parts_fit(parts, names)
   decreases (parts.size, names.size)
 
   if parts.size > 0 {
-    covering_is_matching(parts[1..], names)
+    loose_matching_is_matching(parts[1..], names)
     if names.size > 0 {
-      covering_is_matching(parts, names[1..])
-      covering_is_matching(parts[1..], names[1..])
+      loose_matching_is_matching(parts, names[1..])
+      loose_matching_is_matching(parts[1..], names[1..])
     }
   }
 }
@@ -117,9 +117,9 @@ proof fn meaning_reads_true(found: Pattern, target: Target, meaning: Meaning, na
   require are_read_from(found, target, meaning)
   claim syntax.parts_match(meaning.parts, names)
     == if target is :contents {
-      names.size > 0 and found.covers(names[..names.size - 1])
+      names.size > 0 and found.matches(names[..names.size - 1])
     } else {
-      found.covers(names)
+      found.matches(names)
     }
 
   claim syntax.parts_fit(meaning.parts, names)
@@ -140,14 +140,14 @@ proof fn meaning_reads_true(found: Pattern, target: Target, meaning: Meaning, na
     a_final_star_needs_a_name(others, names)
     if names.size > 0 { found.reads_true(others, names[..names.size - 1]) }
   } else {
-    covering_is_matching(parts, names)
+    loose_matching_is_matching(parts, names)
     found.reads_true(parts, names)
   }
 }
 
 proof fn line_reads_true(found: Pattern, target: Target, line: [u8], names: [[u8]], kind: Kind) {
   require are_read_from_line(found, target, line)
-  claim pattern_applies(found, target, names, kind)
+  claim pattern_matches(found, target, names, kind)
     == syntax.line_matches(line, names, kind is :folder)
 
   if syntax.read_line(line) is some(meaning) and names.size > 0 {
@@ -210,7 +210,7 @@ proof fn a_final_star_always_reaches(others: [[u8]], names: [[u8]]) {
 
 proof fn line_settles_as_read(found: Pattern, target: Target, line: [u8], folder: [[u8]]) {
   require are_read_from_line(found, target, line)
-  claim found.covers(folder) == syntax.line_closes(line, folder)
+  claim found.matches(folder) == syntax.line_closes(line, folder)
   claim found.reaches(folder) == syntax.line_reaches(line, folder)
   claim found.could_span_longer(folder, if target is :contents { 0 } else { 1 })
     == syntax.line_could_name_inside(line, folder)

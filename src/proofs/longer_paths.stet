@@ -4,8 +4,8 @@ part of pattern
 
 pub proof fn Pattern.carries_over(self, names: [[u8]], longer: [[u8]]) {
   require names.is_prefix_of(longer)
-  claim if @covers(names) { @covers(longer) }
-  claim if @covers(longer) { @reaches(names) }
+  claim if @matches(names) { @matches(longer) }
+  claim if @matches(longer) { @reaches(names) }
 
   runs_fit_longer(@runs, names, longer, @head.size)
 }

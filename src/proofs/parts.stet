@@ -45,37 +45,39 @@ proof fn order_grows(before: [List<Glob>], after: [List<Glob>]) {
 }
 
 // This is `syntax.parts_match`, except that a final `**` needs no name.
-pub spec fn parts_cover(parts: [[u8]], names: [[u8]]) -> Bool {
+pub spec fn parts_match_loosely(parts: [[u8]], names: [[u8]]) -> Bool {
   decreases (parts.size, names.size)
 
   if parts.size == 0 { return true }
   if syntax.is_any_depth(parts[0]) {
-    parts_cover(parts[1..], names) or (names.size > 0 and parts_cover(parts, names[1..]))
+    parts_match_loosely(parts[1..], names)
+      or (names.size > 0 and parts_match_loosely(parts, names[1..]))
   } else {
     names.size > 0
       and syntax.wildcard_matches(parts[0], names[0])
-      and parts_cover(parts[1..], names[1..])
+      and parts_match_loosely(parts[1..], names[1..])
   }
 }
 
 // And this is `syntax.parts_fit`, with the same exception.
-pub spec fn parts_span(parts: [[u8]], names: [[u8]]) -> Bool {
+pub spec fn parts_fit_loosely(parts: [[u8]], names: [[u8]]) -> Bool {
   decreases (parts.size, names.size)
 
   if parts.size == 0 { return names.size == 0 }
   if syntax.is_any_depth(parts[0]) {
-    parts_span(parts[1..], names) or (names.size > 0 and parts_span(parts, names[1..]))
+    parts_fit_loosely(parts[1..], names)
+      or (names.size > 0 and parts_fit_loosely(parts, names[1..]))
   } else {
     names.size > 0
       and syntax.wildcard_matches(parts[0], names[0])
-      and parts_span(parts[1..], names[1..])
+      and parts_fit_loosely(parts[1..], names[1..])
   }
 }
 
 pub proof fn Pattern.reads_true(self, parts: [[u8]], names: [[u8]]) {
   require @is_read_from(parts)
-  claim @covers(names) == parts_cover(parts, names)
-  claim @spans(names) == parts_span(parts, names)
+  claim @matches(names) == parts_match_loosely(parts, names)
+  claim @spans(names) == parts_fit_loosely(parts, names)
   claim @reaches(names) == syntax.parts_reach(parts, names)
 
   runs_fit_as_parts(@head, @runs, parts, names, 0)
@@ -109,9 +111,9 @@ proof fn runs_fit_as_parts(
 ) {
   require are_read_from(in_order(head, runs), parts), 0 <= at <= names.size
   claim (run_fits(head, names, at) and runs_fit(runs, names, at + head.size))
-    == parts_cover(parts, names[at..])
+    == parts_match_loosely(parts, names[at..])
   claim (run_fits(head, names, at) and runs_span(runs, names, at + head.size))
-    == parts_span(parts, names[at..])
+    == parts_fit_loosely(parts, names[at..])
   decreases (parts.size, names.size - at)
 
   if head.size > 0 {

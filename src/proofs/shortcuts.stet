@@ -1,4 +1,5 @@
-// Neither of the shortcuts in `Pattern.matches` loses a match: the marks, or taking the first fit.
+// No shortcut loses a match: taking the first fit, testing the marks, or filing a pattern under the
+// key of its last name.
 
 part of pattern
 
@@ -41,7 +42,7 @@ proof fn fitting_runs_have_marks(runs: [List<Glob>], names: [[u8]], at: Int, pre
 }
 
 proof fn marks_lose_no_match(pattern: Pattern, names: [[u8]], present: Marks) {
-  claim if marks.include_all(present, names) and pattern.covers(names) {
+  claim if marks.include_all(present, names) and pattern.matches(names) {
     marks.include(present, pattern.needs)
   }
 
@@ -50,6 +51,7 @@ proof fn marks_lose_no_match(pattern: Pattern, names: [[u8]], present: Marks) {
   }
 }
 
+// A path that matches has a name that the last glob describes, as `Pattern.last_key` needs.
 proof fn last_run_fits_somewhere(runs: [List<Glob>], names: [[u8]], at: Int) {
   claim if runs_fit(runs, names, at) and runs.last() is some(run) and run.last() is some(last) {
     any name in names { last.describes(name) }

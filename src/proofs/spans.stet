@@ -1,15 +1,15 @@
-// A pattern covers a path just if it spans some start of it, and the longest such start ends where
+// A pattern matches a path just if it spans some start of it, and the longest such start ends where
 // the last run last fits.
 
 part of pattern
 
-pub proof fn Pattern.covers_what_it_spans(self, names: [[u8]]) {
-  claim @covers(names) == (@longest_span(names) is not none)
+pub proof fn Pattern.matches_if_it_spans_a_start(self, names: [[u8]]) {
+  claim @matches(names) == (@longest_span(names) is not none)
   decreases names.size
 
   spanning_runs_fit(@runs, names, @head.size)
   if names.size > 0 {
-    @covers_what_it_spans(names[..names.size - 1])
+    @matches_if_it_spans_a_start(names[..names.size - 1])
     @carries_over(names[..names.size - 1], names)
   }
 }
@@ -60,7 +60,7 @@ proof fn Pattern.head_alone_spans_itself(self, names: [[u8]]) {
 
 // `found` is where the last run last fits, or is -1 if it never does.
 proof fn last_fit_is_longest(pattern: Pattern, names: [[u8]], found: Int) {
-  require pattern.runs.size > 0, pattern.covers(names)
+  require pattern.runs.size > 0, pattern.matches(names)
 
   spec last = pattern.runs[pattern.runs.size - 1]
 

@@ -18,7 +18,7 @@ fn Tree.final_line(self, path: [u8], subject: Subject) -> Line? {
     if not paths.is_prefix_end(path, at) or not @with_finals.has(path[..at]) { continue }
     list = @by_prefix.get(path[..at]) else panic("each prefix in with_finals has a list")
     prove every rule in list.rules {
-      list.depth_on(rule, path, subject) == list.depth(rule, path[at..], subject)
+      list.depth_on(rule, path, subject) == list.depth_on_subpath(rule, path[at..], subject)
     }
 
     if list.last_final(path[at..], subject) is some(line) { return line }

@@ -6,7 +6,9 @@ part of pathskip
 // included.
 spec fn Tree.gives_verdict(self, line: Line, is_included: Bool, path: [u8], kind: Kind) -> Bool {
   @lists().get(paths.prefix(line.folder)) is some(list) and any rule in list.rules {
-    list.is_cited(rule, line) and list.hits(rule, path, kind) and is_included == rule.is_exception
+    list.is_cited(rule, line)
+      and list.matches(rule, path, kind)
+      and is_included == rule.is_exception
   }
 }
 
@@ -126,7 +128,7 @@ spec fn Tree.is_strongest_to_undo(self, line: Line, path: [u8], subject: Subject
 spec fn Tree.is_strongest_to_match(self, cited: Line?, path: [u8], kind: Kind) -> Bool {
   every _, list in @lists() {
     every rule in list.rules {
-      if list.hits(rule, path, kind) { cited is some(line) and yields_to(list, rule, line) }
+      if list.matches(rule, path, kind) { cited is some(line) and yields_to(list, rule, line) }
     }
   }
 }
