@@ -304,9 +304,9 @@ export fn Tree.look_below(self, folder: [u8]) -> Outlook fails Refusal {
   }
 
   // An exception that's too shallow for one of the exclusions isn't what holds the folder open.
-  opening = @strongest_match(prefix, :any_entry, tally.deepest_exclusion)
-  proof the_match_opens(self, tally, opening, prefix)
-  Outlook { is_safe_to_skip: false, line: opening?.line }
+  holding = @strongest_match(prefix, :any_entry, tally.deepest_exclusion)
+  proof the_match_holds_open(self, tally, holding, prefix)
+  Outlook { is_safe_to_skip: false, line: holding?.line }
 }
 
 // Returns a sentence about a refusal, for a log.

@@ -25,7 +25,7 @@ pub proof fn sealed_lists_change_no_verdict(
 
   if paths.is_inside(path, folder) {
     list.entry_depth(seal, folder)
-    list.holds_inside(folder, path, kind)
+    list.entry_is_best_case(folder, path, kind)
     prove is_final_on(list, seal, path, :known(kind)) and after.has_rule(list, seal)
     if before.decide(path, kind) returns first
         and after.decide(path, kind) returns second
@@ -118,8 +118,8 @@ proof fn other_folders_get_the_same_outlook(before: Tree, after: Tree, folder: [
     prove first.is_safe_to_skip == second.is_safe_to_skip
     prove (first.line is none) == (second.line is none) by {
       prove before.is_unsettled(asked) == after.is_unsettled(asked)
-      if first.line is some(one) { an_opening_is_the_only_reason(before, one, asked) }
-      if second.line is some(other) { an_opening_is_the_only_reason(after, other, asked) }
+      if first.line is some(one) { a_cited_exception_is_the_only_reason(before, one, asked) }
+      if second.line is some(other) { a_cited_exception_is_the_only_reason(after, other, asked) }
       prove before.is_held_open_by_a_list_file(asked) == after.is_held_open_by_a_list_file(asked)
     }
 
@@ -131,14 +131,14 @@ proof fn other_folders_get_the_same_outlook(before: Tree, after: Tree, folder: [
       } else if before.has_exception_within(prefix) {
         one_exception_is_first(before, after, one, other, prefix)
       } else {
-        one_opening_is_strongest(before, after, folder, one, other, prefix)
+        one_exception_is_strongest(before, after, folder, one, other, prefix)
       }
     }
   }
 }
 
 // A folder that an exception holds open has neither of the reasons for being walked with no line.
-proof fn an_opening_is_the_only_reason(tree: Tree, line: Line, folder: [u8]) {
+proof fn a_cited_exception_is_the_only_reason(tree: Tree, line: Line, folder: [u8]) {
   claim if tree.is_held_open_by(line, folder)
       and not tree.has_exception_within(paths.prefix(folder)) {
     not tree.is_unsettled(folder) and not tree.is_held_open_by_a_list_file(folder)
@@ -194,7 +194,7 @@ proof fn one_exception_is_first(before: Tree, after: Tree, one: Line, other: Lin
   prove one.folder == other.folder and one.number == other.number
 }
 
-proof fn one_opening_is_strongest(
+proof fn one_exception_is_strongest(
   before: Tree,
   after: Tree,
   folder: [u8],
@@ -203,20 +203,21 @@ proof fn one_opening_is_strongest(
   prefix: [u8],
 ) {
   require after.differs_only_within(folder, before), not paths.prefix(folder).is_prefix_of(prefix)
-  require before.is_strongest_opening(one, prefix), after.is_strongest_opening(other, prefix)
+  require before.is_strongest_to_hold_open(one, prefix),
+    after.is_strongest_to_hold_open(other, prefix)
   claim one == other
 
   other_lists_decide(before, after, folder, prefix, :any_entry)
   other_lists_decide(after, before, folder, prefix, :any_entry)
   prove every _, list in before.lists() {
     every rule in list.rules {
-      if before.opens(list, rule, prefix) { after.opens(list, rule, prefix) }
+      if before.holds_open(list, rule, prefix) { after.holds_open(list, rule, prefix) }
     }
   }
 
   prove every _, list in after.lists() {
     every rule in list.rules {
-      if after.opens(list, rule, prefix) { before.opens(list, rule, prefix) }
+      if after.holds_open(list, rule, prefix) { before.holds_open(list, rule, prefix) }
     }
   }
 

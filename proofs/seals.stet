@@ -57,7 +57,7 @@ proof fn paths_in_a_sealed_folder_are_final(tree: Tree, folder: [u8], path: [u8]
       }
     }
   } by {
-    list.holds_inside(folder, path, kind)
+    list.entry_is_best_case(folder, path, kind)
   }
 }
 

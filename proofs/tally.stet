@@ -150,14 +150,14 @@ proof fn the_match_undoes(
   }
 }
 
-proof fn the_match_opens(tree: Tree, tally: Tally, strongest: Match?, prefix: [u8]) {
+proof fn the_match_holds_open(tree: Tree, tally: Tally, strongest: Match?, prefix: [u8]) {
   require tree.is_all_undone(prefix, :any_entry), tree.is_tally(tally, 0, prefix, :any_entry)
   require tree.is_strongest_match(strongest, prefix, :any_entry, tally.deepest_exclusion)
-  claim if strongest is some(found) { tree.is_strongest_opening(found.line, prefix) }
+  claim if strongest is some(found) { tree.is_strongest_to_hold_open(found.line, prefix) }
 
   prove every _, list in tree.lists() {
     every rule in list.rules {
-      tree.opens(list, rule, prefix)
+      tree.holds_open(list, rule, prefix)
         == (rule.is_exception
           and list.depth_on(rule, prefix, :any_entry) >= max(tally.deepest_exclusion, 1))
     }

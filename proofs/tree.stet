@@ -69,7 +69,7 @@ pub proof fn skipping_loses_nothing(tree: Tree, folder: [u8], path: [u8], kind: 
       and not outlook.is_sealed
       and outlook.line is some(closing)
       and tree.decide(path, kind) returns decision {
-    tree.lists()[paths.prefix(closing.folder)].holds_inside(folder, path, kind)
+    tree.lists()[paths.prefix(closing.folder)].entry_is_best_case(folder, path, kind)
     if tree.has_list_file(path, kind) { a_list_file_is_within(tree, folder, path, kind) }
     if decision.is_included and decision.line is some(cited) {
       a_closed_folder_excludes(tree, closing, folder, path, kind, cited)
@@ -95,7 +95,7 @@ proof fn a_closed_folder_excludes(
   if paths.prefix(list.folder).is_prefix_of(prefix) {
     // Whatever undoes the closing line on the path would undo it on the folder's entry too.
     closing_list = tree.lists()[paths.prefix(closing.folder)]
-    closing_list.holds_inside(folder, path, kind)
+    closing_list.entry_is_best_case(folder, path, kind)
     prove every rule in closing_list.rules {
       if tree.stands(closing_list, rule, prefix, :any_entry) {
         tree.stands(closing_list, rule, path, :known(kind))
@@ -112,7 +112,7 @@ proof fn a_closed_folder_excludes(
           prove tree.undoes_any(other, exception, path, :known(kind))
           prove yields_to(other, exception, cited)
           prove paths.prefix(other.folder).is_prefix_of(path) and prefix.is_prefix_of(path)
-          other.holds_inside(folder, path, kind)
+          other.entry_is_best_case(folder, path, kind)
         }
       }
     }
@@ -123,7 +123,7 @@ proof fn a_closed_folder_excludes(
     prove not list.has_live_exception()
 
     // Such a line matches every path in the list's own folder, and is stronger than the cited one.
-    list.holds_inside(list.folder, path, kind)
+    list.entry_is_best_case(list.folder, path, kind)
     prove every rule in list.rules {
       if rule.number > cited.number and not rule.is_exception and rule.settles([]) {
         tree.stands(list, rule, path, :known(kind))
@@ -310,26 +310,26 @@ pub proof fn only_an_exception_or_a_list_file_holds_a_folder_open(tree: Tree, fo
       and not outlook.is_safe_to_skip {
     entry_depths(tree, folder)
     closing_list = tree.lists()[paths.prefix(exclusion.folder)]
-    closing_list.holds_for_folder(folder)
+    closing_list.entry_is_as_deep_as_folder(folder)
     prove not decision.is_final
     prove outlook.line is not none or tree.has_list_file_within(paths.prefix(folder))
     if outlook.line is some(line) and not tree.is_exception_within(line, paths.prefix(folder)) {
       list = tree.lists()[paths.prefix(line.folder)]
       if closing_list.rules.first_where(rule => rule.number == exclusion.number) is some(closing)
-          and list.rules.first_where(rule => rule.number == line.number) is some(opening) {
-        an_opening_reaches_inside(tree, folder, closing_list, closing, list, opening, line)
+          and list.rules.first_where(rule => rule.number == line.number) is some(holding) {
+        what_holds_open_could_name_inside(tree, folder, closing_list, closing, list, holding, line)
       }
     }
   }
 }
 
-proof fn an_opening_reaches_inside(
+proof fn what_holds_open_could_name_inside(
   tree: Tree,
   folder: [u8],
   closing_list: IgnoreList,
   closing: Rule,
   list: IgnoreList,
-  opening: Rule,
+  holding: Rule,
   line: Line,
 ) {
   spec prefix = paths.prefix(folder)
@@ -337,12 +337,12 @@ proof fn an_opening_reaches_inside(
   require tree.has_rule(closing_list, closing),
     tree.stands(closing_list, closing, folder, :known(:folder))
   require syntax.is_path(folder), not tree.is_sealed(prefix)
-  require tree.has_rule(list, opening),
-    list.is_cited(opening, line),
-    tree.opens(list, opening, prefix)
-  require tree.is_all_undone(prefix, :any_entry), tree.is_strongest_opening(line, prefix)
+  require tree.has_rule(list, holding),
+    list.is_cited(holding, line),
+    tree.holds_open(list, holding, prefix)
+  require tree.is_all_undone(prefix, :any_entry), tree.is_strongest_to_hold_open(line, prefix)
 
-  claim is_stronger(list, opening, closing_list, closing)
+  claim is_stronger(list, holding, closing_list, closing)
   claim tree.is_exception_within(line, prefix) or tree.is_exception_into(line, folder)
 
   if folder.size > 0 { parts_join(folder[..folder.size - 1], '/', []) }
@@ -353,7 +353,7 @@ proof fn an_opening_reaches_inside(
     }
   }
 
-  closing_list.holds_for_folder(folder)
+  closing_list.entry_is_as_deep_as_folder(folder)
   entry_depths(tree, folder)
   prove not tree.stands(closing_list, closing, prefix, :any_entry)
 
@@ -361,31 +361,31 @@ proof fn an_opening_reaches_inside(
   prove every _, other in tree.lists() {
     every rule in other.rules {
       if undoes(other, rule, closing_list, closing, prefix, :any_entry) {
-        tree.opens(other, rule, prefix)
+        tree.holds_open(other, rule, prefix)
       }
     }
   } by {
     other.entry_depth(rule, folder)
-    if paths.is_inside(folder, other.folder) { other.holds_for_folder(folder) }
+    if paths.is_inside(folder, other.folder) { other.entry_is_as_deep_as_folder(folder) }
     prove not undoes(other, rule, closing_list, closing, folder, :known(:folder))
     prove other.depth_on(rule, prefix, :any_entry) == prefix.parts('/').size
   }
 
-  prove is_stronger(list, opening, closing_list, closing)
+  prove is_stronger(list, holding, closing_list, closing)
   if paths.is_inside(folder, list.folder) {
-    list.holds_for_folder(folder)
-    prove not undoes(list, opening, closing_list, closing, folder, :known(:folder))
-    prove list.could_name_inside(opening, folder)
+    list.entry_is_as_deep_as_folder(folder)
+    prove not undoes(list, holding, closing_list, closing, folder, :known(:folder))
+    prove list.could_name_inside(holding, folder)
   } else {
     // It's in the folder's own list, where a line that cancelled it would be undone by a later one.
     prove list.folder == folder
     prove every later in list.rules {
-      if later.number > opening.number and not later.is_exception { not later.settles([]) }
+      if later.number > holding.number and not later.is_exception { not later.settles([]) }
     } by {
       list.entry_depth(later, folder)
       prove not tree.stands(list, later, prefix, :any_entry)
       prove every rule in list.rules {
-        if rule.is_exception { tree.opens(list, rule, prefix) }
+        if rule.is_exception { tree.holds_open(list, rule, prefix) }
       } by {
         list.entry_depth(rule, folder)
       }

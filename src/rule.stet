@@ -261,7 +261,7 @@ pub proof fn Rule.closes_folders_inside(self, folder: [[u8]], inner: [[u8]]) {
 
 // No path inside a folder does better than its unknown entry, which has `names`. An exclusion is at
 // least as deep on that path, and an exception that doesn't name the entry is no deeper.
-pub proof fn Rule.bounds_paths_inside(self, names: [[u8]], inside: [[u8]], kind: Kind) {
+pub proof fn Rule.entry_is_best_case(self, names: [[u8]], inside: [[u8]], kind: Kind) {
   require 0 < names.size <= inside.size, names[..names.size - 1].is_prefix_of(inside)
 
   spec (on_entry, on_path) =
@@ -282,7 +282,7 @@ pub proof fn Rule.bounds_paths_inside(self, names: [[u8]], inside: [[u8]], kind:
 
 // On a folder's unknown entry, a rule is at least as deep as on the folder. An exception is only
 // deeper if it could name something inside.
-pub proof fn Rule.bounds_the_folder(self, names: [[u8]]) {
+pub proof fn Rule.entry_is_as_deep_as_folder(self, names: [[u8]]) {
   require names.size > 1
 
   spec folder = names[..names.size - 1]

@@ -48,8 +48,9 @@ pub proof fn IgnoreList.closes_folders_inside(self, candidate: Rule, prefix: [u8
   candidate.closes_folders_inside(paths.names_in(near), paths.names_in(far))
 }
 
-// This is `Rule.bounds_paths_inside`, for each rule and with depths from the top of the tree.
-pub spec fn IgnoreList.is_sound(self, folder: [u8], path: [u8], kind: Kind) -> Bool {
+// Says that a path inside a folder does no better than the folder's unknown entry. Each exclusion
+// is at least as deep on the path, and an exception is only deeper there if it names the entry.
+pub spec fn IgnoreList.is_entry_best_case(self, folder: [u8], path: [u8], kind: Kind) -> Bool {
   prefix = paths.prefix(folder)
   every each in @rules {
     (on_entry, on_path) = (@depth_on(each, prefix, :any_entry), @depth_on(each, path, :known(kind)))
@@ -61,10 +62,11 @@ pub spec fn IgnoreList.is_sound(self, folder: [u8], path: [u8], kind: Kind) -> B
   }
 }
 
-pub proof fn IgnoreList.holds_inside(self, folder: [u8], path: [u8], kind: Kind) {
+// This is `Rule.entry_is_best_case`, for each rule and with depths from the top of the tree.
+pub proof fn IgnoreList.entry_is_best_case(self, folder: [u8], path: [u8], kind: Kind) {
   require paths.is_inside(path, folder)
   require paths.prefix(@folder).is_prefix_of(paths.prefix(folder))
-  claim @is_sound(folder, path, kind)
+  claim @is_entry_best_case(folder, path, kind)
 
   (start, end) = (paths.prefix(@folder).size, paths.prefix(folder).size)
   between = paths.prefix(folder)[start..]
@@ -81,12 +83,13 @@ pub proof fn IgnoreList.holds_inside(self, folder: [u8], path: [u8], kind: Kind)
       on_path >= on_entry
     }
   } by {
-    each.bounds_paths_inside(names, inside, kind)
+    each.entry_is_best_case(names, inside, kind)
   }
 }
 
-// And this is `Rule.bounds_the_folder`.
-pub spec fn IgnoreList.is_sound_for_folder(self, folder: [u8]) -> Bool {
+// Says that each rule is at least as deep on a folder's unknown entry as on the folder, and that an
+// exception is only deeper if it could name something inside.
+pub spec fn IgnoreList.is_entry_as_deep_as_folder(self, folder: [u8]) -> Bool {
   every each in @rules {
     on_entry = @depth_on(each, paths.prefix(folder), :any_entry)
     on_folder = @depth_on(each, folder, :known(:folder))
@@ -95,9 +98,10 @@ pub spec fn IgnoreList.is_sound_for_folder(self, folder: [u8]) -> Bool {
   }
 }
 
-pub proof fn IgnoreList.holds_for_folder(self, folder: [u8]) {
+// This is `Rule.entry_is_as_deep_as_folder`, for each rule and with depths from the top.
+pub proof fn IgnoreList.entry_is_as_deep_as_folder(self, folder: [u8]) {
   require paths.is_inside(folder, @folder)
-  claim @is_sound_for_folder(folder)
+  claim @is_entry_as_deep_as_folder(folder)
 
   start = paths.prefix(@folder).size
   parts_join(folder[start..], '/', [])
@@ -110,6 +114,6 @@ pub proof fn IgnoreList.holds_for_folder(self, folder: [u8]) {
         or syntax.line_could_name_inside(each.text, above)
         or on_entry == on_folder)
   } by {
-    each.bounds_the_folder(names)
+    each.entry_is_as_deep_as_folder(names)
   }
 }

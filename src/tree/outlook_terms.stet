@@ -32,25 +32,26 @@ spec fn Tree.is_held_open_by(self, line: Line, folder: [u8]) -> Bool {
   if @has_exception_within(prefix) {
     @is_exception_within(line, prefix) and @is_first_within(line, prefix)
   } else {
-    @is_all_undone(prefix, :any_entry) and @is_strongest_opening(line, prefix)
+    @is_all_undone(prefix, :any_entry) and @is_strongest_to_hold_open(line, prefix)
   }
 }
 
 // Says that a line is the strongest of the exceptions that are as deep as every closing line.
-spec fn Tree.is_strongest_opening(self, line: Line, prefix: [u8]) -> Bool {
+spec fn Tree.is_strongest_to_hold_open(self, line: Line, prefix: [u8]) -> Bool {
   cited = @lists().get(paths.prefix(line.folder)) else return false
-  is_opening = any rule in cited.rules {
-    cited.is_cited(rule, line) and @opens(cited, rule, prefix)
+  is_holding = any rule in cited.rules {
+    cited.is_cited(rule, line) and @holds_open(cited, rule, prefix)
   }
 
-  is_opening and every _, list in @lists() {
+  is_holding and every _, list in @lists() {
     every rule in list.rules {
-      if @opens(list, rule, prefix) { yields_to(list, rule, line) }
+      if @holds_open(list, rule, prefix) { yields_to(list, rule, line) }
     }
   }
 }
 
-spec fn Tree.opens(self, list: IgnoreList, rule: Rule, prefix: [u8]) -> Bool {
+// Says that a rule is an exception that's as deep on a folder's unknown entry as each closing line.
+spec fn Tree.holds_open(self, list: IgnoreList, rule: Rule, prefix: [u8]) -> Bool {
   depth = list.depth_on(rule, prefix, :any_entry)
   rule.is_exception and depth > 0 and every _, other in @lists() {
     every closing in other.rules {
