@@ -7,11 +7,15 @@
 // src/tree/. The promises that compare several calls are in proofs/.
 
 part proofs/exceptions
+part proofs/held_open
 part proofs/list_files
+part proofs/own_folders
+part proofs/rules
 part proofs/sealed_lists
 part proofs/seals
+part proofs/skipping
+part proofs/sorted_keys
 part proofs/tally
-part proofs/tree
 part src/tree/changes
 part src/tree/lists_above
 part src/tree/lists_within

@@ -224,9 +224,3 @@ proof fn one_exception_is_strongest(
   prove one.folder == other.folder and one.number == other.number
   a_number_has_one_line(before.lists()[paths.prefix(one.folder)], one, other)
 }
-
-proof fn a_number_has_one_line(list: IgnoreList, one: Line, other: Line) {
-  require any rule in list.rules { list.is_cited(rule, one) }
-  require any rule in list.rules { list.is_cited(rule, other) }
-  claim if one.number == other.number { one == other }
-}

@@ -71,15 +71,6 @@ proof fn passed_keys_are_sealed(tree: Tree, folder: [u8], first: [u8]) {
   }
 }
 
-// Only the keys inside a folder sort between its prefix and its name with a `0` after it.
-proof fn keys_inside_sort_together(folder: [u8], first: [u8], key: [u8]) {
-  require (folder + ['/']).is_prefix_of(first), not key.less(first), key.less(folder + ['0'])
-  claim (folder + ['/']).is_prefix_of(key)
-  decreases folder.size
-
-  if folder.size > 0 { keys_inside_sort_together(folder[1..], first[1..], key[1..]) }
-}
-
 // Two trees choose the same final line, if each has the list that the other cites.
 proof fn one_final_line_is_chosen(
   before: Tree,
