@@ -1,40 +1,17 @@
 // Times the library on large made-up inputs, and checks its answers as it goes.
-#undef NDEBUG
-#include <assert.h>
 #include <err.h>
 #include <stdio.h>
 #include <stdlib.h>
 #include <string.h>
 #include <time.h>
 
-#include "pathskip.h"
+#include "testing.h"
 
 enum { PATHS = 1000000, LISTS = 100000, DEPTH = 2000, HUGE_LIST = 2000000 };
 enum { PLAIN_LINES = 20000 };
 
 static pathskip_Tree tree;
 static clock_t lap_start;
-
-static pathskip_Bytes bytes(const char *text) {
-  return (pathskip_Bytes){.data = (const uint8_t *)text, .size = strlen(text)};
-}
-
-static void set_list(const char *folder, const char *text) {
-  pathskip_NothingOrRefusal set = pathskip_Tree_set_list(&tree, bytes(folder), bytes(text));
-  assert(set.kind == pathskip_NothingOrRefusal_ok);
-}
-
-static bool is_included(const char *path) {
-  pathskip_DecisionOrRefusal answer = pathskip_Tree_decide(&tree, bytes(path), pathskip_Kind_file);
-  assert(answer.kind == pathskip_DecisionOrRefusal_ok);
-  return answer.ok.is_included;
-}
-
-static bool can_skip(const char *folder) {
-  pathskip_OutlookOrRefusal answer = pathskip_Tree_look_below(&tree, bytes(folder));
-  assert(answer.kind == pathskip_OutlookOrRefusal_ok);
-  return answer.ok.is_safe_to_skip;
-}
 
 static void lap(const char *what, int calls) {
   double seconds = (double)(clock() - lap_start) / CLOCKS_PER_SEC;
@@ -51,7 +28,7 @@ static void set_top_list(void) {
                                 "obj", "pyc",  "queue", "run",  "swp", "tmp"};
   char text[8000], *end = text;
   for (int i = 0; i < 200; i++) end += sprintf(end, shapes[i % 10], words[i / 10]);
-  set_list("", text);
+  set_list(&tree, "", text);
 }
 
 // Anyone who shares a folder can write its list. Each of these is 2 MB of one piece over and over,
@@ -78,11 +55,11 @@ static void try_huge_lists(void) {
     while (end < text + HUGE_LIST) end = stpcpy(end, lists[i].piece);
     strcpy(end, lists[i].end);
 
-    set_list("shared", "");
+    set_list(&tree, "shared", "");
     pathskip_NothingOrRefusal set = pathskip_Tree_set_list(&tree, bytes("shared"), bytes(text));
     assert((set.kind == pathskip_NothingOrRefusal_failed) == lists[i].is_refused);
-    assert(is_included("shared/7/b") != lists[i].matches);
-    assert(!can_skip("shared/7"));
+    assert(is_included(&tree, "shared/7/b") != lists[i].matches);
+    assert(!can_skip(&tree, "shared/7"));
   }
   lap("a hostile list of 2 MB", COUNT);
   free(text);
@@ -94,12 +71,12 @@ static void try_many_undone_lines(void) {
   assert(text);
   char *end = text;
   while (end < text + HUGE_LIST) end = stpcpy(end, "/7\n!/7\n");
-  set_list("shared", text);
+  set_list(&tree, "shared", text);
   free(text);
 
   lap_start = clock();
-  assert(is_included("shared/7/b") && !is_included("shared/7/b.log"));
-  assert(!can_skip("shared/7") && can_skip("shared/7/node_modules"));
+  assert(is_included(&tree, "shared/7/b") && !is_included(&tree, "shared/7/b.log"));
+  assert(!can_skip(&tree, "shared/7") && can_skip(&tree, "shared/7/node_modules"));
   lap("2 MB of lines that undo each other", 4);
 }
 
@@ -116,7 +93,7 @@ static void try_plain_list(const char *start, const char *mark, const char *line
     end = stpcpy(end, "\n");
   }
   strcpy(end, "final: *.key\n");
-  set_list("", text);
+  set_list(&tree, "", text);
   free(text);
 
   bool is_exception = *mark == '!';
@@ -126,8 +103,8 @@ static void try_plain_list(const char *start, const char *mark, const char *line
     sprintf(folder, path, i);
     sprintf(file, "%s/a", folder);
     bool is_named = i % 2 == 0;
-    assert(is_included(file) == (is_named == is_exception));
-    bool is_skipped = can_skip(folder);
+    assert(is_included(&tree, file) == (is_named == is_exception));
+    bool is_skipped = can_skip(&tree, folder);
     assert(is_exception ? !(is_named && is_skipped) : is_skipped == is_named);
     if (i % 1000 == 0 && clock() > limit) errx(1, "lines like %s%s are slow", mark, line);
   }
@@ -164,17 +141,17 @@ static void try_plain_lists(void) {
 
 // Each of the 100,000 lists has an exception, and stays in the tree when its folder is sealed.
 static void try_sealed_lists(void) {
-  set_list("", "home/\nfinal: user*/\n");
+  set_list(&tree, "", "home/\nfinal: user*/\n");
   lap_start = clock();
-  for (int i = 0; i < 100; i++) assert(can_skip("home"));
+  for (int i = 0; i < 100; i++) assert(can_skip(&tree, "home"));
   lap("above 100 sealed folders", 100);
 
-  set_list("", "home/\nfinal: project*/\n");
-  assert(can_skip("home"));
+  set_list(&tree, "", "home/\nfinal: project*/\n");
+  assert(can_skip(&tree, "home"));
   lap("above 100,000 sealed folders", 1);
 
-  set_list("", "home/\n");
-  assert(!can_skip("home"));
+  set_list(&tree, "", "home/\n");
+  assert(!can_skip(&tree, "home"));
 }
 
 // The lists lose their exceptions, so that only their list files can hold a folder open.
@@ -182,25 +159,24 @@ static void try_list_files(void) {
   char path[40];
   for (int i = 0; i < LISTS; i++) {
     sprintf(path, "home/user%d/project%d", i % 100, i);
-    set_list(path, "/out/\n");
+    set_list(&tree, path, "/out/\n");
   }
-  set_list("", "home/\n");
-  assert(can_skip("home"));
+  set_list(&tree, "", "home/\n");
+  assert(can_skip(&tree, "home"));
 
   lap_start = clock();
-  pathskip_NothingOrRefusal set = pathskip_Tree_set_list_name(&tree, bytes(".syncignore"));
-  assert(set.kind == pathskip_NothingOrRefusal_ok);
+  set_list_name(&tree, ".syncignore");
   lap("set_list_name", 1);
 
-  for (int i = 0; i < LISTS; i++) assert(!can_skip("home"));
+  for (int i = 0; i < LISTS; i++) assert(!can_skip(&tree, "home"));
   lap("above 100,000 included list files", LISTS);
 
-  set_list("", "home/\nfinal: user*/\n");
-  for (int i = 0; i < 100; i++) assert(can_skip("home"));
+  set_list(&tree, "", "home/\nfinal: user*/\n");
+  for (int i = 0; i < 100; i++) assert(can_skip(&tree, "home"));
   lap("above 100 sealed folders of them", 100);
 
-  set_list("", "home/\nfinal: .syncignore\n");
-  assert(can_skip("home"));
+  set_list(&tree, "", "home/\nfinal: .syncignore\n");
+  assert(can_skip(&tree, "home"));
   lap("above 100,000 excluded list files", 1);
 }
 
@@ -212,32 +188,32 @@ int main(void) {
   lap_start = clock();
   for (int i = 0; i < LISTS; i++) {
     sprintf(path, "home/user%d/project%d", i % 100, i);
-    set_list(path, "/out/\n*.class\n!/out/report.html\n");
+    set_list(&tree, path, "/out/\n*.class\n!/out/report.html\n");
   }
   lap("set_list", LISTS);
 
   for (int i = 0; i < PATHS; i++) {
     sprintf(path, "home/user%d/project%d/src/widgets/file%d.%s", i / 10 % 100, i / 10, i,
             i % 10 ? "c" : "log");
-    assert(is_included(path) == (i % 10 != 0));
+    assert(is_included(&tree, path) == (i % 10 != 0));
   }
   lap("decide", PATHS);
 
   for (int i = 0; i < PATHS; i++) {
     sprintf(path, "home/user%d/project%d/src/%s", i / 10 % 100, i / 10,
             i % 10 ? "widgets" : "node_modules");
-    assert(can_skip(path) == (i % 10 == 0));
+    assert(can_skip(&tree, path) == (i % 10 == 0));
   }
   lap("look_below", PATHS);
 
   // This is about as deep as a path can be on Linux.
   strcpy(path, "a");
   for (int i = 0; i < DEPTH; i++) {
-    set_list(path, "**/a/**/a/**/b\n");
+    set_list(&tree, path, "**/a/**/a/**/b\n");
     strcat(path, "/a");
   }
   lap_start = clock();
-  assert(is_included(path) && !can_skip(path));
+  assert(is_included(&tree, path) && !can_skip(&tree, path));
   lap("2,000 levels, with a list at each", 2);
 
   try_huge_lists();

@@ -1,36 +1,8 @@
 // Tests what only shows from C: who owns which bytes, how refusals arrive, and threads.
-#undef NDEBUG
-#include <assert.h>
-#include <pthread.h>
 #include <stdio.h>
 #include <string.h>
 
-#include "pathskip.h"
-
-static pathskip_Bytes bytes(const char *text) {
-  return (pathskip_Bytes){.data = (const uint8_t *)text, .size = strlen(text)};
-}
-
-static bool equals(pathskip_Bytes actual, const char *expected) {
-  return actual.size == strlen(expected) && memcmp(actual.data, expected, actual.size) == 0;
-}
-
-static void set_list(pathskip_Tree *tree, const char *folder, const char *text) {
-  pathskip_NothingOrRefusal set = pathskip_Tree_set_list(tree, bytes(folder), bytes(text));
-  assert(set.kind == pathskip_NothingOrRefusal_ok);
-}
-
-static pathskip_Decision decide(const pathskip_Tree *tree, const char *path) {
-  pathskip_DecisionOrRefusal decision = pathskip_Tree_decide(tree, bytes(path), pathskip_Kind_file);
-  assert(decision.kind == pathskip_DecisionOrRefusal_ok);
-  return decision.ok;
-}
-
-static bool can_skip(const pathskip_Tree *tree, const char *folder) {
-  pathskip_OutlookOrRefusal outlook = pathskip_Tree_look_below(tree, bytes(folder));
-  assert(outlook.kind == pathskip_OutlookOrRefusal_ok);
-  return outlook.ok.is_safe_to_skip;
-}
+#include "testing.h"
 
 static void a_citation_outlives_the_callers_buffers(pathskip_Tree *tree) {
   char folder[] = "src", text[] = "# objects\n*.o\n", path[] = "src/caf\xe9.o";
@@ -88,7 +60,7 @@ static void answers_say_what_is_final(pathskip_Tree *tree) {
 static void the_tree_keeps_its_own_copy_of_the_name(pathskip_Tree *tree) {
   char name[] = ".syncignore";
   set_list(tree, "", "*");
-  assert(pathskip_Tree_set_list_name(tree, bytes(name)).kind == pathskip_NothingOrRefusal_ok);
+  set_list_name(tree, name);
   pathskip_Bytes with_terminator = {.data = (const uint8_t *)"a", .size = 2};
   pathskip_NothingOrRefusal set = pathskip_Tree_set_list_name(tree, with_terminator);
   assert(set.kind == pathskip_NothingOrRefusal_failed);
@@ -120,27 +92,17 @@ static void threads_can_ask_at_once(pathskip_Tree *tree) {
   set_list(tree, "build/docs", "!*.pdf");
   set_list(tree, "build/a", "final: *\n!*.pdf");
   set_list(tree, "build/lib", "");
-  assert(pathskip_Tree_set_list_name(tree, bytes(".syncignore")).kind ==
-         pathskip_NothingOrRefusal_ok);
-  pthread_t threads[4];
-  for (int i = 0; i < 4; i++) assert(pthread_create(&threads[i], NULL, ask_many_times, tree) == 0);
-  for (int i = 0; i < 4; i++) assert(pthread_join(threads[i], NULL) == 0);
-}
-
-static void run(void (*test)(pathskip_Tree *)) {
-  pathskip_Tree tree;
-  pathskip_Tree_new(&tree);
-  test(&tree);
-  pathskip_drop_Tree(&tree);
+  set_list_name(tree, ".syncignore");
+  in_threads(ask_many_times, tree);
 }
 
 int main(void) {
-  run(a_citation_outlives_the_callers_buffers);
-  run(empty_bytes_may_be_null);
-  run(bad_input_is_refused);
-  run(a_removed_list_stops_counting);
-  run(answers_say_what_is_final);
-  run(the_tree_keeps_its_own_copy_of_the_name);
-  run(threads_can_ask_at_once);
+  with_new_tree(a_citation_outlives_the_callers_buffers);
+  with_new_tree(empty_bytes_may_be_null);
+  with_new_tree(bad_input_is_refused);
+  with_new_tree(a_removed_list_stops_counting);
+  with_new_tree(answers_say_what_is_final);
+  with_new_tree(the_tree_keeps_its_own_copy_of_the_name);
+  with_new_tree(threads_can_ask_at_once);
   return 0;
 }

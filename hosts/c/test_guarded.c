@@ -1,14 +1,12 @@
 // Tests questions in guarded calls, on a tree that was made in guarded calls with one heap.
-#undef NDEBUG
-#include <assert.h>
-#include <pthread.h>
 #include <stdlib.h>
-#include <string.h>
 
-#include "pathskip.h"
-#include "readme_guarded.h"  // test/hosts.py takes this from README.md.
+#include "testing.h"
 
-enum { THREADS = 4, BAD_KIND = 2 };
+// test/hosts.py takes this from README.md.
+#include "readme_guarded.h"
+
+enum { BAD_KIND = 2 };
 
 static pathskip_Heap heap;
 static pathskip_Tree tree;
@@ -28,20 +26,12 @@ static void *resize(void *block, size_t size) { return has_memory() ? realloc(bl
 
 static const pathskip_Allocator allocator = {allocate, allocate_zeros, resize, free};
 
-static pathskip_Bytes bytes(const char *text) {
-  return (pathskip_Bytes){.data = (const uint8_t *)text, .size = strlen(text)};
-}
-
-static void set_list(const char *folder, const char *text) {
-  pathskip_NothingOrRefusal set;
-  assert(pathskip_TRY(&heap, set = pathskip_Tree_set_list(&tree, bytes(folder), bytes(text))) ==
-         pathskip_RETURNED);
-  assert(set.kind == pathskip_NothingOrRefusal_ok);
+static void guarded_set_list(const char *folder, const char *text) {
+  assert(pathskip_TRY(&heap, set_list(&tree, folder, text)) == pathskip_RETURNED);
 }
 
 static bool cites(pathskip_LineOrNone line, int number, const char *text) {
-  return line.is_some && line.value.number == number && line.value.text.size == strlen(text) &&
-         memcmp(line.value.text.data, text, strlen(text)) == 0;
+  return line.is_some && line.value.number == number && equals(line.value.text, text);
 }
 
 // The answer has to be right if the call returns.
@@ -97,25 +87,19 @@ static void *stop_in_every_way(void *unused) {
   return unused;
 }
 
-static void in_threads(void *(*work)(void *)) {
-  pthread_t threads[THREADS];
-  for (int i = 0; i < THREADS; i++) assert(pthread_create(&threads[i], NULL, work, NULL) == 0);
-  for (int i = 0; i < THREADS; i++) assert(pthread_join(threads[i], NULL) == 0);
-}
-
 int main(void) {
   pathskip_use_allocator(&allocator);
   assert(pathskip_TRY(&heap, pathskip_Tree_new(&tree)) == pathskip_RETURNED);
-  set_list("", "*.key");
-  in_threads(ask_many_times);
+  guarded_set_list("", "*.key");
+  in_threads(ask_many_times, NULL);
 
   assert(ask_about_key("a.key", BAD_KIND) == pathskip_PANICKED);
   assert(ask_about_key("a.key", pathskip_Kind_file) == pathskip_RETURNED);
 
-  set_list("x", "build/\nfinal: sealed/");
-  set_list("x/build/sealed", "!a");
+  guarded_set_list("x", "build/\nfinal: sealed/");
+  guarded_set_list("x/build/sealed", "!a");
   stop_in_every_way(NULL);
-  in_threads(stop_in_every_way);
+  in_threads(stop_in_every_way, NULL);
 
   assert(pathskip_TRY(&heap, pathskip_drop_Tree(&tree)) == pathskip_RETURNED);
   return 0;
