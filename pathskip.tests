@@ -231,14 +231,14 @@ test "an exception that can only name a folder above doesn't keep an excluded on
   expect tree_of([("", "obj/"), ("a", "!/docs/")]).advice("a/docs/obj") == "skip by :1:obj/"
 }
 
-test "one that could also name a folder inside does" {
+test "an exception that could name a folder inside an excluded one keeps that open" {
   tree = tree_of([("", "obj/\n!docs/")])
   expect tree.verdict("docs/obj", :folder) == "out by :1:obj/"
   expect tree.advice("docs/obj") == "walk by :2:!docs/"
   expect tree.verdict("docs/obj/docs/a") == "in by :2:!docs/"
 }
 
-test "a final star keeps open only the folder whose entries it names" {
+test "an exception that ends in a star keeps open only the folder whose entries it names" {
   expect tree_of([("", "obj/\n!a/obj/*")]).advice("a/obj") == "walk by :2:!a/obj/*"
   expect tree_of([("", "obj/\n!a/*")]).advice("a/b/obj") == "skip by :1:obj/"
   expect tree_of([("", "obj/\n!a/**")]).advice("a/b/obj") == "walk by :2:!a/**"
@@ -267,7 +267,7 @@ test "an exception in a list further down keeps the folders above it open" {
   expect tree.advice(each("a/x", "a/b/cc", "b")) == "skip by :1:*"
 }
 
-test "an exception in a folder with a similar name doesn't" {
+test "an exception in a folder with a similar name doesn't keep a folder open" {
   tree = tree_of([("", "*"), (each("a-", "a.b", "a0", "ab/c"), "!keep")])
   expect tree.advice("a") == "skip by :1:*"
 }
@@ -307,7 +307,7 @@ test "a later exception doesn't bring back what a final line matches" {
   expect tree.advice("app") == "walk by :3:!.env.example"
 }
 
-test "nor does one in a deeper list" {
+test "an exception in a deeper list doesn't bring back what a final line matches" {
   tree = tree_of([("", "final: *.key"), ("shared", "!**")])
   expect tree.verdict("shared/a.key") == "out for good by :1:final: *.key"
   expect tree.verdict("shared/a.txt") == "in by shared:1:!**"
@@ -379,7 +379,7 @@ test "an exception in a sealed folder holds nothing open, until the seal is gone
   expect tree.advice("build") == "walk by build/vendor/x:1:!keep"
 }
 
-test "nor does one in a list that seals its own folder" {
+test "an exception in a list that seals its own folder holds nothing open" {
   expect tree_of([("work/tmp", "final: *\n!a"), ("", "work/")]).advice("work") == "skip by :1:work/"
 }
 
@@ -409,7 +409,7 @@ fn named_tree_of(lists: [(Str, Str)]) -> Tree {
   tree
 }
 
-test "a list file is included, for as long as the tree has its name" {
+test "a list file is included, for as long as the tree has the lists' name" {
   var tree = tree_of([("", ".*")])
   expect tree.verdict(".syncignore") == "out by :1:.*"
 
@@ -422,7 +422,7 @@ test "a list file is included, for as long as the tree has its name" {
   expect tree.verdict(".syncignore") == "out by :1:.*"
 }
 
-test "a file of that name is only a list file while its folder has a list" {
+test "a file with the lists' name is only a list file while its folder has a list" {
   var tree = named_tree_of([("", ".*"), ("p", "secret.txt")])
   expect tree.verdict("p/.syncignore") == "in"
   expect tree.verdict("p/secret.txt") == "out by p:1:secret.txt"
@@ -438,7 +438,7 @@ test "a file of that name is only a list file while its folder has a list" {
   expect tree.verdict("q/.syncignore") == "out by :1:.*"
 }
 
-test "a list file cites no exception, and a folder of that name is like any other" {
+test "a list file cites no exception, and a folder with the lists' name is like any other" {
   var tree = named_tree_of([("", ".syncignore\n!/.syncignore")])
   expect tree.verdict(".syncignore") == "in"
   expect tree.verdict(".syncignore", :folder) == "in by :2:!/.syncignore"
@@ -456,7 +456,7 @@ test "a final line still excludes a list file, whose list still counts" {
   expect tree.verdict("p/a") == "out by p:1:a"
 }
 
-test "the name isn't a pattern, another replaces it, and a bad one changes nothing" {
+test "the lists' name isn't a pattern, another replaces it, and a bad one changes nothing" {
   var tree = named_tree_of([("", ".*\n*.txt")])
   tree.set_list_name("*.txt")
   if each(false, true) {
@@ -475,18 +475,18 @@ test "a list file keeps the folders above it open, and cites no line for them" {
   expect tree.advice(each("build/w", "build/x/y/z", "build/x/yy", "a/build")) == "skip by :1:build/"
 }
 
-test "so it does where its own list excludes everything, or a stronger exception is too shallow" {
+test "a list file keeps its folder open despite its own star, or an exception that's too shallow" {
   expect named_tree_of([("", "*")]).advice("") == "walk"
   expect named_tree_of([("a", "!x\n*")]).advice("a") == "walk"
   expect named_tree_of([("", "obj/\n!/docs/"), ("docs/obj", "")]).advice("docs/obj") == "walk"
 }
 
-test "an exception that holds such a folder open is still cited" {
+test "an exception that holds a folder open is cited even if a list file does too" {
   expect named_tree_of([("", "a/\n!*.md"), ("a", "")]).advice("a") == "walk by :2:!*.md"
   expect named_tree_of([("", "a/"), ("a", ""), ("a/b", "!x")]).advice("a") == "walk by a/b:1:!x"
 }
 
-test "a folder can be skipped again once its list or the name has gone" {
+test "a folder can be skipped again once its list or the lists' name has gone" {
   var tree = named_tree_of([("", "a/"), ("a/b", "x")])
   expect tree.set_list_name(".") fails :bad_path
   expect tree.set_list("a/c", "[") fails :bad_line(_)

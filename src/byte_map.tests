@@ -29,11 +29,11 @@ fn compare_with_map(keys: [List<u8>], picks: [u16]) {
 
 fn folders(count: Size) -> List<List<u8>> { List.filled_by(count, i => copy "p{i * i * i}/".bytes) }
 
-test "it holds what a Map would" (picks: List<u16>) {
+test "a ByteMap holds what a Map would" (picks: List<u16>) {
   compare_with_map(folders(each(1, 7, 8, 200)), picks)
 }
 
-test "so it does when all the keys share a bucket" (picks: List<u16>) {
+test "a ByteMap holds what a Map would when all its keys share a bucket" (picks: List<u16>) {
   keys = folders(1000).filter(key => place_of(hash_of(key), 32) == 0)
   expect few < keys.size < 4 * 32
   compare_with_map(keys, picks)

@@ -25,7 +25,7 @@ test "a long list only has its wildcards tried, and the plain lines that are on 
   expect tried(lines + numbered("/a/", 400), "a/7", :known(:file)) == [14, 6, 3, 1, 0]
 }
 
-test "a folder also has the exceptions tried that could name something in it" {
+test "a search for a folder tries the exceptions that could name something in it" {
   lines: List<Text> = ["!/a/b/c", "!/b/c", "!c", "/a/b/c", "c", "!/a"]
   expect tried(lines + numbered("/x/", 400), "a/", :any_entry) == [5, 2, 0]
   expect tried(lines + numbered("/x/", 400), "a/", :any_entry, :without_inward) == [5]
@@ -36,7 +36,7 @@ test "every line is tried if the list is short, or has many wildcards" {
   expect tried(lines, "b", :known(:file)).size == lines.size
 }
 
-test "so it is if a deep path has too many of the list's keys" {
+test "every line is tried if a deep path has too many of the list's keys" {
   lines = numbered("/x/", 400) + List.filled(400, "a")
   expect tried(lines, "a/".repeat(2) + "b", :known(:file)).size == 400
   expect tried(lines, "a/".repeat(100) + "b", :known(:file)).size == 800

@@ -103,7 +103,7 @@ test "an escaped slash is a slash" {
   expect Rule.parse(each(`\/a`, `a\//b`, `a\/../b`), 1) fails :bad_name
 }
 
-test "a final star matches a folder's contents, and not the folder" {
+test "a star at the end matches a folder's contents, and not the folder" {
   line = each("a/*", "a/**", "a/**/*", "a/**/**", "**/a/*")
   expect matches(line, each("a/b", "a/b/c"), each(Kind.all))
   expect not matches(line, "a", :folder)
@@ -116,7 +116,7 @@ test "a line's depth is that of the deepest thing that it names" {
   expect depth_of("**/a/**/a", "a/a/b") == 2 and depth_of("**/a/**/a", "b/a/b") == 0
 }
 
-test "a final star names what's directly in a folder, and two name it at every depth" {
+test "a star at the end names what's directly in a folder, and two name it at every depth" {
   expect depth_of(each("a/*", "a/*/", "/*/*", "**/a/*"), "a/b/c/d") == 2
   expect depth_of(each("a/**", "a/**/*", "a/**/**", "*", "**", "/**"), "a/b/c/d") == 4
   expect depth_of(each("a/**/", "*/", "**/"), "a/b/c/d", :file) == 3

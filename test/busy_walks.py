@@ -87,7 +87,7 @@ def test_a_folder_that_becomes_a_link_is_not_entered():
             ), result
 
 
-def test_nor_is_a_link_that_replaces_a_folder_above():
+def test_a_link_that_replaces_a_folder_above_the_walker_is_not_entered():
     files = {"tree/.syncignore": "final: /private/", "tree/p/q/a": "", "tree/private/q/id_rsa": ""}
     for result in walks(files, lambda: replace_by_link("tree/p", "tree/private")):
         assert not any("id_rsa" in line for line in result.lines), result
@@ -169,7 +169,7 @@ def test_the_walk_goes_on_past_a_file_that_is_deleted():
         assert (result.status, lines) == (0, ["include .syncignore", "include b.txt"]), result
 
 
-def test_and_past_a_folder_that_is_removed():
+def test_the_walk_goes_on_past_a_folder_that_is_removed():
     files = {"tree/.syncignore": "*.tmp", "tree/a/": "", "tree/b.txt": ""}
     for result in walks(files, lambda: os.rmdir("tree/a")):
         lines = [line for line in result.lines if line != "include a"]

@@ -49,7 +49,7 @@ class Walk:
 def start_walk(arguments=("tree",), program="syncwalk", open_files=1024, seconds=60, prepare=None):
     """Starts the walker, which is killed after `seconds`. `prepare` is called in its process."""
 
-    def set_limits():
+    def set_up():
         resource.setrlimit(resource.RLIMIT_NOFILE, (open_files, open_files))
         signal.alarm(seconds)
         if prepare:
@@ -57,7 +57,7 @@ def start_walk(arguments=("tree",), program="syncwalk", open_files=1024, seconds
 
     command = [f"../{program}", *arguments]
     with open("report", "w") as report, open("errors", "w") as errors:
-        return subprocess.Popen(command, stdout=report, stderr=errors, env={}, preexec_fn=set_limits)
+        return subprocess.Popen(command, stdout=report, stderr=errors, env={}, preexec_fn=set_up)
 
 
 def finish_walk(walker):

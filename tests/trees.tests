@@ -25,7 +25,7 @@ fn without_finals(entries: [Entry]) -> Text {
   entries.map(entry => if entry.text.starts_with("final:") { "" } else { entry.text }).join("\n")
 }
 
-test "a path that no final line matches is decided as it would be without them" (seed: u32) {
+test "a path that no final line matches is decided as if there were no final lines" (seed: u32) {
   (tree, model) = random_world(seed)
   var without = Tree.new()
   without.set_list_name(model.list_name)
@@ -39,7 +39,7 @@ test "a path that no final line matches is decided as it would be without them" 
   }
 }
 
-test "the name changes no verdict or line but those of the list files" (seed: u32) {
+test "the lists' name changes no verdict or line but those of the list files" (seed: u32) {
   (tree, model) = random_world(seed)
   var unnamed = Tree.new()
   for folder, entries in model.lists {
@@ -201,7 +201,7 @@ test "making the lists long changes no answer" (seed: u32) {
   expect_same_answers(tree, long)
 }
 
-test "nor does it for a list of plain lines that overlap" (seed: u32) {
+test "making a list of overlapping plain lines long changes no answer" (seed: u32) {
   var rng = random.new(seed), tree = Tree.new(), long = Tree.new()
   lines = List.filled_by(rng.below(30), _ => {
     start = pick(edit rng, ["", "", "/", "**/"], 1)
