@@ -57,6 +57,11 @@ Lists:
 Answers:
 
 - A list doesn't affect its own folder, so the top of the tree is always included.
+- An exception in a folder's own list, or in a deeper one, could name something inside it. It
+  doesn't count if a later line in that list, such as `*`, closes the list's folder.
+- An exception in a list above a folder could name something inside it if it fits the folder's path
+  and goes on past it, or fits as far as a `**`. So `!*.md` always could, and `!build/a[/]b` holds
+  `build` open though no name fits it.
 - An included folder is safe to skip if all that's in it stays excluded, as `cache/keep` is after
   `cache/**` and `!cache/keep/`.
 - A folder that has to be walked may cite an exception that only names it or a folder above it, but

@@ -3,7 +3,15 @@ import os
 import subprocess
 from pathlib import Path
 
-from harness import expect_report, lines, make, walk
+from harness import Walk, expect_report, lines, make, readme_block, walk
+
+
+def test_the_readme_example_prints_what_it_shows():
+    os.mkdir("out")
+    os.symlink("../../syncwalk", "out/syncwalk")
+    commands, shown = readme_block("Try it", 1), readme_block("Try it", 2)
+    result = subprocess.run(["sh", "-ec", commands], capture_output=True, text=True)
+    expect_report(Walk(result.returncode, result.stdout, result.stderr), shown.splitlines())
 
 
 def test_nested_lists_decide_and_a_link_counts_as_a_file():
