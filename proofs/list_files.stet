@@ -33,9 +33,6 @@ pub proof fn the_name_changes_no_other_verdict(named: Tree, unnamed: Tree, path:
       if first.is_final {
         one_final_line_is_chosen(named, unnamed, one, other, path, :known(kind))
       } else {
-        prove named.is_deciding(one, first.is_included, path, kind)
-        prove unnamed.is_deciding(other, first.is_included, path, kind)
-        prove named.is_deciding(other, first.is_included, path, kind)
         one_line_yields(named, named, path, path, kind, first.is_included, one, other)
         one_line_yields(named, named, path, path, kind, first.is_included, other, one)
         a_number_has_one_line(named.lists()[paths.prefix(one.folder)], one, other)

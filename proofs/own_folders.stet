@@ -150,8 +150,6 @@ proof fn one_line_yields(
     } else if before.has_exclusion(path, :known(kind)) {
       prove before.undoes_any(list, rule, path, :known(kind))
       prove after.undoes_any(list, rule, path, :known(kind))
-    } else {
-      prove list.matches(rule, path, kind)
     }
   }
 }
